@@ -1,0 +1,37 @@
+// What the game says about the ground under a wheel.
+
+// What the ground is made of. Use one of the constants, change one, or blend them.
+pub data Surface {
+  // The most force that a tire gets for each newton of load, from 0 to 10.
+  friction: F64,
+  // The share of that which is left in a full slide, from 0 to 1.
+  sliding_share: F64,
+  // How fast a tire slips when it grips best, as a share of its speed, from 0.01 to 1.
+  peak_slip: F64,
+  // The force that slows a rolling wheel, for each newton of load, from 0 to 1.
+  rolling_resistance: F64,
+}
+
+// Grips hard, answers at once, and punishes a slide.
+export const tarmac = Surface {
+  friction: 1.1,
+  sliding_share: 0.8,
+  peak_slip: 0.1,
+  rolling_resistance: 0.013,
+}
+
+// Needs a large slip angle, and grips nearly as well in a slide.
+export const gravel = Surface {
+  friction: 0.65,
+  sliding_share: 0.95,
+  peak_slip: 0.25,
+  rolling_resistance: 0.04,
+}
+
+// Has little grip, and lets go with little warning.
+export const ice = Surface {
+  friction: 0.15,
+  sliding_share: 0.65,
+  peak_slip: 0.06,
+  rolling_resistance: 0.01,
+}
