@@ -1,3 +1,1 @@
 // Drives a car for a game.
-
-import ./physics/tire

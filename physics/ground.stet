@@ -1,5 +1,7 @@
 // What the game says about the ground under a wheel.
 
+import ./units { Vector }
+
 // What the ground is made of. Use one of the constants, change one, or blend them.
 pub data Surface {
   // The most force that a tire gets for each newton of load, from 0 to 10.
@@ -35,3 +37,23 @@ export const ice = Surface {
   peak_slip: 0.06,
   rolling_resistance: 0.01,
 }
+
+// The ground under one wheel.
+pub data Ground {
+  surface: Surface,
+  // How far it rises for each meter along the map's x and y, from -10 to 10. Zero is level.
+  slope: Vector,
+}
+
+// These ranges aren't in the types, since a callback that broke one would abort the tick and lose
+// the car. A game's ray can miss, so a tick fails instead.
+pub fn Ground.is_valid(self) -> Bool {
+  0.0 <= @surface.friction <= 10.0
+    and 0.0 <= @surface.sliding_share <= 1.0
+    and 0.01 <= @surface.peak_slip <= 1.0
+    and 0.0 <= @surface.rolling_resistance <= 1.0
+    and @slope.x.abs() <= 10.0
+    and @slope.y.abs() <= 10.0
+}
+
+pub fn Ground.is_level(self) -> Bool { @slope.x == 0.0 and @slope.y == 0.0 }

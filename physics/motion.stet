@@ -1,0 +1,48 @@
+// Where a car is, and how it moves.
+
+import math { pi, tau }
+import vectors { vec2 }
+import ./units { Vector }
+
+// The place and movement of a car's center of mass, on the map.
+pub data Motion {
+  position: Vector,
+  // In radians, anticlockwise from the map's x axis. Moving keeps it between -pi and pi.
+  heading: F64,
+  velocity: Vector,
+  // In radians a second, anticlockwise.
+  yaw_rate: F64,
+}
+
+// A body's movement in its own frame, or a change in that.
+pub data Twist { velocity: Vector, yaw_rate: F64 }
+
+pub Twist is vector
+
+pub fn Twist.velocity_at(self, offset: Vector) -> Vector {
+  @velocity + offset.perpendicular() * @yaw_rate
+}
+
+// Returns a vector as it's seen by something that faces along the unit vector `facing`.
+pub fn seen_from(facing: Vector, vector: Vector) -> Vector {
+  vec2(facing.dot(vector), facing.cross(vector))
+}
+
+pub fn Motion.facing(self) -> Vector { vec2(@heading.cos(), @heading.sin()) }
+
+pub fn Motion.twist(self) -> Twist {
+  Twist { velocity: seen_from(@facing(), @velocity), yaw_rate: @yaw_rate }
+}
+
+pub fn Motion.is_still(self) -> Bool {
+  @velocity.x == 0.0 and @velocity.y == 0.0 and @yaw_rate == 0.0
+}
+
+// Takes on a new movement, and follows it for a short time.
+pub fn Motion.advance(edit self, twist: Twist, seconds: F64) {
+  @velocity = twist.velocity.rotate(@facing())
+  @yaw_rate = twist.yaw_rate
+  @position += @velocity * seconds
+  @heading += @yaw_rate * seconds
+  if @heading.abs() > pi { @heading -= (@heading / tau).round() * tau }
+}

@@ -1,0 +1,84 @@
+// Finds the four tires' forces for one step. They depend on each other, since all push one body.
+
+import vectors { vec2 }
+import ./body { BodySetup }
+import ./motion { Twist, seen_from }
+import ./tire { Force, Outcome, Patch, Rotor }
+import ./units { Vector }
+import ./wheels { Wheel, each_wheel, total }
+
+// One wheel at the start of a step. `offset` and `aim` are in the body's frame.
+pub data Corner { offset: Vector, aim: Vector, patch: Patch, rotor: Rotor }
+
+pub data Solution {
+  outcomes: [Outcome; 4],
+  // The sum of the tires' forces, in the body's frame.
+  push: Vector,
+  // The body's movement after the step.
+  twist: Twist,
+}
+
+// At speed, two passes would do. The rest are for a car that's nearly stopped, whose tires are
+// rigid.
+const passes = 8
+
+// `free` is how the body would move after the step if it had no tires.
+//
+// In each pass, every tire corrects its force as if it alone had a quarter of the body to move. So
+// they can't overshoot together, which would add energy, and neither side of the car goes first.
+pub fn solve(body: BodySetup, corners: [Corner; 4], free: Twist, seconds: F64) -> Solution {
+  give = seconds / body.mass
+  yaw_give = give / (body.gyration_radius * body.gyration_radius)
+  hub_gives = each_wheel(wheel => {
+    arm = seen_from(corners[Int(wheel)].aim, corners[Int(wheel)].offset)
+    vec2(give + yaw_give * arm.y * arm.y, give + yaw_give * arm.x * arm.x) * 4.0
+  })
+
+  var solution = unloaded(corners, free)
+  for _ in 0..passes {
+    outcomes = each_wheel(wheel => {
+      (corner, hub_give) = (corners[Int(wheel)], hub_gives[Int(wheel)])
+      hub_velocity = seen_from(corner.aim, solution.twist.velocity_at(corner.offset))
+      own_part = solution.outcomes[Int(wheel)].force.vector() * hub_give
+      corner.patch.solve(corner.rotor, hub_velocity - own_part, hub_give)
+    })
+
+    forces =
+      each_wheel(wheel => outcomes[Int(wheel)].force.vector().rotate(corners[Int(wheel)].aim))
+    push = vec2(total(wheel => forces[Int(wheel)].x), total(wheel => forces[Int(wheel)].y))
+    moment = total(wheel => corners[Int(wheel)].offset.cross(forces[Int(wheel)]))
+    twist = free + Twist { velocity: push * give, yaw_rate: moment * yaw_give }
+    solution = Solution { outcomes, push, twist }
+  }
+
+  solution
+}
+
+// Returns the solution in which no tire pushes and no wheel turns.
+pub fn unloaded(corners: [Corner; 4], free: Twist) -> Solution {
+  outcomes = each_wheel(wheel => {
+    Outcome { force: Force.within(Vector.zero(), corners[Int(wheel)].patch.grip), tread_speed: 0.0 }
+  })
+
+  Solution { outcomes, push: Vector.zero(), twist: free }
+}
+
+// Passes only ever get near zero. A speed under this, in m/s or rad/s, may be all that they've
+// left.
+const leftover = 0.005
+
+// Makes a stop exact, if the body has all but stopped and two locked wheels have the grip to hold
+// it.
+pub fn Solution.finish_stopping(edit self) {
+  is_slow = @twist.velocity.length() < leftover and @twist.yaw_rate.abs() < leftover
+  if not is_slow or @outcomes.count(holds) < 2 { return }
+
+  @twist = Twist { velocity: Vector.zero(), yaw_rate: 0.0 }
+  for edit outcome in @outcomes {
+    if outcome.tread_speed.abs() < leftover { outcome.tread_speed = 0.0 }
+  }
+}
+
+fn holds(outcome: Outcome) -> Bool {
+  outcome.tread_speed == 0.0 and outcome.force.vector().length() < outcome.force.grip * 0.999
+}

@@ -1,0 +1,60 @@
+import ./ground { tarmac }
+
+const shell = BodySetup {
+  mass: 1000.0,
+  gyration_radius: 1.2,
+  wheelbase: 2.5,
+  track: 1.5,
+  center_height: 0.5,
+  front_weight: 0.5,
+  front_roll: 0.5,
+  drag_area: 0.0,
+}
+
+const seconds = 0.002
+const wheel_mass = 12.0
+
+// One step for a body on four tires that each have 2,500 N of grip.
+fn step(twist: Twist, tread_speed: F64, brake: F64) -> Solution {
+  corners = each_wheel(wheel => Corner {
+    offset: shell.offset(wheel),
+    aim: vec2(1.0, 0.0),
+    patch: Patch.new(tarmac, 2500.0, twist.velocity_at(shell.offset(wheel)), tread_speed),
+    rotor: Rotor { free_speed: tread_speed, give: seconds / wheel_mass, brake },
+  })
+
+  var solution = solve(shell, corners, twist, seconds)
+  solution.finish_stopping()
+  solution
+}
+
+fn moving(forward: F64, left: F64, yaw_rate: F64) -> Twist {
+  Twist { velocity: vec2(forward, left), yaw_rate }
+}
+
+test "four locked tires slow the body by their sliding grip" {
+  solution = step(moving(20.0, 0.0, 0.0), 0.0, 9000.0)
+  expect solution.push.x.is_near(-8000.0, 0.01) and solution.twist.yaw_rate == 0.0
+  expect solution.twist.velocity.x.is_near(19.984, 1e-6)
+}
+
+test "a body that's barely moving stops exactly if it's braked, and rolls on if it isn't" {
+  expect step(moving(0.004, 0.001, 0.001), 0.004, 9000.0).twist == moving(0.0, 0.0, 0.0)
+  expect step(moving(0.004, 0.0, 0.0), 0.004, 0.0).twist == moving(0.004, 0.0, 0.0)
+}
+
+fn energy(twist: Twist, tread_speeds: [F64]) -> F64 {
+  turning = twist.yaw_rate * shell.gyration_radius
+  shell.mass * (twist.velocity.length_squared() + turning * turning)
+    + wheel_mass * tread_speeds.sum(speed => speed * speed)
+}
+
+type Amount = F64 where -1.0 <= it <= 1.0
+
+test "tires and brakes never add energy" (x: Amount, y: Amount, yaw: Amount, tread: Amount) {
+  (scale, brake) = (each(0.01, 0.3, 40.0), each(0.0, 500.0, 9000.0))
+  twist = moving(x, y, yaw) * scale
+  after = step(twist, tread * scale, brake)
+  energy_after = energy(after.twist, after.outcomes.map(outcome => outcome.tread_speed))
+  expect energy_after <= energy(twist, [tread * scale; 4]) * (1.0 + 1e-12)
+}
