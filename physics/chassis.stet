@@ -1,0 +1,156 @@
+// The body on its four wheels, moved one short step at a time.
+
+import vectors { vec2 }
+import ./body { BodySetup }
+import ./ground { Ground }
+import ./motion { Motion, Twist, seen_from }
+import ./solver { Corner }
+import ./tire { Force, Patch, Rotor }
+import ./units { Vector, gravity }
+import ./wheels { Wheel, each_wheel, total }
+
+// Multiplies the ground's friction.
+pub type Compound = F64 where 0.1 <= it <= 5.0
+
+pub data WheelSetup {
+  // In meters.
+  radius: F64 where 0.05 <= it <= 2.0,
+  // Of each wheel, in kg m^2.
+  inertia: F64 where 0.01 <= it <= 500.0,
+  // Each multiplies the ground's friction. More at the rear makes a steadier car.
+  front_compound: Compound,
+  rear_compound: Compound,
+}
+
+// What a tire did in the latest step.
+pub data Tire {
+  // In rad/s, forward.
+  spin: F64,
+  load: F64,
+  slip: F64,
+  force: Force,
+}
+
+// What's done to one wheel during a step.
+pub data WheelInput {
+  // Where it points, as a unit vector in the body's frame.
+  aim: Vector,
+  ground: Ground,
+  // The brake's torque, in N m.
+  brake: F64,
+}
+
+pub data Chassis {
+  body: BodySetup,
+  wheels: WheelSetup,
+  motion: Motion,
+  tires: [Tire; 4],
+  // The tires' push, as far as the springs have followed it.
+  lean: Vector,
+}
+
+// The wheels start out rolling at the body's speed.
+pub fn Chassis.new(body: BodySetup, wheels: WheelSetup, motion: Motion) -> Chassis {
+  tires = each_wheel(wheel => Tire {
+    spin: motion.twist().velocity_at(body.offset(wheel)).x / wheels.radius,
+    load: 0.0,
+    slip: 0.0,
+    force: Force.within(Vector.zero(), 0.0),
+  })
+
+  Chassis { body, wheels, motion, tires, lean: Vector.zero() }
+}
+
+pub fn Chassis.wheel_positions(self) -> [Vector; 4] {
+  facing = @motion.facing()
+  each_wheel(wheel => @motion.position + @body.offset(wheel).rotate(facing))
+}
+
+// Returns where a wheel points when the steering is at an angle. The inner wheel turns further, so
+// that all four circle one point (Ackermann steering).
+pub fn Chassis.aim(self, wheel: Wheel, angle: F64) -> Vector {
+  if not wheel.is_front { return vec2(1.0, 0.0) }
+  turn = angle.tan()
+  direction = vec2(@body.wheelbase - @body.offset(wheel).y * turn, @body.wheelbase * turn)
+  direction / direction.length()
+}
+
+pub fn Chassis.is_at_rest(self) -> Bool {
+  @motion.is_still() and @tires.all(each => each.spin == 0.0)
+}
+
+// How long the springs take to pass on about two thirds of a change in load, in seconds.
+const spring_time = 0.08
+
+pub fn Chassis.step(edit self, inputs: [WheelInput; 4], seconds: F64) {
+  slope = vec2(
+    total(wheel => inputs[Int(wheel)].ground.slope.x),
+    total(wheel => inputs[Int(wheel)].ground.slope.y),
+  ) / 4.0
+  pressing = gravity / (1.0 + slope.length_squared()).sqrt()
+  weight = @body.mass * pressing
+  loads = @body.loads(weight, @lean)
+  twist = @motion.twist()
+  corners = each_wheel(wheel => {
+    @corner(wheel, inputs[Int(wheel)], twist, loads[Int(wheel)], weight, seconds)
+  })
+
+  // A car with nothing to move it costs next to nothing, and no rounding can make it creep.
+  is_parked = @is_at_rest() and inputs.all(input => input.ground.is_level())
+  var solution = solver.unloaded(corners, twist)
+  if not is_parked {
+    pull = seen_from(@motion.facing(), -slope * pressing)
+    solution = solver.solve(@body, corners, @coast(twist, pull, seconds), seconds)
+    solution.finish_stopping()
+    @motion.advance(solution.twist, seconds)
+  }
+
+  @lean += (solution.push - @lean) * (seconds / (spring_time + seconds))
+  @tires = each_wheel(wheel => Tire {
+    spin: if is_parked { 0.0 } else { solution.outcomes[Int(wheel)].tread_speed / @wheels.radius },
+    load: loads[Int(wheel)],
+    slip: corners[Int(wheel)].patch.slip,
+    force: solution.outcomes[Int(wheel)].force,
+  })
+}
+
+// In kg/m^3.
+const air_density = 1.2
+
+// Returns how the body would move after a step, with only the slope's pull and the air on it.
+fn Chassis.coast(self, twist: Twist, pull: Vector, seconds: F64) -> Twist {
+  drag = air_density / 2.0 * @body.drag_area * twist.velocity.length() / @body.mass
+  Twist { ..twist, velocity: (twist.velocity + pull * seconds) / (1.0 + drag * seconds) }
+}
+
+// The share of its friction that a tire would lose if it carried the whole car. This is why an
+// axle grips less when its load shifts to one side.
+const load_sensitivity = 0.4
+
+fn Chassis.corner(
+  self,
+  wheel: Wheel,
+  input: WheelInput,
+  twist: Twist,
+  load: F64,
+  weight: F64,
+  seconds: F64,
+) -> Corner {
+  (surface, radius, offset) = (input.ground.surface, @wheels.radius, @body.offset(wheel))
+  compound = if wheel.is_front { @wheels.front_compound } else { @wheels.rear_compound }
+  peak_grip = surface.friction * compound * load * (1.0 - load_sensitivity * load / weight)
+  hub_velocity = seen_from(input.aim, twist.velocity_at(offset))
+  tread_speed = @tires[Int(wheel)].spin * radius
+  rotor = Rotor {
+    free_speed: tread_speed,
+    give: seconds * radius * radius / @wheels.inertia,
+    brake: input.brake / radius + surface.rolling_resistance * load,
+  }
+
+  Corner {
+    offset,
+    aim: input.aim,
+    patch: Patch.new(surface, peak_grip, hub_velocity, tread_speed),
+    rotor,
+  }
+}
