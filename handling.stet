@@ -1,1 +1,112 @@
-// Drives a car for a game.
+// Drives a car for a game. The game makes a Car from a Setup, and calls `tick` at a steady rate
+// with the driver's controls and a callback that describes the ground.
+
+import ./physics/chassis { Chassis, WheelInput }
+import ./physics/controls { Controls }
+import ./physics/ground { Ground }
+import ./physics/motion { Motion }
+import ./physics/setup { Setup }
+import ./physics/units { Vector }
+import ./physics/wheels { Wheel, each_wheel }
+
+// One wheel at the end of a tick.
+pub data WheelFrame {
+  // On the map.
+  position: Vector,
+  // In radians to the left of the car's heading.
+  steer_angle: F64,
+  // In rad/s, forward.
+  spin: F64,
+  // What the callback said was under it.
+  ground: Ground,
+  // The weight on it, in newtons.
+  load: F64,
+  // The most force that the tire could give, in newtons.
+  grip: F64,
+  // The force that it gave: x drives or brakes, and y corners to the left.
+  force: Vector,
+  // 1 where the tire grips best, and more when it slides.
+  slip: F64,
+}
+
+// The car at the end of a tick.
+pub data Frame {
+  motion: Motion,
+  // Whether the body and all four wheels are exactly still.
+  is_at_rest: Bool,
+  // Front left, front right, rear left, rear right.
+  wheels: [WheelFrame; 4],
+}
+
+// The callback's answer for this wheel was out of range, or not a number.
+pub data BadGround { wheel: Wheel }
+
+pub type Car { setup: Setup, chassis: Chassis }
+
+// Makes a car. If it starts out moving, its wheels are rolling.
+export fn Car.new(setup: Setup, start: Motion) -> Car {
+  require start.is_valid(), "the motion is out of range"
+
+  Car { setup, chassis: Chassis.new(setup.body, setup.wheels, start) }
+}
+
+export fn Car.motion(self) -> Motion { @chassis.motion }
+
+// Moves or knocks the body, as after a collision. The wheels keep their spin.
+export fn Car.set_motion(edit self, motion: Motion) {
+  require motion.is_valid(), "the motion is out of range"
+
+  @chassis.motion = motion
+}
+
+// A tick is cut into at least this many steps a second, so a car feels the same at any tick rate.
+const steps_per_second = 480
+
+// Moves the car on by one tick. It first calls `ground_at` once for each wheel, with the wheel's
+// place on the map. A tick that fails changes nothing.
+export fn Car.tick(edit self, controls: Controls, ground_at: fn(Wheel, Vector) -> Ground) -> Frame
+    fails BadGround {
+  starts = @chassis.wheel_positions()
+  grounds = each_wheel(wheel => ground_at(wheel, starts[Int(wheel)]))
+  for wheel in Wheel.all {
+    if not grounds[Int(wheel)].is_valid() { fail BadGround { wheel } }
+  }
+
+  aims = each_wheel(wheel => @chassis.aim(wheel, controls.steering * @setup.controls.steering_lock))
+  steps = steps_per_second.ceil_div(@setup.ticks_per_second)
+  seconds = 1.0 / F64(steps * @setup.ticks_per_second)
+  for _ in 0..steps { @step(controls, aims, grounds, seconds) }
+
+  @frame(aims, grounds)
+}
+
+fn Car.step(edit self, controls: Controls, aims: [Vector; 4], grounds: [Ground; 4], seconds: F64) {
+  inputs = each_wheel(wheel => WheelInput {
+    aim: aims[Int(wheel)],
+    ground: grounds[Int(wheel)],
+    brake: @setup.controls.pedal_torque(wheel, controls.brake)
+      + @setup.controls.handbrake_torque(wheel, controls.handbrake),
+  })
+
+  @chassis.step(inputs, seconds)
+}
+
+fn Car.frame(self, aims: [Vector; 4], grounds: [Ground; 4]) -> Frame {
+  positions = @chassis.wheel_positions()
+  wheel_frames = each_wheel(wheel => {
+    at = Int(wheel)
+    tire = @chassis.tires[at]
+    WheelFrame {
+      position: positions[at],
+      steer_angle: aims[at].y.atan2(aims[at].x),
+      spin: tire.spin,
+      ground: grounds[at],
+      load: tire.load,
+      grip: tire.force.grip,
+      force: tire.force.vector(),
+      slip: tire.slip,
+    }
+  })
+
+  Frame { motion: @chassis.motion, is_at_rest: @chassis.is_at_rest(), wheels: wheel_frames }
+}

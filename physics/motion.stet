@@ -46,3 +46,13 @@ pub fn Motion.advance(edit self, twist: Twist, seconds: F64) {
   @heading += @yaw_rate * seconds
   if @heading.abs() > pi { @heading -= (@heading / tau).round() * tau }
 }
+
+// Whether a game may put a car in this state.
+pub fn Motion.is_valid(self) -> Bool {
+  @position.x.abs() <= 1e9
+    and @position.y.abs() <= 1e9
+    and @heading.abs() <= 1e9
+    and @velocity.x.abs() <= 1000.0
+    and @velocity.y.abs() <= 1000.0
+    and @yaw_rate.abs() <= 100.0
+}

@@ -9,4 +9,7 @@ pub type Vector = Vec2<F64>
 // From none of something to all of it.
 pub type Share = F64 where 0.0 <= it <= 1.0
 
+// In N m.
+pub type Torque = F64 where 0.0 <= it <= 100_000.0
+
 pub const gravity = 9.81

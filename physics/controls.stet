@@ -1,0 +1,30 @@
+// What the driver does, and how hard that acts on the wheels.
+
+import ./units { Share, Torque }
+import ./wheels { Wheel }
+
+// The driver's inputs for one tick. All zeros is hands and feet off.
+pub data Controls {
+  // From full right at -1 to full left at 1.
+  steering: F64 where -1.0 <= it <= 1.0 = 0.0,
+  brake: Share = 0.0,
+  handbrake: Share = 0.0,
+}
+
+pub data ControlSetup {
+  // How far the front wheels turn at full lock, in radians.
+  steering_lock: F64 where 0.0 <= it <= 1.2,
+  // On each wheel, with the pedal down.
+  front_brake: Torque,
+  rear_brake: Torque,
+  // On each rear wheel.
+  handbrake: Torque,
+}
+
+pub fn ControlSetup.pedal_torque(self, wheel: Wheel, pedal: F64) -> F64 {
+  pedal * if wheel.is_front { @front_brake } else { @rear_brake }
+}
+
+pub fn ControlSetup.handbrake_torque(self, wheel: Wheel, lever: F64) -> F64 {
+  if wheel.is_front { 0.0 } else { lever * @handbrake }
+}

@@ -1,0 +1,50 @@
+// What the other tests drive with.
+
+import vectors { vec2 }
+import ../handling { Car, Frame }
+import ../physics/controls { Controls }
+import ../physics/ground { Ground, Surface }
+import ../physics/motion { Motion }
+import ../physics/setup { Setup }
+
+pub fn level(surface: Surface) -> Ground { Ground { surface, slope: vec2(0.0, 0.0) } }
+
+// A car at the origin, going along the x axis.
+pub fn rolling(setup: Setup, speed: F64) -> Car {
+  Car.new(setup, Motion {
+    position: vec2(0.0, 0.0),
+    heading: 0.0,
+    velocity: vec2(speed, 0.0),
+    yaw_rate: 0.0,
+  })
+}
+
+// Holds the controls for some ticks, and returns every frame.
+pub fn record(edit car: Car, controls: Controls, under: Ground, ticks: Size) -> List<Frame> {
+  var frames = List<Frame>()
+  for _ in 0..ticks { frames.push(car.tick(controls, (_, _) => under)) }
+  frames
+}
+
+// Holds the controls for some ticks, and returns the last frame.
+pub fn drive(edit car: Car, controls: Controls, under: Ground, ticks: Size) -> Frame {
+  record(edit car, controls, under, ticks)[ticks - 1]
+}
+
+// Holds the controls until the car is at rest.
+pub fn stop(edit car: Car, controls: Controls, under: Ground) -> Frame {
+  for _ in 0..6000 {
+    frame = car.tick(controls, (_, _) => under)
+    if frame.is_at_rest { return frame }
+  }
+
+  panic("the car never stopped")
+}
+
+pub fn speed(frame: Frame) -> F64 { frame.motion.velocity.length() }
+
+// The angle between where the car points and where it goes, in radians.
+pub fn drift(frame: Frame) -> F64 {
+  velocity = frame.motion.twist().velocity
+  velocity.y.atan2(velocity.x).abs()
+}

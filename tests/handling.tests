@@ -1,0 +1,137 @@
+// How a car steers and brakes, and what it asks of the game.
+
+import vectors { vec2 }
+import ../handling { BadGround }
+import ../physics/controls { Controls }
+import ../physics/ground { Ground, Surface, gravel, ice, tarmac }
+import ../physics/motion { Motion }
+import ../physics/setup { Setup, coupe }
+import ../physics/wheels { Wheel }
+import ./driving { drift, drive, level, record, rolling, speed, stop }
+
+test "a skid is as long as the textbook says, on each surface" {
+  surface = each(tarmac, gravel, ice)
+  var car = rolling(coupe(), 20.0)
+  length = stop(edit car, Controls { brake: 1.0, handbrake: 1.0 }, level(surface)).motion.position.x
+
+  // A tire with a quarter of the car on it has nine tenths of the surface's friction.
+  textbook = 20.0 * 20.0 / (2.0 * 9.81 * surface.friction * surface.sliding_share * 0.9)
+  expect 0.88 * textbook < length < 1.02 * textbook
+}
+
+test "a car braked to rest stays still, with the brake on or off" {
+  under = level(each(tarmac, gravel, ice))
+  var car = rolling(coupe(), each(8.0, -3.0))
+  rest = stop(edit car, Controls { brake: each(0.1, 1.0), steering: 0.4 }, under).motion
+  for controls in [Controls { brake: 1.0, steering: -1.0 }, Controls {}] {
+    expect record(edit car, controls, under, 120).all(frame => frame.motion == rest)
+  }
+}
+
+test "the handbrake holds a car on a hill, but not on an icy one" {
+  var car = rolling(coupe(), 0.0)
+  parked = drive(
+    edit car,
+    Controls { handbrake: 1.0 },
+    Ground { surface: tarmac, slope: vec2(0.2, 0.1) },
+    120,
+  )
+  expect parked.is_at_rest and parked.motion.position == vec2(0.0, 0.0)
+
+  sliding =
+    drive(edit car, Controls { brake: 1.0 }, Ground { surface: ice, slope: vec2(0.2, 0.1) }, 120)
+  expect sliding.motion.position.x < -0.5 and sliding.motion.position.y < -0.25
+}
+
+test "steering left turns left and loads the right, and steering right is its mirror image" {
+  var one = rolling(coupe(), 20.0), other = rolling(coupe(), 20.0)
+  left = drive(edit one, Controls { steering: 0.1 }, level(tarmac), 90)
+  right = drive(edit other, Controls { steering: -0.1 }, level(tarmac), 90)
+  expect left.motion.position.y > 3.0 and left.wheels[1].load > 2.0 * left.wheels[0].load
+  expect left.wheels[0].steer_angle > 0.06 > left.wheels[1].steer_angle > 0.058
+  expect right.motion.position == vec2(left.motion.position.x, -left.motion.position.y)
+}
+
+// The hardest that the car corners at any steering angle, in g.
+fn cornering_limit(surface: Surface) -> F64 {
+  var car = rolling(coupe(), 25.0), most = 0.0
+  for notch in 1..=30 {
+    frame = drive(edit car, Controls { steering: F64(notch) / 100.0 }, level(surface), 8)
+    most = max(most, frame.wheels.sum(wheel => wheel.force.y) / (1350.0 * 9.81))
+  }
+
+  most
+}
+
+test "a car corners hardest on tarmac, and hardly at all on ice" {
+  expect 0.9 < cornering_limit(tarmac) < 1.1
+  expect 0.45 < cornering_limit(gravel) < 0.65
+  expect 0.1 < cornering_limit(ice) < 0.15
+}
+
+test "the handbrake swings the tail out, and locked front wheels go straight on" {
+  var car = rolling(coupe(), 20.0)
+  expect drift(drive(edit car, Controls { steering: 0.2 }, level(tarmac), 60)) < 0.1
+  expect drift(drive(edit car, Controls { steering: 0.2, handbrake: 1.0 }, level(tarmac), 60)) > 0.7
+
+  car = rolling(coupe(), 20.0)
+  locked = drive(edit car, Controls { steering: 0.5, brake: 1.0 }, level(gravel), 90)
+  expect locked.wheels[0].spin == 0.0 and locked.motion.position.y.abs() < 0.3
+}
+
+test "the game is asked about each wheel's own ground, so braking half on ice pulls to the tarmac" {
+  var car = rolling(coupe(), 20.0), asked = List<Wheel>()
+  for _ in 0..20 {
+    _ = car.tick(Controls { brake: 0.5 }, (wheel, at) => {
+      asked.push(wheel)
+      level(if at.y > 0.0 { ice } else { tarmac })
+    })
+  }
+
+  expect asked.size == 80 and asked[..4] == Wheel.all
+  expect car.motion().yaw_rate < -0.05
+}
+
+test "the tick rate doesn't change the drive" {
+  rate = each(1, 30, 50, 144, 1000)
+  var usual = rolling(coupe(), 25.0)
+  var other = rolling(Setup { ..coupe(), ticks_per_second: rate }, 25.0)
+  controls = Controls { steering: 0.1, brake: 0.2 }
+  expected = drive(edit usual, controls, level(gravel), 120).motion.position
+  expect (drive(edit other, controls, level(gravel), 2 * rate).motion.position - expected).length()
+    < 0.05
+}
+
+test "a car that's knocked sideways slides to a stop" {
+  var car = rolling(coupe(), 0.0)
+  car.set_motion(Motion {
+    position: vec2(5.0, 5.0),
+    heading: 0.0,
+    velocity: vec2(0.0, 4.0),
+    yaw_rate: 0.0,
+  })
+
+  frame = stop(edit car, Controls {}, level(tarmac))
+  expect frame.motion.position.y.is_near(6.0, 0.1) and speed(frame) == 0.0
+}
+
+test "bad ground fails the tick, and changes nothing" {
+  bad = each(
+    level(Surface { ..tarmac, friction: F64.nan() }),
+    level(Surface { ..tarmac, friction: -0.1 }),
+    level(Surface { ..tarmac, sliding_share: 1.1 }),
+    level(Surface { ..tarmac, peak_slip: 0.0 }),
+    level(Surface { ..tarmac, rolling_resistance: -0.1 }),
+    Ground { surface: tarmac, slope: vec2(F64.nan(), 0.0) },
+    Ground { surface: tarmac, slope: vec2(0.0, F64.infinity()) },
+  )
+
+  var car = rolling(coupe(), 10.0), twin = rolling(coupe(), 10.0)
+  expect car.tick(Controls {}, (wheel, _) => if wheel is :rear_left {
+    bad
+  } else {
+    level(ice)
+  }) fails BadGround { wheel: :rear_left }
+
+  expect drive(edit car, Controls {}, level(ice), 1) == drive(edit twin, Controls {}, level(ice), 1)
+}
