@@ -38,8 +38,9 @@ pub data Frame {
   wheels: [WheelFrame; 4],
 }
 
-// The callback's answer for this wheel was out of range, or not a number.
-pub data BadGround { wheel: Wheel }
+// Which input was out of range, or not a number. These ranges aren't in the inputs' types, since
+// breaking one of those aborts the call, and the game can't then trust the car that it was editing.
+pub type BadInput = controls | ground(Wheel) | motion
 
 pub type Car { setup: Setup, chassis: Chassis }
 
@@ -53,9 +54,8 @@ export fn Car.new(setup: Setup, start: Motion) -> Car {
 export fn Car.motion(self) -> Motion { @chassis.motion }
 
 // Moves or knocks the body, as after a collision. The wheels keep their spin.
-export fn Car.set_motion(edit self, motion: Motion) {
-  require motion.is_valid(), "the motion is out of range"
-
+export fn Car.set_motion(edit self, motion: Motion) fails BadInput {
+  if not motion.is_valid() { fail :motion }
   @chassis.motion = motion
 }
 
@@ -65,11 +65,12 @@ const steps_per_second = 480
 // Moves the car on by one tick. It first calls `ground_at` once for each wheel, with the wheel's
 // place on the map. A tick that fails changes nothing.
 export fn Car.tick(edit self, controls: Controls, ground_at: fn(Wheel, Vector) -> Ground) -> Frame
-    fails BadGround {
+    fails BadInput {
+  if not controls.is_valid() { fail :controls }
   starts = @chassis.wheel_positions()
   grounds = each_wheel(wheel => ground_at(wheel, starts[Int(wheel)]))
   for wheel in Wheel.all {
-    if not grounds[Int(wheel)].is_valid() { fail BadGround { wheel } }
+    if not grounds[Int(wheel)].is_valid() { fail :ground(wheel) }
   }
 
   aims = each_wheel(wheel => @chassis.aim(wheel, controls.steering * @setup.controls.steering_lock))

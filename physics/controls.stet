@@ -1,14 +1,19 @@
 // What the driver does, and how hard that acts on the wheels.
 
-import ./units { Share, Torque }
+import ./units { Torque }
 import ./wheels { Wheel }
 
 // The driver's inputs for one tick. All zeros is hands and feet off.
 pub data Controls {
   // From full right at -1 to full left at 1.
-  steering: F64 where -1.0 <= it <= 1.0 = 0.0,
-  brake: Share = 0.0,
-  handbrake: Share = 0.0,
+  steering: F64 = 0.0,
+  // Each of these is from 0 to 1.
+  brake: F64 = 0.0,
+  handbrake: F64 = 0.0,
+}
+
+pub fn Controls.is_valid(self) -> Bool {
+  -1.0 <= @steering <= 1.0 and 0.0 <= @brake <= 1.0 and 0.0 <= @handbrake <= 1.0
 }
 
 pub data ControlSetup {

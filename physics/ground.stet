@@ -45,8 +45,6 @@ pub data Ground {
   slope: Vector,
 }
 
-// These ranges aren't in the types, since a callback that broke one would abort the tick and lose
-// the car. A game's ray can miss, so a tick fails instead.
 pub fn Ground.is_valid(self) -> Bool {
   0.0 <= @surface.friction <= 10.0
     and 0.0 <= @surface.sliding_share <= 1.0

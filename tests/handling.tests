@@ -1,7 +1,6 @@
 // How a car steers and brakes, and what it asks of the game.
 
 import vectors { vec2 }
-import ../handling { BadGround }
 import ../physics/controls { Controls }
 import ../physics/ground { Ground, Surface, gravel, ice, tarmac }
 import ../physics/motion { Motion }
@@ -131,7 +130,31 @@ test "bad ground fails the tick, and changes nothing" {
     bad
   } else {
     level(ice)
-  }) fails BadGround { wheel: :rear_left }
+  }) fails :ground(:rear_left)
+
+  expect drive(edit car, Controls {}, level(ice), 1) == drive(edit twin, Controls {}, level(ice), 1)
+}
+
+test "bad controls or a bad motion are refused, and change nothing" {
+  var car = rolling(coupe(), 10.0), twin = rolling(coupe(), 10.0)
+  for bad in [1.001, -1.001, F64.nan()] {
+    for controls in [
+      Controls { steering: bad },
+      Controls { brake: bad },
+      Controls { handbrake: bad },
+    ] {
+      expect car.tick(controls, (_, _) => level(ice)) fails :controls
+    }
+
+    for motion in [
+      Motion { ..car.motion(), position: vec2(0.0, bad * 1e9) },
+      Motion { ..car.motion(), heading: bad * 1e9 },
+      Motion { ..car.motion(), velocity: vec2(bad * 1000.0, 0.0) },
+      Motion { ..car.motion(), yaw_rate: bad * 100.0 },
+    ] {
+      expect car.set_motion(motion) fails :motion
+    }
+  }
 
   expect drive(edit car, Controls {}, level(ice), 1) == drive(edit twin, Controls {}, level(ice), 1)
 }
