@@ -10,7 +10,7 @@ import ./driving { drift, drive, level, record, rolling, speed, stop }
 
 test "a skid is as long as the textbook says, on each surface" {
   surface = each(tarmac, gravel, ice)
-  var car = rolling(coupe(), 20.0)
+  var car = rolling(coupe, 20.0)
   length = stop(edit car, Controls { brake: 1.0, handbrake: 1.0 }, level(surface)).motion.position.x
 
   // A tire with a quarter of the car on it has nine tenths of the surface's friction.
@@ -20,7 +20,7 @@ test "a skid is as long as the textbook says, on each surface" {
 
 test "a car braked to rest stays still, with the brake on or off" {
   under = level(each(tarmac, gravel, ice))
-  var car = rolling(coupe(), each(8.0, -3.0))
+  var car = rolling(coupe, each(8.0, -3.0))
   rest = stop(edit car, Controls { brake: each(0.1, 1.0), steering: 0.4 }, under).motion
   for controls in [Controls { brake: 1.0, steering: -1.0 }, Controls {}] {
     expect record(edit car, controls, under, 120).all(frame => frame.motion == rest)
@@ -28,7 +28,7 @@ test "a car braked to rest stays still, with the brake on or off" {
 }
 
 test "the handbrake holds a car on a hill, but not on an icy one" {
-  var car = rolling(coupe(), 0.0)
+  var car = rolling(coupe, 0.0)
   parked = drive(
     edit car,
     Controls { handbrake: 1.0 },
@@ -43,7 +43,7 @@ test "the handbrake holds a car on a hill, but not on an icy one" {
 }
 
 test "steering left turns left and loads the right, and steering right is its mirror image" {
-  var one = rolling(coupe(), 20.0), other = rolling(coupe(), 20.0)
+  var one = rolling(coupe, 20.0), other = rolling(coupe, 20.0)
   left = drive(edit one, Controls { steering: 0.1 }, level(tarmac), 90)
   right = drive(edit other, Controls { steering: -0.1 }, level(tarmac), 90)
   expect left.motion.position.y > 3.0 and left.wheels[1].load > 2.0 * left.wheels[0].load
@@ -53,7 +53,7 @@ test "steering left turns left and loads the right, and steering right is its mi
 
 // The hardest that the car corners at any steering angle, in g.
 fn cornering_limit(surface: Surface) -> F64 {
-  var car = rolling(coupe(), 25.0), most = 0.0
+  var car = rolling(coupe, 25.0), most = 0.0
   for notch in 1..=30 {
     frame = drive(edit car, Controls { steering: F64(notch) / 100.0 }, level(surface), 8)
     most = max(most, frame.wheels.sum(wheel => wheel.force.y) / (1350.0 * 9.81))
@@ -69,17 +69,17 @@ test "a car corners hardest on tarmac, and hardly at all on ice" {
 }
 
 test "the handbrake swings the tail out, and locked front wheels go straight on" {
-  var car = rolling(coupe(), 20.0)
+  var car = rolling(coupe, 20.0)
   expect drift(drive(edit car, Controls { steering: 0.2 }, level(tarmac), 60)) < 0.1
   expect drift(drive(edit car, Controls { steering: 0.2, handbrake: 1.0 }, level(tarmac), 60)) > 0.7
 
-  car = rolling(coupe(), 20.0)
+  car = rolling(coupe, 20.0)
   locked = drive(edit car, Controls { steering: 0.5, brake: 1.0 }, level(gravel), 90)
   expect locked.wheels[0].spin == 0.0 and locked.motion.position.y.abs() < 0.3
 }
 
 test "the game is asked about each wheel's own ground, so braking half on ice pulls to the tarmac" {
-  var car = rolling(coupe(), 20.0), asked = List<Wheel>()
+  var car = rolling(coupe, 20.0), asked = List<Wheel>()
   for _ in 0..20 {
     _ = car.tick(Controls { brake: 0.5 }, (wheel, at) => {
       asked.push(wheel)
@@ -93,8 +93,8 @@ test "the game is asked about each wheel's own ground, so braking half on ice pu
 
 test "the tick rate doesn't change the drive" {
   rate = each(1, 30, 50, 144, 1000)
-  var usual = rolling(coupe(), 25.0)
-  var other = rolling(Setup { ..coupe(), ticks_per_second: rate }, 25.0)
+  var usual = rolling(coupe, 25.0)
+  var other = rolling(Setup { ..coupe, ticks_per_second: rate }, 25.0)
   controls = Controls { steering: 0.1, brake: 0.2 }
   expected = drive(edit usual, controls, level(gravel), 120).motion.position
   expect (drive(edit other, controls, level(gravel), 2 * rate).motion.position - expected).length()
@@ -102,7 +102,7 @@ test "the tick rate doesn't change the drive" {
 }
 
 test "a car that's knocked sideways slides to a stop" {
-  var car = rolling(coupe(), 0.0)
+  var car = rolling(coupe, 0.0)
   car.set_motion(Motion {
     position: vec2(5.0, 5.0),
     heading: 0.0,
@@ -125,7 +125,7 @@ test "bad ground fails the tick, and changes nothing" {
     Ground { surface: tarmac, slope: vec2(0.0, F64.infinity()) },
   )
 
-  var car = rolling(coupe(), 10.0), twin = rolling(coupe(), 10.0)
+  var car = rolling(coupe, 10.0), twin = rolling(coupe, 10.0)
   expect car.tick(Controls {}, (wheel, _) => if wheel is :rear_left {
     bad
   } else {
@@ -136,7 +136,7 @@ test "bad ground fails the tick, and changes nothing" {
 }
 
 test "bad controls or a bad motion are refused, and change nothing" {
-  var car = rolling(coupe(), 10.0), twin = rolling(coupe(), 10.0)
+  var car = rolling(coupe, 10.0), twin = rolling(coupe, 10.0)
   for bad in [1.001, -1.001, F64.nan()] {
     for controls in [
       Controls { steering: bad },

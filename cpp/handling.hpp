@@ -1,0 +1,95 @@
+// A C++20 face for the generated handling.h, which documents every field. It frees cars, takes a
+// lambda for the ground, and throws handling::Error where the C interface gives a status.
+#pragma once
+
+#include <exception>
+#include <limits>
+#include <memory>
+#include <stdexcept>
+#include <string>
+
+// Otherwise the C types are hidden, and gcc warns about each class that holds one.
+#ifndef STET_HIDES_NOTHING
+#define STET_HIDES_NOTHING
+#endif
+#include "handling.h"
+
+namespace handling {
+
+using Controls = handling_Controls;
+using Frame = handling_Frame;
+using Ground = handling_Ground;
+using Motion = handling_Motion;
+using Setup = handling_Setup;
+using Surface = handling_Surface;
+using Vector = handling_Vec2F64;
+using Wheel = handling_Wheel;
+
+struct Error : std::runtime_error {
+  using std::runtime_error::runtime_error;
+};
+
+// A car can be moved, but not copied. Different cars can be used on different threads at once.
+class Car {
+ public:
+  // The car keeps its own copy of the setup.
+  explicit Car(const Setup &setup, const Motion &start = {}) {
+    auto made = std::make_unique<handling_Car>();
+    if (handling_try_Car_new(nullptr, &setup, &start, made.get()) != handling_RETURNED) {
+      throw Error(handling_stopped());
+    }
+    car_.reset(made.release());
+  }
+
+  Motion motion() const { return handling_Car_motion(car_.get()); }
+
+  void set_motion(const Motion &motion) {
+    auto result = handling_Car_set_motion(car_.get(), &motion);
+    if (result.kind == handling_NothingOrBadInput_failed) throw error(result.failed);
+  }
+
+  // `ground_at(Wheel, Vector)` returns the Ground there, and mustn't use this car. If it throws, or
+  // an input is out of range, the car is left as it was.
+  template <class GroundAt>
+  Frame tick(const Controls &controls, GroundAt &&ground_at) {
+    struct Call {
+      GroundAt &ground_at;
+      std::exception_ptr thrown;
+    } call{ground_at, nullptr};
+
+    // An exception that passed through the library would lose the car. So it's held here, and an
+    // impossible answer makes the tick fail cleanly.
+    auto ask = [](void *context, Wheel wheel, const Vector *at) noexcept -> Ground {
+      auto &call = *static_cast<Call *>(context);
+      try {
+        if (!call.thrown) return call.ground_at(wheel, *at);
+      } catch (...) {
+        call.thrown = std::current_exception();
+      }
+      return {.surface = {}, .slope = {std::numeric_limits<double>::quiet_NaN(), 0}};
+    };
+
+    auto result = handling_Car_tick(car_.get(), &controls, ask, &call);
+    if (call.thrown) std::rethrow_exception(call.thrown);
+    if (result.kind == handling_FrameOrBadInput_failed) throw error(result.failed);
+    return result.ok;
+  }
+
+ private:
+  static Error error(const handling_BadInput &bad) {
+    if (bad.kind == handling_BadInput_controls) return Error("the controls are out of range");
+    if (bad.kind == handling_BadInput_motion) return Error("the motion is out of range");
+    return Error("the ground under wheel " + std::to_string(bad.ground) + " is out of range");
+  }
+
+  struct Drop {
+    void operator()(handling_Car *car) const {
+      handling_drop_Car(car);
+      delete car;
+    }
+  };
+
+  std::unique_ptr<handling_Car, Drop> car_;
+};
+
+}  // namespace handling
