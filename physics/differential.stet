@@ -1,0 +1,49 @@
+// Shares the gearbox's torque among the wheels.
+
+import ./units { Share, Torque }
+import ./wheels { Wheel, total }
+
+// A lock is the most torque that a differential moves from its faster side to its slower one. Zero
+// is an open differential.
+pub data DifferentialSetup {
+  // 1 is front-wheel drive, 0 is rear-wheel drive, and anything between drives all four.
+  front_share: Share,
+  front_lock: Torque,
+  rear_lock: Torque,
+  center_lock: Torque,
+}
+
+// Returns a wheel's share of the torque, before the locks move any.
+pub fn DifferentialSetup.share(self, wheel: Wheel) -> F64 {
+  (if wheel.is_front { @front_share } else { 1.0 - @front_share }) / 2.0
+}
+
+// Returns the spin that the gearbox sees.
+pub fn DifferentialSetup.input_spin(self, spins: [F64; 4]) -> F64 {
+  total(wheel => @share(wheel) * spins[Int(wheel)])
+}
+
+// Returns each wheel's torque. `stiffness` is the torque that changes a wheel's spin by 1 rad/s in
+// one step. A lock moves no more than would even out its two sides, so it can't make them shake.
+pub fn DifferentialSetup.split(self, torque: F64, spins: [F64; 4], stiffness: F64) -> [F64; 4] {
+  require torque.abs() <= 1e8, 0.0 <= stiffness <= 1e9
+  require spins[0].abs() <= 1e15,
+    spins[1].abs() <= 1e15,
+    spins[2].abs() <= 1e15,
+    spins[3].abs() <= 1e15
+
+  // **Nothing from nowhere.**
+  claim (result[0] + result[1] + result[2] + result[3] - torque).abs() <= 1e-6
+
+  front_lead = ((spins[0] + spins[1]) - (spins[2] + spins[3])) / 2.0
+  front = torque * @front_share - (front_lead * stiffness).clamp(-@center_lock, @center_lock)
+  rear = torque - front
+  front_moved = ((spins[0] - spins[1]) / 2.0 * stiffness).clamp(-@front_lock, @front_lock)
+  rear_moved = ((spins[2] - spins[3]) / 2.0 * stiffness).clamp(-@rear_lock, @rear_lock)
+  [
+    front / 2.0 - front_moved,
+    front / 2.0 + front_moved,
+    rear / 2.0 - rear_moved,
+    rear / 2.0 + rear_moved,
+  ]
+}
