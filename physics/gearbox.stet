@@ -1,6 +1,6 @@
 // Which gear the car is in, and when that may change. Only this module can change it.
 
-import math { tau }
+import ./units { rpm_per_spin }
 
 // Turns of the input for one of the output.
 pub type Ratio = F64 where 0.1 <= it <= 20.0
@@ -29,8 +29,6 @@ pub fn GearboxSetup.ratio(self, gear: Int) -> F64 {
   if gear == neutral_gear { return 0.0 }
   @final_drive * if gear == reverse_gear { -@reverse_ratio } else { @ratios[gear - 1] }
 }
-
-pub const rpm_per_spin = 60.0 / tau
 
 // Returns the engine speed that a gear gives, for wheels that spin at so many rad/s.
 pub fn GearboxSetup.rpm(self, gear: Int, spin: F64) -> F64 {

@@ -1,5 +1,6 @@
 // What every part of the car measures in. Units are SI, except that engine speeds are in rpm.
 
+import math { tau }
 import vectors { Vec2 }
 
 // On the map, y is a quarter turn anticlockwise from x. On a car or a wheel, x is forward and y is
@@ -13,3 +14,6 @@ pub type Share = F64 where 0.0 <= it <= 1.0
 pub type Torque = F64 where 0.0 <= it <= 100_000.0
 
 pub const gravity = 9.81
+
+// Spin is in rad/s.
+pub const rpm_per_spin = 60.0 / tau
