@@ -2,10 +2,13 @@
 // with the driver's controls and a callback that describes the ground.
 
 import ./physics/chassis { Chassis, WheelInput }
-import ./physics/controls { Controls }
+import ./physics/controls { ControlSetup, Controls }
+import ./physics/differential { DifferentialSetup }
+import ./physics/drivetrain { Drivetrain }
+import ./physics/gearbox { Pace, ShiftResult }
 import ./physics/ground { Ground }
 import ./physics/motion { Motion }
-import ./physics/setup { Setup }
+import ./physics/setup { Setup, TickRate }
 import ./physics/units { Vector }
 import ./physics/wheels { Wheel, each_wheel }
 
@@ -34,6 +37,11 @@ pub data Frame {
   motion: Motion,
   // Whether the body and all four wheels are exactly still.
   is_at_rest: Bool,
+  engine_rpm: F64,
+  // -1 is reverse, and 0 is neutral.
+  gear: Int,
+  // What came of this tick's shift, if there was one.
+  shift: ShiftResult,
   // Front left, front right, rear left, rear right.
   wheels: [WheelFrame; 4],
 }
@@ -42,13 +50,33 @@ pub data Frame {
 // breaking one of those aborts the call, and the game can't then trust the car that it was editing.
 pub type BadInput = controls | ground(Wheel) | motion
 
-pub type Car { setup: Setup, chassis: Chassis }
+pub type Car {
+  ticks_per_second: TickRate,
+  linkage: ControlSetup,
+  chassis: Chassis,
+  drivetrain: Drivetrain,
+}
 
-// Makes a car. If it starts out moving, its wheels are rolling.
+// Makes a car. If it starts out moving, its wheels are rolling, in the lowest gear that's safe.
 export fn Car.new(setup: Setup, start: Motion) -> Car {
   require start.is_valid(), "the motion is out of range"
 
-  Car { setup, chassis: Chassis.new(setup.body, setup.wheels, start) }
+  frame = Chassis.new(setup.body, setup.wheels, start)
+  drive =
+    Drivetrain.new(setup.engine, setup.gearbox, setup.differential, pace(frame, setup.differential))
+  Car {
+    ticks_per_second: setup.ticks_per_second,
+    linkage: setup.controls,
+    chassis: frame,
+    drivetrain: drive,
+  }
+}
+
+fn pace(rolling: Chassis, split: DifferentialSetup) -> Pace {
+  Pace {
+    driven: split.input_spin(rolling.spins()),
+    road: rolling.motion.velocity.length() / rolling.wheels.radius,
+  }
 }
 
 export fn Car.motion(self) -> Motion { @chassis.motion }
@@ -73,26 +101,32 @@ export fn Car.tick(edit self, controls: Controls, ground_at: fn(Wheel, Vector) -
     if not grounds[Int(wheel)].is_valid() { fail :ground(wheel) }
   }
 
-  aims = each_wheel(wheel => @chassis.aim(wheel, controls.steering * @setup.controls.steering_lock))
-  steps = steps_per_second.ceil_div(@setup.ticks_per_second)
-  seconds = 1.0 / F64(steps * @setup.ticks_per_second)
+  shift = @drivetrain.shift(controls.shift, pace(@chassis, @drivetrain.differential))
+  aims = each_wheel(wheel => @chassis.aim(wheel, controls.steering * @linkage.steering_lock))
+  steps = steps_per_second.ceil_div(@ticks_per_second)
+  seconds = 1.0 / F64(steps * @ticks_per_second)
   for _ in 0..steps { @step(controls, aims, grounds, seconds) }
 
-  @frame(aims, grounds)
+  @frame(aims, grounds, shift)
 }
 
 fn Car.step(edit self, controls: Controls, aims: [Vector; 4], grounds: [Ground; 4], seconds: F64) {
+  spins = @chassis.spins()
+  drive = @drivetrain.step(controls.throttle, spins, seconds)
+  torques = @drivetrain.differential.split(drive.torque, spins, @chassis.wheels.inertia / seconds)
   inputs = each_wheel(wheel => WheelInput {
     aim: aims[Int(wheel)],
     ground: grounds[Int(wheel)],
-    brake: @setup.controls.pedal_torque(wheel, controls.brake)
-      + @setup.controls.handbrake_torque(wheel, controls.handbrake),
+    drive: torques[Int(wheel)],
+    brake: @linkage.pedal_torque(wheel, controls.brake)
+      + @linkage.handbrake_torque(wheel, controls.handbrake),
+    drive_share: @drivetrain.differential.share(wheel),
   })
 
-  @chassis.step(inputs, seconds)
+  @chassis.step(inputs, drive.inertia, seconds)
 }
 
-fn Car.frame(self, aims: [Vector; 4], grounds: [Ground; 4]) -> Frame {
+fn Car.frame(self, aims: [Vector; 4], grounds: [Ground; 4], shift: ShiftResult) -> Frame {
   positions = @chassis.wheel_positions()
   wheel_frames = each_wheel(wheel => {
     at = Int(wheel)
@@ -109,5 +143,12 @@ fn Car.frame(self, aims: [Vector; 4], grounds: [Ground; 4]) -> Frame {
     }
   })
 
-  Frame { motion: @chassis.motion, is_at_rest: @chassis.is_at_rest(), wheels: wheel_frames }
+  Frame {
+    motion: @chassis.motion,
+    is_at_rest: @chassis.is_at_rest(),
+    engine_rpm: @drivetrain.engine.rpm,
+    gear: @drivetrain.gearbox.gear,
+    shift,
+    wheels: wheel_frames,
+  }
 }

@@ -4,7 +4,7 @@ import vectors { vec2 }
 import ./body { BodySetup }
 import ./ground { Ground }
 import ./motion { Motion, Twist, seen_from }
-import ./solver { Corner }
+import ./solver { Corner, Flywheel }
 import ./tire { Force, Patch, Rotor }
 import ./units { Vector, gravity }
 import ./wheels { Wheel, each_wheel, total }
@@ -36,8 +36,11 @@ pub data WheelInput {
   // Where it points, as a unit vector in the body's frame.
   aim: Vector,
   ground: Ground,
-  // The brake's torque, in N m.
+  // Torques, in N m.
+  drive: F64,
   brake: F64,
+  // Its share of the differential's input.
+  drive_share: F64,
 }
 
 pub data Chassis {
@@ -75,6 +78,8 @@ pub fn Chassis.aim(self, wheel: Wheel, angle: F64) -> Vector {
   direction / direction.length()
 }
 
+pub fn Chassis.spins(self) -> [F64; 4] { each_wheel(wheel => @tires[Int(wheel)].spin) }
+
 pub fn Chassis.is_at_rest(self) -> Bool {
   @motion.is_still() and @tires.all(each => each.spin == 0.0)
 }
@@ -82,7 +87,8 @@ pub fn Chassis.is_at_rest(self) -> Bool {
 // How long the springs take to pass on about two thirds of a change in load, in seconds.
 const spring_time = 0.08
 
-pub fn Chassis.step(edit self, inputs: [WheelInput; 4], seconds: F64) {
+// `engine_inertia` is as the differential feels it, through the gears.
+pub fn Chassis.step(edit self, inputs: [WheelInput; 4], engine_inertia: F64, seconds: F64) {
   slope = vec2(
     total(wheel => inputs[Int(wheel)].ground.slope.x),
     total(wheel => inputs[Int(wheel)].ground.slope.y),
@@ -96,11 +102,17 @@ pub fn Chassis.step(edit self, inputs: [WheelInput; 4], seconds: F64) {
   })
 
   // A car with nothing to move it costs next to nothing, and no rounding can make it creep.
-  is_parked = @is_at_rest() and inputs.all(input => input.ground.is_level())
+  is_parked = @is_at_rest() and inputs.all(input => input.drive == 0.0 and input.ground.is_level())
   var solution = solver.unloaded(corners, twist)
   if not is_parked {
     pull = seen_from(@motion.facing(), -slope * pressing)
-    solution = solver.solve(@body, corners, @coast(twist, pull, seconds), seconds)
+    shaft_spin = total(wheel => inputs[Int(wheel)].drive_share * @tires[Int(wheel)].spin)
+    flywheel = Flywheel {
+      mass: engine_inertia / (@wheels.radius * @wheels.radius),
+      speed: shaft_spin * @wheels.radius,
+    }
+
+    solution = solver.solve(@body, corners, flywheel, @coast(twist, pull, seconds), seconds)
     solution.finish_stopping()
     @motion.advance(solution.twist, seconds)
   }
@@ -142,7 +154,7 @@ fn Chassis.corner(
   hub_velocity = seen_from(input.aim, twist.velocity_at(offset))
   tread_speed = @tires[Int(wheel)].spin * radius
   rotor = Rotor {
-    free_speed: tread_speed,
+    free_speed: tread_speed + seconds * radius * input.drive / @wheels.inertia,
     give: seconds * radius * radius / @wheels.inertia,
     brake: input.brake / radius + surface.rolling_resistance * load,
   }
@@ -152,5 +164,6 @@ fn Chassis.corner(
     aim: input.aim,
     patch: Patch.new(surface, peak_grip, hub_velocity, tread_speed),
     rotor,
+    drive_share: input.drive_share,
   }
 }

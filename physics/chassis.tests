@@ -25,8 +25,15 @@ fn at_speed(speed: F64) -> Chassis {
 
 fn Chassis.run(edit self, seconds: Int, angle: F64 = 0.0, brake: F64 = 0.0, climb: F64 = 0.0) {
   under = Ground { surface: tarmac, slope: vec2(climb, 0.0) }
-  inputs = each_wheel(wheel => WheelInput { aim: @aim(wheel, angle), ground: under, brake })
-  for _ in 0..seconds * 500 { @step(inputs, 0.002) }
+  inputs = each_wheel(wheel => WheelInput {
+    aim: @aim(wheel, angle),
+    ground: under,
+    drive: 0.0,
+    brake,
+    drive_share: 0.25,
+  })
+
+  for _ in 0..seconds * 500 { @step(inputs, 0.0, 0.002) }
 }
 
 // The wheels' inertia adds 4 * 0.9 / 0.3^2 kg to what has to be slowed.

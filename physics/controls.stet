@@ -1,5 +1,6 @@
 // What the driver does, and how hard that acts on the wheels.
 
+import ./gearbox { Shift }
 import ./units { Torque }
 import ./wheels { Wheel }
 
@@ -8,12 +9,18 @@ pub data Controls {
   // From full right at -1 to full left at 1.
   steering: F64 = 0.0,
   // Each of these is from 0 to 1.
+  throttle: F64 = 0.0,
   brake: F64 = 0.0,
   handbrake: F64 = 0.0,
+  // Ask for one tick. Holding `up` or `down` shifts again each time the wait is over.
+  shift: Shift = :stay,
 }
 
 pub fn Controls.is_valid(self) -> Bool {
-  -1.0 <= @steering <= 1.0 and 0.0 <= @brake <= 1.0 and 0.0 <= @handbrake <= 1.0
+  -1.0 <= @steering <= 1.0
+    and 0.0 <= @throttle <= 1.0
+    and 0.0 <= @brake <= 1.0
+    and 0.0 <= @handbrake <= 1.0
 }
 
 pub data ControlSetup {

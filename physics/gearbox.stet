@@ -18,6 +18,8 @@ pub data GearboxSetup {
   final_drive: Ratio,
   // How many whole ticks have to pass between one that shifts and the next.
   wait_ticks: Ticks,
+  // For how many ticks a shift cuts the drive, counting the one that it's made in.
+  clutch_ticks: Ticks,
 } where not ratios.is_empty() and every i in 1..ratios.size { ratios[i] < ratios[i - 1] }
 
 pub fn GearboxSetup.has(self, gear: Int) -> Bool { reverse_gear <= gear <= @ratios.size }

@@ -4,6 +4,7 @@ const three_speed = GearboxSetup {
   reverse_ratio: 2.5,
   final_drive: 4.0,
   wait_ticks: 0,
+  clutch_ticks: 0,
 }
 
 const limit = 7000.0

@@ -8,7 +8,12 @@ import ./units { Vector }
 import ./wheels { Wheel, each_wheel, total }
 
 // One wheel at the start of a step. `offset` and `aim` are in the body's frame.
-pub data Corner { offset: Vector, aim: Vector, patch: Patch, rotor: Rotor }
+pub data Corner { offset: Vector, aim: Vector, patch: Patch, rotor: Rotor, drive_share: F64 }
+
+// The engine's inertia as the treads feel it, in kg, and the mean tread speed that it's keeping up
+// with. What it takes to speed it up comes off every driven wheel's force, so one wheel that spins
+// on ice starves the others. Its mass is zero while the clutch is open.
+pub data Flywheel { mass: F64, speed: F64 }
 
 pub data Solution {
   outcomes: [Outcome; 4],
@@ -18,15 +23,20 @@ pub data Solution {
   twist: Twist,
 }
 
-// At speed, two passes would do. The rest are for a car that's nearly stopped, whose tires are
-// rigid.
+// A car that's nearly stopped needs the most, since its tires are rigid.
 const passes = 8
 
 // `free` is how the body would move after the step if it had no tires.
 //
 // In each pass, every tire corrects its force as if it alone had a quarter of the body to move. So
 // they can't overshoot together, which would add energy, and neither side of the car goes first.
-pub fn solve(body: BodySetup, corners: [Corner; 4], free: Twist, seconds: F64) -> Solution {
+pub fn solve(
+  body: BodySetup,
+  corners: [Corner; 4],
+  flywheel: Flywheel,
+  free: Twist,
+  seconds: F64,
+) -> Solution {
   give = seconds / body.mass
   yaw_give = give / (body.gyration_radius * body.gyration_radius)
   hub_gives = each_wheel(wheel => {
@@ -34,13 +44,21 @@ pub fn solve(body: BodySetup, corners: [Corner; 4], free: Twist, seconds: F64) -
     vec2(give + yaw_give * arm.y * arm.y, give + yaw_give * arm.x * arm.x) * 4.0
   })
 
-  var solution = unloaded(corners, free)
+  // The treads are taken to be free of the ground, so the flywheel's force can't overshoot either.
+  shaft_give = total(wheel => {
+    corner = corners[Int(wheel)]
+    corner.drive_share * corner.drive_share * corner.rotor.give
+  })
+
+  var solution = unloaded(corners, free), flywheel_force = 0.0
   for _ in 0..passes {
     outcomes = each_wheel(wheel => {
       (corner, hub_give) = (corners[Int(wheel)], hub_gives[Int(wheel)])
       hub_velocity = seen_from(corner.aim, solution.twist.velocity_at(corner.offset))
       own_part = solution.outcomes[Int(wheel)].force.vector() * hub_give
-      corner.patch.solve(corner.rotor, hub_velocity - own_part, hub_give)
+      lost_speed = flywheel_force * corner.drive_share * corner.rotor.give
+      rotor = Rotor { ..corner.rotor, free_speed: corner.rotor.free_speed - lost_speed }
+      corner.patch.solve(rotor, hub_velocity - own_part, hub_give)
     })
 
     forces =
@@ -49,6 +67,10 @@ pub fn solve(body: BodySetup, corners: [Corner; 4], free: Twist, seconds: F64) -
     moment = total(wheel => corners[Int(wheel)].offset.cross(forces[Int(wheel)]))
     twist = free + Twist { velocity: push * give, yaw_rate: moment * yaw_give }
     solution = Solution { outcomes, push, twist }
+
+    shaft_speed = total(wheel => corners[Int(wheel)].drive_share * outcomes[Int(wheel)].tread_speed)
+    needed = flywheel.mass * (shaft_speed - flywheel.speed) / seconds
+    flywheel_force += (needed - flywheel_force) / (1.0 + flywheel.mass * shaft_give / seconds)
   }
 
   solution

@@ -21,9 +21,10 @@ fn step(twist: Twist, tread_speed: F64, brake: F64) -> Solution {
     aim: vec2(1.0, 0.0),
     patch: Patch.new(tarmac, 2500.0, twist.velocity_at(shell.offset(wheel)), tread_speed),
     rotor: Rotor { free_speed: tread_speed, give: seconds / wheel_mass, brake },
+    drive_share: 0.25,
   })
 
-  var solution = solve(shell, corners, twist, seconds)
+  var solution = solve(shell, corners, Flywheel { mass: 0.0, speed: 0.0 }, twist, seconds)
   solution.finish_stopping()
   solution
 }
@@ -57,4 +58,24 @@ test "tires and brakes never add energy" (x: Amount, y: Amount, yaw: Amount, tre
   after = step(twist, tread * scale, brake)
   energy_after = energy(after.twist, after.outcomes.map(outcome => outcome.tread_speed))
   expect energy_after <= energy(twist, [tread * scale; 4]) * (1.0 + 1e-12)
+}
+
+test "what the flywheel takes comes off both driven wheels, even if only one is speeding it up" {
+  give = seconds / wheel_mass
+  corners = each_wheel(wheel => Corner {
+    offset: shell.offset(wheel),
+    aim: vec2(1.0, 0.0),
+    patch: Patch { grip: 0.0, slip: 0.0, slip_speed_at_grip: 0.0 },
+    rotor: Rotor {
+      free_speed: if wheel.is_front { 0.0 } else { 1000.0 * give },
+      give,
+      brake: if wheel is :rear_left { 9000.0 } else { 0.0 },
+    },
+    drive_share: if wheel.is_front { 0.0 } else { 0.5 },
+  })
+
+  // The free wheel turns the flywheel at half its own speed, so it feels a quarter of that mass.
+  solution =
+    solve(shell, corners, Flywheel { mass: 200.0, speed: 0.0 }, moving(0.0, 0.0, 0.0), seconds)
+  expect (solution.outcomes[3].tread_speed / seconds).is_near(1000.0 / (wheel_mass + 50.0), 1.0)
 }

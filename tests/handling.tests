@@ -51,11 +51,13 @@ test "steering left turns left and loads the right, and steering right is its mi
   expect right.motion.position == vec2(left.motion.position.x, -left.motion.position.y)
 }
 
-// The hardest that the car corners at any steering angle, in g.
+// The hardest that the car corners at any steering angle, in g. It's in neutral, since on ice the
+// engine's braking would take up the rear tires' grip.
 fn cornering_limit(surface: Surface) -> F64 {
   var car = rolling(coupe, 25.0), most = 0.0
   for notch in 1..=30 {
-    frame = drive(edit car, Controls { steering: F64(notch) / 100.0 }, level(surface), 8)
+    frame =
+      drive(edit car, Controls { steering: F64(notch) / 100.0, shift: :into(0) }, level(surface), 8)
     most = max(most, frame.wheels.sum(wheel => wheel.force.y) / (1350.0 * 9.81))
   }
 
@@ -140,6 +142,7 @@ test "bad controls or a bad motion are refused, and change nothing" {
   for bad in [1.001, -1.001, F64.nan()] {
     for controls in [
       Controls { steering: bad },
+      Controls { throttle: bad },
       Controls { brake: bad },
       Controls { handbrake: bad },
     ] {

@@ -1,0 +1,55 @@
+// The engine, the gearbox and the differential, joined together.
+
+import ./differential { DifferentialSetup }
+import ./engine { Clutch, Drive, Engine, EngineSetup }
+import ./gearbox { Gearbox, GearboxSetup, Pace, Shift, ShiftResult, Ticks, neutral_gear }
+
+pub data Drivetrain {
+  engine: Engine,
+  gearbox: Gearbox,
+  differential: DifferentialSetup,
+  // For how many ticks the clutch stays open, counting this one.
+  clutch_left: Ticks,
+}
+
+pub fn Drivetrain.new(
+  motor: EngineSetup,
+  gears: GearboxSetup,
+  split: DifferentialSetup,
+  pace: Pace,
+) -> Drivetrain {
+  box = Gearbox.new(gears, pace, motor.redline_rpm)
+  rpm = max(gears.rpm(box.gear, pace.driven), motor.idle_rpm)
+  Drivetrain {
+    engine: Engine { setup: motor, rpm },
+    gearbox: box,
+    differential: split,
+    clutch_left: 0,
+  }
+}
+
+// Call this once at the start of every tick.
+pub fn Drivetrain.shift(edit self, shift: Shift, pace: Pace) -> ShiftResult {
+  outcome = @gearbox.tick(shift, pace, @engine.setup.redline_rpm)
+  @clutch_left = if outcome is :shifted {
+    @gearbox.setup.clutch_ticks
+  } else {
+    max(@clutch_left - 1, 0)
+  }
+
+  outcome
+}
+
+// Runs the engine for one step, and returns what reaches the differential.
+pub fn Drivetrain.step(edit self, throttle: F64, spins: [F64; 4], seconds: F64) -> Drive {
+  drive = @engine.step(throttle, @clutch(spins), seconds)
+  ratio = @gearbox.setup.ratio(@gearbox.gear)
+  Drive { torque: drive.torque * ratio, inertia: drive.inertia * ratio * ratio }
+}
+
+fn Drivetrain.clutch(self, spins: [F64; 4]) -> Clutch {
+  if @gearbox.gear == neutral_gear { return :neutral }
+  rpm = @gearbox.setup.rpm(@gearbox.gear, @differential.input_spin(spins))
+  if @clutch_left > 0 { return :shifting(rpm) }
+  if @gearbox.gear > 1 { :higher_gear(rpm) } else { :starting_gear(rpm) }
+}
