@@ -1,6 +1,7 @@
 // Drives a car for a game. The game makes a Car from a Setup, and calls `tick` at a steady rate
 // with the driver's controls and a callback that describes the ground.
 
+import ./physics/assists
 import ./physics/chassis { Chassis, WheelInput }
 import ./physics/controls { ControlSetup, Controls }
 import ./physics/differential { DifferentialSetup }
@@ -101,7 +102,7 @@ export fn Car.tick(edit self, controls: Controls, ground_at: fn(Wheel, Vector) -
     if not grounds[Int(wheel)].is_valid() { fail :ground(wheel) }
   }
 
-  shift = @drivetrain.shift(controls.shift, pace(@chassis, @drivetrain.differential))
+  shift = @drivetrain.shift(controls, pace(@chassis, @drivetrain.differential))
   aims = each_wheel(wheel => @chassis.aim(wheel, controls.steering * @linkage.steering_lock))
   steps = steps_per_second.ceil_div(@ticks_per_second)
   seconds = 1.0 / F64(steps * @ticks_per_second)
@@ -111,16 +112,30 @@ export fn Car.tick(edit self, controls: Controls, ground_at: fn(Wheel, Vector) -
 }
 
 fn Car.step(edit self, controls: Controls, aims: [Vector; 4], grounds: [Ground; 4], seconds: F64) {
-  spins = @chassis.spins()
-  drive = @drivetrain.step(controls.throttle, spins, seconds)
-  torques = @drivetrain.differential.split(drive.torque, spins, @chassis.wheels.inertia / seconds)
-  inputs = each_wheel(wheel => WheelInput {
-    aim: aims[Int(wheel)],
-    ground: grounds[Int(wheel)],
-    drive: torques[Int(wheel)],
-    brake: @linkage.pedal_torque(wheel, controls.brake)
-      + @linkage.handbrake_torque(wheel, controls.handbrake),
-    drive_share: @drivetrain.differential.share(wheel),
+  (spins, inertia) = (@chassis.spins(), @chassis.wheels.inertia)
+  readings = assists.read_wheels(@chassis, aims, grounds)
+  shares = each_wheel(wheel => @drivetrain.differential.share(wheel))
+
+  var drive = @drivetrain.step(controls.throttle, spins, seconds)
+  if controls.aids.traction {
+    drive.torque = assists.limit_drive(drive, readings, shares, inertia, seconds)
+  }
+
+  torques = @drivetrain.differential.split(drive.torque, spins, inertia / seconds)
+  inputs = each_wheel(wheel => {
+    at = Int(wheel)
+    var brake = @linkage.pedal_torque(wheel, controls.brake)
+    if controls.aids.anti_lock {
+      brake = assists.anti_lock(wheel, readings[at], brake, inertia / seconds)
+    }
+
+    WheelInput {
+      aim: aims[at],
+      ground: grounds[at],
+      drive: torques[at],
+      brake: brake + @linkage.handbrake_torque(wheel, controls.handbrake),
+      drive_share: shares[at],
+    }
   })
 
   @chassis.step(inputs, drive.inertia, seconds)

@@ -4,7 +4,17 @@ import ./gearbox { Shift }
 import ./units { Torque }
 import ./wheels { Wheel }
 
-// The driver's inputs for one tick. All zeros is hands and feet off.
+// The help that the driver gets. It can change from one tick to the next.
+pub data Aids {
+  // Chooses among the forward gears, in ticks when the driver asks for no shift.
+  automatic: Bool = false,
+  // Eases the brake pedal on a wheel that would lock. It leaves the handbrake alone.
+  anti_lock: Bool = false,
+  // Eases the engine's pull, or its braking, when a driven wheel would slide.
+  traction: Bool = false,
+}
+
+// The driver's inputs for one tick. All zeros is hands and feet off, with no aids.
 pub data Controls {
   // From full right at -1 to full left at 1.
   steering: F64 = 0.0,
@@ -14,6 +24,7 @@ pub data Controls {
   handbrake: F64 = 0.0,
   // Ask for one tick. Holding `up` or `down` shifts again each time the wait is over.
   shift: Shift = :stay,
+  aids: Aids = Aids {},
 }
 
 pub fn Controls.is_valid(self) -> Bool {

@@ -1,8 +1,10 @@
 // The engine, the gearbox and the differential, joined together.
 
+import ./automatic
+import ./controls { Controls }
 import ./differential { DifferentialSetup }
 import ./engine { Clutch, Drive, Engine, EngineSetup }
-import ./gearbox { Gearbox, GearboxSetup, Pace, Shift, ShiftResult, Ticks, neutral_gear }
+import ./gearbox { Gearbox, GearboxSetup, Pace, ShiftResult, Ticks, neutral_gear }
 
 pub data Drivetrain {
   engine: Engine,
@@ -29,7 +31,13 @@ pub fn Drivetrain.new(
 }
 
 // Call this once at the start of every tick.
-pub fn Drivetrain.shift(edit self, shift: Shift, pace: Pace) -> ShiftResult {
+pub fn Drivetrain.shift(edit self, controls: Controls, pace: Pace) -> ShiftResult {
+  shift = if controls.aids.automatic and controls.shift is :stay {
+    automatic.choose(@gearbox, @engine.setup, pace, controls.throttle, controls.brake)
+  } else {
+    controls.shift
+  }
+
   outcome = @gearbox.tick(shift, pace, @engine.setup.redline_rpm)
   @clutch_left = if outcome is :shifted {
     @gearbox.setup.clutch_ticks

@@ -1,0 +1,77 @@
+// Driving aids. Each only changes a torque that a pedal could, so the tires' rules still hold.
+
+import ./chassis { Chassis }
+import ./engine { Drive }
+import ./ground { Ground }
+import ./motion { seen_from }
+import ./tire { best_slip_speed }
+import ./units { Vector }
+import ./wheels { Wheel, each_wheel }
+
+// What the aids know of one wheel. Spins are in rad/s.
+pub data Reading {
+  spin: F64,
+  // The spin at which it would roll with no slip.
+  rolling_spin: F64,
+  // How far from that it grips best.
+  best_slip: F64,
+  // What the ground held it back by in the last step, in N m.
+  road_torque: F64,
+}
+
+pub fn read_wheels(car: Chassis, aims: [Vector; 4], grounds: [Ground; 4]) -> [Reading; 4] {
+  (twist, radius) = (car.motion.twist(), car.wheels.radius)
+  each_wheel(wheel => {
+    at = Int(wheel)
+    hub_velocity = seen_from(aims[at], twist.velocity_at(car.body.offset(wheel)))
+    Reading {
+      spin: car.tires[at].spin,
+      rolling_spin: hub_velocity.x / radius,
+      best_slip: best_slip_speed(grounds[at].surface, hub_velocity) / radius,
+      road_torque: car.tires[at].force.forward * radius,
+    }
+  })
+}
+
+// Returns the torque that would bring a wheel to a slip in one step. The slip is a multiple of the
+// best one, and `stiffness` is the torque that changes the wheel's spin by 1 rad/s in that time.
+fn Reading.torque_for(self, slip: F64, stiffness: F64) -> F64 {
+  @road_torque + (@rolling_spin + slip * @best_slip - @spin) * stiffness
+}
+
+// The slip that the aids allow. The rear tires keep more in hand, since they hold the car straight.
+fn allowed_slip(wheel: Wheel) -> F64 {
+  if wheel.is_front { 0.9 } else { 0.6 }
+}
+
+// Anti-lock brakes: returns as much of the brake's torque as leaves the wheel turning.
+pub fn anti_lock(wheel: Wheel, reading: Reading, brake: F64, stiffness: F64) -> F64 {
+  // At a crawl a locked wheel hardly slips, and it has to lock to hold the car.
+  if reading.rolling_spin.abs() <= reading.best_slip { return brake }
+
+  direction = reading.rolling_spin.sign()
+  most = -direction * reading.torque_for(-direction * allowed_slip(wheel), stiffness)
+  most.clamp(0.0, brake)
+}
+
+// Traction control: returns as much of the engine's torque as no driven wheel slips too far on.
+// That goes for its braking too, which is enough to slide the wheels on ice.
+pub fn limit_drive(
+  drive: Drive,
+  readings: [Reading; 4],
+  shares: [F64; 4],
+  wheel_inertia: F64,
+  seconds: F64,
+) -> F64 {
+  direction = drive.torque.sign()
+  var size = drive.torque.abs()
+  for wheel in Wheel.all {
+    share = shares[Int(wheel)]
+    if share == 0.0 { continue }
+    stiffness = (wheel_inertia + share * share * drive.inertia) / seconds
+    most = direction * readings[Int(wheel)].torque_for(direction * allowed_slip(wheel), stiffness)
+    size = (most / share).clamp(0.0, size)
+  }
+
+  direction * size
+}

@@ -1,0 +1,34 @@
+// Chooses gears for the driver. It only asks, and the gearbox's own rules still decide.
+
+import ./engine { EngineSetup }
+import ./gearbox { Gearbox, Pace, Shift }
+
+// Where it shifts up, as shares of the way from idle to the redline, with a light and a full pedal.
+const gentle_upshift = 0.35
+const hard_upshift = 0.95
+
+// It shifts down to a gear that would run below this share of the upshift speed.
+const downshift_share = 0.8
+
+// It shifts up only if the road speed alone gives this share of the upshift speed. That's more than
+// `downshift_share`, so wheelspin can't cause a shift that's taken back as soon as the tires grip.
+const grounded_share = 0.85
+
+// Reverse and neutral are the driver's to choose, and to leave.
+pub fn choose(box: Gearbox, motor: EngineSetup, pace: Pace, throttle: F64, brake: F64) -> Shift {
+  if box.gear < 1 or box.wait_left > 0 { return :stay }
+
+  // Hard braking keeps the revs up too, so that the gear is ready for the way out of the corner.
+  upshift_rpm =
+    motor.rpm_at(gentle_upshift + max(throttle, brake) * (hard_upshift - gentle_upshift))
+  fastest = max(pace.driven.abs(), pace.road)
+  for lower in 1..box.gear {
+    if box.setup.rpm(lower, fastest) < upshift_rpm * downshift_share { return :into(lower) }
+  }
+
+  // Lifting off for a corner holds the gear, unless a hill takes the engine near the redline.
+  leave_rpm = if throttle > 0.0 { upshift_rpm } else { motor.rpm_at(hard_upshift) }
+  is_wound_out = box.setup.rpm(box.gear, pace.driven) > leave_rpm
+    and box.setup.rpm(box.gear, pace.road) > leave_rpm * grounded_share
+  if is_wound_out and box.gear < box.setup.ratios.size { :up } else { :stay }
+}

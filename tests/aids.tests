@@ -1,0 +1,63 @@
+// Each driving aid, against the same drive without it.
+
+import ../handling { Frame }
+import ../physics/controls { Aids, Controls }
+import ../physics/ground { Surface, gravel, ice, tarmac }
+import ../physics/setup { coupe }
+import ./driving { drift, drive, level, record, rolling, speed, stop }
+
+const anti_lock = Aids { anti_lock: true }
+const traction = Aids { traction: true }
+
+fn stopping_distance(surface: Surface, start: F64, aids: Aids) -> F64 {
+  var car = rolling(coupe, start)
+  stop(edit car, Controls { brake: 1.0, aids }, level(surface)).motion.position.x.abs()
+}
+
+test "anti-lock brakes stop a car sooner, forward or backward" {
+  (surface, start) = (each(tarmac, ice), each(18.0, -18.0))
+
+  // The gain is least on tarmac, where first gear's flywheel keeps the rear wheels from locking.
+  expect stopping_distance(surface, start, anti_lock)
+    < 0.95 * stopping_distance(surface, start, Aids {})
+}
+
+test "with anti-lock brakes no wheel slides, and the car still steers" {
+  var car = rolling(coupe, 19.0)
+  controls = Controls { brake: 1.0, steering: 0.15, aids: anti_lock }
+  frames = record(edit car, controls, level(each(tarmac, gravel)), 90)
+  expect frames.all(frame => frame.wheels.all(wheel => wheel.spin > 0.0) and drift(frame) < 0.2)
+  expect frames[89].motion.position.y > 1.0
+}
+
+test "anti-lock brakes leave gentle braking and the handbrake alone" {
+  controls = each(Controls { brake: 0.3 }, Controls { handbrake: 1.0 })
+  var aided = rolling(coupe, 19.0), plain = rolling(coupe, 19.0)
+  expect stop(edit aided, Controls { ..controls, aids: anti_lock }, level(tarmac))
+    == stop(edit plain, controls, level(tarmac))
+}
+
+fn launch(surface: Surface, gear: Int, throttle: F64, aids: Aids) -> List<Frame> {
+  var car = rolling(coupe, 0.0)
+  record(edit car, Controls { throttle, shift: :into(gear), aids }, level(surface), 150)
+}
+
+test "traction control stops wheelspin, and starts faster on ice, in first or reverse" {
+  gear = each(1, -1)
+  (aided, plain) = (launch(ice, gear, 1.0, traction), launch(ice, gear, 1.0, Aids {}))
+  expect plain[149].wheels[2].slip > 10.0 and aided.all(frame => frame.wheels[2].slip < 1.0)
+  expect speed(aided[149]) > 1.2 * speed(plain[149])
+}
+
+test "traction control leaves a gentle start alone" {
+  expect launch(tarmac, 1, 0.3, traction) == launch(tarmac, 1, 0.3, Aids {})
+}
+
+test "traction control keeps the engine's braking from sliding the wheels on ice" {
+  slips = [Aids {}, traction].map(aids => {
+    var car = rolling(coupe, 28.0)
+    drive(edit car, Controls { aids }, level(ice), 90).wheels[2].slip
+  })
+
+  expect slips[0] > 2.0 and slips[1] < 1.0
+}
