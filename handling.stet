@@ -115,17 +115,18 @@ fn Car.step(edit self, controls: Controls, aims: [Vector; 4], grounds: [Ground; 
   (spins, inertia) = (@chassis.spins(), @chassis.wheels.inertia)
   readings = assists.read_wheels(@chassis, aims, grounds)
   shares = each_wheel(wheel => @drivetrain.differential.share(wheel))
+  slide = if controls.aids.stability { assists.oversteer(readings) } else { 0.0 }
 
-  var drive = @drivetrain.step(controls.throttle, spins, seconds)
-  if controls.aids.traction {
+  var drive = @drivetrain.step(controls.throttle * (1.0 - slide.abs()), spins, seconds)
+  if controls.aids.traction or controls.aids.stability {
     drive.torque = assists.limit_drive(drive, readings, shares, inertia, seconds)
   }
 
   torques = @drivetrain.differential.split(drive.torque, spins, inertia / seconds)
   inputs = each_wheel(wheel => {
     at = Int(wheel)
-    var brake = @linkage.pedal_torque(wheel, controls.brake)
-    if controls.aids.anti_lock {
+    var brake = @linkage.pedal_torque(wheel, assists.steadied_pedal(wheel, controls.brake, slide))
+    if controls.aids.anti_lock or controls.aids.stability {
       brake = assists.anti_lock(wheel, readings[at], brake, inertia / seconds)
     }
 

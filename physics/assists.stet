@@ -15,6 +15,8 @@ pub data Reading {
   rolling_spin: F64,
   // How far from that it grips best.
   best_slip: F64,
+  // How fast it slides to the left, as a multiple of the speed at which it grips best.
+  side_slip: F64,
   // What the ground held it back by in the last step, in N m.
   road_torque: F64,
 }
@@ -24,10 +26,12 @@ pub fn read_wheels(car: Chassis, aims: [Vector; 4], grounds: [Ground; 4]) -> [Re
   each_wheel(wheel => {
     at = Int(wheel)
     hub_velocity = seen_from(aims[at], twist.velocity_at(car.body.offset(wheel)))
+    best_speed = best_slip_speed(grounds[at].surface, hub_velocity)
     Reading {
       spin: car.tires[at].spin,
       rolling_spin: hub_velocity.x / radius,
-      best_slip: best_slip_speed(grounds[at].surface, hub_velocity) / radius,
+      best_slip: best_speed / radius,
+      side_slip: hub_velocity.y / best_speed,
       road_torque: car.tires[at].force.forward * radius,
     }
   })
@@ -74,4 +78,25 @@ pub fn limit_drive(
   }
 
   direction * size
+}
+
+// Stability control begins and peaks at these side slips of the rear tires.
+const first_oversteer = 0.5
+const full_oversteer = 1.0
+
+// Returns how hard stability control should act, from -1 to 1. It's positive if the tail is sliding
+// to the left, which braking the left front wheel pulls straight.
+pub fn oversteer(readings: [Reading; 4]) -> F64 {
+  (left, right) = (readings[Int(Wheel.rear_left)], readings[Int(Wheel.rear_right)])
+  if left.rolling_spin + right.rolling_spin <= 0.0 { return 0.0 }
+
+  slip = (left.side_slip + right.side_slip) / 2.0
+  ((slip.abs() - first_oversteer) / (full_oversteer - first_oversteer)).clamp(0.0, 1.0)
+    * slip.sign()
+}
+
+// Returns the brake pedal that one wheel gets. In a slide, that moves to the outer front wheel.
+pub fn steadied_pedal(wheel: Wheel, pedal: F64, slide: F64) -> F64 {
+  is_outer_front = wheel.is_front and wheel.side * slide > 0.0
+  if is_outer_front { max(pedal, slide.abs()) } else { pedal * (1.0 - slide.abs()) }
 }

@@ -12,6 +12,9 @@ pub data Aids {
   anti_lock: Bool = false,
   // Eases the engine's pull, or its braking, when a driven wheel would slide.
   traction: Bool = false,
+  // Eases the throttle and brakes the outer front wheel when the tail steps out. That's little
+  // use on wheels that are locked or spinning, so it turns on the two above as well.
+  stability: Bool = false,
 }
 
 // The driver's inputs for one tick. All zeros is hands and feet off, with no aids.

@@ -62,3 +62,89 @@ export const coupe = Setup {
     center_lock: 0.0,
   },
 }
+
+// A light, forgiving car with front-wheel drive, which runs wide under power.
+export const hatchback = Setup {
+  ticks_per_second: 60,
+  body: BodySetup {
+    mass: 1100.0,
+    gyration_radius: 1.2,
+    wheelbase: 2.5,
+    track: 1.48,
+    center_height: 0.52,
+    front_weight: 0.62,
+    front_roll: 0.55,
+    drag_area: 0.72,
+  },
+  wheels: WheelSetup { radius: 0.3, inertia: 0.9, front_compound: 0.95, rear_compound: 1.05 },
+  controls: ControlSetup {
+    steering_lock: 0.65,
+    front_brake: 1700.0,
+    rear_brake: 450.0,
+    handbrake: 1200.0,
+  },
+  engine: EngineSetup {
+    idle_rpm: 800.0,
+    launch_rpm: 3000.0,
+    redline_rpm: 6500.0,
+    torque_curve: [100.0, 150.0, 175.0, 180.0, 150.0],
+    braking: 40.0,
+    inertia: 0.12,
+  },
+  gearbox: GearboxSetup {
+    ratios: [3.5, 2.1, 1.45, 1.1, 0.88],
+    reverse_ratio: 3.3,
+    final_drive: 3.9,
+    wait_ticks: 30,
+    clutch_ticks: 15,
+  },
+  differential: DifferentialSetup {
+    front_share: 1.0,
+    front_lock: 0.0,
+    rear_lock: 0.0,
+    center_lock: 0.0,
+  },
+}
+
+// Four-wheel drive and short, quick gears, for loose ground.
+export const rally_car = Setup {
+  ticks_per_second: 60,
+  body: BodySetup {
+    mass: 1250.0,
+    gyration_radius: 1.15,
+    wheelbase: 2.55,
+    track: 1.6,
+    center_height: 0.5,
+    front_weight: 0.55,
+    front_roll: 0.55,
+    drag_area: 0.85,
+  },
+  wheels: WheelSetup { radius: 0.32, inertia: 1.1, front_compound: 1.0, rear_compound: 1.05 },
+  controls: ControlSetup {
+    steering_lock: 0.7,
+    front_brake: 2000.0,
+    rear_brake: 900.0,
+    handbrake: 3000.0,
+  },
+  engine: EngineSetup {
+    idle_rpm: 1200.0,
+    launch_rpm: 4000.0,
+    redline_rpm: 7500.0,
+    torque_curve: [180.0, 340.0, 420.0, 400.0, 350.0, 280.0],
+    braking: 60.0,
+    inertia: 0.12,
+  },
+  gearbox: GearboxSetup {
+    ratios: [3.2, 2.3, 1.75, 1.4, 1.15, 0.97],
+    reverse_ratio: 3.0,
+    final_drive: 4.4,
+    wait_ticks: 10,
+    clutch_ticks: 3,
+  },
+  differential: DifferentialSetup {
+    front_share: 0.45,
+    front_lock: 100.0,
+    rear_lock: 200.0,
+    center_lock: 400.0,
+  },
+}

@@ -3,11 +3,12 @@
 import ../handling { Frame }
 import ../physics/controls { Aids, Controls }
 import ../physics/ground { Surface, gravel, ice, tarmac }
-import ../physics/setup { coupe }
+import ../physics/setup { Setup, coupe, hatchback, rally_car }
 import ./driving { drift, drive, level, record, rolling, speed, stop }
 
 const anti_lock = Aids { anti_lock: true }
 const traction = Aids { traction: true }
+const stability = Aids { stability: true }
 
 fn stopping_distance(surface: Surface, start: F64, aids: Aids) -> F64 {
   var car = rolling(coupe, start)
@@ -60,4 +61,31 @@ test "traction control keeps the engine's braking from sliding the wheels on ice
   })
 
   expect slips[0] > 2.0 and slips[1] < 1.0
+}
+
+// The widest slide in a hard swerve at 100 km/h, to one side and then the other.
+fn swerve(setup: Setup, surface: Surface, steering: F64, aids: Aids) -> F64 {
+  var car = rolling(setup, 28.0)
+  frames = record(edit car, Controls { steering, aids }, level(surface), 45)
+    + record(edit car, Controls { steering: -steering, aids }, level(surface), 65)
+    + record(edit car, Controls { aids }, level(surface), 120)
+  frames.map(drift).max() else panic("there are frames")
+}
+
+test "stability control takes at least a third off the slide in a swerve" {
+  (setup, surface) = (each(coupe, hatchback, rally_car), each(tarmac, gravel))
+  steering = each(0.25, -0.25)
+  expect swerve(setup, surface, steering, stability)
+    < swerve(setup, surface, steering, Aids {}) / 1.5
+}
+
+test "stability control keeps the coupe from spinning on ice" {
+  expect swerve(coupe, ice, 0.25, Aids {}) > 1.0 and swerve(coupe, ice, 0.25, stability) < 0.3
+}
+
+test "stability control leaves a gentle corner alone" {
+  var aided = rolling(coupe, 15.0), plain = rolling(coupe, 15.0)
+  controls = Controls { steering: 0.08, throttle: 0.2 }
+  expect drive(edit aided, Controls { ..controls, aids: stability }, level(tarmac), 120)
+    == drive(edit plain, controls, level(tarmac), 120)
 }

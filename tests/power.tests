@@ -4,8 +4,8 @@ import math { tau }
 import ../physics/controls { Controls }
 import ../physics/differential { DifferentialSetup }
 import ../physics/ground { gravel, ice, tarmac }
-import ../physics/setup { Setup, coupe }
-import ./driving { drive, level, record, rolling, speed, stop }
+import ../physics/setup { Setup, coupe, hatchback }
+import ./driving { drift, drive, level, record, rolling, speed, stop }
 
 test "first gear pulls straight to the redline, loads the rear, and goes no further" {
   var car = rolling(coupe, 0.0)
@@ -101,4 +101,11 @@ test "on gravel, four driven wheels start faster than the rear two, and those th
   })
 
   expect speeds[0] > 1.5 * speeds[1] and speeds[1] > 1.1 * speeds[2]
+}
+
+test "full throttle in a corner spins the coupe, and pushes the hatchback wide" {
+  controls = Controls { steering: 0.25, throttle: 1.0 }
+  var rear_driven = rolling(coupe, 12.0), front_driven = rolling(hatchback, 12.0)
+  expect record(edit rear_driven, controls, level(gravel), 180).any(frame => drift(frame) > 1.0)
+  expect record(edit front_driven, controls, level(gravel), 180).all(frame => drift(frame) < 0.1)
 }
