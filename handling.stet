@@ -13,6 +13,15 @@ import ./physics/setup { Setup, TickRate }
 import ./physics/units { Vector }
 import ./physics/wheels { Wheel, each_wheel }
 
+// The stretch that a sliding tire covered in one tick. While it goes on sliding, each mark begins
+// where the last one ended. A wheel that spins on the spot leaves one with no length.
+pub data SkidMark {
+  from: Vector,
+  to: Vector,
+  // From just over 0, as the tire lets go, to 1 in a full slide.
+  strength: F64,
+}
+
 // One wheel at the end of a tick.
 pub data WheelFrame {
   // On the map.
@@ -31,6 +40,7 @@ pub data WheelFrame {
   force: Vector,
   // 1 where the tire grips best, and more when it slides.
   slip: F64,
+  skid_mark: SkidMark?,
 }
 
 // The car at the end of a tick.
@@ -106,9 +116,13 @@ export fn Car.tick(edit self, controls: Controls, ground_at: fn(Wheel, Vector) -
   aims = each_wheel(wheel => @chassis.aim(wheel, controls.steering * @linkage.steering_lock))
   steps = steps_per_second.ceil_div(@ticks_per_second)
   seconds = 1.0 / F64(steps * @ticks_per_second)
-  for _ in 0..steps { @step(controls, aims, grounds, seconds) }
+  var skids = [0.0; 4]
+  for _ in 0..steps {
+    @step(controls, aims, grounds, seconds)
+    for at, tire in @chassis.tires { skids[at] = max(skids[at], tire.skid()) }
+  }
 
-  @frame(aims, grounds, shift)
+  @frame(aims, grounds, shift, starts, skids)
 }
 
 fn Car.step(edit self, controls: Controls, aims: [Vector; 4], grounds: [Ground; 4], seconds: F64) {
@@ -142,7 +156,14 @@ fn Car.step(edit self, controls: Controls, aims: [Vector; 4], grounds: [Ground; 
   @chassis.step(inputs, drive.inertia, seconds)
 }
 
-fn Car.frame(self, aims: [Vector; 4], grounds: [Ground; 4], shift: ShiftResult) -> Frame {
+fn Car.frame(
+  self,
+  aims: [Vector; 4],
+  grounds: [Ground; 4],
+  shift: ShiftResult,
+  starts: [Vector; 4],
+  skids: [F64; 4],
+) -> Frame {
   positions = @chassis.wheel_positions()
   wheel_frames = each_wheel(wheel => {
     at = Int(wheel)
@@ -156,6 +177,11 @@ fn Car.frame(self, aims: [Vector; 4], grounds: [Ground; 4], shift: ShiftResult) 
       grip: tire.force.grip,
       force: tire.force.vector(),
       slip: tire.slip,
+      skid_mark: if skids[at] > 0.0 {
+        SkidMark { from: starts[at], to: positions[at], strength: skids[at] }
+      } else {
+        none
+      },
     }
   })
 

@@ -31,6 +31,11 @@ pub data Tire {
   force: Force,
 }
 
+// Returns how heavy a mark it left, from 0 to 1. A wheel in the air leaves none.
+pub fn Tire.skid(self) -> F64 {
+  if @load > 0.0 { tire.slide(@slip) } else { 0.0 }
+}
+
 // What's done to one wheel during a step.
 pub data WheelInput {
   // Where it points, as a unit vector in the body's frame.
