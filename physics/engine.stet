@@ -70,11 +70,10 @@ fn Engine.pull(edit self, throttle: F64, input_rpm: F64, bite_rpm: F64, seconds:
   if is_slipping { @rev_toward(bite_rpm, seconds) } else { @rpm = input_rpm }
   if is_slipping and throttle == 0.0 { return no_drive }
 
-  // A slipping clutch can only pull the gearbox up toward the engine's speed.
-  torque = @setup.torque(@rpm, throttle)
-  wanted = if is_slipping { max(torque, 0.0) } else { torque }
-
-  // The limiter allows what would just reach the redline by the end of the step.
-  headroom = (@setup.redline_rpm - input_rpm) / rpm_per_spin * @setup.inertia / seconds
-  Drive { torque: min(wanted, max(headroom, -@setup.braking)), inertia: @setup.inertia }
+  // Within one step, the engine may neither pull itself past the redline nor brake itself below
+  // idle.
+  torque_per_rpm = @setup.inertia / seconds / rpm_per_spin
+  most = max((@setup.redline_rpm - input_rpm) * torque_per_rpm, -@setup.braking)
+  least = if is_slipping { 0.0 } else { (@setup.idle_rpm - input_rpm) * torque_per_rpm }
+  Drive { torque: @setup.torque(@rpm, throttle).clamp(least, most), inertia: @setup.inertia }
 }

@@ -71,6 +71,9 @@ pub fn Patch.new(
 // Returns how far a tire is into a slide, from 0 at its best slip or less, to 1.
 pub fn slide(slip: F64) -> F64 { ((slip - 1.0) / (full_slide - 1.0)).clamp(0.0, 1.0) }
 
+// Two or three usually do. A very light wheel under a very heavy car needs more.
+const max_newton_steps = 20
+
 // Returns the force against a slip. Each newton takes `give` off the slip by the end of the step.
 fn Patch.resist(self, slip: Vector, give: Vector) -> Force {
   if @grip < least_grip { return Force.within(Vector.zero(), @grip) }
@@ -82,7 +85,7 @@ fn Patch.resist(self, slip: Vector, give: Vector) -> Force {
   // A tire that runs out of grip gives way equally in both directions, until its force fits. Just
   // scaling the force down would leave it pointing the wrong way, since a wheel is much easier to
   // spin than a car is to push. This is Newton's method on 1 / size, which is nearly a line.
-  for _ in 0..3 {
+  for _ in 0..max_newton_steps {
     size = force.length()
     if size <= @grip * 1.0001 { break }
     extra = (size / @grip - 1.0) * size * size / force.dot(force / total)

@@ -116,6 +116,14 @@ test "a car that's knocked sideways slides to a stop" {
   expect frame.motion.position.y.is_near(6.0, 0.1) and speed(frame) == 0.0
 }
 
+test "a parked car keeps the heading that it was given, and a moving one wraps it" {
+  var car = rolling(coupe, 0.0)
+  car.set_motion(Motion { ..car.motion(), heading: 7.0 })
+  expect drive(edit car, Controls {}, level(tarmac), 1).motion.heading == 7.0
+  expect drive(edit car, Controls { throttle: 0.2 }, level(tarmac), 1).motion.heading
+    .is_near(0.7168, 1e-4)
+}
+
 test "bad ground fails the tick, and changes nothing" {
   bad = each(
     level(Surface { ..tarmac, friction: F64.nan() }),

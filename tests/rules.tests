@@ -1,0 +1,152 @@
+// The rules in NOTES.md, as a game would see them in the frames of random drives. The sums here are
+// written from the rules, and use none of the library's.
+
+import math { tau }
+import random
+import vectors { vec2 }
+import ../handling { Car, Frame }
+import ../physics/controls { Controls }
+import ../physics/ground { gravel, ice, tarmac }
+import ../physics/motion { Motion }
+import ../physics/setup { Setup, coupe, hatchback, rally_car }
+import ./driving { drive, level, record, speed, stop }
+import ./wild { any_controls, any_grounds, any_motion, any_setup }
+
+type Style = anything | in_neutral | throttle_closed
+
+// A drive of 20 stretches, each with its own controls and ground.
+fn wild_drive(seed: Int, steepest: F64, style: Style = :anything) -> (Setup, List<Frame>) {
+  var rng = random.new(seed), frames = List<Frame>()
+  chosen = any_setup(edit rng)
+  var car = Car.new(chosen, any_motion(edit rng))
+  for _ in 0..20 {
+    var controls = any_controls(edit rng)
+    match style {
+      :anything => {}
+      :in_neutral => controls.shift = :into(0)
+      :throttle_closed =>
+        (controls.throttle, controls.shift, controls.aids.automatic) = (0.0, :stay, false)
+    }
+
+    grounds = any_grounds(edit rng, steepest)
+    for _ in 0..=rng.below(12) {
+      frames.push(car.tick(controls, (wheel, _) => grounds[Int(wheel)]))
+    }
+  }
+
+  (chosen, frames)
+}
+
+test "no tire gives more than the ground and its load allow, and nothing blows up" (seed: Int) {
+  (car, frames) = wild_drive(seed, each(0.0, 10.0))
+  for frame in frames {
+    expect frame.motion.position.is_finite()
+    expect frame.motion.heading.abs() <= tau / 2.0 or frame.is_at_rest
+    expect frame.engine_rpm.is_finite() and frame.engine_rpm >= car.engine.idle_rpm
+    for at, wheel in frame.wheels {
+      compound = if at < 2 { car.wheels.front_compound } else { car.wheels.rear_compound }
+      expect wheel.force.length()
+        <= wheel.grip
+        <= wheel.ground.surface.friction * compound * wheel.load
+      expect wheel.spin.is_finite() and wheel.slip.is_finite()
+    }
+  }
+}
+
+test "on level ground the wheels carry the car's weight, and it gains speed no faster than they grip" (
+  seed: Int,
+) {
+  (car, frames) = wild_drive(seed, 0.0)
+  for tick in 1..frames.size {
+    frame = frames[tick]
+    expect frame.wheels.sum(wheel => wheel.load).is_near(car.body.mass * 9.81, 1e-6)
+
+    friction = frame.wheels.map(wheel => wheel.ground.surface.friction).max() else never
+    most = friction * max(car.wheels.front_compound, car.wheels.rear_compound) * 9.81
+    expect speed(frame) - speed(frames[tick - 1]) <= most / F64(car.ticks_per_second) + 1e-9
+  }
+}
+
+test "shifts keep their distance, and no downshift overspeeds the engine" (seed: Int) {
+  (car, frames) = wild_drive(seed, 1.0)
+  (gears, front) = (car.gearbox, car.differential.front_share)
+  var latest: Int? = if frames[0].shift is :shifted { 0 } else { none }
+  for tick in 1..frames.size {
+    (before, gear) = (frames[tick - 1], frames[tick].gear)
+    expect (gear != before.gear) == (frames[tick].shift is :shifted)
+    if gear == before.gear { continue }
+
+    if latest is some(earlier) { expect tick - earlier - 1 >= gears.wait_ticks }
+    latest = tick
+    if gear == 0 or 1 <= before.gear < gear { continue }
+
+    ratio = gears.final_drive * if gear < 0 { gears.reverse_ratio } else { gears.ratios[gear - 1] }
+    driven = front * (before.wheels[0].spin + before.wheels[1].spin) / 2.0
+      + (1.0 - front) * (before.wheels[2].spin + before.wheels[3].spin) / 2.0
+    turns = max(driven.abs(), speed(before) / car.wheels.radius) / tau
+    expect turns * 60.0 * ratio <= car.engine.redline_rpm * (1.0 + 1e-9)
+  }
+}
+
+fn energy(car: Setup, frame: Frame) -> F64 {
+  turning = frame.motion.yaw_rate * car.body.gyration_radius
+  car.body.mass * (speed(frame) * speed(frame) + turning * turning) / 2.0
+    + car.wheels.inertia * frame.wheels.sum(wheel => wheel.spin * wheel.spin) / 2.0
+}
+
+fn loses_energy_in_neutral(seed: Int) -> Bool {
+  (car, frames) = wild_drive(seed, 0.0, :in_neutral)
+  energies = frames.map(frame => energy(car, frame))
+  every tick in 1..energies.size { energies[tick] <= energies[tick - 1] * (1.0 + 1e-12) + 1e-12 }
+}
+
+test "a car in neutral on level ground never gains energy" (seed: Int) {
+  expect loses_energy_in_neutral(seed)
+}
+
+test "nor does a heavy one on very light wheels, whose tires take longest to solve" {
+  expect loses_energy_in_neutral(each(2362, 8625, 17_991, 18_917))
+}
+
+fn gains_only_the_flywheels_energy(seed: Int) -> Bool {
+  (car, frames) = wild_drive(seed, 0.0, :throttle_closed)
+  flywheel_spin = frames[0].engine_rpm / 60.0 * tau
+  most = energy(car, frames[0]) + car.engine.inertia * flywheel_spin * flywheel_spin / 2.0
+  frames.all(frame => energy(car, frame) <= most)
+}
+
+test "in gear with the throttle closed, a car gains no more than its flywheel had" (seed: Int) {
+  expect gains_only_the_flywheels_energy(seed)
+}
+
+test "a light engine that brakes very hard doesn't throw the wheels backward" {
+  expect gains_only_the_flywheels_energy(each(2676, 8299, 14_419))
+}
+
+test "whatever it was doing, a braked car comes to rest, and stays until the throttle opens" (
+  seed: Int,
+) {
+  var rng = random.new(seed)
+  start = Motion {
+    position: vec2(1e6, -3.0),
+    heading: rng.float(),
+    velocity: vec2(4.0, 0.0),
+    yaw_rate: 0.0,
+  }
+
+  var car = Car.new([coupe, hatchback, rally_car][rng.below(3)], start)
+  under = level([tarmac, gravel, ice][rng.below(3)])
+  for _ in 0..3 { _ = drive(edit car, any_controls(edit rng), under, 15) }
+
+  braking = Controls { ..any_controls(edit rng), throttle: 0.0, brake: 0.2 + 0.8 * rng.float() }
+  rest = stop(edit car, braking, under).motion
+  for _ in 0..10 {
+    controls = Controls { ..any_controls(edit rng), throttle: 0.0 }
+    expect record(edit car, controls, under, 5)
+      .all(frame => frame.is_at_rest and frame.motion == rest)
+  }
+}
+
+test "the same inputs give the same drive" (seed: Int) {
+  expect wild_drive(seed, 1.0).1 == wild_drive(seed, 1.0).1
+}

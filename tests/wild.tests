@@ -1,0 +1,128 @@
+// Random cars, drivers and ground, from anywhere in the ranges that the library accepts.
+
+import random { Rng }
+import vectors { vec2 }
+import ../physics/body { BodySetup }
+import ../physics/chassis { WheelSetup }
+import ../physics/controls { Aids, ControlSetup, Controls }
+import ../physics/differential { DifferentialSetup }
+import ../physics/engine { EngineSetup }
+import ../physics/gearbox { GearboxSetup, Ratio, Shift }
+import ../physics/ground { Ground, Surface, gravel, ice, tarmac }
+import ../physics/motion { Motion }
+import ../physics/setup { Setup, coupe, hatchback, rally_car }
+
+// A third of these are at the ends of the range. The rest favor small sizes over large ones.
+fn between(edit rng: Rng, low: F64, high: F64) -> F64 {
+  match rng.below(6) {
+    0 => low
+    1 => high
+    else => min(low + (high - low) * rng.float().powi(if high > 10.0 { 4 } else { 1 }), high)
+  }
+}
+
+fn signed(edit rng: Rng, most: F64) -> F64 {
+  between(edit rng, 0.0, most) * if coin(edit rng) { 1.0 } else { -1.0 }
+}
+
+fn coin(edit rng: Rng) -> Bool { rng.below(2) == 0 }
+
+fn torque(edit rng: Rng) -> F64 { between(edit rng, 0.0, 100_000.0) }
+
+pub fn any_setup(edit rng: Rng) -> Setup {
+  if rng.below(4) == 0 { return [coupe, hatchback, rally_car][rng.below(3)] }
+
+  idle_rpm = between(edit rng, 100.0, 49_999.0)
+  redline_rpm = between(edit rng, idle_rpm + 1.0, 50_000.0)
+  first = between(edit rng, 0.4, 20.0)
+  Setup {
+    ticks_per_second: [30, 60, 144, 480, 10_000][rng.below(5)],
+    body: BodySetup {
+      mass: between(edit rng, 50.0, 100_000.0),
+      gyration_radius: between(edit rng, 0.2, 10.0),
+      wheelbase: between(edit rng, 0.5, 20.0),
+      track: between(edit rng, 0.5, 5.0),
+      center_height: between(edit rng, 0.0, 5.0),
+      front_weight: between(edit rng, 0.0, 1.0),
+      front_roll: between(edit rng, 0.0, 1.0),
+      drag_area: between(edit rng, 0.0, 20.0),
+    },
+    wheels: WheelSetup {
+      radius: between(edit rng, 0.05, 2.0),
+      inertia: between(edit rng, 0.01, 500.0),
+      front_compound: between(edit rng, 0.1, 5.0),
+      rear_compound: between(edit rng, 0.1, 5.0),
+    },
+    controls: ControlSetup {
+      steering_lock: between(edit rng, 0.0, 1.2),
+      front_brake: torque(edit rng),
+      rear_brake: torque(edit rng),
+      handbrake: torque(edit rng),
+    },
+    engine: EngineSetup {
+      idle_rpm,
+      launch_rpm: between(edit rng, idle_rpm, redline_rpm - 0.5),
+      redline_rpm,
+      torque_curve: [torque(edit rng), torque(edit rng), torque(edit rng)],
+      braking: torque(edit rng),
+      inertia: between(edit rng, 0.005, 50.0),
+    },
+    gearbox: GearboxSetup {
+      ratios: List.filled_by(1 + rng.below(3), gear => Ratio(first / F64(gear + 1))),
+      reverse_ratio: between(edit rng, 0.1, 20.0),
+      final_drive: between(edit rng, 0.1, 20.0),
+      wait_ticks: rng.below(12),
+      clutch_ticks: rng.below(12),
+    },
+    differential: DifferentialSetup {
+      front_share: between(edit rng, 0.0, 1.0),
+      front_lock: torque(edit rng),
+      rear_lock: torque(edit rng),
+      center_lock: torque(edit rng),
+    },
+  }
+}
+
+pub fn any_motion(edit rng: Rng) -> Motion {
+  Motion {
+    position: vec2(signed(edit rng, 1e9), signed(edit rng, 1e9)),
+    heading: signed(edit rng, 1e9),
+    velocity: vec2(signed(edit rng, 1000.0), signed(edit rng, 1000.0))
+      * between(edit rng, 0.0, 1.0).powi(3),
+    yaw_rate: signed(edit rng, 100.0) * between(edit rng, 0.0, 1.0).powi(3),
+  }
+}
+
+pub fn any_controls(edit rng: Rng) -> Controls {
+  Controls {
+    steering: signed(edit rng, 1.0),
+    throttle: between(edit rng, 0.0, 1.0),
+    brake: if coin(edit rng) { 0.0 } else { between(edit rng, 0.0, 1.0) },
+    handbrake: if coin(edit rng) { 0.0 } else { between(edit rng, 0.0, 1.0) },
+    shift: [Shift.stay, :stay, :up, :down, :into(rng.below(10) - 2)][rng.below(5)],
+    aids: Aids {
+      automatic: coin(edit rng),
+      anti_lock: coin(edit rng),
+      traction: coin(edit rng),
+      stability: coin(edit rng),
+    },
+  }
+}
+
+pub fn any_surface(edit rng: Rng) -> Surface {
+  if coin(edit rng) { return [tarmac, gravel, ice][rng.below(3)] }
+  Surface {
+    friction: between(edit rng, 0.0, 10.0),
+    sliding_share: between(edit rng, 0.0, 1.0),
+    peak_slip: between(edit rng, 0.01, 1.0),
+    rolling_resistance: between(edit rng, 0.0, 1.0),
+  }
+}
+
+// A different surface for each wheel.
+pub fn any_grounds(edit rng: Rng, steepest: F64) -> List<Ground> {
+  List.filled_by(4, _ => Ground {
+    surface: any_surface(edit rng),
+    slope: vec2(signed(edit rng, steepest), signed(edit rng, steepest)),
+  })
+}
