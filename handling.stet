@@ -1,12 +1,13 @@
 // Drives a car for a game. The game makes a Car from a Setup, and calls `tick` at a steady rate
 // with the driver's controls and a callback that describes the ground.
 
+import math { tau }
 import ./physics/assists
 import ./physics/chassis { Chassis, WheelInput }
 import ./physics/controls { ControlSetup, Controls }
 import ./physics/differential { DifferentialSetup }
 import ./physics/drivetrain { Drivetrain }
-import ./physics/gearbox { Pace, ShiftResult }
+import ./physics/gearbox { Pace, ShiftResult, is_downshift }
 import ./physics/ground { Ground }
 import ./physics/motion { Motion }
 import ./physics/setup { Setup, TickRate }
@@ -106,18 +107,59 @@ const steps_per_second = 480
 export fn Car.tick(edit self, controls: Controls, ground_at: fn(Wheel, Vector) -> Ground) -> Frame
     fails BadInput {
   if not controls.is_valid() { fail :controls }
-  starts = @chassis.wheel_positions()
-  grounds = each_wheel(wheel => ground_at(wheel, starts[Int(wheel)]))
+  positions = @chassis.wheel_positions()
+  grounds = each_wheel(wheel => ground_at(wheel, positions[Int(wheel)]))
   for wheel in Wheel.all {
     if not grounds[Int(wheel)].is_valid() { fail :ground(wheel) }
   }
 
+  @advance(controls, grounds)
+}
+
+// All that a tick does to the car. It takes no callback, so that its claims cover every game.
+fn Car.advance(edit self, controls: Controls, grounds: [Ground; 4]) -> Frame {
+  spec before = old @drivetrain.gearbox
+
+  // The frame tells the truth, and the gearbox's settings stay as they were.
+  claim identical(result.motion, @chassis.motion) and result.is_at_rest == @is_stopped()
+  claim result.gear == @drivetrain.gearbox.gear
+  claim identical(@drivetrain.gearbox.setup, before.setup)
+
+  // **Grip.**
+  claim every wheel in result.wheels {
+    wheel.force.x * wheel.force.x + wheel.force.y * wheel.force.y <= wheel.grip * wheel.grip
+  }
+
+  // **Overspeed.** No unsafe downshift happens, and a safe one does once the wait is over.
+  claim if is_downshift(before.gear, result.gear) { (old self).can_turn_engine_in(result.gear) }
+  claim if controls.shift is :down
+      and before.wait_left == 0
+      and (old self).can_turn_engine_in(before.gear - 1) {
+    result.gear == before.gear - 1
+  }
+
+  // **Waiting.**
+  claim before.is_followed_by(@drivetrain.gearbox)
+
+  // **Rest.**
+  claim if (old self).is_undisturbed(controls, grounds) {
+    @is_stopped() and identical(@chassis.motion, old @chassis.motion)
+  }
+
+  starts = @chassis.wheel_positions()
   shift = @drivetrain.shift(controls, pace(@chassis, @drivetrain.differential))
+  spec gear = @drivetrain.gearbox.gear
+  prove if is_downshift(before.gear, gear) { (old self).can_turn_engine_in(gear) }
+
   aims = each_wheel(wheel => @chassis.aim(wheel, controls.steering * @linkage.steering_lock))
   steps = steps_per_second.ceil_div(@ticks_per_second)
   seconds = 1.0 / F64(steps * @ticks_per_second)
   var skids = [0.0; 4]
   for _ in 0..steps {
+    invariant if (old self).is_undisturbed(controls, grounds) {
+      @is_stopped() and identical(@chassis.motion, old @chassis.motion)
+    }
+
     @step(controls, aims, grounds, seconds)
     for at, tire in @chassis.tires { skids[at] = max(skids[at], tire.skid()) }
   }
@@ -125,13 +167,49 @@ export fn Car.tick(edit self, controls: Controls, ground_at: fn(Wheel, Vector) -
   @frame(aims, grounds, shift, starts, skids)
 }
 
+// Whether a gear keeps the engine within its redline, at the speed of the road and of the driven
+// wheels.
+spec fn Car.can_turn_engine_in(self, gear: Int) -> Bool {
+  (box, tires, front) =
+    (@drivetrain.gearbox.setup, @chassis.tires, @drivetrain.differential.front_share)
+  if gear == 0 or not -1 <= gear <= box.ratios.size { return false }
+
+  ratio = box.final_drive * if gear == -1 { -box.reverse_ratio } else { box.ratios[gear - 1] }
+  velocity = @chassis.motion.velocity
+  road = velocity.length() / @chassis.wheels.radius
+  driven = (front / 2.0 * tires[0].spin + front / 2.0 * tires[1].spin)
+    + ((1.0 - front) / 2.0 * tires[2].spin + (1.0 - front) / 2.0 * tires[3].spin)
+  (ratio * road * (60.0 / tau)).abs() <= @drivetrain.engine.setup.redline_rpm
+    and (ratio * driven * (60.0 / tau)).abs() <= @drivetrain.engine.setup.redline_rpm
+}
+
+spec fn Car.is_stopped(self) -> Bool {
+  now = @chassis.motion
+  now.velocity.x == 0.0
+    and now.velocity.y == 0.0
+    and now.yaw_rate == 0.0
+    and every tire in @chassis.tires { tire.spin == 0.0 }
+}
+
+// Stopped on level ground with the throttle closed, whatever the other controls are.
+spec fn Car.is_undisturbed(self, controls: Controls, grounds: [Ground; 4]) -> Bool {
+  @is_stopped()
+    and controls.throttle == 0.0
+    and every under in grounds { under.slope.x == 0.0 and under.slope.y == 0.0 }
+}
+
 fn Car.step(edit self, controls: Controls, aims: [Vector; 4], grounds: [Ground; 4], seconds: F64) {
+  // **Rest.**
+  claim if (old self).is_undisturbed(controls, grounds) {
+    @is_stopped() and identical(@chassis.motion, old @chassis.motion)
+  }
+
   (spins, inertia) = (@chassis.spins(), @chassis.wheels.inertia)
   readings = assists.read_wheels(@chassis, aims, grounds)
   shares = each_wheel(wheel => @drivetrain.differential.share(wheel))
   slide = if controls.aids.stability { assists.oversteer(readings) } else { 0.0 }
 
-  var drive = @drivetrain.step(controls.throttle * (1.0 - slide.abs()), spins, seconds)
+  var drive = @drivetrain.step(assists.steadied_throttle(controls.throttle, slide), spins, seconds)
   if controls.aids.traction or controls.aids.stability {
     drive.torque = assists.limit_drive(drive, readings, shares, inertia, seconds)
   }
@@ -193,4 +271,28 @@ fn Car.frame(
     shift,
     wheels: wheel_frames,
   }
+}
+
+type TickInput = (Controls, [Ground; 4])
+
+// What the claims of one tick add up to: after a shift, nothing that the driver or the automatic
+// does changes gear again within the set number of ticks.
+fn holds_its_gear(edit car: Car, first: TickInput, later: [TickInput]) -> Bool {
+  spec wait_ticks = old car.drivetrain.gearbox.setup.wait_ticks
+
+  // **Waiting.**
+  claim if later.size <= wait_ticks { result }
+
+  before = car.drivetrain.gearbox.gear
+  gear = car.advance(first.0, first.1).gear
+  if gear == before { return true }
+
+  for done, (controls, grounds) in later {
+    invariant car.drivetrain.gearbox.gear == gear
+    invariant car.drivetrain.gearbox.wait_left >= wait_ticks - done
+
+    if car.advance(controls, grounds).gear != gear { return false }
+  }
+
+  true
 }

@@ -67,6 +67,7 @@ pub fn limit_drive(
   wheel_inertia: F64,
   seconds: F64,
 ) -> F64 {
+  if drive.torque == 0.0 { return 0.0 }
   direction = drive.torque.sign()
   var size = drive.torque.abs()
   for wheel in Wheel.all {
@@ -99,4 +100,9 @@ pub fn oversteer(readings: [Reading; 4]) -> F64 {
 pub fn steadied_pedal(wheel: Wheel, pedal: F64, slide: F64) -> F64 {
   is_outer_front = wheel.is_front and wheel.side * slide > 0.0
   if is_outer_front { max(pedal, slide.abs()) } else { pedal * (1.0 - slide.abs()) }
+}
+
+// Returns the throttle that the engine gets, which closes as a slide grows.
+pub fn steadied_throttle(throttle: F64, slide: F64) -> F64 {
+  if throttle == 0.0 { 0.0 } else { throttle * (1.0 - slide.abs()) }
 }

@@ -94,6 +94,12 @@ const spring_time = 0.08
 
 // `engine_inertia` is as the differential feels it, through the gears.
 pub fn Chassis.step(edit self, inputs: [WheelInput; 4], engine_inertia: F64, seconds: F64) {
+  // **Rest.**
+  claim if (old self).is_at_rest()
+      and inputs.all(input => input.drive == 0.0 and input.ground.is_level()) {
+    @is_at_rest() and identical(@motion, old @motion)
+  }
+
   slope = vec2(
     total(wheel => inputs[Int(wheel)].ground.slope.x),
     total(wheel => inputs[Int(wheel)].ground.slope.y),

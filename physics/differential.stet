@@ -34,6 +34,7 @@ pub fn DifferentialSetup.split(self, torque: F64, spins: [F64; 4], stiffness: F6
 
   // **Nothing from nowhere.**
   claim (result[0] + result[1] + result[2] + result[3] - torque).abs() <= 1e-6
+  claim if torque == 0.0 and spins.all(spin => spin == 0.0) { result.all(each => each == 0.0) }
 
   front_lead = ((spins[0] + spins[1]) - (spins[2] + spins[3])) / 2.0
   front = torque * @front_share - (front_lead * stiffness).clamp(-@center_lock, @center_lock)

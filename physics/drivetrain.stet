@@ -4,7 +4,7 @@ import ./automatic
 import ./controls { Controls }
 import ./differential { DifferentialSetup }
 import ./engine { Clutch, Drive, Engine, EngineSetup }
-import ./gearbox { Gearbox, GearboxSetup, Pace, ShiftResult, Ticks, neutral_gear }
+import ./gearbox { Gearbox, GearboxSetup, Pace, ShiftResult, Ticks, is_downshift, neutral_gear }
 
 pub data Drivetrain {
   engine: Engine,
@@ -32,6 +32,11 @@ pub fn Drivetrain.new(
 
 // Call this once at the start of every tick.
 pub fn Drivetrain.shift(edit self, controls: Controls, pace: Pace) -> ShiftResult {
+  // **Overspeed.**
+  claim if is_downshift(old @gearbox.gear, @gearbox.gear) {
+    (old @gearbox.setup).is_safe(@gearbox.gear, pace, old @engine.setup.redline_rpm)
+  }
+
   shift = if controls.aids.automatic and controls.shift is :stay {
     automatic.choose(@gearbox, @engine.setup, pace, controls.throttle, controls.brake)
   } else {
@@ -50,6 +55,9 @@ pub fn Drivetrain.shift(edit self, controls: Controls, pace: Pace) -> ShiftResul
 
 // Runs the engine for one step, and returns what reaches the differential.
 pub fn Drivetrain.step(edit self, throttle: F64, spins: [F64; 4], seconds: F64) -> Drive {
+  // **Rest.** The engine doesn't creep.
+  claim if throttle == 0.0 and spins.all(spin => spin == 0.0) { result.torque == 0.0 }
+
   drive = @engine.step(throttle, @clutch(spins), seconds)
   ratio = @gearbox.setup.ratio(@gearbox.gear)
   Drive { torque: drive.torque * ratio, inertia: drive.inertia * ratio * ratio }

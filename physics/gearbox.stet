@@ -84,6 +84,18 @@ pub fn Gearbox.target(self, shift: Shift) -> Int {
   }
 }
 
+// Any change that could speed the engine up: all but an upshift, or one into neutral.
+pub spec fn is_downshift(from: Int, to: Int) -> Bool {
+  to != from and to != 0 and not 1 <= from < to
+}
+
+// Whether one tick keeps to the wait: a shift needs it to be over and starts it again, and any
+// other tick counts it down.
+pub spec fn Gearbox.is_followed_by(self, next: Gearbox) -> Bool {
+  if next.gear == @gear { return next.wait_left == max(@wait_left - 1, 0) }
+  @wait_left == 0 and next.wait_left == @setup.wait_ticks
+}
+
 // Call this once in every tick, since it also counts the wait.
 pub fn Gearbox.tick(edit self, shift: Shift, pace: Pace, redline: F64) -> ShiftResult {
   spec wanted = (old self).target(shift)
@@ -94,14 +106,12 @@ pub fn Gearbox.tick(edit self, shift: Shift, pace: Pace, redline: F64) -> ShiftR
   claim @gear == old @gear or @gear == wanted
 
   // **Waiting.**
-  claim if old @wait_left > 0 { @gear == old @gear }
-  claim @wait_left
-    == if @gear != old @gear { @setup.wait_ticks } else { max(old @wait_left - 1, 0) }
+  claim (old self).is_followed_by(self)
 
   // **Overspeed.** Once the wait is over, a shift happens exactly if it's safe or slows the engine.
   claim if is_change and old @wait_left == 0 {
     (@gear == wanted)
-      == (wanted == 0 or 1 <= old @gear < wanted or @setup.is_safe(wanted, pace, redline))
+      == (not is_downshift(old @gear, wanted) or @setup.is_safe(wanted, pace, redline))
   }
 
   target = @target(shift)
