@@ -34,7 +34,8 @@ static bool mentions(const std::string &text, const char *part) { return text.fi
 static void a_braked_car_stays_still() {
   Car car(handling_coupe, {.velocity = {30, 0}});
   Frame frame{};
-  for (int tick = 0; tick < 300; tick++) frame = car.tick({.brake = 0.5}, on_tarmac);
+  Controls braking = {.brake = 0.5, .shift = {.kind = handling_Shift_into, .into = handling_neutral_gear}};
+  for (int tick = 0; tick < 300; tick++) frame = car.tick(braking, on_tarmac);
   Vector rest = frame.motion.position;
   // Half pedal locks no wheel. It's 9,690 N, and air and rolling add about 340, on 1,397 moving kg.
   EXPECT(frame.is_at_rest && std::abs(rest.x - 62.7) < 0.5);
