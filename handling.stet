@@ -147,7 +147,11 @@ fn Car.advance(edit self, controls: Controls, grounds: [Ground; 4]) -> Frame {
   }
 
   starts = @chassis.wheel_positions()
-  shift = @drivetrain.shift(controls, pace(@chassis, @drivetrain.differential))
+  shift = @drivetrain.shift(
+    controls,
+    pace(@chassis, @drivetrain.differential),
+    1.0 / F64(@ticks_per_second),
+  )
   spec gear = @drivetrain.gearbox.gear
   prove if is_downshift(before.gear, gear) { (old self).can_turn_engine_in(gear) }
 

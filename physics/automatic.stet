@@ -3,7 +3,7 @@
 import ./engine { EngineSetup }
 import ./gearbox { Gearbox, Pace, Shift }
 
-// Where it shifts up, as shares of the way from idle to the redline, with a light and a full pedal.
+// Where it shifts up, as shares of the way from idle to the redline, with no urgency and with all.
 const gentle_upshift = 0.35
 const hard_upshift = 0.95
 
@@ -14,13 +14,20 @@ const downshift_share = 0.8
 // `downshift_share`, so wheelspin can't cause a shift that's taken back as soon as the tires grip.
 const grounded_share = 0.85
 
+// How long the memory of a full pedal takes to fade, in seconds.
+const memory_time = 6.0
+
+// Returns how hard the car is being driven, from 0 to 1. It rises with either pedal at once, and
+// falls slowly, so that feathering the throttle in a corner doesn't run up through the gears.
+pub fn next_urgency(urgency: F64, throttle: F64, brake: F64, seconds: F64) -> F64 {
+  max(max(throttle, brake), urgency - seconds / memory_time)
+}
+
 // Reverse and neutral are the driver's to choose, and to leave.
-pub fn choose(box: Gearbox, motor: EngineSetup, pace: Pace, throttle: F64, brake: F64) -> Shift {
+pub fn choose(box: Gearbox, motor: EngineSetup, pace: Pace, throttle: F64, urgency: F64) -> Shift {
   if box.gear < 1 or box.wait_left > 0 { return :stay }
 
-  // Hard braking keeps the revs up too, so that the gear is ready for the way out of the corner.
-  upshift_rpm =
-    motor.rpm_at(gentle_upshift + max(throttle, brake) * (hard_upshift - gentle_upshift))
+  upshift_rpm = motor.rpm_at(gentle_upshift + urgency * (hard_upshift - gentle_upshift))
   fastest = max(pace.driven.abs(), pace.road)
   for lower in 1..box.gear {
     if box.setup.rpm(lower, fastest) < upshift_rpm * downshift_share { return :into(lower) }

@@ -12,6 +12,8 @@ pub data Drivetrain {
   differential: DifferentialSetup,
   // For how many ticks the clutch stays open, counting this one.
   clutch_left: Ticks,
+  // How hard the automatic takes the car to be driven.
+  urgency: F64 = 0.0,
 }
 
 pub fn Drivetrain.new(
@@ -31,14 +33,15 @@ pub fn Drivetrain.new(
 }
 
 // Call this once at the start of every tick.
-pub fn Drivetrain.shift(edit self, controls: Controls, pace: Pace) -> ShiftResult {
+pub fn Drivetrain.shift(edit self, controls: Controls, pace: Pace, seconds: F64) -> ShiftResult {
   // **Overspeed.**
   claim if is_downshift(old @gearbox.gear, @gearbox.gear) {
     (old @gearbox.setup).is_safe(@gearbox.gear, pace, old @engine.setup.redline_rpm)
   }
 
+  @urgency = automatic.next_urgency(@urgency, controls.throttle, controls.brake, seconds)
   shift = if controls.aids.automatic and controls.shift is :stay {
-    automatic.choose(@gearbox, @engine.setup, pace, controls.throttle, controls.brake)
+    automatic.choose(@gearbox, @engine.setup, pace, controls.throttle, @urgency)
   } else {
     controls.shift
   }

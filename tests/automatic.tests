@@ -45,6 +45,13 @@ test "a light pedal shifts early, and a full one kicks down several gears at onc
   expect shifts(record(edit car, pedals(1.0), level(tarmac), 30)) == [2]
 }
 
+test "after hard driving, a light pedal holds the gear for a while" {
+  var car = rolling(coupe, 20.0)
+  expect drive(edit car, pedals(1.0), level(tarmac), 10).gear == 2
+  expect shifts(record(edit car, pedals(0.15), level(tarmac), 90)) == []
+  expect shifts(record(edit car, pedals(0.15), level(tarmac), 300)) == [3, 4]
+}
+
 test "lifting off holds the gear, until a hill nears the redline" {
   var car = rolling(coupe, 27.0)
   expect shifts(record(edit car, pedals(0.0), level(tarmac), 60)) == []
