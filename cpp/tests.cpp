@@ -2,7 +2,10 @@
 #include <cmath>
 #include <cstdio>
 #include <cstdlib>
+#include <random>
 #include <string>
+#include <thread>
+#include <vector>
 
 #include "handling.hpp"
 
@@ -75,10 +78,75 @@ static void a_bad_setup_is_refused() {
   EXPECT(mentions(thrown_by([&] { Car car(handling_coupe, {.heading = NAN}); }), "start.is_valid"));
 }
 
+static void a_car_keeps_its_own_copy_of_the_gears() {
+  double ratios[] = {2.0, 1.0};
+  Setup setup = handling_coupe;
+  setup.gearbox.ratios = {.data = ratios, .size = 2};
+  Car first(setup, {.velocity = {10, 0}});
+  ratios[0] = 0.5;
+  EXPECT(mentions(thrown_by([&] { Car car(setup); }), "GearboxSetup"));
+
+  Car car = std::move(first);
+  EXPECT(std::abs(car.tick({}, on_tarmac).engine_rpm - 10 / 0.32 * 2.0 * 3.6 * 30 / M_PI) < 20);
+  Controls third = {.shift = {.kind = handling_Shift_into, .into = 3}};
+  EXPECT(car.tick(third, on_tarmac).shift == handling_ShiftResult_no_such_gear);
+}
+
+// Drives at random for an hour, over stripes of each surface, and returns where the car ends up.
+static Vector drive_for_an_hour(const Setup &setup) {
+  const Surface stripes[] = {handling_tarmac, handling_gravel, handling_tarmac, handling_ice};
+  auto ground_at = [&](Wheel, Vector at) { return Ground{.surface = stripes[std::lround(at.x / 20) & 3]}; };
+  std::mt19937 random(1);
+  auto pedal = [&] { return random() % 11 / 10.0; };
+
+  Car car(setup);
+  Controls controls{};
+  Frame frame{};
+  long last_shift = -1000, shifts = 0, marks = 0;
+  for (long tick = 0; tick < 3600 * setup.ticks_per_second; tick++) {
+    if (tick % 45 == 0) {
+      controls = {.steering = (pedal() - 0.5) * pedal() * pedal(),
+                  .throttle = pedal(),
+                  .brake = random() % 6 ? 0 : pedal(),
+                  .shift = {.kind = random() % 8 ? handling_Shift_stay : handling_Shift_into, .into = 1},
+                  .aids = {.automatic = true, .stability = random() % 2 == 0}};
+    }
+
+    frame = car.tick(controls, ground_at);
+    EXPECT(frame.engine_rpm <= 1.01 * setup.engine.redline_rpm);
+    if (frame.shift == handling_ShiftResult_shifted) {
+      EXPECT(tick - last_shift > setup.gearbox.wait_ticks);
+      last_shift = tick;
+      shifts++;
+    }
+
+    for (const auto &wheel : frame.wheels.data) {
+      EXPECT(std::hypot(wheel.force.x, wheel.force.y) <= wheel.grip);
+      marks += wheel.skid_mark.is_some;
+    }
+  }
+
+  EXPECT(shifts > 100 && marks > 1000);
+  return frame.motion.position;
+}
+
+static void long_drives_keep_the_rules_and_repeat_exactly_on_any_thread() {
+  const Setup *setups[] = {&handling_coupe, &handling_hatchback, &handling_rally_car};
+  Vector ends[6];
+  {
+    std::vector<std::jthread> threads;
+    for (int i = 0; i < 6; i++) threads.emplace_back([&, i] { ends[i] = drive_for_an_hour(*setups[i % 3]); });
+  }
+
+  for (int i = 0; i < 3; i++) EXPECT(ends[i].x == ends[i + 3].x && ends[i].y == ends[i + 3].y);
+}
+
 int main() {
   a_braked_car_stays_still();
   the_callback_is_told_where_each_wheel_is();
   a_refused_call_leaves_the_car_as_it_was();
   a_bad_setup_is_refused();
+  a_car_keeps_its_own_copy_of_the_gears();
+  long_drives_keep_the_rules_and_repeat_exactly_on_any_thread();
   std::puts("The C++ tests passed.");
 }
