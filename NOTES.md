@@ -21,3 +21,19 @@ SPEC.md is a short brief. These are the readings that were chosen, for the owner
 6. No setup, driving or ground in the stated ranges makes the numbers blow up. Anything outside
    them is refused, and leaves my car as it was.
 7. The same inputs always give the same drive, so that replays work.
+
+## Other rules that a user would notice
+- The clutch works itself. The engine never stalls, and a car in gear doesn't creep at idle.
+- A shift into reverse is allowed while rolling forward, if it wouldn't overspeed the engine.
+- An upshift or a shift into neutral is never refused for overspeed. A hill or a knock can still drag
+  the engine past its redline in the gear that it's in, and nothing breaks.
+- The automatic never goes into or out of neutral or reverse. It shifts later the harder either
+  pedal has been pressed in the last few seconds, and holds its gear in wheelspin.
+- A car that's made too fast for any gear starts in neutral.
+- The aids know the true surface and speed, so they do better than a real car's would.
+- A wheel can lift, but a car never tips over. There's no downforce, tire wear or damage.
+- The ground is asked about once a tick, where each wheel starts it. The car feels the mean of the
+  four slopes, and all four have to be zero for the ground to be level.
+- A frame's loads, grips and forces are those of the tick's last step, of which there are at least
+  480 a second. A skid mark covers the whole tick.
+- A tire marks any surface once it's past its best slip. What that looks like is up to the game.

@@ -112,7 +112,7 @@ pub fn Chassis.step(edit self, inputs: [WheelInput; 4], engine_inertia: F64, sec
     @corner(wheel, inputs[Int(wheel)], twist, loads[Int(wheel)], weight, seconds)
   })
 
-  // A car with nothing to move it costs next to nothing, and no rounding can make it creep.
+  // A car with nothing to move it skips the solver, so no rounding can make it creep.
   is_parked = @is_at_rest() and inputs.all(input => input.drive == 0.0 and input.ground.is_level())
   var solution = solver.unloaded(corners, twist)
   if not is_parked {
