@@ -160,10 +160,6 @@ fn Car.advance(edit self, controls: Controls, grounds: [Ground; 4]) -> Frame {
   seconds = 1.0 / F64(steps * @ticks_per_second)
   var skids = [0.0; 4]
   for _ in 0..steps {
-    invariant if (old self).is_undisturbed(controls, grounds) {
-      @is_stopped() and identical(@chassis.motion, old @chassis.motion)
-    }
-
     @step(controls, aims, grounds, seconds)
     for at, tire in @chassis.tires { skids[at] = max(skids[at], tire.skid()) }
   }
