@@ -83,6 +83,19 @@ pub fn any_setup(edit rng: Rng) -> Setup {
   }
 }
 
+// One of the three cars, with other wheels, flywheel, brakes and driven axles, such as a real one has.
+pub fn any_road_car(edit rng: Rng) -> Setup {
+  var car = [coupe, hatchback, rally_car][rng.below(3)]
+  if coin(edit rng) { return car }
+
+  car.wheels.inertia = between(edit rng, 0.5, 3.0)
+  car.engine.inertia = between(edit rng, 0.05, 0.5)
+  car.controls.front_brake = between(edit rng, 1000.0, 4000.0)
+  car.controls.rear_brake = between(edit rng, 400.0, 3000.0)
+  car.differential.front_share = between(edit rng, 0.0, 1.0)
+  car
+}
+
 pub fn any_motion(edit rng: Rng) -> Motion {
   Motion {
     position: vec2(signed(edit rng, 1e9), signed(edit rng, 1e9)),

@@ -1,0 +1,109 @@
+// The rules of braking with the aids, on random cars at any throttle and in any gear.
+
+import random { Rng }
+import ../handling { Car, Frame }
+import ../physics/controls { Aids, Controls }
+import ../physics/ground { Ground, gravel, ice, tarmac }
+import ../physics/setup { Setup }
+import ./driving { drive, level, record, rolling, speed, stop }
+import ./wild { any_controls, any_road_car }
+
+fn any_level_ground(edit rng: Rng) -> Ground { level([tarmac, gravel, ice][rng.below(3)]) }
+
+// Either way, and fast enough that a locked wheel slides.
+fn any_speed(edit rng: Rng) -> F64 { (4.0 + 12.0 * rng.float()) * [1.0, -1.0][rng.below(2)] }
+
+// The widest throttle at which every driven wheel's brake is still stronger than the engine.
+fn widest_held_throttle(car: Setup) -> F64 {
+  (gears, front) = (car.gearbox, car.differential.front_share)
+  peak = car.engine.torque_curve.max() else never
+  axles = peak * max(gears.ratios[0], gears.reverse_ratio) * gears.final_drive
+  front_held = car.controls.front_brake / (axles * front / 2.0)
+  rear_held = car.controls.rear_brake / (axles * (1.0 - front) / 2.0)
+  min(1.0, 0.99 * min(front_held, rear_held))
+}
+
+test "a brake that's stronger than the engine stops the car and holds it, whichever aids are on" (
+  seed: Int,
+) {
+  var rng = random.new(seed)
+  (setup, under) = (any_road_car(edit rng), any_level_ground(edit rng))
+  var car = rolling(setup, any_speed(edit rng))
+  var controls = Controls { ..any_controls(edit rng), brake: 1.0 }
+  controls.throttle *= widest_held_throttle(setup)
+  rest = stop(edit car, controls, under).motion
+  expect record(edit car, controls, under, 60)
+    .all(frame => frame.is_at_rest and frame.motion == rest)
+}
+
+// One wheel at the end of one step with anti-lock. Spins are in rad/s, the way that the car goes.
+data Sample {
+  spin: F64,
+  // How far it lags the road, as a multiple of its best slip. Over 1 is a slide.
+  slip: F64,
+  // What its spin would be if that step had had no anti-lock, or no brake.
+  unaided_spin: F64,
+  unbraked_spin: F64,
+}
+
+// The steps of half a second of a straight stop, once the wheels have settled.
+fn anti_lock_steps(seed: Int) -> List<List<Sample>> {
+  var rng = random.new(seed), steps = List<List<Sample>>()
+  (setup, under) = (any_road_car(edit rng), any_level_ground(edit rng))
+
+  // At this rate a tick is one step, which is too short for a brake to act through the body.
+  var car = rolling(Setup { ..setup, ticks_per_second: 480 }, any_speed(edit rng))
+  controls = Controls {
+    throttle: any_controls(edit rng).throttle,
+    brake: [1.0, rng.float()][rng.below(2)],
+    shift: :into(rng.below(5) - 1),
+    aids: Aids { anti_lock: true },
+  }
+
+  _ = drive(edit car, controls, under, 120)
+  for _ in 0..240 {
+    unaided = next_frame(car, Controls { ..controls, aids: Aids {} }, under)
+    unbraked = next_frame(car, Controls { ..controls, brake: 0.0 }, under)
+    aided = drive(edit car, controls, under, 1)
+    if speed(aided) <= 3.0 { break }
+
+    (way, road) = (aided.motion.velocity.x.sign(), speed(aided) / setup.wheels.radius)
+    steps.push(List.filled_by(4, at => Sample {
+      spin: way * aided.wheels[at].spin,
+      slip: (1.0 - way * aided.wheels[at].spin / road) / under.surface.peak_slip,
+      unaided_spin: way * unaided.wheels[at].spin,
+      unbraked_spin: way * unbraked.wheels[at].spin,
+    }))
+  }
+
+  steps
+}
+
+fn next_frame(take car: Car, controls: Controls, under: Ground) -> Frame {
+  drive(edit car, controls, under, 1)
+}
+
+test "anti-lock eases a brake only if its tire is over halfway to a slide" (seed: Int) {
+  steps = anti_lock_steps(seed)
+  for next in 1..steps.size {
+    // A wheel that the engine has stopped or turned back upsets the others through the flywheel, so
+    // that their spins don't show whose brake was eased.
+    wheels = steps[next - 1]
+    if wheels.any(wheel => wheel.unaided_spin <= 0.0) { continue }
+
+    // A jolt from the clutch can take one more step to make up.
+    for at, wheel in wheels {
+      if wheel.spin > wheel.unaided_spin + 0.01 {
+        expect max(wheel.slip, steps[next][at].slip) > 0.5
+      }
+    }
+  }
+}
+
+test "anti-lock lets go of the brake on a tire that slides" (seed: Int) {
+  for wheels in anti_lock_steps(seed) {
+    for wheel in wheels {
+      expect wheel.slip <= 1.0 or wheel.spin > wheel.unbraked_spin - 0.01
+    }
+  }
+}
