@@ -2,7 +2,7 @@
 // with the driver's controls and a callback that describes the ground.
 
 import math { tau }
-import ./physics/assists
+import ./physics/assists { Demand }
 import ./physics/chassis { Chassis, WheelInput }
 import ./physics/controls { ControlSetup, Controls }
 import ./physics/differential { DifferentialSetup }
@@ -215,18 +215,26 @@ fn Car.step(edit self, controls: Controls, aims: [Vector; 4], grounds: [Ground; 
   }
 
   torques = @drivetrain.differential.split(drive.torque, spins, inertia / seconds)
+  demands = each_wheel(wheel => Demand {
+    drive: torques[Int(wheel)],
+    drive_share: shares[Int(wheel)],
+    pedal: @linkage.pedal_torque(wheel, assists.steadied_pedal(wheel, controls.brake, slide)),
+    handbrake: @linkage.handbrake_torque(wheel, controls.handbrake),
+  })
+
+  pedals = if controls.aids.anti_lock or controls.aids.stability {
+    assists.anti_lock(readings, demands, inertia / seconds, drive.inertia / seconds)
+  } else {
+    each_wheel(wheel => demands[Int(wheel)].pedal)
+  }
+
   inputs = each_wheel(wheel => {
     at = Int(wheel)
-    var brake = @linkage.pedal_torque(wheel, assists.steadied_pedal(wheel, controls.brake, slide))
-    if controls.aids.anti_lock or controls.aids.stability {
-      brake = assists.anti_lock(wheel, readings[at], brake, inertia / seconds)
-    }
-
     WheelInput {
       aim: aims[at],
       ground: grounds[at],
       drive: torques[at],
-      brake: brake + @linkage.handbrake_torque(wheel, controls.handbrake),
+      brake: pedals[at] + demands[at].handbrake,
       drive_share: shares[at],
     }
   })

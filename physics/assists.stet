@@ -6,7 +6,7 @@ import ./ground { Ground }
 import ./motion { seen_from }
 import ./tire { best_slip_speed }
 import ./units { Vector }
-import ./wheels { Wheel, each_wheel }
+import ./wheels { Wheel, each_wheel, total }
 
 // What the aids know of one wheel. Spins are in rad/s.
 pub data Reading {
@@ -19,6 +19,8 @@ pub data Reading {
   side_slip: F64,
   // What the ground held it back by in the last step, in N m.
   road_torque: F64,
+  // Its rolling resistance, in N m.
+  rolling_torque: F64,
 }
 
 pub fn read_wheels(car: Chassis, aims: [Vector; 4], grounds: [Ground; 4]) -> [Reading; 4] {
@@ -33,6 +35,7 @@ pub fn read_wheels(car: Chassis, aims: [Vector; 4], grounds: [Ground; 4]) -> [Re
       best_slip: best_speed / radius,
       side_slip: hub_velocity.y / best_speed,
       road_torque: car.tires[at].force.forward * radius,
+      rolling_torque: grounds[at].surface.rolling_resistance * car.tires[at].load * radius,
     }
   })
 }
@@ -48,14 +51,98 @@ fn allowed_slip(wheel: Wheel) -> F64 {
   if wheel.is_front { 0.9 } else { 0.6 }
 }
 
-// Anti-lock brakes: returns as much of the brake's torque as leaves the wheel turning.
-pub fn anti_lock(wheel: Wheel, reading: Reading, brake: F64, stiffness: F64) -> F64 {
-  // At a crawl a locked wheel hardly slips, and it has to lock to hold the car.
-  if reading.rolling_spin.abs() <= reading.best_slip { return brake }
+// What the driver's controls ask of one wheel. Torques are in N m.
+pub data Demand {
+  // From the differential, before the flywheel takes any.
+  drive: F64,
+  drive_share: F64,
+  pedal: F64,
+  handbrake: F64,
+}
 
-  direction = reading.rolling_spin.sign()
-  most = -direction * reading.torque_for(-direction * allowed_slip(wheel), stiffness)
-  most.clamp(0.0, brake)
+// Anti-lock brakes: returns as much of each wheel's pedal torque as leaves it turning. Each
+// stiffness is the torque that changes a spin by 1 rad/s in one step: a wheel's, and the
+// differential's input.
+pub fn anti_lock(
+  readings: [Reading; 4],
+  demands: [Demand; 4],
+  stiffness: F64,
+  flywheel_stiffness: F64,
+) -> [F64; 4] {
+  // **Anti-lock.** It never brakes harder than the pedal asks.
+  claim every at in 0..4 {
+    if demands[at].pedal >= 0.0 { not result[at] > demands[at].pedal }
+  }
+
+  if demands.all(demand => demand.pedal == 0.0) { return [0.0; 4] }
+
+  // The flywheel takes torque as the wheels speed up, and gives it back as they slow. In a low gear
+  // that's far more than a wheel's own inertia does, and it depends in turn on all four brakes.
+  flywheel = fixed_point(
+    taken => flywheel_stiffness * total(wheel => {
+      (reading, demand) = (readings[Int(wheel)], demands[Int(wheel)])
+      demand.drive_share
+        * (spin_after(wheel, reading, demand.less(taken), stiffness) - reading.spin)
+    })
+  )
+
+  each_wheel(wheel => {
+    eased_pedal(wheel, readings[Int(wheel)], demands[Int(wheel)].less(flywheel), stiffness)
+  })
+}
+
+// Returns what's left when the flywheel takes a torque from the differential's input.
+fn Demand.less(self, taken: F64) -> Demand {
+  Demand { ..self, drive: @drive - @drive_share * taken }
+}
+
+// The slip that anti-lock allows a wheel that's held back by more than its brake: just short of a
+// slide.
+const dragged_slip = 0.99
+
+inline fn eased_pedal(wheel: Wheel, reading: Reading, demand: Demand, stiffness: F64) -> F64 {
+  // At a crawl a locked wheel hardly slips, and it has to lock to hold the car.
+  if reading.rolling_spin.abs() <= reading.best_slip { return demand.pedal }
+
+  // The brake has to cancel a push before it slows the wheel at all. A drag, such as the engine's
+  // braking, may use up the slip that's kept in hand, since that makes for a shorter stop.
+  push = reading.rolling_spin.sign() * demand.drive - reading.rolling_torque
+  most = min(
+    reading.braking_for(allowed_slip(wheel), stiffness) + max(push, 0.0),
+    reading.braking_for(dragged_slip, stiffness) + push,
+  )
+
+  most.clamp(0.0, demand.pedal)
+}
+
+// Returns the torque against its travel that would bring a wheel to a slip in one step.
+fn Reading.braking_for(self, slip: F64, stiffness: F64) -> F64 {
+  direction = @rolling_spin.sign()
+  -direction * @torque_for(-direction * slip, stiffness)
+}
+
+// Returns a wheel's spin after a step under anti-lock. Brakes can stop it, but not turn it back.
+inline fn spin_after(wheel: Wheel, reading: Reading, demand: Demand, stiffness: F64) -> F64 {
+  unbraked = reading.spin + (demand.drive - reading.road_torque) / stiffness
+  brake = eased_pedal(wheel, reading, demand, stiffness) + demand.handbrake + reading.rolling_torque
+  most_lost = brake / stiffness
+  unbraked - unbraked.clamp(-most_lost, most_lost)
+}
+
+// Enough to find the flywheel's torque to about a millionth of the most that it could be.
+const halvings = 20
+
+// Returns the x that f leaves unchanged. f mustn't rise with x, which puts that between 0 and f(0).
+fn fixed_point(f: fn(F64) -> F64) -> F64 {
+  var x = 0.0, step = f(0.0).abs()
+  if step == 0.0 { return 0.0 }
+
+  for _ in 0..halvings {
+    step /= 2.0
+    x += step.copysign(f(x) - x)
+  }
+
+  x
 }
 
 // Traction control: returns as much of the engine's torque as no driven wheel slips too far on.

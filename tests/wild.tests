@@ -83,7 +83,8 @@ pub fn any_setup(edit rng: Rng) -> Setup {
   }
 }
 
-// One of the three cars, with other wheels, flywheel, brakes and driven axles, such as a real one has.
+// One of the three cars, with other wheels, flywheel, brakes and driven axles, such as a real one
+// has.
 pub fn any_road_car(edit rng: Rng) -> Setup {
   var car = [coupe, hatchback, rally_car][rng.below(3)]
   if coin(edit rng) { return car }
