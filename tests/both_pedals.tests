@@ -1,7 +1,7 @@
 // Braking with the throttle open, as a player who brakes with the left foot does.
 
 import ../physics/controls { Aids, Controls }
-import ../physics/ground { Surface, ice, tarmac }
+import ../physics/ground { Surface, gravel, ice, tarmac }
 import ../physics/setup { Setup, coupe, hatchback, rally_car }
 import ../physics/units { Vector }
 import ./driving { level, record, rolling, speed }
@@ -51,6 +51,13 @@ test "it still steers as it stops" {
   for place in resting_places(hatchback, tarmac, 15.0, Controls { throttle: 0.5, steering: 0.15 }) {
     expect 0.0 < place.x <= 16.0 and place.y >= 2.0
   }
+}
+
+test "a car that rolls back in first gear stops, and isn't then thrown forward" {
+  var car = rolling(hatchback, -8.0)
+  controls = Controls { throttle: 1.0, brake: 1.0, aids: Aids { anti_lock: true } }
+  frames = record(edit car, controls, level(each(tarmac, gravel)), 150)
+  expect frames.all(frame => frame.motion.velocity.x <= 0.0) and frames[149].is_at_rest
 }
 
 test "stops with the throttle closed stay short" {
