@@ -4,7 +4,7 @@ import random { Rng }
 import ../handling { Car, Frame }
 import ../physics/controls { Aids, Controls }
 import ../physics/ground { Ground, gravel, ice, tarmac }
-import ../physics/setup { Setup }
+import ../physics/setup { Setup, coupe, hatchback, rally_car }
 import ./driving { drive, level, record, rolling, speed, stop }
 import ./wild { any_controls, any_road_car }
 
@@ -34,6 +34,25 @@ test "a brake that's stronger than the engine stops the car and holds it, whiche
   rest = stop(edit car, controls, under).motion
   expect record(edit car, controls, under, 60)
     .all(frame => frame.is_at_rest and frame.motion == rest)
+}
+
+test "a car that the full brake has stopped isn't thrown the other way, in any gear" (seed: Int) {
+  var rng = random.new(seed)
+  (setup, start) = ([coupe, hatchback, rally_car][rng.below(3)], any_speed(edit rng))
+  var car = rolling(setup, start)
+  controls = Controls {
+    throttle: widest_held_throttle(setup),
+    brake: 1.0,
+    shift: :into([-1, 1, 2][rng.below(3)]),
+    aids: any_controls(edit rng).aids,
+  }
+
+  under = any_level_ground(edit rng)
+  for _ in 0..6000 {
+    frame = drive(edit car, controls, under, 1)
+    expect frame.motion.velocity.x * start.sign() > -0.01
+    if frame.is_at_rest { break }
+  }
 }
 
 // One wheel at the end of one step with anti-lock. Spins are in rad/s, the way that the car goes.
