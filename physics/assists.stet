@@ -106,13 +106,18 @@ inline fn eased_pedal(wheel: Wheel, reading: Reading, demand: Demand, stiffness:
 
   // The brake has to cancel a push before it slows the wheel at all. A drag, such as the engine's
   // braking, may use up the slip that's kept in hand, since that makes for a shorter stop.
-  push = reading.rolling_spin.sign() * demand.drive - reading.rolling_torque
+  direction = reading.rolling_spin.sign()
+  push = direction * demand.drive - reading.rolling_torque
   most = min(
     reading.braking_for(allowed_slip(wheel), stiffness) + max(push, 0.0),
     reading.braking_for(dragged_slip, stiffness) + push,
   )
 
-  most.clamp(0.0, demand.pedal)
+  // If the engine turns the wheel against its travel, it's the brake that lessens the slide. That
+  // holds it to the road's speed, so that it doesn't lock, and is still when the car is.
+  reversed = reading.road_torque - (reading.rolling_spin + reading.spin) * stiffness
+  least = direction * (reversed - demand.drive)
+  max(most, least).clamp(0.0, demand.pedal)
 }
 
 // Returns the torque against its travel that would bring a wheel to a slip in one step.

@@ -58,6 +58,7 @@ test "a car that the full brake has stopped isn't thrown the other way, in any g
 // One wheel at the end of one step with anti-lock. Spins are in rad/s, the way that the car goes.
 data Sample {
   spin: F64,
+  road_spin: F64,
   // How far it lags the road, as a multiple of its best slip. Over 1 is a slide.
   slip: F64,
   // What its spin would be if that step had had no anti-lock, or no brake.
@@ -89,6 +90,7 @@ fn anti_lock_steps(seed: Int) -> List<List<Sample>> {
     (way, road) = (aided.motion.velocity.x.sign(), speed(aided) / setup.wheels.radius)
     steps.push(List.filled_by(4, at => Sample {
       spin: way * aided.wheels[at].spin,
+      road_spin: road,
       slip: (1.0 - way * aided.wheels[at].spin / road) / under.surface.peak_slip,
       unaided_spin: way * unaided.wheels[at].spin,
       unbraked_spin: way * unbraked.wheels[at].spin,
@@ -121,6 +123,9 @@ test "anti-lock eases a brake only if its tire is over halfway to a slide" (seed
 
 test "anti-lock lets go of the brake on a tire that slides" (seed: Int) {
   for wheels in anti_lock_steps(seed) {
+    // A wheel that the engine spins the wrong way is braked once it's as fast as the road.
+    if wheels.any(wheel => wheel.unbraked_spin < -0.9 * wheel.road_spin) { continue }
+
     for wheel in wheels {
       expect wheel.slip <= 1.0 or wheel.spin > wheel.unbraked_spin - 0.01
     }
