@@ -104,21 +104,29 @@ fn next_frame(take car: Car, controls: Controls, under: Ground) -> Frame {
   drive(edit car, controls, under, 1)
 }
 
-test "anti-lock eases a brake only if its tire is over halfway to a slide" (seed: Int) {
+fn eases_only_near_a_slide(seed: Int) -> Bool {
   steps = anti_lock_steps(seed)
-  for next in 1..steps.size {
+  for step in 1..steps.size {
     // A wheel that the engine has stopped or turned back upsets the others through the flywheel, so
     // that their spins don't show whose brake was eased.
-    wheels = steps[next - 1]
-    if wheels.any(wheel => wheel.unaided_spin <= 0.0) { continue }
+    if steps[step].any(wheel => wheel.unaided_spin <= 0.0) { continue }
 
-    // A jolt from the clutch can take one more step to make up.
-    for at, wheel in wheels {
-      if wheel.spin > wheel.unaided_spin + 0.01 {
-        expect max(wheel.slip, steps[next][at].slip) > 0.5
-      }
+    for at, wheel in steps[step] {
+      is_eased = wheel.spin > wheel.unaided_spin + 0.01
+      is_closing_in = wheel.slip > steps[step - 1][at].slip + 0.01
+      if is_eased and wheel.slip <= 0.5 and not is_closing_in { return false }
     }
   }
+
+  true
+}
+
+test "anti-lock eases a brake only if its tire is halfway to a slide, or closing in" (seed: Int) {
+  expect eases_only_near_a_slide(seed)
+}
+
+test "that holds as the clutch lets go, and the flywheel no longer keeps the wheels turning" {
+  expect eases_only_near_a_slide(each(582, 60_129_542_149))
 }
 
 test "anti-lock lets go of the brake on a tire that slides" (seed: Int) {
