@@ -1,21 +1,20 @@
 # Notes
 
 ## Open questions
-SPEC.md is a short brief. These are the readings that were chosen, for the owner to confirm.
-- **Does "braked to rest" hold against the throttle?** Only as far as the brakes and tires can. With
-  the throttle closed the car stays still whatever else the driver does, even with the brake let
-  go. With it open, an engine that's stronger than the brakes moves the car.
-- **How are the ticks between shifts counted?** A wait of N leaves N whole ticks with no shift
-  between two ticks that have one. A request in that time is refused, and isn't remembered.
-- **Which speed decides that a downshift would overspeed the engine?** Both that of the driven wheels
-  and that of the car over the ground, in any direction, since locked or sideways wheels soon roll
-  again. Going into reverse, or into a gear from neutral or reverse, is tested in the same way.
+None.
 
 ## Rules that must always hold
 1. A tire never pushes harder than its grip, with braking, driving and cornering taken together.
-2. No downshift overspeeds my engine, and a safe one isn't refused for that.
-3. After a shift, the gearbox waits the set number of ticks, whether I shift or it does.
-4. Once I've braked to rest on level ground, my car stays exactly where it is.
+2. No downshift overspeeds my engine, and a safe one isn't refused for that. The speed of the driven
+   wheels counts, and so does that of the car over the ground, in any direction, since locked or
+   sideways wheels soon roll again. Going into reverse, or into a gear from neutral or reverse, is
+   tested in the same way.
+3. After a shift, the gearbox waits the set number of ticks, whether I shift or it does. A wait of N
+   leaves N whole ticks with no shift between two ticks that have one. A request in that time is
+   refused, and isn't remembered.
+4. Once I've braked to rest on level ground, my car stays exactly where it is. With the throttle
+   closed, that's so whatever else I do, even if I let go of the brake. With it open, it's so as far
+   as the brakes and tires can hold: an engine that's stronger than the brakes moves the car.
 5. Nothing comes from nowhere: the wheels share just the car's weight and just the engine's torque,
    and a car that coasts on level ground never gains energy.
 6. No setup, driving or ground in the stated ranges makes the numbers blow up. Anything outside
