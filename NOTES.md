@@ -1,10 +1,13 @@
 # Notes
 
 ## Open questions
-None.
+- **Should traction control allow for the brakes?** It doesn't, so with both pedals down at a low
+  speed it can ease the engine before a braked wheel would spin. That errs toward stopping, and
+  allowing for them would have the engine push harder against the brakes.
 
 ## Rules that must always hold
-1. A tire never pushes harder than its grip, with braking, driving and cornering taken together.
+1. A tire never pushes harder than its grip, with braking, driving and cornering taken together,
+   whichever aids are on.
 2. No downshift overspeeds my engine, and a safe one isn't refused for that. The speed of the driven
    wheels counts, and so does that of the car over the ground, in any direction, since locked or
    sideways wheels soon roll again. Going into reverse, or into a gear from neutral or reverse, is
@@ -20,6 +23,9 @@ None.
 6. No setup, driving or ground in the stated ranges makes the numbers blow up. Anything outside
    them is refused, and leaves my car as it was.
 7. The same inputs always give the same drive, so that replays work.
+8. On level tarmac, gravel or ice, if the brake is stronger than the engine at every driven wheel,
+   the full pedal brings my car to rest, whichever aids are on.
+9. Anti-lock never brakes harder than the pedal asks, and doesn't close my throttle.
 
 ## Other rules that a user would notice
 - The clutch works itself. The engine never stalls, and a car in gear doesn't creep at idle.
@@ -30,6 +36,11 @@ None.
   pedal has been pressed in the last few seconds, and holds its gear in wheelspin.
 - A car that's made too fast for any gear starts in neutral.
 - The aids know the true surface and speed, so they do better than a real car's would.
+- Anti-lock eases a wheel's brake only as far as keeps it from sliding under braking, at any
+  throttle, forward or in reverse. It keeps more in hand at the rear, to hold the car straight.
+- If the engine spins a wheel against the car's travel, anti-lock lets it turn that way no faster
+  than the road goes by, as far as the pedal can hold it.
+- Anti-lock lets a wheel lock at a crawl, or when it's sliding nearly straight sideways.
 - A wheel can lift, but a car never tips over. There's no downforce, tire wear or damage.
 - The ground is asked about once a tick, where each wheel starts it. The car feels the mean of the
   four slopes, and all four have to be zero for the ground to be level.

@@ -60,6 +60,8 @@ These hold for every setup, and all controls and ground, in each tick that retur
 - **Waiting.** After a shift, the gear stays the same for the set number of ticks.
 - **Rest.** A car that's at rest on level ground, with the throttle closed, stays exactly where it
   is. That braking brings it to exact rest is tested.
+- **Anti-lock.** The function that eases the brakes gives no wheel more than the pedal's torque that
+  it's given. How far it eases them is only tested.
 - **Sharing.** The function that shifts weight gives no wheel a negative load, and its four loads
   add up to the weight that it's given. The differential's four torques add up to the one that it's
   given. Both are to within a millionth of a unit, and what they're given is tested.
@@ -70,6 +72,10 @@ refusal of bad input, and the C++ wrapper. Random cars, drivers and ground from 
 ranges test that the numbers stay finite, that a coasting car gains no energy, and that a drive
 repeats exactly. Forces are also checked at run time to be finite, so a bug that blew them up would
 abort the process.
+
+Random cars like the three that come with it test braking with the throttle open: that a brake which
+is stronger than the engine stops the car and holds it, whichever aids are on, and that in a straight
+stop anti-lock eases only a tire that's nearing a slide, and lets go of one that slides.
 
 ## Where things are
 | | |
