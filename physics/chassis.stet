@@ -48,6 +48,8 @@ pub data WheelInput {
   drive_share: F64,
 }
 
+fn WheelInput.is_held(self) -> Bool { @drive == 0.0 or @drive.abs() <= @brake }
+
 pub data Chassis {
   body: BodySetup,
   wheels: WheelSetup,
@@ -94,9 +96,10 @@ const spring_time = 0.08
 
 // `engine_inertia` is as the differential feels it, through the gears.
 pub fn Chassis.step(edit self, inputs: [WheelInput; 4], engine_inertia: F64, seconds: F64) {
-  // **Rest.**
+  // **Rest.** On level ground, only a drive that's stronger than its wheel's brake starts a car.
   claim if (old self).is_at_rest()
-      and inputs.all(input => input.drive == 0.0 and input.ground.is_level()) {
+      and inputs.all(input => input.ground.is_level())
+      and inputs.all(input => input.drive == 0.0 or input.drive.abs() <= input.brake) {
     @is_at_rest() and identical(@motion, old @motion)
   }
 
@@ -113,7 +116,7 @@ pub fn Chassis.step(edit self, inputs: [WheelInput; 4], engine_inertia: F64, sec
   })
 
   // A car with nothing to move it skips the solver, so no rounding can make it creep.
-  is_parked = @is_at_rest() and inputs.all(input => input.drive == 0.0 and input.ground.is_level())
+  is_parked = @is_at_rest() and inputs.all(input => input.ground.is_level() and input.is_held())
   var solution = solver.unloaded(corners, twist)
   if not is_parked {
     pull = seen_from(@motion.facing(), -slope * pressing)

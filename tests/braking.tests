@@ -5,23 +5,13 @@ import ../handling { Car, Frame }
 import ../physics/controls { Aids, Controls }
 import ../physics/ground { Ground, gravel, ice, tarmac }
 import ../physics/setup { Setup, coupe, hatchback, rally_car }
-import ./driving { drive, level, record, rolling, speed, stop }
+import ./driving { drive, level, record, rolling, speed, stop, widest_held_throttle }
 import ./wild { any_controls, any_road_car }
 
 fn any_level_ground(edit rng: Rng) -> Ground { level([tarmac, gravel, ice][rng.below(3)]) }
 
 // Either way, and fast enough that a locked wheel slides.
 fn any_speed(edit rng: Rng) -> F64 { (4.0 + 12.0 * rng.float()) * [1.0, -1.0][rng.below(2)] }
-
-// The widest throttle at which every driven wheel's brake is still stronger than the engine.
-fn widest_held_throttle(car: Setup) -> F64 {
-  (gears, front) = (car.gearbox, car.differential.front_share)
-  peak = car.engine.torque_curve.max() else never
-  axles = peak * max(gears.ratios[0], gears.reverse_ratio) * gears.final_drive
-  front_held = car.controls.front_brake / (axles * front / 2.0)
-  rear_held = car.controls.rear_brake / (axles * (1.0 - front) / 2.0)
-  min(1.0, 0.99 * min(front_held, rear_held))
-}
 
 test "a brake that's stronger than the engine stops the car and holds it, whichever aids are on" (
   seed: Int,

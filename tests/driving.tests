@@ -48,3 +48,26 @@ pub fn drift(frame: Frame) -> F64 {
   velocity = frame.motion.twist().velocity
   velocity.y.atan2(velocity.x).abs()
 }
+
+// The engine's turns for one of the wheels', in first or reverse.
+pub fn lowest_gearing(car: Setup) -> F64 {
+  max(car.gearbox.ratios[0], car.gearbox.reverse_ratio) * car.gearbox.final_drive
+}
+
+// The most torque that the engine can give to a front wheel, and to a rear one.
+pub fn strongest_drives(car: Setup) -> (F64, F64) {
+  axles = (car.engine.torque_curve.max() else never) * lowest_gearing(car)
+  (axles * car.differential.front_share / 2.0, axles * (1.0 - car.differential.front_share) / 2.0)
+}
+
+// The widest throttle at which every driven wheel's brake is still stronger than the engine.
+pub fn widest_held_throttle(car: Setup) -> F64 {
+  (front, rear) = strongest_drives(car)
+  var widest = 1.0
+  if front > 0.0 {
+    widest = min(widest, 0.99 * car.controls.front_brake / front)
+  }
+
+  if rear > 0.0 { widest = min(widest, 0.99 * car.controls.rear_brake / rear) }
+  widest
+}

@@ -120,6 +120,8 @@ test "a parked car keeps the heading that it was given, and a moving one wraps i
   var car = rolling(coupe, 0.0)
   car.set_motion(Motion { ..car.motion(), heading: 7.0 })
   expect drive(edit car, Controls {}, level(tarmac), 1).motion.heading == 7.0
+  held = Controls { throttle: 0.2, brake: 1.0 }
+  expect drive(edit car, held, level(tarmac), 1).motion.heading == 7.0
   expect drive(edit car, Controls { throttle: 0.2 }, level(tarmac), 1).motion.heading
     .is_near(0.7168, 1e-4)
 }
