@@ -38,6 +38,8 @@
 - The aids know the true surface and speed, so they do better than a real car's would.
 - Anti-lock eases a wheel's brake only as far as keeps it from sliding under braking, at any
   throttle, forward or in reverse. It keeps more in hand at the rear, to hold the car straight.
+- Anti-lock doesn't ease the four brakes so far that together they do less work than the engine,
+  even if a locked differential then drags a wheel into a slide.
 - If the engine spins a wheel against the car's travel, anti-lock lets it turn that way no faster
   than the road goes by, as far as the pedal can hold it.
 - Anti-lock lets a wheel lock at a crawl, or when it's sliding nearly straight sideways.

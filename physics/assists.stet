@@ -86,8 +86,43 @@ pub fn anti_lock(
     })
   )
 
-  each_wheel(wheel => {
+  eased = each_wheel(wheel => {
     eased_pedal(wheel, readings[Int(wheel)], demands[Int(wheel)].less(flywheel), stiffness)
+  })
+
+  spins = each_wheel(wheel => {
+    spin_after(wheel, readings[Int(wheel)], demands[Int(wheel)].less(flywheel), stiffness)
+  })
+
+  holding_the_engine(eased, spins, readings, demands)
+}
+
+// A wheel that a differential's lock drags doesn't speed up when it's let go. Its share of the
+// engine's torque goes to the others, whose brakes may be too weak for it. So this puts back as
+// much of the pedal as keeps the four brakes together from doing less work than the engine.
+fn holding_the_engine(
+  eased: [F64; 4],
+  spins: [F64; 4],
+  readings: [Reading; 4],
+  demands: [Demand; 4],
+) -> [F64; 4] {
+  torque = total(wheel => demands[Int(wheel)].drive)
+  directions = each_wheel(wheel => readings[Int(wheel)].rolling_spin.sign())
+  pushes = each_wheel(wheel => directions[Int(wheel)] * torque * demands[Int(wheel)].drive_share)
+
+  // If the driver lets the engine win at one wheel, braking the others harder would only lock them.
+  if Wheel.all.any(wheel => pushes[Int(wheel)] > demands[Int(wheel)].pedal) { return eased }
+
+  // A wheel that turns against its travel isn't counted, since it can only slow the car.
+  speeds = each_wheel(wheel => max(directions[Int(wheel)] * spins[Int(wheel)], 0.0))
+  lacks = each_wheel(wheel => pushes[Int(wheel)] - eased[Int(wheel)])
+  lacking_power = total(wheel => lacks[Int(wheel)] * speeds[Int(wheel)])
+  if lacking_power <= 0.0 { return eased }
+
+  share = lacking_power / total(wheel => max(lacks[Int(wheel)], 0.0) * speeds[Int(wheel)])
+  each_wheel(wheel => {
+    at = Int(wheel)
+    min(eased[at] + share * max(lacks[at], 0.0), demands[at].pedal)
   })
 }
 

@@ -4,7 +4,7 @@ import ../physics/controls { Aids, Controls }
 import ../physics/ground { Surface, gravel, ice, tarmac }
 import ../physics/setup { Setup, coupe, hatchback, rally_car }
 import ../physics/units { Vector }
-import ./driving { level, record, rolling, speed }
+import ./driving { drive, level, record, rolling, speed }
 
 const with_anti_lock = [
   Aids { automatic: true, anti_lock: true },
@@ -63,4 +63,13 @@ test "a car that rolls back in first gear stops, and isn't then thrown forward" 
 test "stops with the throttle closed stay short" {
   (setup, most) = each((coupe, 13.2), (hatchback, 13.7), (rally_car, 13.0))
   for place in resting_places(setup, tarmac, 15.0, Controls {}) { expect 0.0 < place.x <= most }
+}
+
+test "while the engine overpowers the rear brakes, anti-lock still keeps the front wheels turning" {
+  var setup = hatchback
+  (setup.controls.front_brake, setup.differential.front_share) = (4000.0, 0.35)
+  var car = rolling(setup, 9.5)
+  controls = Controls { throttle: 0.9, brake: 0.2, aids: Aids { anti_lock: true } }
+  wheels = drive(edit car, controls, level(ice), 30).wheels
+  expect wheels[0].slip < 1.0 and wheels[2].slip > 10.0
 }

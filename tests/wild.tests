@@ -97,6 +97,46 @@ pub fn any_road_car(edit rng: Rng) -> Setup {
   car
 }
 
+// Anything from a kart to a truck, with parts that suit its weight.
+pub fn any_vehicle(edit rng: Rng) -> Setup {
+  var car = any_road_car(edit rng)
+  size = between(edit rng, 0.45, 3.0)
+  bulk = size.powi(3)
+  car.ticks_per_second = [1, 7, 24, 60, 144, 479, 1000][rng.below(7)]
+  car.body = BodySetup {
+    mass: car.body.mass * bulk,
+    gyration_radius: size * between(edit rng, 0.8, 1.8),
+    wheelbase: size * between(edit rng, 1.8, 3.5),
+    track: size * between(edit rng, 1.2, 1.65),
+    center_height: size * between(edit rng, 0.2, 1.2),
+    front_weight: between(edit rng, 0.25, 0.75),
+    front_roll: between(edit rng, 0.0, 1.0),
+    drag_area: size * size * between(edit rng, 0.0, 2.0),
+  }
+
+  car.wheels = WheelSetup {
+    radius: size * between(edit rng, 0.2, 0.6),
+    inertia: (car.wheels.inertia * bulk * size * size).clamp(0.01, 500.0),
+    front_compound: between(edit rng, 0.6, 2.0),
+    rear_compound: between(edit rng, 0.6, 2.0),
+  }
+
+  // More than this would take a torque out of its range.
+  strength = min(bulk * size, 25.0)
+  car.controls.front_brake *= strength
+  car.controls.rear_brake *= strength
+  car.controls.handbrake *= strength
+  car.controls.steering_lock = between(edit rng, 0.3, 1.2)
+  for edit point in car.engine.torque_curve { point *= strength }
+  car.engine.braking *= strength
+  car.engine.inertia = max(car.engine.inertia * strength, 0.005)
+  car.gearbox.final_drive = between(edit rng, 2.0, 12.0)
+  car.differential.front_lock = strength * between(edit rng, 0.0, 4000.0)
+  car.differential.rear_lock = strength * between(edit rng, 0.0, 4000.0)
+  car.differential.center_lock = strength * between(edit rng, 0.0, 4000.0)
+  car
+}
+
 pub fn any_motion(edit rng: Rng) -> Motion {
   Motion {
     position: vec2(signed(edit rng, 1e9), signed(edit rng, 1e9)),
