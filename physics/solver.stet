@@ -50,8 +50,10 @@ pub fn solve(
     corner.drive_share * corner.drive_share * corner.rotor.give
   })
 
-  var solution = unloaded(corners, free), flywheel_force = 0.0
+  // `owed` is how much more force the flywheel would need, for the speed that a pass leaves it at.
+  var solution = unloaded(corners, free), flywheel_force = 0.0, owed = 0.0
   for _ in 0..passes {
+    flywheel_force += owed / (1.0 + flywheel.mass * shaft_give / seconds)
     outcomes = each_wheel(wheel => {
       (corner, hub_give) = (corners[Int(wheel)], hub_gives[Int(wheel)])
       hub_velocity = seen_from(corner.aim, solution.twist.velocity_at(corner.offset))
@@ -69,11 +71,32 @@ pub fn solve(
     solution = Solution { outcomes, push, twist }
 
     shaft_speed = total(wheel => corners[Int(wheel)].drive_share * outcomes[Int(wheel)].tread_speed)
-    needed = flywheel.mass * (shaft_speed - flywheel.speed) / seconds
-    flywheel_force += (needed - flywheel_force) / (1.0 + flywheel.mass * shaft_give / seconds)
+    owed = flywheel.mass * (shaft_speed - flywheel.speed) / seconds - flywheel_force
+  }
+
+  if owed * flywheel_force < 0.0 {
+    solution.take_back(corners, flywheel_force, owed, flywheel.mass / seconds)
   }
 
   solution
+}
+
+// The flywheel's force is a pass behind the tires', so it can end up too large. It would then drive
+// the wheels with energy from nowhere. So this takes the excess back, from each wheel that it sped
+// up.
+fn Solution.take_back(edit self, corners: [Corner; 4], used: F64, owed: F64, stiffness: F64) {
+  turning_give = total(wheel => {
+    (corner, is_locked) = (corners[Int(wheel)], @outcomes[Int(wheel)].tread_speed == 0.0)
+    if is_locked { 0.0 } else { corner.drive_share * corner.drive_share * corner.rotor.give }
+  })
+
+  force = (owed / (1.0 + stiffness * turning_give)).clamp(-used.abs(), used.abs())
+  @outcomes = each_wheel(wheel => {
+    (corner, outcome) = (corners[Int(wheel)], @outcomes[Int(wheel)])
+    speed = outcome.tread_speed
+    corrected = speed - force * corner.drive_share * corner.rotor.give
+    Outcome { ..outcome, tread_speed: corrected.clamp(min(speed, 0.0), max(speed, 0.0)) }
+  })
 }
 
 // Returns the solution in which no tire pushes and no wheel turns.

@@ -15,7 +15,7 @@ const seconds = 0.002
 const wheel_mass = 12.0
 
 // One step for a body on four tires that each have 2,500 N of grip.
-fn step(twist: Twist, tread_speed: F64, brake: F64) -> Solution {
+fn step(twist: Twist, tread_speed: F64, brake: F64, flywheel_mass: F64 = 0.0) -> Solution {
   corners = each_wheel(wheel => Corner {
     offset: shell.offset(wheel),
     aim: vec2(1.0, 0.0),
@@ -24,7 +24,8 @@ fn step(twist: Twist, tread_speed: F64, brake: F64) -> Solution {
     drive_share: 0.25,
   })
 
-  var solution = solve(shell, corners, Flywheel { mass: 0.0, speed: 0.0 }, twist, seconds)
+  flywheel = Flywheel { mass: flywheel_mass, speed: tread_speed }
+  var solution = solve(shell, corners, flywheel, twist, seconds)
   solution.finish_stopping()
   solution
 }
@@ -78,4 +79,19 @@ test "what the flywheel takes comes off both driven wheels, even if only one is 
   solution =
     solve(shell, corners, Flywheel { mass: 200.0, speed: 0.0 }, moving(0.0, 0.0, 0.0), seconds)
   expect (solution.outcomes[3].tread_speed / seconds).is_near(1000.0 / (wheel_mass + 50.0), 1.0)
+}
+
+test "the flywheel gives the car no more energy than it loses" (
+  x: Amount,
+  y: Amount,
+  yaw: Amount,
+  tread: Amount,
+) {
+  scale = each(0.001, 0.01, 0.3, 40.0)
+  (twist, before) = (moving(x, y, yaw) * scale, tread * scale)
+  mass = each(300.0, 1e6)
+  after = step(twist, before, 0.0, mass)
+  speeds = after.outcomes.map(outcome => outcome.tread_speed)
+  given_up = mass * max(before * before - (speeds.sum() / 4.0).powi(2), 0.0)
+  expect energy(after.twist, speeds) <= (energy(twist, [before; 4]) + given_up) * (1.0 + 1e-9)
 }

@@ -3,11 +3,12 @@
 import random { Rng }
 import vectors { vec2 }
 import ../handling { Car }
+import ../physics/chassis { WheelSetup }
 import ../physics/controls { Aids, Controls }
 import ../physics/differential { DifferentialSetup }
 import ../physics/ground { Surface, gravel, ice, tarmac }
 import ../physics/motion { Motion }
-import ../physics/setup { Setup, coupe }
+import ../physics/setup { Setup, coupe, hatchback }
 import ./driving { level, widest_held_throttle }
 import ./wild { any_controls, any_grounds, any_motion, any_setup, any_vehicle }
 
@@ -87,4 +88,15 @@ test "anti-lock doesn't let the engine drive round a corner through locked diffe
   aids = Aids { anti_lock: true, traction: each(false, true), stability: each(false, true) }
   controls = Controls { steering: 0.9, throttle: 1.0, aids }
   expect stops(setup, going(4.0, yaw_rate: 0.6), controls, [gravel, ice, gravel, gravel])
+}
+
+test "a heavy flywheel doesn't keep the wheels turning on energy that it never had" {
+  var setup = hatchback
+  (setup.body.mass, setup.body.front_weight) = (100_000.0, 0.15)
+  (setup.body.gyration_radius, setup.body.wheelbase, setup.body.track) = (1.5, 4.4, 2.7)
+  setup.wheels = WheelSetup { radius: 0.05, inertia: 27.0, front_compound: 0.1, rear_compound: 0.1 }
+  (setup.controls.front_brake, setup.controls.rear_brake) = (1.0, 100_000.0)
+  (setup.engine.inertia, setup.gearbox.final_drive) = (50.0, 20.0)
+  setup.differential.front_lock = 100_000.0
+  expect stops(setup, going(-0.01), Controls { throttle: 1e-5 }, [gravel, tarmac, tarmac, ice])
 }
