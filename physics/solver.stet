@@ -41,7 +41,7 @@ pub fn solve(
   yaw_give = give / (body.gyration_radius * body.gyration_radius)
   hub_gives = each_wheel(wheel => {
     arm = seen_from(corners[Int(wheel)].aim, corners[Int(wheel)].offset)
-    vec2(give + yaw_give * arm.y * arm.y, give + yaw_give * arm.x * arm.x) * 4.0
+    give_at(arm, give, yaw_give) * 4.0
   })
 
   // The treads are taken to be free of the ground, so the flywheel's force can't overshoot either.
@@ -97,6 +97,19 @@ fn Solution.take_back(edit self, corners: [Corner; 4], used: F64, owed: F64, sti
     corrected = speed - force * corner.drive_share * corner.rotor.give
     Outcome { ..outcome, tread_speed: corrected.clamp(min(speed, 0.0), max(speed, 0.0)) }
   })
+}
+
+// The most that a pass may overshoot by, as a share of its correction.
+const most_overshoot = 0.6
+
+// Returns what one newton along a wheel, or across it, changes its hub's speed that way by.
+//
+// Both turn the body, so a pass that corrects each by itself overshoots. If the body is very easy
+// to turn, it would just swing to and fro, and never stop. So then the hub is taken to give more.
+fn give_at(arm: Vector, give: F64, yaw_give: F64) -> Vector {
+  direct = vec2(give + yaw_give * arm.y * arm.y, give + yaw_give * arm.x * arm.x)
+  overshoot = yaw_give * (arm.x * arm.y).abs() / (direct.x * direct.y).sqrt()
+  direct * max((1.0 + overshoot) / (1.0 + most_overshoot), 1.0)
 }
 
 // Returns the solution in which no tire pushes and no wheel turns.

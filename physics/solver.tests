@@ -95,3 +95,18 @@ test "the flywheel gives the car no more energy than it loses" (
   given_up = mass * max(before * before - (speeds.sum() / 4.0).powi(2), 0.0)
   expect energy(after.twist, speeds) <= (energy(twist, [before; 4]) + given_up) * (1.0 + 1e-9)
 }
+
+test "locked tires stop the turning of a body that's very easy to turn, with its wheels steered" {
+  needle = BodySetup { ..shell, gyration_radius: 0.2, wheelbase: 20.0, track: 5.0 }
+  twist = moving(0.0, 0.0, 0.001)
+  corners = each_wheel(wheel => Corner {
+    offset: needle.offset(wheel),
+    aim: if wheel.is_front { vec2(0.6, 0.8) } else { vec2(1.0, 0.0) },
+    patch: Patch.new(tarmac, 2500.0, twist.velocity_at(needle.offset(wheel)), 0.0),
+    rotor: Rotor { free_speed: 0.0, give: seconds / wheel_mass, brake: 9000.0 },
+    drive_share: 0.25,
+  })
+
+  after = solve(needle, corners, Flywheel { mass: 0.0, speed: 0.0 }, twist, seconds)
+  expect after.twist.yaw_rate.abs() < twist.yaw_rate / 20.0
+}

@@ -3,13 +3,14 @@
 import random { Rng }
 import vectors { vec2 }
 import ../handling { Car }
+import ../physics/body { BodySetup }
 import ../physics/chassis { WheelSetup }
 import ../physics/controls { Aids, Controls }
 import ../physics/differential { DifferentialSetup }
 import ../physics/ground { Surface, gravel, ice, tarmac }
 import ../physics/motion { Motion }
 import ../physics/setup { Setup, coupe, hatchback }
-import ./driving { level, widest_held_throttle }
+import ./driving { drive, level, lowest_gearing, strongest_drives, widest_held_throttle }
 import ./wild { any_controls, any_grounds, any_motion, any_setup, any_vehicle }
 
 test "any parked car stays exactly where it is, while its brakes are stronger than its engine" (
@@ -73,6 +74,50 @@ test "the full pedal stops anything from a kart to a truck, from up to 80 m/s or
   expect stops(setup, start, controls, any_surfaces(edit rng))
 }
 
+// A low guess at how hard the full pedal slows a car, in m/s^2. Some allowed cars have almost no
+// brakes, or wheels that outweigh the body, and would rightly take days to stop from a road speed.
+fn least_slowing(car: Setup, throttle: F64) -> F64 {
+  (body, wheels, weight) = (car.body, car.wheels, car.body.mass * 9.81)
+  (front_drive, rear_drive) = strongest_drives(car)
+  front_spare = (car.controls.front_brake - throttle * front_drive) / wheels.radius
+  rear_spare = (car.controls.rear_brake - throttle * rear_drive) / wheels.radius
+  rolling = ice.rolling_resistance * weight
+  sliding = ice.friction / 3.0 * min(wheels.front_compound, wheels.rear_compound) * weight
+  spinning_mass = (4.0 * wheels.inertia + car.engine.inertia * lowest_gearing(car).powi(2))
+    / wheels.radius.powi(2)
+  turning_mass = body.mass * (2.0 * body.gyration_radius / body.track).powi(2)
+
+  on_body = min(min(front_spare, rear_spare) + rolling, sliding)
+  on_axle =
+    min(front_spare + rolling * body.front_weight, rear_spare + rolling * (1.0 - body.front_weight))
+  min(on_body / (body.mass + turning_mass + spinning_mass), on_axle / spinning_mass)
+}
+
+test "the full pedal stops any car at all, in three times as long as it should need" (seed: Int) {
+  var rng = random.new(seed)
+  setup = any_setup(edit rng)
+  var controls = any_controls(edit rng), start = any_motion(edit rng)
+  controls.throttle *= widest_held_throttle(setup)
+
+  fastest =
+    start.velocity.length() + start.yaw_rate.abs() * (setup.body.wheelbase + setup.body.track)
+  most = least_slowing(setup, controls.throttle) * F64(patience) / 3.0
+  if fastest > most {
+    start.velocity *= most / fastest
+    start.yaw_rate *= most / fastest
+  }
+
+  expect stops(setup, start, controls, any_surfaces(edit rng))
+}
+
+test "a wheel with no brake and no load spins on, though the body has stopped" {
+  var setup = hatchback
+  (setup.body.front_weight, setup.controls.rear_brake) = (1.0, 0.0)
+  var car = Car.new(setup, going(5.0))
+  frame = drive(edit car, Controls { brake: 1.0 }, level(tarmac), 180)
+  expect frame.motion.is_still() and frame.wheels[2].spin > 0.0 and not frame.is_at_rest
+}
+
 test "anti-lock doesn't let the engine drive round a corner through locked differentials" {
   var setup = coupe
   setup.wheels.inertia = 3.0
@@ -99,4 +144,34 @@ test "a heavy flywheel doesn't keep the wheels turning on energy that it never h
   (setup.engine.inertia, setup.gearbox.final_drive) = (50.0, 20.0)
   setup.differential.front_lock = 100_000.0
   expect stops(setup, going(-0.01), Controls { throttle: 1e-5 }, [gravel, tarmac, tarmac, ice])
+}
+
+test "a long car with all its mass at its center doesn't swing to and fro for ever" {
+  var setup = Setup { ..hatchback, ticks_per_second: 144 }
+  (setup.body.mass, setup.body.front_weight, setup.body.center_height) = (50.0, 0.324, 4.75)
+  (setup.body.gyration_radius, setup.body.wheelbase, setup.body.track) = (0.2, 20.0, 4.31)
+  setup.wheels = WheelSetup {
+    radius: 1.46,
+    inertia: 0.17,
+    front_compound: 4.6,
+    rear_compound: 0.74,
+  }
+
+  (setup.controls.front_brake, setup.controls.rear_brake) = (100_000.0, 17_000.0)
+  (setup.controls.steering_lock, setup.engine.inertia) = (1.04, 6.0)
+  setup.differential = DifferentialSetup {
+    front_share: 0.887,
+    front_lock: 0.0,
+    rear_lock: 826.0,
+    center_lock: 5681.0,
+  }
+
+  controls = Controls {
+    steering: -0.843,
+    throttle: 1.0,
+    shift: :into(-1),
+    aids: Aids { anti_lock: true },
+  }
+
+  expect stops(setup, going(0.117, -1.77, -0.1), controls, [ice, ice, tarmac, gravel])
 }
