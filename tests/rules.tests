@@ -8,18 +8,25 @@ import ../handling { Car, Frame }
 import ../physics/controls { Controls }
 import ../physics/ground { gravel, ice, tarmac }
 import ../physics/motion { Motion }
-import ../physics/setup { Setup, coupe, hatchback, rally_car }
+import ../physics/setup { Setup, TickRate, coupe, hatchback, rally_car }
+import ../physics/units { Vector }
 import ./driving { drive, level, record, speed, stop }
 import ./wild { any_controls, any_grounds, any_motion, any_setup }
 
 type Style = anything | in_neutral | throttle_closed
 
-// A drive of 20 stretches, each with its own controls and ground.
-fn wild_drive(seed: Int, steepest: F64, style: Style = :anything) -> (Setup, List<Frame>) {
+// A drive of 20 stretches, each with its own controls and ground. If ticks are long, it has fewer.
+fn wild_drive(
+  seed: Int,
+  steepest: F64,
+  style: Style = :anything,
+  rate: TickRate? = none,
+) -> (Setup, List<Frame>) {
   var rng = random.new(seed), frames = List<Frame>()
-  chosen = any_setup(edit rng)
+  var chosen = any_setup(edit rng)
+  if rate is some(given) { chosen.ticks_per_second = given }
   var car = Car.new(chosen, any_motion(edit rng))
-  for _ in 0..20 {
+  for _ in 0..min(20, chosen.ticks_per_second) {
     var controls = any_controls(edit rng)
     match style {
       :anything => {}
@@ -37,19 +44,80 @@ fn wild_drive(seed: Int, steepest: F64, style: Style = :anything) -> (Setup, Lis
   (chosen, frames)
 }
 
+fn expect_sound(car: Setup, frame: Frame) {
+  expect frame.motion.position.is_finite()
+    and frame.motion.velocity.is_finite()
+    and frame.motion.yaw_rate.is_finite()
+  expect frame.motion.heading.abs() <= tau / 2.0 or frame.is_at_rest
+  expect frame.engine_rpm.is_finite() and frame.engine_rpm >= car.engine.idle_rpm
+  for at, wheel in frame.wheels {
+    compound = if at < 2 { car.wheels.front_compound } else { car.wheels.rear_compound }
+    expect wheel.force.length()
+      <= wheel.grip
+      <= wheel.ground.surface.friction * compound * wheel.load
+    expect wheel.spin.is_finite() and wheel.slip.is_finite()
+    expect wheel.position.is_finite() and wheel.steer_angle.is_finite()
+    if wheel.skid_mark is some(mark) { expect 0.0 < mark.strength <= 1.0 }
+  }
+}
+
 test "no tire gives more than the ground and its load allow, and nothing blows up" (seed: Int) {
   (car, frames) = wild_drive(seed, each(0.0, 10.0))
-  for frame in frames {
-    expect frame.motion.position.is_finite()
-    expect frame.motion.heading.abs() <= tau / 2.0 or frame.is_at_rest
-    expect frame.engine_rpm.is_finite() and frame.engine_rpm >= car.engine.idle_rpm
-    for at, wheel in frame.wheels {
-      compound = if at < 2 { car.wheels.front_compound } else { car.wheels.rear_compound }
-      expect wheel.force.length()
-        <= wheel.grip
-        <= wheel.ground.surface.friction * compound * wheel.load
-      expect wheel.spin.is_finite() and wheel.slip.is_finite()
-    }
+  for frame in frames { expect_sound(car, frame) }
+}
+
+test "that holds at any tick rate, however the game knocks the car about" (
+  seed: Int,
+  rate: TickRate,
+) {
+  var rng = random.new(seed)
+  chosen = Setup { ..any_setup(edit rng), ticks_per_second: each(rate, 1 + rate % 29) }
+  var car = Car.new(chosen, any_motion(edit rng))
+  for _ in 0..20 {
+    if rng.below(4) == 0 { car.set_motion(any_motion(edit rng)) }
+    grounds = any_grounds(edit rng, 10.0)
+    expect_sound(chosen, car.tick(any_controls(edit rng), (wheel, _) => grounds[Int(wheel)]))
+  }
+}
+
+// At these rates a tick is one step, so its frame has all the forces that acted.
+type FastRate = Int where 480 <= it <= 10_000
+
+// Returns the velocity and the yaw rate that a frame's tire forces, its slope and the air would
+// give.
+fn by_newton(car: Setup, before: Motion, frame: Frame) -> (Vector, F64) {
+  (body, seconds) = (car.body, 1.0 / F64(car.ticks_per_second))
+  var push = vec2(0.0, 0.0), moment = 0.0, slope = vec2(0.0, 0.0)
+  for at, wheel in frame.wheels {
+    ahead = body.wheelbase * if at < 2 { 1.0 - body.front_weight } else { -body.front_weight }
+    left = body.track * if at % 2 == 0 { 0.5 } else { -0.5 }
+    force = turned(wheel.force, wheel.steer_angle)
+    push += turned(force, before.heading)
+    moment += ahead * force.y - left * force.x
+    slope += wheel.ground.slope / 4.0
+  }
+
+  pull = -slope * 9.81 / (1.0 + slope.length_squared()).sqrt()
+  drag = 0.6 * body.drag_area * before.velocity.length() / body.mass
+  coasting = (before.velocity + pull * seconds) / (1.0 + drag * seconds)
+  yaw_inertia = body.mass * body.gyration_radius * body.gyration_radius
+  (coasting + push / body.mass * seconds, before.yaw_rate + moment / yaw_inertia * seconds)
+}
+
+fn turned(vector: Vector, angle: F64) -> Vector { vector.rotate(vec2(angle.cos(), angle.sin())) }
+
+test "the body feels the frame's four forces, the slope and the air, and nothing else" (
+  seed: Int,
+  rate: FastRate,
+) {
+  (car, frames) = wild_drive(seed, each(0.0, 10.0), rate: rate)
+  for tick in 1..frames.size {
+    (velocity, yaw_rate) = by_newton(car, frames[tick - 1].motion, frames[tick])
+    after = frames[tick].motion
+
+    // The last 5 mm/s of a stop are rounded off.
+    room = if after.is_still() { 0.005 } else { 1e-9 }
+    expect (after.velocity - velocity).length() < room and after.yaw_rate.is_near(yaw_rate, room)
   }
 }
 
@@ -94,14 +162,20 @@ fn energy(car: Setup, frame: Frame) -> F64 {
     + car.wheels.inertia * frame.wheels.sum(wheel => wheel.spin * wheel.spin) / 2.0
 }
 
-fn loses_energy_in_neutral(seed: Int) -> Bool {
-  (car, frames) = wild_drive(seed, 0.0, :in_neutral)
+fn loses_energy_in_neutral(seed: Int, rate: TickRate? = none) -> Bool {
+  (car, frames) = wild_drive(seed, 0.0, :in_neutral, rate)
   energies = frames.map(frame => energy(car, frame))
   every tick in 1..energies.size { energies[tick] <= energies[tick - 1] * (1.0 + 1e-12) + 1e-12 }
 }
 
 test "a car in neutral on level ground never gains energy" (seed: Int) {
   expect loses_energy_in_neutral(seed)
+}
+
+type SlowRate = Int where 1 <= it < 30
+
+test "nor does one whose ticks are long" (seed: Int, rate: SlowRate) {
+  expect loses_energy_in_neutral(seed, rate)
 }
 
 test "nor does a heavy one on very light wheels, whose tires take longest to solve" {
