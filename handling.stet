@@ -7,7 +7,7 @@ import ./physics/chassis { Chassis, WheelInput }
 import ./physics/controls { ControlSetup, Controls }
 import ./physics/differential { DifferentialSetup }
 import ./physics/drivetrain { Drivetrain }
-import ./physics/gearbox { Pace, ShiftResult, is_downshift }
+import ./physics/gearbox { Pace, Shift, ShiftResult, is_downshift }
 import ./physics/ground { Ground }
 import ./physics/motion { Motion }
 import ./physics/setup { Setup, TickRate }
@@ -73,6 +73,9 @@ pub type Car {
 export fn Car.new(setup: Setup, start: Motion) -> Car {
   require start.is_valid(), "the motion is out of range"
 
+  claim identical(result.setup(), setup) and identical(result.chassis.motion, start)
+  claim result.drivetrain.gearbox.wait_left == 0
+
   frame = Chassis.new(setup.body, setup.wheels, start)
   drive =
     Drivetrain.new(setup.engine, setup.gearbox, setup.differential, pace(frame, setup.differential))
@@ -81,6 +84,19 @@ export fn Car.new(setup: Setup, start: Motion) -> Car {
     linkage: setup.controls,
     chassis: frame,
     drivetrain: drive,
+  }
+}
+
+// The settings that a car goes by.
+spec fn Car.setup(self) -> Setup {
+  Setup {
+    ticks_per_second: @ticks_per_second,
+    body: @chassis.body,
+    wheels: @chassis.wheels,
+    controls: @linkage,
+    engine: @drivetrain.engine.setup,
+    gearbox: @drivetrain.gearbox.setup,
+    differential: @drivetrain.differential,
   }
 }
 
@@ -95,6 +111,15 @@ export fn Car.motion(self) -> Motion { @chassis.motion }
 
 // Moves or knocks the body, as after a collision. The wheels keep their spin.
 export fn Car.set_motion(edit self, motion: Motion) fails BadInput {
+  // **Refusal.**
+  claim fails == not motion.is_valid()
+  claim if fails { identical(self, old self) }
+
+  // Only the motion changes, so a knock is no way round the gearbox's rules.
+  claim if succeeds {
+    identical(self, Car { ..old self, chassis: Chassis { ..old @chassis, motion } })
+  }
+
   if not motion.is_valid() { fail :motion }
   @chassis.motion = motion
 }
@@ -120,22 +145,22 @@ export fn Car.tick(edit self, controls: Controls, ground_at: fn(Wheel, Vector) -
 fn Car.advance(edit self, controls: Controls, grounds: [Ground; 4]) -> Frame {
   spec before = old @drivetrain.gearbox
 
-  // The frame tells the truth, and the gearbox's settings stay as they were.
+  // The frame tells the truth, and the settings stay as they were.
   claim identical(result.motion, @chassis.motion) and result.is_at_rest == @is_stopped()
   claim result.gear == @drivetrain.gearbox.gear
-  claim identical(@drivetrain.gearbox.setup, before.setup)
+  claim (result.shift is :shifted) == (result.gear != before.gear)
+  claim identical(@setup(), (old self).setup())
 
   // **Grip.**
   claim every wheel in result.wheels {
     wheel.force.x * wheel.force.x + wheel.force.y * wheel.force.y <= wheel.grip * wheel.grip
   }
 
-  // **Overspeed.** No unsafe downshift happens, and a safe one does once the wait is over.
+  // **Overspeed.** No unsafe downshift happens, and the driver gets any other once the wait is
+  // over.
   claim if is_downshift(before.gear, result.gear) { (old self).can_turn_engine_in(result.gear) }
-  claim if controls.shift is :down
-      and before.wait_left == 0
-      and (old self).can_turn_engine_in(before.gear - 1) {
-    result.gear == before.gear - 1
+  claim if controls.shift is not :stay or not controls.aids.automatic {
+    result.gear == (old self).gear_after(controls.shift)
   }
 
   // **Waiting.**
@@ -165,6 +190,20 @@ fn Car.advance(edit self, controls: Controls, grounds: [Ground; 4]) -> Frame {
   }
 
   @frame(aims, grounds, shift, starts, skids)
+}
+
+// The gear that a driver's request should leave the car in.
+spec fn Car.gear_after(self, shift: Shift) -> Int {
+  box = @drivetrain.gearbox
+  wanted = match shift {
+    :stay => box.gear
+    :up => box.gear + 1
+    :down => box.gear - 1
+    :into(gear) => gear
+  }
+
+  if box.wait_left > 0 or not -1 <= wanted <= box.setup.ratios.size { return box.gear }
+  if is_downshift(box.gear, wanted) and not @can_turn_engine_in(wanted) { box.gear } else { wanted }
 }
 
 // Whether a gear keeps the engine within its redline, at the speed of the road and of the driven
