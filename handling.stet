@@ -320,26 +320,67 @@ fn Car.frame(
   }
 }
 
-type TickInput = (Controls, [Ground; 4])
+// A tick as a game makes it. A callback can't touch the car, so all that it adds is its four
+// answers, and this covers any four.
+fn tick_over(edit car: Car, controls: Controls, grounds: [Ground; 4]) -> Frame {
+  // **Refusal.**
+  claim succeeds == (controls.is_valid() and every under in grounds { under.is_valid() })
+  claim if fails { identical(car, old car) }
 
-// What the claims of one tick add up to: after a shift, nothing that the driver or the automatic
-// does changes gear again within the set number of ticks.
-fn holds_its_gear(edit car: Car, first: TickInput, later: [TickInput]) -> Bool {
-  spec wait_ticks = old car.drivetrain.gearbox.setup.wait_ticks
-
-  // **Waiting.**
-  claim if later.size <= wait_ticks { result }
-
-  before = car.drivetrain.gearbox.gear
-  gear = car.advance(first.0, first.1).gear
-  if gear == before { return true }
-
-  for done, (controls, grounds) in later {
-    invariant car.drivetrain.gearbox.gear == gear
-    invariant car.drivetrain.gearbox.wait_left >= wait_ticks - done
-
-    if car.advance(controls, grounds).gear != gear { return false }
+  // Any other tick does just what `advance` does, so it keeps all of those claims.
+  claim if advanced(old car, controls, grounds) returns expected {
+    if succeeds { identical((car, result), expected) }
   }
 
-  true
+  car.tick(controls, (wheel, _) => grounds[Int(wheel)])
+}
+
+fn advanced(take car: Car, controls: Controls, grounds: [Ground; 4]) -> (Car, Frame) {
+  frame = car.advance(controls, grounds)
+  (car, frame)
+}
+
+// Either call that can change a car.
+type Call = tick(Controls, [Ground; 4]) | set_motion(Motion)
+
+// What the claims of one call add up to. After a tick that shifts, this makes more calls until the
+// gear changes again, and returns how many ticks were accepted in between.
+fn ticks_between_shifts(
+  edit car: Car,
+  controls: Controls,
+  grounds: [Ground; 4],
+  later: [Call],
+) -> Int? {
+  spec wait_ticks = old car.drivetrain.gearbox.setup.wait_ticks
+
+  // **Waiting.** Nothing that the driver, the automatic or the game does can shorten the wait.
+  claim if succeeds {
+    if result is some(ticks) { ticks >= wait_ticks }
+  }
+
+  before = car.drivetrain.gearbox.gear
+  gear = tick_over(edit car, controls, grounds).gear
+  if gear == before { return none }
+
+  var accepted = 0
+  for call in later {
+    invariant car.drivetrain.gearbox.gear == gear
+    invariant car.drivetrain.gearbox.wait_left >= wait_ticks - accepted
+
+    is_tick = make(edit car, call) catch _ { false }
+    if car.drivetrain.gearbox.gear != gear { return accepted }
+    if is_tick { accepted += 1 }
+  }
+
+  none
+}
+
+// Returns whether the call was a tick.
+fn make(edit car: Car, call: Call) -> Bool {
+  match call {
+    :tick(controls, grounds) => _ = tick_over(edit car, controls, grounds)
+    :set_motion(motion) => car.set_motion(motion)
+  }
+
+  call is :tick(_, _)
 }

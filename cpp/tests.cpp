@@ -5,6 +5,7 @@
 #include <random>
 #include <string>
 #include <thread>
+#include <utility>
 #include <vector>
 
 #include "handling.hpp"
@@ -78,6 +79,34 @@ static void a_bad_setup_is_refused() {
   EXPECT(mentions(thrown_by([&] { Car car(handling_coupe, {.heading = NAN}); }), "start.is_valid"));
 }
 
+static void every_number_in_a_setup_is_checked() {
+  Setup setup = handling_coupe;
+  double ratios[] = {2.0}, curve[] = {100.0, 200.0};
+  setup.gearbox.ratios = {.data = ratios, .size = 1};
+  setup.engine.torque_curve = {.data = curve, .size = 2};
+  auto is_refused = [&] { return thrown_by([&] { Car car(setup); }) != "nothing"; };
+  auto refuses = [&](auto *field, auto bad) {
+    auto good = std::exchange(*field, bad);
+    bool refused = is_refused();
+    *field = good;
+    return refused && !is_refused();
+  };
+
+  auto &[rate, body, wheels, controls, engine, gearbox, split] = setup;
+  for (double *field :
+       {&body.mass, &body.gyration_radius, &body.wheelbase, &body.track, &body.center_height,
+        &body.front_weight, &body.front_roll, &body.drag_area, &wheels.radius, &wheels.inertia,
+        &wheels.front_compound, &wheels.rear_compound, &controls.steering_lock, &controls.front_brake,
+        &controls.rear_brake, &controls.handbrake, &engine.idle_rpm, &engine.launch_rpm, &engine.redline_rpm,
+        &curve[0], &curve[1], &engine.braking, &engine.inertia, &ratios[0], &gearbox.reverse_ratio,
+        &gearbox.final_drive, &split.front_share, &split.front_lock, &split.rear_lock, &split.center_lock}) {
+    for (double bad : {double(NAN), -0.001, 100001.0}) EXPECT(refuses(field, bad));
+  }
+
+  EXPECT(refuses(&rate, 0) && refuses(&rate, 10001));
+  EXPECT(refuses(&gearbox.wait_ticks, -1) && refuses(&gearbox.clutch_ticks, -1));
+}
+
 static void a_car_keeps_its_own_copy_of_the_gears() {
   double ratios[] = {2.0, 1.0};
   Setup setup = handling_coupe;
@@ -146,6 +175,7 @@ int main() {
   the_callback_is_told_where_each_wheel_is();
   a_refused_call_leaves_the_car_as_it_was();
   a_bad_setup_is_refused();
+  every_number_in_a_setup_is_checked();
   a_car_keeps_its_own_copy_of_the_gears();
   long_drives_keep_the_rules_and_repeat_exactly_on_any_thread();
   std::puts("The C++ tests passed.");
