@@ -2,7 +2,7 @@
 // with the driver's controls and a callback that describes the ground.
 
 import math { tau }
-import ./physics/assists { Demand }
+import ./physics/assists { Demand, Reading }
 import ./physics/chassis { Chassis, WheelInput }
 import ./physics/controls { ControlSetup, Controls }
 import ./physics/differential { DifferentialSetup }
@@ -243,6 +243,32 @@ fn Car.step(edit self, controls: Controls, aims: [Vector; 4], grounds: [Ground; 
     @is_stopped() and identical(@chassis.motion, old @chassis.motion)
   }
 
+  // **Anti-lock.** Of the aids, only stability control can add to a brake or close the throttle.
+  claim before Chassis.step(_, given, _, _) {
+    if controls.is_valid() and not controls.aids.stability {
+      every at in 0..4 {
+        is_asked_brake(given[at].brake, at < 2, old @linkage, controls)
+      }
+    }
+  }
+
+  claim before Drivetrain.step(_, throttle, _, _) {
+    if controls.is_valid() and not controls.aids.stability { throttle == controls.throttle }
+  }
+
+  // Only that and traction control come between the engine and the differential, and nothing comes
+  // between the differential and the wheels.
+  claim before DifferentialSetup.split(_, torque, _, _) {
+    if not controls.aids.traction and not controls.aids.stability {
+      last Drivetrain.step returned pull and identical(torque, pull.torque)
+    }
+  }
+
+  claim before Chassis.step(_, given, _, _) {
+    last DifferentialSetup.split returned parts
+      and every at in 0..4 { identical(given[at].drive, parts[at]) }
+  }
+
   (spins, inertia) = (@chassis.spins(), @chassis.wheels.inertia)
   readings = assists.read_wheels(@chassis, aims, grounds)
   shares = each_wheel(wheel => @drivetrain.differential.share(wheel))
@@ -254,31 +280,66 @@ fn Car.step(edit self, controls: Controls, aims: [Vector; 4], grounds: [Ground; 
   }
 
   torques = @drivetrain.differential.split(drive.torque, spins, inertia / seconds)
-  demands = each_wheel(wheel => Demand {
-    drive: torques[Int(wheel)],
-    drive_share: shares[Int(wheel)],
-    pedal: @linkage.pedal_torque(wheel, assists.steadied_pedal(wheel, controls.brake, slide)),
-    handbrake: @linkage.handbrake_torque(wheel, controls.handbrake),
-  })
-
-  pedals = if controls.aids.anti_lock or controls.aids.stability {
-    assists.anti_lock(readings, demands, inertia / seconds, drive.inertia / seconds)
-  } else {
-    each_wheel(wheel => demands[Int(wheel)].pedal)
-  }
-
+  brakes = @brakes(controls, slide, readings, torques, drive.inertia, seconds)
   inputs = each_wheel(wheel => {
     at = Int(wheel)
     WheelInput {
       aim: aims[at],
       ground: grounds[at],
       drive: torques[at],
-      brake: pedals[at] + demands[at].handbrake,
+      brake: brakes[at],
       drive_share: shares[at],
     }
   })
 
   @chassis.step(inputs, drive.inertia, seconds)
+}
+
+// Returns the torque that each wheel's brake gives, with the pedal and the handbrake together.
+fn Car.brakes(
+  self,
+  controls: Controls,
+  slide: F64,
+  readings: [Reading; 4],
+  torques: [F64; 4],
+  engine_inertia: F64,
+  seconds: F64,
+) -> [F64; 4] {
+  claim if controls.is_valid() and not controls.aids.stability and slide == 0.0 {
+    every at in 0..4 { is_asked_brake(result[at], at < 2, @linkage, controls) }
+  }
+
+  demands = each_wheel(wheel => Demand {
+    drive: torques[Int(wheel)],
+    drive_share: @drivetrain.differential.share(wheel),
+    pedal: @linkage.pedal_torque(wheel, assists.steadied_pedal(wheel, controls.brake, slide)),
+    handbrake: @linkage.handbrake_torque(wheel, controls.handbrake),
+  })
+
+  pedals = if controls.aids.anti_lock or controls.aids.stability {
+    assists.anti_lock(
+      readings,
+      demands,
+      @chassis.wheels.inertia / seconds,
+      engine_inertia / seconds,
+    )
+  } else {
+    each_wheel(wheel => demands[Int(wheel)].pedal)
+  }
+
+  each_wheel(wheel => demands[Int(wheel)].brake_with(pedals[Int(wheel)]))
+}
+
+// Whether a wheel gets all of its handbrake, and all of its pedal unless anti-lock eases that.
+spec fn is_asked_brake(
+  brake: F64,
+  is_front: Bool,
+  linkage: ControlSetup,
+  controls: Controls,
+) -> Bool {
+  pedal = controls.brake * if is_front { linkage.front_brake } else { linkage.rear_brake }
+  lever = if is_front { 0.0 } else { controls.handbrake * linkage.handbrake }
+  if controls.aids.anti_lock { lever <= brake <= pedal + lever } else { brake == pedal + lever }
 }
 
 fn Car.frame(

@@ -60,6 +60,16 @@ pub data Demand {
   handbrake: F64,
 }
 
+// Returns the wheel's whole brake, if it gets so much of its pedal torque.
+pub fn Demand.brake_with(self, part: F64) -> F64 {
+  claim identical(result, part + @handbrake)
+  claim if 0.0 <= part <= @pedal <= 1e6 and 0.0 <= @handbrake <= 1e6 {
+    @handbrake <= result <= @pedal + @handbrake
+  }
+
+  part + @handbrake
+}
+
 // Anti-lock brakes: returns as much of each wheel's pedal torque as leaves it turning. Each
 // stiffness is the torque that changes a spin by 1 rad/s in one step: a wheel's, and the
 // differential's input.
@@ -69,9 +79,9 @@ pub fn anti_lock(
   stiffness: F64,
   flywheel_stiffness: F64,
 ) -> [F64; 4] {
-  // **Anti-lock.** It never brakes harder than the pedal asks.
+  // **Anti-lock.** Each brake is a number, from none to what the pedal asks.
   claim every at in 0..4 {
-    if demands[at].pedal >= 0.0 { not result[at] > demands[at].pedal }
+    if demands[at].pedal >= 0.0 { 0.0 <= result[at] <= demands[at].pedal }
   }
 
   if demands.all(demand => demand.pedal == 0.0) { return [0.0; 4] }
@@ -94,7 +104,9 @@ pub fn anti_lock(
     spin_after(wheel, readings[Int(wheel)], demands[Int(wheel)].less(flywheel), stiffness)
   })
 
-  holding_the_engine(eased, spins, readings, demands)
+  // As in a real car, if the sums ever went wrong, the driver would be left with plain brakes.
+  wanted = holding_the_engine(eased, spins, readings, demands)
+  each_wheel(wheel => max(wanted[Int(wheel)], 0.0).min_ignoring_nan(demands[Int(wheel)].pedal))
 }
 
 // A wheel that a differential's lock drags doesn't speed up when it's let go. Its share of the
@@ -120,10 +132,7 @@ fn holding_the_engine(
   if lacking_power <= 0.0 { return eased }
 
   share = lacking_power / total(wheel => max(lacks[Int(wheel)], 0.0) * speeds[Int(wheel)])
-  each_wheel(wheel => {
-    at = Int(wheel)
-    min(eased[at] + share * max(lacks[at], 0.0), demands[at].pedal)
-  })
+  each_wheel(wheel => eased[Int(wheel)] + share * max(lacks[Int(wheel)], 0.0))
 }
 
 // Returns what's left when the flywheel takes a torque from the differential's input.
@@ -225,6 +234,7 @@ pub fn oversteer(readings: [Reading; 4]) -> F64 {
 
 // Returns the brake pedal that one wheel gets. In a slide, that moves to the outer front wheel.
 pub fn steadied_pedal(wheel: Wheel, pedal: F64, slide: F64) -> F64 {
+  if slide == 0.0 { return pedal }
   is_outer_front = wheel.is_front and wheel.side * slide > 0.0
   if is_outer_front { max(pedal, slide.abs()) } else { pedal * (1.0 - slide.abs()) }
 }
