@@ -156,6 +156,12 @@ fn Car.advance(edit self, controls: Controls, grounds: [Ground; 4]) -> Frame {
     wheel.force.x * wheel.force.x + wheel.force.y * wheel.force.y <= wheel.grip * wheel.grip
   }
 
+  claim every at, wheel in result.wheels {
+    if grounds[at].is_valid() {
+      0.0 <= wheel.grip <= @chassis.wheels.most_grip(at < 2, grounds[at], wheel.load)
+    }
+  }
+
   // **Overspeed.** No unsafe downshift happens, and the driver gets any other once the wait is
   // over.
   claim if is_downshift(before.gear, result.gear) { (old self).can_turn_engine_in(result.gear) }
@@ -184,7 +190,9 @@ fn Car.advance(edit self, controls: Controls, grounds: [Ground; 4]) -> Frame {
   steps = steps_per_second.ceil_div(@ticks_per_second)
   seconds = 1.0 / F64(steps * @ticks_per_second)
   var skids = [0.0; 4]
-  for _ in 0..steps {
+  for done in 0..steps {
+    invariant done == 0 or @chassis.grips_within(grounds)
+
     @step(controls, aims, grounds, seconds)
     for at, tire in @chassis.tires { skids[at] = max(skids[at], tire.skid()) }
   }
@@ -242,6 +250,9 @@ fn Car.step(edit self, controls: Controls, aims: [Vector; 4], grounds: [Ground; 
   claim if (old self).is_undisturbed(controls, grounds) {
     @is_stopped() and identical(@chassis.motion, old @chassis.motion)
   }
+
+  // **Grip.**
+  claim @chassis.grips_within(grounds)
 
   // **Anti-lock.** Of the aids, only stability control can add to a brake or close the throttle.
   claim before Chassis.step(_, given, _, _) {

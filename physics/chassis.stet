@@ -22,6 +22,11 @@ pub data WheelSetup {
   rear_compound: Compound,
 }
 
+// The most that a tire could grip with, in newtons.
+pub spec fn WheelSetup.most_grip(self, is_front: Bool, under: Ground, load: F64) -> F64 {
+  under.surface.friction * (if is_front { @front_compound } else { @rear_compound }) * load
+}
+
 // What a tire did in the latest step.
 pub data Tire {
   // In rad/s, forward.
@@ -91,6 +96,15 @@ pub fn Chassis.is_at_rest(self) -> Bool {
   @motion.is_still() and @tires.all(each => each.spin == 0.0)
 }
 
+// Whether each tire has no more grip than its ground, its compound and its load allow.
+pub spec fn Chassis.grips_within(self, grounds: [Ground; 4]) -> Bool {
+  every at in 0..4 {
+    if grounds[at].is_valid() {
+      0.0 <= @tires[at].force.grip <= @wheels.most_grip(at < 2, grounds[at], @tires[at].load)
+    }
+  }
+}
+
 // How long the springs take to pass on about two thirds of a change in load, in seconds.
 const spring_time = 0.08
 
@@ -102,6 +116,9 @@ pub fn Chassis.step(edit self, inputs: [WheelInput; 4], engine_inertia: F64, sec
       and inputs.all(input => input.drive == 0.0 or input.drive.abs() <= input.brake) {
     @is_at_rest() and identical(@motion, old @motion)
   }
+
+  // **Grip.**
+  claim @grips_within(each_wheel(wheel => inputs[Int(wheel)].ground))
 
   slope = vec2(
     total(wheel => inputs[Int(wheel)].ground.slope.x),
@@ -153,6 +170,17 @@ fn Chassis.coast(self, twist: Twist, pull: Vector, seconds: F64) -> Twist {
 // axle grips less when its load shifts to one side.
 const load_sensitivity = 0.4
 
+// Returns what's left of a grip, for a tire that carries so much of the car's weight.
+fn under_load(grip: F64, load: F64, weight: F64) -> F64 {
+  require 0.0 <= grip <= 1e9, 1.0 <= weight <= 1e6, 0.0 <= load <= weight
+
+  claim 0.0 <= result <= grip
+
+  kept = 1.0 - load_sensitivity * load / weight
+  prove 0.5 <= kept <= 1.0
+  grip * kept
+}
+
 fn Chassis.corner(
   self,
   wheel: Wheel,
@@ -162,9 +190,13 @@ fn Chassis.corner(
   weight: F64,
   seconds: F64,
 ) -> Corner {
+  claim if input.ground.is_valid() {
+    not result.patch.grip > @wheels.most_grip(wheel.is_front, input.ground, load)
+  }
+
   (surface, radius, offset) = (input.ground.surface, @wheels.radius, @body.offset(wheel))
   compound = if wheel.is_front { @wheels.front_compound } else { @wheels.rear_compound }
-  peak_grip = surface.friction * compound * load * (1.0 - load_sensitivity * load / weight)
+  peak_grip = under_load(surface.friction * compound * load, load, weight)
   hub_velocity = seen_from(input.aim, twist.velocity_at(offset))
   tread_speed = @tires[Int(wheel)].spin * radius
   rotor = Rotor {

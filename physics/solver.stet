@@ -37,6 +37,12 @@ pub fn solve(
   free: Twist,
   seconds: F64,
 ) -> Solution {
+  // **Grip.**
+  claim every at in 0..4 {
+    0.0 <= result.outcomes[at].force.grip
+      and result.outcomes[at].force.grip == corners[at].patch.grip
+  }
+
   give = seconds / body.mass
   yaw_give = give / (body.gyration_radius * body.gyration_radius)
   hub_gives = each_wheel(wheel => {
@@ -53,6 +59,11 @@ pub fn solve(
   // `owed` is how much more force the flywheel would need, for the speed that a pass leaves it at.
   var solution = unloaded(corners, free), flywheel_force = 0.0, owed = 0.0
   for _ in 0..passes {
+    invariant every at in 0..4 {
+      0.0 <= solution.outcomes[at].force.grip
+        and solution.outcomes[at].force.grip == corners[at].patch.grip
+    }
+
     flywheel_force += owed / (1.0 + flywheel.mass * shaft_give / seconds)
     outcomes = each_wheel(wheel => {
       (corner, hub_give) = (corners[Int(wheel)], hub_gives[Int(wheel)])
@@ -128,6 +139,8 @@ const leftover = 0.005
 // Makes a stop exact, if the body has all but stopped and two locked wheels have the grip to hold
 // it.
 pub fn Solution.finish_stopping(edit self) {
+  claim every at in 0..4 { identical(@outcomes[at].force, (old @outcomes)[at].force) }
+
   is_slow = @twist.velocity.length() < leftover and @twist.yaw_rate.abs() < leftover
   if not is_slow or @outcomes.count(holds) < 2 { return }
 

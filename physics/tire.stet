@@ -60,6 +60,11 @@ pub fn Patch.new(
   hub_velocity: Vector,
   tread_speed: F64,
 ) -> Patch {
+  // **Grip.** A slide never adds any.
+  claim if 0.0 <= peak_grip <= 1e9 and 0.0 <= surface.sliding_share <= 1.0 {
+    not result.grip > peak_grip
+  }
+
   slip_speed = vec2(tread_speed - hub_velocity.x, -hub_velocity.y).length()
   slip = slip_speed / best_slip_speed(surface, hub_velocity)
   kept = 1.0 - slide(slip) * (1.0 - surface.sliding_share)
@@ -111,6 +116,8 @@ pub data Outcome { force: Force, tread_speed: F64 }
 // Solves for the tire and the brake together. `hub_velocity` is what the hub would have after the
 // step without this tire, and `hub_give` is what one newton changes that by.
 pub fn Patch.solve(self, rotor: Rotor, hub_velocity: Vector, hub_give: Vector) -> Outcome {
+  claim result.force.grip == @grip and @grip >= 0.0
+
   locked = @resist(-hub_velocity, hub_give)
   brake_to_lock = rotor.free_speed / rotor.give - locked.forward
   if brake_to_lock.abs() <= rotor.brake { return Outcome { force: locked, tread_speed: 0.0 } }
