@@ -158,7 +158,9 @@ test "a long car with all its mass at its center doesn't swing to and fro for ev
   }
 
   (setup.controls.front_brake, setup.controls.rear_brake) = (100_000.0, 17_000.0)
-  (setup.controls.steering_lock, setup.engine.inertia) = (1.04, 6.0)
+  (setup.controls.steering_lock, setup.engine.inertia) = (1.04, 3.7)
+  (setup.gearbox.reverse_ratio, setup.gearbox.final_drive) = (20.0, 0.818)
+  setup.engine.torque_curve = [17.4, 17.4]
   setup.differential = DifferentialSetup {
     front_share: 0.887,
     front_lock: 0.0,
@@ -173,5 +175,5 @@ test "a long car with all its mass at its center doesn't swing to and fro for ev
     aids: Aids { anti_lock: true },
   }
 
-  expect stops(setup, going(0.117, -1.77, -0.1), controls, [ice, ice, tarmac, gravel])
+  expect stops(setup, going(0.5, each(1.0, -1.77), -0.1), controls, [ice, ice, tarmac, gravel])
 }
