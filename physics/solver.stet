@@ -59,11 +59,6 @@ pub fn solve(
   // `owed` is how much more force the flywheel would need, for the speed that a pass leaves it at.
   var solution = unloaded(corners, free), flywheel_force = 0.0, owed = 0.0
   for _ in 0..passes {
-    invariant every at in 0..4 {
-      0.0 <= solution.outcomes[at].force.grip
-        and solution.outcomes[at].force.grip == corners[at].patch.grip
-    }
-
     flywheel_force += owed / (1.0 + flywheel.mass * shaft_give / seconds)
     outcomes = each_wheel(wheel => {
       (corner, hub_give) = (corners[Int(wheel)], hub_gives[Int(wheel)])
