@@ -4,6 +4,9 @@
 - **Should traction control allow for the brakes?** It doesn't, so with both pedals down at a low
   speed it can ease the engine before a braked wheel would spin. That errs toward stopping, and
   allowing for them would have the engine push harder against the brakes.
+- **Is a car at rest while a wheel spins in the air?** A setup may leave an axle with no weight and
+  no brake. Nothing then slows its wheels, so the full pedal stops the body, but `is_at_rest` stays
+  false. If rule 8 should cover them, wheels need some bearing friction, or such setups refusing.
 
 ## Rules that must always hold
 1. A tire never pushes harder than its grip, with braking, driving and cornering taken together,

@@ -50,32 +50,51 @@ Save that as game.cpp, and after the steps above:
 - At 60 ticks a second, a tick takes about 20 µs. Different cars can run on different threads.
 
 ## What's proved
-These hold for every setup, and all controls and ground, in each tick that returns.
+These hold for every setup, and all controls and ground, in each call that returns. Each also says
+where its proof stops.
 - **Grip.** A tire's braking or driving force and its cornering force, taken together, never exceed
-  the grip that the frame gives for it. That this grip follows from the surface and the load, and
-  that only these forces grip the road, is tested.
+  the grip that the frame gives for it. That grip is at most the ground's friction, times the tire's
+  compound, times its load in the frame. That the body feels no other tire force is only tested.
 - **Overspeed.** No downshift, by the driver or the automatic, goes into a gear that would put the
-  engine over its redline, at the speed that the car or its driven wheels had as the tick began. A
-  driver's `down` into a gear that's safe is carried out, once the wait is over.
-- **Waiting.** After a shift, the gear stays the same for the set number of ticks.
+  engine over its redline, at the speed that the car or its driven wheels had as the tick began. Once
+  the wait is over, the driver gets any other gear that the car has, by `up`, `down` or `into`.
+- **Waiting.** At least the set number of ticks pass between two shifts, and neither a refused tick
+  nor `set_motion` shortens that. With the automatic off, the gear changes only in a tick that asks.
+- **Settings.** A car holds the setup that it was made with, and no call changes it. `set_motion`
+  changes the motion and nothing else.
+- **Refusal.** `tick` and `set_motion` refuse just the inputs that fail their range checks, and then
+  leave the car exactly as it was. That those checks have the documented ranges is only tested.
 - **Rest.** A car that's at rest on level ground, with the throttle closed, stays exactly where it
-  is. That braking brings it to exact rest is tested.
-- **Anti-lock.** The function that eases the brakes gives no wheel more than the pedal's torque that
-  it's given. How far it eases them is only tested.
-- **Sharing.** The function that shifts weight gives no wheel a negative load, and its four loads
-  add up to the weight that it's given. The differential's four torques add up to the one that it's
-  given. Both are to within a millionth of a unit, and what they're given is tested.
+  is. With it open, the car stays through each step in which no wheel's drive is stronger than its
+  brake. Which pedal positions make that so, and that braking ends in exact rest, are only tested.
+- **Anti-lock.** With stability control off, the engine is given the driver's throttle, and each
+  wheel all of its handbrake and from none to all of its pedal's torque. With anti-lock off too, it's
+  given all of both. With stability control on, it's only proved that the anti-lock function returns
+  from none to all of the torque that it's given. How far it eases a brake is only tested.
+- **Sharing.** The wheels are given the differential's four torques, which add up to the one that it
+  gets. With traction and stability control off, that's what the gearbox gives. The function that
+  shifts weight gives no wheel a negative load, and its four loads add up to the weight that it's
+  given. Both sums are to within a millionth of a unit. That the weight and the gearbox's torque are
+  right is only tested.
+
+## What's checked at run time
+A setup and a car's first motion are checked against their ranges as the car is made. It isn't proved
+that the numbers never blow up. Forces, loads, torques and spins are checked in each step, so a bug
+that blew them up would abort the process.
 
 ## What's only tested
-All the rest: how the cars feel, the engine, the automatic's choices, the aids, the skid marks, the
-refusal of bad input, and the C++ wrapper. Random cars, drivers and ground from across the allowed
-ranges test that the numbers stay finite, that a coasting car gains no energy, and that a drive
-repeats exactly. Forces are also checked at run time to be finite, so a bug that blew them up would
-abort the process.
+All the rest: how the cars feel, the engine, the automatic's choices, the aids, the skid marks and the
+C++ wrapper. These are tested on random cars, drivers and ground:
 
-Random cars like the three that come with it test braking with the throttle open: that a brake which
-is stronger than the engine stops the car and holds it, whichever aids are on, and that in a straight
-stop anti-lock eases only a tire that's nearing a slide, and lets go of one that slides.
+| Cars | What's tested |
+|-|-|
+| From across the allowed ranges | The numbers stay finite, at any tick rate and with knocks. The body moves by just the frame's forces, the slope and the air. A coasting car gains no energy. A drive repeats exactly. A brake that's stronger than the engine holds a parked car |
+| The same, from a speed that their brakes and tires should lose in 100 s | Such a brake brings the car to exact rest within 300 s, whichever aids are on, with tarmac, gravel or ice under each wheel |
+| From karts to trucks | The same, from up to 80 m/s or a spin, at 1 to 1,000 ticks a second |
+| Like the three that come with it | In a straight stop, anti-lock eases only a tire that's nearing a slide, and lets go of one that slides |
+
+Some faults in stopping have shown in only one random car in 10,000 or more, so after a change to the
+solver or the aids, run `stet test tests/stopping.tests --for 10m`.
 
 ## Where things are
 | | |
