@@ -1,10 +1,11 @@
 // How a car steers and brakes, and what it asks of the game.
 
 import vectors { vec2 }
+import ../handling { Car }
 import ../physics/controls { Controls }
 import ../physics/ground { Ground, Surface, gravel, ice, tarmac }
 import ../physics/motion { Motion }
-import ../physics/setup { Setup, coupe }
+import ../physics/setup { Setup, coupe, hatchback }
 import ../physics/wheels { Wheel }
 import ./driving { drift, drive, level, record, rolling, speed, stop }
 
@@ -124,6 +125,16 @@ test "a parked car keeps the heading that it was given, and a moving one wraps i
   expect drive(edit car, held, level(tarmac), 1).motion.heading == 7.0
   expect drive(edit car, Controls { throttle: 0.2 }, level(tarmac), 1).motion.heading
     .is_near(0.7168, 1e-4)
+}
+
+test "a car that its tires hold keeps its heading too, against the engine or on a hill" {
+  (controls, rise) =
+    each((Controls { throttle: 0.1, handbrake: 1.0 }, 0.0), (Controls { brake: 1.0 }, 0.1))
+
+  parked = Motion { ..rolling(hatchback, 0.0).motion(), heading: 4.0 }
+  var car = Car.new(hatchback, parked)
+  frame = drive(edit car, controls, Ground { surface: tarmac, slope: vec2(rise, 0.0) }, 60)
+  expect frame.motion == parked
 }
 
 test "bad ground fails the tick, and changes nothing" {
