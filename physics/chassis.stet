@@ -117,6 +117,11 @@ pub fn Chassis.step(edit self, inputs: [WheelInput; 4], engine_inertia: F64, sec
     @is_at_rest() and identical(@motion, old @motion)
   }
 
+  // Whatever holds it, on any ground, a body that ends a step still hasn't moved or turned in it.
+  claim if @motion.is_still() {
+    identical((@motion.position, @motion.heading), (old @motion.position, old @motion.heading))
+  }
+
   // **Grip.**
   claim @grips_within(each_wheel(wheel => inputs[Int(wheel)].ground))
 
