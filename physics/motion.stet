@@ -42,6 +42,8 @@ pub fn Motion.is_still(self) -> Bool {
 pub fn Motion.advance(edit self, twist: Twist, seconds: F64) {
   @velocity = twist.velocity.rotate(@facing())
   @yaw_rate = twist.yaw_rate
+  if @is_still() { return }
+
   @position += @velocity * seconds
   @heading += @yaw_rate * seconds
   if @heading.abs() > pi { @heading -= (@heading / tau).round() * tau }

@@ -48,7 +48,7 @@ fn expect_sound(car: Setup, frame: Frame) {
   expect frame.motion.position.is_finite()
     and frame.motion.velocity.is_finite()
     and frame.motion.yaw_rate.is_finite()
-  expect frame.motion.heading.abs() <= tau / 2.0 or frame.is_at_rest
+  expect frame.motion.heading.abs() <= tau / 2.0 or frame.motion.is_still()
   expect frame.engine_rpm.is_finite() and frame.engine_rpm >= car.engine.idle_rpm
   for at, wheel in frame.wheels {
     compound = if at < 2 { car.wheels.front_compound } else { car.wheels.rear_compound }
