@@ -44,14 +44,8 @@ test "a brake stops a wheel, and never turns it backward" {
 type Speed = F64 where -50.0 <= it <= 50.0
 type Newtons = F64 where 0.0 <= it <= 10_000.0
 
-test "a tire pushes straight against the slip that's left" (
-  forward: Speed,
-  left: Speed,
-  tread: Speed,
-  brake: Newtons,
-  grip: Newtons,
-) {
-  (hub, give) = (vec2(forward, left), vec2(8e-6, 1.4e-5))
+fn expect_push_against_slip(hub: Vector, tread: F64, brake: F64, grip: F64) {
+  give = vec2(8e-6, 1.4e-5)
   rotor = Rotor { free_speed: tread, give: 2e-4, brake }
   outcome = Patch.new(tarmac, grip, hub, tread).solve(rotor, hub, give)
   force = outcome.force.vector()
@@ -59,4 +53,18 @@ test "a tire pushes straight against the slip that's left" (
   expect force.length() <= grip
   expect force.dot(slip) >= -1e-6
   expect force.cross(slip).abs() <= 1e-3 * force.length() * (slip.length() + 0.01)
+}
+
+test "a tire pushes straight against the slip that's left" (
+  forward: Speed,
+  left: Speed,
+  tread: Speed,
+  brake: Newtons,
+  grip: Newtons,
+) {
+  expect_push_against_slip(vec2(forward, left), tread, brake, grip)
+}
+
+test "so does one that only just runs out of grip at a crawl" {
+  expect_push_against_slip(vec2(0.0065, 0.1), 1.0, 0.0, 10_000.0)
 }
