@@ -65,6 +65,18 @@ test "a tire pushes straight against the slip that's left" (
   expect_push_against_slip(vec2(forward, left), tread, brake, grip)
 }
 
+type Angle = F64 where 0.0 <= it <= 7.0
+type Excess = F64 where 1.0 <= it <= 1.2
+
+test "so does one that needs a little more than its grip to stop slipping" (
+  angle: Angle,
+  excess: Excess,
+  grip: Newtons,
+) {
+  needed = vec2(angle.cos(), angle.sin()) * grip * excess * each(1.0, tarmac.sliding_share)
+  expect_push_against_slip(vec2(0.0, -1.4e-5 * needed.y), 2.08e-4 * needed.x, 0.0, grip)
+}
+
 test "so does one that only just runs out of grip at a crawl" {
   expect_push_against_slip(vec2(0.0065, 0.1), 1.0, 0.0, 10_000.0)
 }
