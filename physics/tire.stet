@@ -92,7 +92,7 @@ fn Patch.resist(self, slip: Vector, give: Vector) -> Force {
   // spin than a car is to push. This is Newton's method on 1 / size, which is nearly a line.
   for _ in 0..max_newton_steps {
     size = force.length()
-    if size <= @grip * 1.0001 { break }
+    if size <= @grip * (1.0 + 1e-6) { break }
     extra = (size / @grip - 1.0) * size * size / force.dot(force / total)
     total += vec2(extra, extra)
     force = slip / total
