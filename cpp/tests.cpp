@@ -66,6 +66,7 @@ static void a_refused_call_leaves_the_car_as_it_was() {
   auto missed_ray = [](Wheel, Vector) { return Ground{.surface = {.friction = NAN}}; };
   auto off_the_map = [](Wheel, Vector) -> Ground { throw std::out_of_range("off the map"); };
   EXPECT(thrown_by([&] { car.tick({.steering = -1.001}, on_tarmac); }) == "the controls are out of range");
+  EXPECT(thrown_by([&] { car.tick({.shift = {.kind = 5}}, on_tarmac); }) == "the controls are out of range");
   EXPECT(thrown_by([&] { car.tick({}, missed_ray); }) == "the ground under wheel 0 is out of range");
   EXPECT(thrown_by([&] { car.tick({}, off_the_map); }) == "off the map");
   EXPECT(thrown_by([&] { car.set_motion({.heading = NAN}); }) == "the motion is out of range");
