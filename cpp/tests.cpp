@@ -1,5 +1,6 @@
 // Tests the built library as a game calls it.
 #include <cmath>
+#include <cstddef>
 #include <cstdio>
 #include <cstdlib>
 #include <random>
@@ -71,6 +72,35 @@ static void a_refused_call_leaves_the_car_as_it_was() {
   EXPECT(thrown_by([&] { car.tick({}, off_the_map); }) == "off the map");
   EXPECT(thrown_by([&] { car.set_motion({.heading = NAN}); }) == "the motion is out of range");
   EXPECT(car.tick({}, on_tarmac).motion.position.x == twin.tick({}, on_tarmac).motion.position.x);
+}
+
+// Whatever a damaged replay or packet holds, a call either works or throws, and the car lives on.
+static void no_bytes_in_an_input_end_the_game() {
+  Car car(handling_coupe, {.velocity = {10, 0}});
+  auto with_each_byte = [](auto input, size_t size, auto call) {
+    for (size_t at = 0; at < size; at++) {
+      for (int byte = 0; byte < 256; byte++) {
+        auto damaged = input;
+        reinterpret_cast<unsigned char *>(&damaged)[at] = byte;
+        std::string error = thrown_by([&] { call(damaged); });
+        EXPECT(error == "nothing" || mentions(error, "out of range"));
+      }
+    }
+  };
+
+  // The aids come last. They're bools, which C++ itself requires to be 0 or 1.
+  with_each_byte(Controls{}, offsetof(Controls, aids), [&](Controls given) { car.tick(given, on_tarmac); });
+  with_each_byte(Ground{.surface = handling_tarmac}, sizeof(Ground),
+                 [&](Ground given) { car.tick({}, [&](Wheel, Vector) { return given; }); });
+  with_each_byte(Motion{}, sizeof(Motion), [&](Motion given) {
+    car.set_motion(given);
+    car.tick({}, on_tarmac);
+  });
+
+  for (int kind = 0; kind < 256; kind++) {
+    Controls controls = {.shift = {.kind = uint8_t(kind)}};
+    EXPECT((thrown_by([&] { car.tick(controls, on_tarmac); }) == "nothing") == (kind < 4));
+  }
 }
 
 static void a_bad_setup_is_refused() {
@@ -174,6 +204,7 @@ static void long_drives_keep_the_rules_and_repeat_exactly_on_any_thread() {
 int main() {
   a_braked_car_stays_still();
   the_callback_is_told_where_each_wheel_is();
+  no_bytes_in_an_input_end_the_game();
   a_refused_call_leaves_the_car_as_it_was();
   a_bad_setup_is_refused();
   every_number_in_a_setup_is_checked();
