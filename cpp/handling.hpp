@@ -52,6 +52,9 @@ class Car {
   // an input is out of range, the car is left as it was.
   template <class GroundAt>
   Frame tick(const Controls &controls, GroundAt &&ground_at) {
+    // The C interface would abort the process on a kind that it doesn't know.
+    if (controls.shift.kind > handling_Shift_into) throw error({.kind = handling_BadInput_controls});
+
     struct Call {
       GroundAt &ground_at;
       std::exception_ptr thrown;
