@@ -50,6 +50,12 @@ test "traction control stops wheelspin, and starts faster on ice, in first or re
   expect speed(aided[149]) > 1.2 * speed(plain[149])
 }
 
+test "traction control lets a car pull away on soft ground" {
+  mud = Surface { friction: 0.6, sliding_share: 0.9, peak_slip: 0.05, rolling_resistance: 0.3 }
+  var car = rolling(rally_car, 0.0)
+  expect speed(drive(edit car, Controls { throttle: 1.0, aids: traction }, level(mud), 180)) > 10.0
+}
+
 test "traction control leaves a gentle start alone" {
   expect launch(tarmac, 1, 0.3, traction) == launch(tarmac, 1, 0.3, Aids {})
 }
