@@ -210,11 +210,17 @@ pub fn limit_drive(
     share = shares[Int(wheel)]
     if share == 0.0 { continue }
     stiffness = (wheel_inertia + share * share * drive.inertia) / seconds
-    most = direction * readings[Int(wheel)].torque_for(direction * allowed_slip(wheel), stiffness)
+    most = direction * readings[Int(wheel)].drive_for(direction * allowed_slip(wheel), stiffness)
     size = (most / share).clamp(0.0, size)
   }
 
   direction * size
+}
+
+// Returns the drive that would bring an unbraked wheel to a slip in one step. It has to overcome
+// the rolling resistance too.
+fn Reading.drive_for(self, slip: F64, stiffness: F64) -> F64 {
+  @torque_for(slip, stiffness) + @rolling_torque.copysign(@rolling_spin + slip * @best_slip)
 }
 
 // Stability control begins and peaks at these side slips of the rear tires.

@@ -5,7 +5,6 @@ import ../handling { Frame }
 import ../physics/controls { Aids, Controls }
 import ../physics/ground { Surface, gravel, ice, tarmac }
 import ../physics/setup { Setup, coupe, hatchback, rally_car }
-import ../physics/wheels { Wheel }
 import ./driving { drift, drive, level, record, rolling, speed, stop }
 import ./wild { any_road_car, any_surface }
 
@@ -59,23 +58,18 @@ test "traction control lets a car pull away on soft ground" {
   expect speed(drive(edit car, Controls { throttle: 1.0, aids: traction }, level(mud), 180)) > 10.0
 }
 
-test "on any ground, traction control eases the engine only for a tire that's halfway to a slide" (
+test "on any ground, traction control lets the engine turn a wheel if it's strong enough to" (
   seed: Int,
 ) {
   var rng = random.new(seed)
   (setup, under) = (any_road_car(edit rng), level(any_surface(edit rng)))
-
-  // At this rate a tick is one step.
-  var car = rolling(Setup { ..setup, ticks_per_second: 480 }, 0.0)
   controls = Controls { throttle: rng.float(), shift: :into([-1, 1, 2][rng.below(3)]) }
-  _ = drive(edit car, Controls { ..controls, aids: traction }, under, 480)
 
-  var twin = copy car
-  plain = drive(edit twin, controls, under, 1)
-  aided = drive(edit car, Controls { ..controls, aids: traction }, under, 1)
-  expect aided == plain or Wheel.all.any(wheel => {
-    setup.differential.share(wheel) > 0.0 and aided.wheels[Int(wheel)].slip > 0.5
-  })
+  // The engine's speed settles in half a second.
+  var plain = rolling(setup, 0.0), aided = rolling(setup, 0.0)
+  is_stuck = drive(edit plain, controls, under, 90).is_at_rest
+  frames = record(edit aided, Controls { ..controls, aids: traction }, under, 90)
+  expect is_stuck or frames[60..].any(frame => not frame.is_at_rest)
 }
 
 test "traction control leaves a gentle start alone" {
