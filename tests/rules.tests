@@ -6,11 +6,12 @@ import random
 import vectors { vec2 }
 import ../handling { Car, Frame }
 import ../physics/controls { Controls }
-import ../physics/ground { gravel, ice, tarmac }
+import ../physics/ground { Ground, Surface, gravel, ice, tarmac }
 import ../physics/motion { Motion }
 import ../physics/setup { Setup, TickRate, coupe, hatchback, rally_car }
 import ../physics/units { Vector }
-import ./driving { drive, level, record, speed, stop }
+import ../physics/wheels { Wheel }
+import ./driving { drive, level, record, rolling, speed, stop }
 import ./wild { any_controls, any_grounds, any_motion, any_setup }
 
 type Style = anything | in_neutral | throttle_closed
@@ -135,9 +136,16 @@ test "on level ground the wheels carry the car's weight, and it gains speed no f
   }
 }
 
+// The spin at which the wheels turn the gearbox.
+fn driven_spin(car: Setup, frame: Frame) -> F64 {
+  front = car.differential.front_share
+  front * (frame.wheels[0].spin + frame.wheels[1].spin) / 2.0
+    + (1.0 - front) * (frame.wheels[2].spin + frame.wheels[3].spin) / 2.0
+}
+
 test "shifts keep their distance, and no downshift overspeeds the engine" (seed: Int) {
   (car, frames) = wild_drive(seed, 1.0)
-  (gears, front) = (car.gearbox, car.differential.front_share)
+  gears = car.gearbox
   var latest: Int? = if frames[0].shift is :shifted { 0 } else { none }
   for tick in 1..frames.size {
     (before, gear) = (frames[tick - 1], frames[tick].gear)
@@ -149,9 +157,7 @@ test "shifts keep their distance, and no downshift overspeeds the engine" (seed:
     if gear == 0 or 1 <= before.gear < gear { continue }
 
     ratio = gears.final_drive * if gear < 0 { gears.reverse_ratio } else { gears.ratios[gear - 1] }
-    driven = front * (before.wheels[0].spin + before.wheels[1].spin) / 2.0
-      + (1.0 - front) * (before.wheels[2].spin + before.wheels[3].spin) / 2.0
-    turns = max(driven.abs(), speed(before) / car.wheels.radius) / tau
+    turns = max(driven_spin(car, before).abs(), speed(before) / car.wheels.radius) / tau
     expect turns * 60.0 * ratio <= car.engine.redline_rpm * (1.0 + 1e-9)
   }
 }
@@ -195,6 +201,37 @@ test "in gear with the throttle closed, a car gains no more than its flywheel ha
 
 test "a light engine that brakes very hard doesn't throw the wheels backward" {
   expect gains_only_the_flywheels_energy(each(2676, 8299, 14_419))
+}
+
+test "a slipping clutch turns the wheels only its gear's way, and no harder than the engine can" (
+  seed: Int,
+  rate: FastRate,
+) {
+  var rng = random.new(seed)
+  setup = Setup { ..any_setup(edit rng), ticks_per_second: rate }
+  (gears, wheels, gear) = (setup.gearbox, setup.wheels, each(1, -1))
+  ratio = gears.final_drive * if gear < 0 { -gears.reverse_ratio } else { gears.ratios[0] }
+  controls = Controls { throttle: any_controls(edit rng).throttle, shift: :into(gear) }
+  most = controls.throttle * (setup.engine.torque_curve.max() else never) * ratio.abs()
+
+  // With no brake and no rolling resistance, a wheel's spin and its tire show all of its torque.
+  grounds = any_grounds(edit rng, 1.0)
+  hill = Ground { ..grounds[0], surface: Surface { ..grounds[0].surface, rolling_resistance: 0.0 } }
+  var car = rolling(setup, 4.0 * rng.float() - 2.0)
+  frames = record(edit car, controls, hill, 100)
+  for tick in 1..frames.size {
+    (before, after) = (frames[tick - 1], frames[tick])
+    geared_rpm = ratio * driven_spin(setup, before) * 60.0 / tau
+    if after.gear != gear or after.engine_rpm < geared_rpm + 1.0 { continue }
+
+    torque = ratio.sign() * Wheel.all.sum(wheel => {
+      (was, now) = (before.wheels[Int(wheel)], after.wheels[Int(wheel)])
+      wheels.inertia * (now.spin - was.spin) * F64(rate) + now.force.x * wheels.radius
+    })
+
+    // The last 5 mm/s of a stop are rounded off.
+    expect -0.01 <= torque <= most + 0.01 or after.motion.is_still()
+  }
 }
 
 test "whatever it was doing, a braked car comes to rest, and stays until the throttle opens" (
