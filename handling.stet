@@ -7,6 +7,7 @@ import ./physics/chassis { Chassis, WheelInput }
 import ./physics/controls { ControlSetup, Controls }
 import ./physics/differential { DifferentialSetup }
 import ./physics/drivetrain { Drivetrain }
+import ./physics/engine { Drive }
 import ./physics/gearbox { Pace, Shift, ShiftResult, is_downshift }
 import ./physics/ground { Ground }
 import ./physics/motion { Motion }
@@ -291,7 +292,7 @@ fn Car.step(edit self, controls: Controls, aims: [Vector; 4], grounds: [Ground; 
   }
 
   torques = @drivetrain.differential.split(drive.torque, spins, inertia / seconds)
-  brakes = @brakes(controls, slide, readings, torques, drive.inertia, seconds)
+  brakes = @brakes(controls, slide, readings, torques, drive, seconds)
   inputs = each_wheel(wheel => {
     at = Int(wheel)
     WheelInput {
@@ -303,7 +304,7 @@ fn Car.step(edit self, controls: Controls, aims: [Vector; 4], grounds: [Ground; 
     }
   })
 
-  @chassis.step(inputs, drive.inertia, seconds)
+  @chassis.step(inputs, drive, seconds)
 }
 
 // Returns the torque that each wheel's brake gives, with the pedal and the handbrake together.
@@ -313,7 +314,7 @@ fn Car.brakes(
   slide: F64,
   readings: [Reading; 4],
   torques: [F64; 4],
-  engine_inertia: F64,
+  drive: Drive,
   seconds: F64,
 ) -> [F64; 4] {
   claim if controls.is_valid() and not controls.aids.stability and slide == 0.0 {
@@ -328,12 +329,7 @@ fn Car.brakes(
   })
 
   pedals = if controls.aids.anti_lock or controls.aids.stability {
-    assists.anti_lock(
-      readings,
-      demands,
-      @chassis.wheels.inertia / seconds,
-      engine_inertia / seconds,
-    )
+    assists.anti_lock(drive, readings, demands, @chassis.wheels.inertia, seconds)
   } else {
     each_wheel(wheel => demands[Int(wheel)].pedal)
   }

@@ -70,14 +70,13 @@ pub fn Demand.brake_with(self, part: F64) -> F64 {
   part + @handbrake
 }
 
-// Anti-lock brakes: returns as much of each wheel's pedal torque as leaves it turning. Each
-// stiffness is the torque that changes a spin by 1 rad/s in one step: a wheel's, and the
-// differential's input.
+// Anti-lock brakes: returns as much of each wheel's pedal torque as leaves it turning.
 pub fn anti_lock(
+  drive: Drive,
   readings: [Reading; 4],
   demands: [Demand; 4],
-  stiffness: F64,
-  flywheel_stiffness: F64,
+  wheel_inertia: F64,
+  seconds: F64,
 ) -> [F64; 4] {
   // **Anti-lock.** Each brake is a number, from none to what the pedal asks.
   claim every at in 0..4 {
@@ -88,13 +87,15 @@ pub fn anti_lock(
 
   // The flywheel takes torque as the wheels speed up, and gives it back as they slow. In a low gear
   // that's far more than a wheel's own inertia does, and it depends in turn on all four brakes.
+  stiffness = wheel_inertia / seconds
+  (least, most) = drive.flywheel_limits()
   flywheel = fixed_point(
-    taken => flywheel_stiffness * total(wheel => {
+    taken => drive.inertia / seconds * total(wheel => {
       (reading, demand) = (readings[Int(wheel)], demands[Int(wheel)])
       demand.drive_share
         * (spin_after(wheel, reading, demand.less(taken), stiffness) - reading.spin)
     })
-  )
+  ).clamp(least, most)
 
   eased = each_wheel(wheel => {
     eased_pedal(wheel, readings[Int(wheel)], demands[Int(wheel)].less(flywheel), stiffness)

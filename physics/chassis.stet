@@ -2,6 +2,7 @@
 
 import vectors { vec2 }
 import ./body { BodySetup }
+import ./engine { Drive }
 import ./ground { Ground }
 import ./motion { Motion, Twist, seen_from }
 import ./solver { Corner, Flywheel }
@@ -108,8 +109,8 @@ pub spec fn Chassis.grips_within(self, grounds: [Ground; 4]) -> Bool {
 // How long the springs take to pass on about two thirds of a change in load, in seconds.
 const spring_time = 0.08
 
-// `engine_inertia` is as the differential feels it, through the gears.
-pub fn Chassis.step(edit self, inputs: [WheelInput; 4], engine_inertia: F64, seconds: F64) {
+// `drive` is what the gearbox gives the differential. The inputs already have its torque.
+pub fn Chassis.step(edit self, inputs: [WheelInput; 4], drive: Drive, seconds: F64) {
   // **Rest.** On level ground, only a drive that's stronger than its wheel's brake starts a car.
   claim if (old self).is_at_rest()
       and inputs.all(input => input.ground.is_level())
@@ -143,9 +144,12 @@ pub fn Chassis.step(edit self, inputs: [WheelInput; 4], engine_inertia: F64, sec
   if not is_parked {
     pull = seen_from(@motion.facing(), -slope * pressing)
     shaft_spin = total(wheel => inputs[Int(wheel)].drive_share * @tires[Int(wheel)].spin)
+    (least, most) = drive.flywheel_limits()
     flywheel = Flywheel {
-      mass: engine_inertia / (@wheels.radius * @wheels.radius),
+      mass: drive.inertia / (@wheels.radius * @wheels.radius),
       speed: shaft_spin * @wheels.radius,
+      least: least / @wheels.radius,
+      most: most / @wheels.radius,
     }
 
     solution = solver.solve(@body, corners, flywheel, @coast(twist, pull, seconds), seconds)

@@ -1,3 +1,4 @@
+import ./engine { no_drive }
 import ./ground { tarmac }
 
 fn at_speed(speed: F64) -> Chassis {
@@ -33,7 +34,7 @@ fn Chassis.run(edit self, seconds: Int, angle: F64 = 0.0, brake: F64 = 0.0, clim
     drive_share: 0.25,
   })
 
-  for _ in 0..seconds * 500 { @step(inputs, 0.0, 0.002) }
+  for _ in 0..seconds * 500 { @step(inputs, no_drive, 0.002) }
 }
 
 // The wheels' inertia adds 4 * 0.9 / 0.3^2 kg to what has to be slowed.

@@ -63,7 +63,7 @@ pub fn Drivetrain.step(edit self, throttle: F64, spins: [F64; 4], seconds: F64) 
 
   drive = @engine.step(throttle, @clutch(spins), seconds)
   ratio = @gearbox.setup.ratio(@gearbox.gear)
-  Drive { torque: drive.torque * ratio, inertia: drive.inertia * ratio * ratio }
+  Drive { ..drive, torque: drive.torque * ratio, inertia: drive.inertia * ratio * ratio }
 }
 
 fn Drivetrain.clutch(self, spins: [F64; 4]) -> Clutch {

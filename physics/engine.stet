@@ -36,9 +36,16 @@ fn EngineSetup.torque(self, rpm: F64, throttle: F64) -> F64 {
 pub type Clutch = neutral | shifting(F64) | starting_gear(F64) | higher_gear(F64)
 
 // What the engine gives to the gearbox, or the gearbox to the differential.
-pub data Drive { torque: F64, inertia: F64 }
+pub data Drive { torque: F64, inertia: F64, is_slipping: Bool = false }
 
-const no_drive = Drive { torque: 0.0, inertia: 0.0 }
+// Returns the least and the most torque that the flywheel may take. Through a slipping clutch,
+// that's from none to all of the engine's, so the wheels never get more than that, or its reverse.
+pub fn Drive.flywheel_limits(self) -> (F64, F64) {
+  if not @is_slipping { return (-F64.infinity(), F64.infinity()) }
+  (min(@torque, 0.0), max(@torque, 0.0))
+}
+
+pub const no_drive = Drive { torque: 0.0, inertia: 0.0 }
 
 pub data Engine { setup: EngineSetup, rpm: F64 }
 
@@ -75,5 +82,9 @@ fn Engine.pull(edit self, throttle: F64, input_rpm: F64, bite_rpm: F64, seconds:
   torque_per_rpm = @setup.inertia / seconds / rpm_per_spin
   most = max((@setup.redline_rpm - input_rpm) * torque_per_rpm, -@setup.braking)
   least = if is_slipping { 0.0 } else { (@setup.idle_rpm - input_rpm) * torque_per_rpm }
-  Drive { torque: @setup.torque(@rpm, throttle).clamp(least, most), inertia: @setup.inertia }
+  Drive {
+    torque: @setup.torque(@rpm, throttle).clamp(least, most),
+    inertia: @setup.inertia,
+    is_slipping,
+  }
 }

@@ -13,7 +13,13 @@ pub data Corner { offset: Vector, aim: Vector, patch: Patch, rotor: Rotor, drive
 // The engine's inertia as the treads feel it, in kg, and the mean tread speed that it's keeping up
 // with. What it takes to speed it up comes off every driven wheel's force, so one wheel that spins
 // on ice starves the others. Its mass is zero while the clutch is open.
-pub data Flywheel { mass: F64, speed: F64 }
+pub data Flywheel {
+  mass: F64,
+  speed: F64,
+  // The limits of the force that it may take, in newtons.
+  least: F64 = -F64.infinity(),
+  most: F64 = F64.infinity(),
+}
 
 pub data Solution {
   outcomes: [Outcome; 4],
@@ -60,6 +66,7 @@ pub fn solve(
   var solution = unloaded(corners, free), flywheel_force = 0.0, owed = 0.0
   for _ in 0..passes {
     flywheel_force += owed / (1.0 + flywheel.mass * shaft_give / seconds)
+    flywheel_force = flywheel_force.clamp(flywheel.least, flywheel.most)
     outcomes = each_wheel(wheel => {
       (corner, hub_give) = (corners[Int(wheel)], hub_gives[Int(wheel)])
       hub_velocity = seen_from(corner.aim, solution.twist.velocity_at(corner.offset))
