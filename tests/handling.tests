@@ -43,6 +43,14 @@ test "the handbrake holds a car on a hill, but not on an icy one" {
   expect sliding.motion.position.x < -0.5 and sliding.motion.position.y < -0.25
 }
 
+test "a car that's easy to turn still slides sideways off an icy bank that it can't grip" {
+  var nimble = coupe
+  nimble.body.gyration_radius = 0.5
+  var car = rolling(nimble, 0.0)
+  bank = Ground { surface: ice, slope: vec2(0.0, 0.2) }
+  expect drive(edit car, Controls { brake: 1.0 }, bank, 120).motion.position.y < -1.0
+}
+
 test "steering left turns left and loads the right, and steering right is its mirror image" {
   var one = rolling(coupe, 20.0), other = rolling(coupe, 20.0)
   left = drive(edit one, Controls { steering: 0.1 }, level(tarmac), 90)
