@@ -7,7 +7,7 @@ import ../physics/body { BodySetup }
 import ../physics/chassis { WheelSetup }
 import ../physics/controls { Aids, Controls }
 import ../physics/differential { DifferentialSetup }
-import ../physics/ground { Surface, gravel, ice, tarmac }
+import ../physics/ground { Ground, Surface, gravel, ice, tarmac }
 import ../physics/motion { Motion }
 import ../physics/setup { Setup, coupe, hatchback }
 import ./driving { drive, level, lowest_gearing, strongest_drives, widest_held_throttle }
@@ -29,6 +29,47 @@ test "any parked car stays exactly where it is, while its brakes are stronger th
       expect frame.is_at_rest and frame.motion == parked
     }
   }
+}
+
+// Whether a car that's put on a hill is still in the same place five seconds later.
+fn stays(setup: Setup, controls: Controls, hill: Ground) -> Bool {
+  var car = Car.new(setup, going(0.0))
+  for _ in 0..5 * setup.ticks_per_second {
+    if car.tick(controls, (_, _) => hill).motion != going(0.0) { return false }
+  }
+
+  true
+}
+
+fn hill_of(surface: Surface, rise: F64, direction: F64) -> Ground {
+  Ground { surface, slope: vec2(direction.cos(), direction.sin()) * rise }
+}
+
+test "no car stays on a hill that's steeper than its tires can grip" (seed: Int) {
+  var rng = random.new(seed)
+  (setup, surface) = (any_setup(edit rng), [tarmac, gravel, ice][rng.below(3)])
+  steepest = surface.friction * max(setup.wheels.front_compound, setup.wheels.rear_compound)
+  controls = Controls { steering: any_controls(edit rng).steering, brake: 1.0, handbrake: 1.0 }
+  expect not stays(setup, controls, hill_of(surface, 1.05 * steepest, 7.0 * rng.float()))
+}
+
+test "with its brakes off, any car rolls down a hill that's steeper than its rolling resistance" (
+  seed: Int,
+) {
+  var rng = random.new(seed)
+  (setup, surface) = (any_setup(edit rng), [tarmac, gravel, ice][rng.below(3)])
+  direction = 2.0 * rng.float() - 1.0
+  rise = 1.05 * surface.rolling_resistance / direction.cos() * each(1.0, -1.0)
+  expect not stays(setup, Controls {}, hill_of(surface, rise, direction))
+}
+
+test "the brakes hold anything from a kart to a truck exactly still on a gentle hill" (seed: Int) {
+  var rng = random.new(seed)
+  (setup, surface) = (any_vehicle(edit rng), [tarmac, gravel, ice][rng.below(3)])
+  controls = Controls { ..any_controls(edit rng), throttle: 0.0, brake: 1.0 }
+  weakest = min(setup.controls.front_brake, setup.controls.rear_brake) / setup.wheels.radius
+  rise = min(surface.friction / 4.0, weakest / (setup.body.mass * 9.81))
+  expect stays(setup, controls, hill_of(surface, rise, 7.0 * rng.float()))
 }
 
 // The longest that any of these stops may take, in seconds.
