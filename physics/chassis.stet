@@ -152,7 +152,16 @@ pub fn Chassis.step(edit self, inputs: [WheelInput; 4], drive: Drive, seconds: F
       most: most / @wheels.radius,
     }
 
-    solution = solver.solve(@body, corners, flywheel, @coast(twist, pull, seconds), seconds)
+    // One step's passes may find only part of the force that holds a body against a hill or the
+    // engine, and the rest is rounded off. So there the tires carry on from their last forces,
+    // until they either hold it in full or run out of grip.
+    is_straining = solver.is_slow(twist) and (slope != Vector.zero() or drive.torque != 0.0)
+    guesses = each_wheel(wheel => {
+      if is_straining { @tires[Int(wheel)].force.vector() } else { Vector.zero() }
+    })
+
+    free = @coast(twist, pull, seconds)
+    solution = solver.solve(@body, corners, flywheel, free, seconds, guesses)
     solution.finish_stopping()
     @motion.advance(solution.twist, seconds)
   }

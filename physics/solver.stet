@@ -32,7 +32,8 @@ pub data Solution {
 // A car that's nearly stopped needs the most, since its tires are rigid.
 const passes = 8
 
-// `free` is how the body would move after the step if it had no tires.
+// `free` is how the body would move after the step if it had no tires, and `guesses` are the forces
+// that the passes start from.
 //
 // In each pass, every tire corrects its force as if it alone had a quarter of the body to move. So
 // they can't overshoot together, which would add energy, and neither side of the car goes first.
@@ -42,6 +43,7 @@ pub fn solve(
   flywheel: Flywheel,
   free: Twist,
   seconds: F64,
+  guesses: [Vector; 4] = [Vector.zero(); 4],
 ) -> Solution {
   // **Grip.**
   claim every at in 0..4 {
@@ -62,8 +64,13 @@ pub fn solve(
     corner.drive_share * corner.drive_share * corner.rotor.give
   })
 
+  guessed = each_wheel(wheel => Outcome {
+    force: Force.within(guesses[Int(wheel)], corners[Int(wheel)].patch.grip),
+    tread_speed: 0.0,
+  })
+
   // `owed` is how much more force the flywheel would need, for the speed that a pass leaves it at.
-  var solution = unloaded(corners, free), flywheel_force = 0.0, owed = 0.0
+  var solution = pushed(corners, guessed, free, give, yaw_give), flywheel_force = 0.0, owed = 0.0
   for _ in 0..passes {
     flywheel_force += owed / (1.0 + flywheel.mass * shaft_give / seconds)
     flywheel_force = flywheel_force.clamp(flywheel.least, flywheel.most)
@@ -76,13 +83,7 @@ pub fn solve(
       corner.patch.solve(rotor, hub_velocity - own_part, hub_give)
     })
 
-    forces =
-      each_wheel(wheel => outcomes[Int(wheel)].force.vector().rotate(corners[Int(wheel)].aim))
-    push = vec2(total(wheel => forces[Int(wheel)].x), total(wheel => forces[Int(wheel)].y))
-    moment = total(wheel => corners[Int(wheel)].offset.cross(forces[Int(wheel)]))
-    twist = free + Twist { velocity: push * give, yaw_rate: moment * yaw_give }
-    solution = Solution { outcomes, push, twist }
-
+    solution = pushed(corners, outcomes, free, give, yaw_give)
     shaft_speed = total(wheel => corners[Int(wheel)].drive_share * outcomes[Int(wheel)].tread_speed)
     owed = flywheel.mass * (shaft_speed - flywheel.speed) / seconds - flywheel_force
   }
@@ -92,6 +93,21 @@ pub fn solve(
   }
 
   solution
+}
+
+// Returns what the tires' forces do to the body.
+inline fn pushed(
+  corners: [Corner; 4],
+  outcomes: [Outcome; 4],
+  free: Twist,
+  give: F64,
+  yaw_give: F64,
+) -> Solution {
+  forces = each_wheel(wheel => outcomes[Int(wheel)].force.vector().rotate(corners[Int(wheel)].aim))
+  push = vec2(total(wheel => forces[Int(wheel)].x), total(wheel => forces[Int(wheel)].y))
+  moment = total(wheel => corners[Int(wheel)].offset.cross(forces[Int(wheel)]))
+  twist = free + Twist { velocity: push * give, yaw_rate: moment * yaw_give }
+  Solution { outcomes, push, twist }
 }
 
 // The flywheel's force is a pass behind the tires', so it can end up too large. It would then drive
@@ -138,13 +154,16 @@ pub fn unloaded(corners: [Corner; 4], free: Twist) -> Solution {
 // left.
 const leftover = 0.005
 
+pub fn is_slow(twist: Twist) -> Bool {
+  twist.velocity.length() < leftover and twist.yaw_rate.abs() < leftover
+}
+
 // Makes a stop exact, if the body has all but stopped and two locked wheels have the grip to hold
 // it.
 pub fn Solution.finish_stopping(edit self) {
   claim every at in 0..4 { identical(@outcomes[at].force, (old @outcomes)[at].force) }
 
-  is_slow = @twist.velocity.length() < leftover and @twist.yaw_rate.abs() < leftover
-  if not is_slow or @outcomes.count(holds) < 2 { return }
+  if not is_slow(@twist) or @outcomes.count(holds) < 2 { return }
 
   @twist = Twist { velocity: Vector.zero(), yaw_rate: 0.0 }
   for edit outcome in @outcomes {

@@ -31,14 +31,16 @@ test "any parked car stays exactly where it is, while its brakes are stronger th
   }
 }
 
-// Whether a car that's put on a hill is still in the same place five seconds later.
-fn stays(setup: Setup, controls: Controls, hill: Ground) -> Bool {
-  var car = Car.new(setup, going(0.0))
-  for _ in 0..5 * setup.ticks_per_second {
-    if car.tick(controls, (_, _) => hill).motion != going(0.0) { return false }
+// Whether a car that's put on a hill gets going within some seconds, and keeps going for one more.
+fn gets_away(setup: Setup, controls: Controls, hill: Ground, seconds: Int = 5) -> Bool {
+  var car = Car.new(setup, going(0.0)), moving_ticks = 0
+  for _ in 0..(seconds + 1) * setup.ticks_per_second {
+    is_still = car.tick(controls, (_, _) => hill).motion.is_still()
+    moving_ticks = if is_still { 0 } else { moving_ticks + 1 }
+    if moving_ticks == setup.ticks_per_second { return true }
   }
 
-  true
+  false
 }
 
 fn hill_of(surface: Surface, rise: F64, direction: F64) -> Ground {
@@ -50,17 +52,22 @@ test "no car stays on a hill that's steeper than its tires can grip" (seed: Int)
   (setup, surface) = (any_setup(edit rng), [tarmac, gravel, ice][rng.below(3)])
   steepest = surface.friction * max(setup.wheels.front_compound, setup.wheels.rear_compound)
   controls = Controls { steering: any_controls(edit rng).steering, brake: 1.0, handbrake: 1.0 }
-  expect not stays(setup, controls, hill_of(surface, 1.05 * steepest, 7.0 * rng.float()))
+  expect gets_away(setup, controls, hill_of(surface, 1.05 * steepest, 7.0 * rng.float()))
 }
 
 test "with its brakes off, any car rolls down a hill that's steeper than its rolling resistance" (
   seed: Int,
 ) {
+  set_time_limit(120s)
   var rng = random.new(seed)
   (setup, surface) = (any_setup(edit rng), [tarmac, gravel, ice][rng.below(3)])
   direction = 2.0 * rng.float() - 1.0
   rise = 1.05 * surface.rolling_resistance / direction.cos() * each(1.0, -1.0)
-  expect not stays(setup, Controls {}, hill_of(surface, rise, direction))
+
+  // Some allowed wheels are thousands of times harder to get going than the body that they carry.
+  wheel_share = setup.wheels.inertia / setup.wheels.radius.powi(2) / setup.body.mass
+  seconds = (5.0 * (1.0 + wheel_share)).to_int() else panic("it's at most 20,005")
+  expect gets_away(setup, Controls {}, hill_of(surface, rise, direction), seconds)
 }
 
 test "the brakes hold anything from a kart to a truck exactly still on a gentle hill" (seed: Int) {
@@ -69,7 +76,9 @@ test "the brakes hold anything from a kart to a truck exactly still on a gentle 
   controls = Controls { ..any_controls(edit rng), throttle: 0.0, brake: 1.0 }
   weakest = min(setup.controls.front_brake, setup.controls.rear_brake) / setup.wheels.radius
   rise = min(surface.friction / 4.0, weakest / (setup.body.mass * 9.81))
-  expect stays(setup, controls, hill_of(surface, rise, 7.0 * rng.float()))
+  var car = Car.new(setup, going(0.0))
+  hill = hill_of(surface, rise, 7.0 * rng.float())
+  expect drive(edit car, controls, hill, 5 * setup.ticks_per_second).motion == going(0.0)
 }
 
 // The longest that any of these stops may take, in seconds.
