@@ -70,15 +70,33 @@ test "with its brakes off, any car rolls down a hill that's steeper than its rol
   expect gets_away(setup, Controls {}, hill_of(surface, rise, direction), seconds)
 }
 
-test "the brakes hold anything from a kart to a truck exactly still on a gentle hill" (seed: Int) {
+// Whether the full pedal stops a vehicle on a gentle hill, and holds it there for five seconds.
+fn rests_on_a_hill(seed: Int, is_moving: Bool) -> Bool {
   var rng = random.new(seed)
   (setup, surface) = (any_vehicle(edit rng), [tarmac, gravel, ice][rng.below(3)])
   controls = Controls { ..any_controls(edit rng), throttle: 0.0, brake: 1.0 }
   weakest = min(setup.controls.front_brake, setup.controls.rear_brake) / setup.wheels.radius
   rise = min(surface.friction / 4.0, weakest / (setup.body.mass * 9.81))
-  var car = Car.new(setup, going(0.0))
+  start = going(2.0 * rng.float(), 7.0 * rng.float(), rng.float())
   hill = hill_of(surface, rise, 7.0 * rng.float())
-  expect drive(edit car, controls, hill, 5 * setup.ticks_per_second).motion == going(0.0)
+
+  var car = Car.new(setup, if is_moving { start } else { going(0.0) })
+  for _ in 0..patience * setup.ticks_per_second {
+    if not is_moving or drive(edit car, controls, hill, 1).is_at_rest {
+      rest = car.motion()
+      return drive(edit car, controls, hill, 5 * setup.ticks_per_second).motion == rest
+    }
+  }
+
+  false
+}
+
+test "the brakes hold anything from a kart to a truck exactly still on a gentle hill" (seed: Int) {
+  expect rests_on_a_hill(seed, each(false, true))
+}
+
+test "so they do after a stop that leaves its tires pulling against each other" {
+  expect rests_on_a_hill(each(3508, 3934, 6650, 14_684, 18_374, 19_686), true)
 }
 
 // The longest that any of these stops may take, in seconds.
@@ -143,7 +161,7 @@ fn least_slowing(car: Setup, throttle: F64) -> F64 {
   min(on_body / (body.mass + turning_mass + spinning_mass), on_axle / spinning_mass)
 }
 
-test "the full pedal stops any car at all, in three times as long as it should need" (seed: Int) {
+fn stops_in_time(seed: Int) -> Bool {
   var rng = random.new(seed)
   setup = any_setup(edit rng)
   var controls = any_controls(edit rng), start = any_motion(edit rng)
@@ -157,7 +175,15 @@ test "the full pedal stops any car at all, in three times as long as it should n
     start.yaw_rate *= most / fastest
   }
 
-  expect stops(setup, start, controls, any_surfaces(edit rng))
+  stops(setup, start, controls, any_surfaces(edit rng))
+}
+
+test "the full pedal stops any car at all, in three times as long as it should need" (seed: Int) {
+  expect stops_in_time(seed)
+}
+
+test "that includes one whose tires end up pulling against each other" {
+  expect stops_in_time(each(6877, 15_698, 38_441, 45_379))
 }
 
 test "a wheel with no brake and no load spins on, though the body has stopped" {
