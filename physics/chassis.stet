@@ -63,6 +63,10 @@ pub data Chassis {
   tires: [Tire; 4],
   // The tires' push, as far as the springs have followed it.
   lean: Vector,
+  // The tires' latest forces, while a body that stood still strains against a hill or the engine.
+  // One step's passes may find only part of the force that holds it, and the rest is rounded off.
+  // So they carry on from these, until the tires either hold it in full or run out of grip.
+  strain: [Vector; 4]? = none,
 }
 
 // The wheels start out rolling at the body's speed.
@@ -140,6 +144,10 @@ pub fn Chassis.step(edit self, inputs: [WheelInput; 4], drive: Drive, seconds: F
 
   // A car with nothing to move it skips the solver, so no rounding can make it creep.
   is_parked = @is_at_rest() and inputs.all(input => input.ground.is_level() and input.is_held())
+  is_pushed = slope != Vector.zero() or drive.torque != 0.0
+  is_straining =
+    is_pushed and (@motion.is_still() or (@strain is not none and solver.is_slow(twist)))
+  guesses = (if is_straining { @strain } else { none }) else [Vector.zero(); 4]
   var solution = solver.unloaded(corners, twist)
   if not is_parked {
     pull = seen_from(@motion.facing(), -slope * pressing)
@@ -152,20 +160,14 @@ pub fn Chassis.step(edit self, inputs: [WheelInput; 4], drive: Drive, seconds: F
       most: most / @wheels.radius,
     }
 
-    // One step's passes may find only part of the force that holds a body against a hill or the
-    // engine, and the rest is rounded off. So there the tires carry on from their last forces,
-    // until they either hold it in full or run out of grip.
-    is_straining = solver.is_slow(twist) and (slope != Vector.zero() or drive.torque != 0.0)
-    guesses = each_wheel(wheel => {
-      if is_straining { @tires[Int(wheel)].force.vector() } else { Vector.zero() }
-    })
-
     free = @coast(twist, pull, seconds)
     solution = solver.solve(@body, corners, flywheel, free, seconds, guesses)
     solution.finish_stopping()
     @motion.advance(solution.twist, seconds)
   }
 
+  forces = each_wheel(wheel => solution.outcomes[Int(wheel)].force.vector())
+  @strain = if is_straining { forces } else { none }
   @lean += (solution.push - @lean) * (seconds / (spring_time + seconds))
   @tires = each_wheel(wheel => Tire {
     spin: if is_parked { 0.0 } else { solution.outcomes[Int(wheel)].tread_speed / @wheels.radius },
