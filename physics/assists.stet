@@ -105,9 +105,9 @@ pub fn anti_lock(
     spin_after(wheel, readings[Int(wheel)], demands[Int(wheel)].less(flywheel), stiffness)
   })
 
-  // As in a real car, if the sums ever went wrong, the driver would be left with plain brakes.
   wanted = holding_the_engine(eased, spins, readings, demands)
-  each_wheel(wheel => max(wanted[Int(wheel)], 0.0).min_ignoring_nan(demands[Int(wheel)].pedal))
+  if wanted.any(torque => torque.is_nan()) { panic("anti-lock's sums are of finite numbers") }
+  each_wheel(wheel => wanted[Int(wheel)].clamp(0.0, demands[Int(wheel)].pedal))
 }
 
 // A wheel that a differential's lock drags doesn't speed up when it's let go. Its share of the
