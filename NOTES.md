@@ -3,10 +3,20 @@
 ## Open questions
 - **Should traction control allow for the brakes?** It doesn't, so with both pedals down at a low
   speed it can ease the engine before a braked wheel would spin. That errs toward stopping, and
-  allowing for them would have the engine push harder against the brakes.
+  allowing for them would have the engine push harder against the brakes. On ice, at full throttle
+  and 30% brake, the rally car pulls away without the aid and stays put with it.
 - **Is a car at rest while a wheel spins in the air?** A setup may leave an axle with no weight and
   no brake. Nothing then slows its wheels, so the full pedal stops the body, but `is_at_rest` stays
   false. If rule 8 should cover them, wheels need some bearing friction, or such setups refusing.
+- **Should a downshift allow for a hill?** It's judged at the speed when it's asked for, and the car
+  can gain more while the clutch is open. At the very limit, the hatchback then goes 1% over its
+  redline down a 10% hill, and 4% over down a 30% one. A margin would refuse some safe shifts.
+- **Should stability control let go of brakes that the driver is pressing?** In a slide it eases all
+  but the outer front one. From 30 m/s with one side on ice, the three cars then take 155 to 205 m
+  to stop, against 127 to 140 m with anti-lock alone. Keeping the pedal would straighten them less.
+- **Should the flywheel count in full at low speed?** The solver undercounts it, and by more the
+  longer a step is. So a gentle three-second start goes up to 6% further at 60 ticks a second than at
+  10,000, on energy that the engine never gave. Mending that would slow every car's start.
 
 ## Rules that must always hold
 1. A tire never pushes harder than its grip, with braking, driving and cornering taken together,
@@ -32,13 +42,19 @@
 
 ## Other rules that a user would notice
 - The clutch works itself. The engine never stalls, and a car in gear doesn't creep at idle.
+- While the clutch slips, the wheels get from none to all of the engine's torque, and never its
+  reverse. The flywheel takes its part of that as the wheels speed up.
+- The engine matches a new gear's speed by itself, even with the throttle closed, and the wheels
+  don't pay for that. So with little engine braking, a car that shifts down coasts a bit further.
 - A shift into reverse is allowed while rolling forward, if it wouldn't overspeed the engine.
-- An upshift or a shift into neutral is never refused for overspeed. A hill or a knock can still drag
-  the engine past its redline in the gear that it's in, and nothing breaks.
+- An upshift or a shift into neutral is never refused for overspeed. A hill, a knock or a tire that
+  grips again can still drag the engine past its redline in the gear that it's in, and nothing breaks.
 - The automatic never goes into or out of neutral or reverse. It shifts later the harder either
   pedal has been pressed in the last few seconds, and holds its gear in wheelspin.
 - A car that's made too fast for any gear starts in neutral.
 - The aids know the true surface and speed, so they do better than a real car's would.
+- Traction control allows for rolling resistance, but not for the differentials' locks or the car's
+  acceleration. So it acts a little early, and very early on ground whose `peak_slip` is near 0.01.
 - Anti-lock eases a wheel's brake only as far as keeps it from sliding under braking, at any
   throttle, forward or in reverse. It keeps more in hand at the rear, to hold the car straight.
 - Anti-lock doesn't ease the four brakes so far that together they do less work than the engine,
@@ -46,6 +62,8 @@
 - If the engine spins a wheel against the car's travel, anti-lock lets it turn that way no faster
   than the road goes by, as far as the pedal can hold it.
 - Anti-lock lets a wheel lock at a crawl, or when it's sliding nearly straight sideways.
+- A car stays on a hill only if its brakes and tires can hold it. At the ends of the ranges it can
+  take seconds to let go, or minutes if its wheels outweigh its body.
 - A wheel can lift, but a car never tips over. There's no downforce, tire wear or damage.
 - The ground is asked about once a tick, where each wheel starts it. The car feels the mean of the
   four slopes, and all four have to be zero for the ground to be level.

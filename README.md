@@ -46,7 +46,8 @@ Save that as game.cpp, and after the steps above:
 - The car moves in a plane. A slope pulls on it, but heights, jumps and collisions are the game's,
   which can knock the car with `set_motion`.
 - A setup, a control, a motion or a ground that's out of range throws `handling::Error`, and leaves
-  the car as it was. Clamp a gamepad's axes before you pass them.
+  the car as it was. In plain C, a bad setup, first motion or kind of shift aborts the process unless
+  you use the header's `try` forms. Clamp a gamepad's axes before you pass them.
 - At 60 ticks a second, a tick takes about 20 µs. Different cars can run on different threads.
 
 ## What's proved
@@ -66,16 +67,18 @@ where its proof stops.
   leave the car exactly as it was. That those checks have the documented ranges is only tested.
 - **Rest.** A car that's at rest on level ground, with the throttle closed, stays exactly where it
   is. With it open, the car stays through each step in which no wheel's drive is stronger than its
-  brake. Which pedal positions make that so, and that braking ends in exact rest, are only tested.
+  brake. On any ground, a step that ends with the body still hasn't moved or turned it. Which pedal
+  positions and hills leave it still, and that braking ends in exact rest, are only tested.
 - **Anti-lock.** With stability control off, the engine is given the driver's throttle, and each
   wheel all of its handbrake and from none to all of its pedal's torque. With anti-lock off too, it's
   given all of both. With stability control on, it's only proved that the anti-lock function returns
-  from none to all of the torque that it's given. How far it eases a brake is only tested.
+  from none to all of the torque that it's given. That its sums give a number is checked on every
+  call. How far it eases a brake is only tested.
 - **Sharing.** The wheels are given the differential's four torques, which add up to the one that it
   gets. With traction and stability control off, that's what the gearbox gives. The function that
   shifts weight gives no wheel a negative load, and its four loads add up to the weight that it's
   given. Both sums are to within a millionth of a unit. That the weight and the gearbox's torque are
-  right is only tested.
+  right is only tested, and so is what the flywheel then takes from the wheels or gives back.
 
 ## What's checked at run time
 A setup and a car's first motion are checked against their ranges as the car is made. It isn't proved
@@ -88,13 +91,14 @@ C++ wrapper. These are tested on random cars, drivers and ground:
 
 | Cars | What's tested |
 |-|-|
-| From across the allowed ranges | The numbers stay finite, at any tick rate and with knocks. The body moves by just the frame's forces, the slope and the air. A coasting car gains no energy. A drive repeats exactly. A brake that's stronger than the engine holds a parked car |
+| From across the allowed ranges | The numbers stay finite, at any tick rate and with knocks. The body moves by just the frame's forces, the slope and the air, but for the last 5 mm/s of a stop. A coasting car gains no energy in neutral, and in one gear no more than its flywheel had. A slipping clutch gives no more than the engine does. A drive repeats exactly. A brake that's stronger than the engine holds a parked car. A hill that's too steep for its tires moves it, and so does one that beats its rolling resistance with the brakes off |
 | The same, from a speed that their brakes and tires should lose in 100 s | Such a brake brings the car to exact rest within 300 s, whichever aids are on, with tarmac, gravel or ice under each wheel |
-| From karts to trucks | The same, from up to 80 m/s or a spin, at 1 to 1,000 ticks a second |
-| Like the three that come with it | In a straight stop, anti-lock eases only a tire that's nearing a slide, and lets go of one that slides |
+| From karts to trucks | The same, from up to 80 m/s or a spin, at 1 to 1,000 ticks a second. The brakes stop it on a gentle hill, and hold it there |
+| Like the three that come with it | In a straight stop, anti-lock eases only a tire that's nearing a slide, and lets go of one that slides. On any level ground, traction control lets the engine turn an unbraked wheel |
 
 Some faults in stopping have shown in only one random car in 10,000 or more, so after a change to the
-solver or the aids, run `stet test tests/stopping.tests --for 10m`.
+solver or the aids, run `stet test tests/stopping.tests --for 10m`. That tries only some thousands of
+stops. A test that loops over seeds, run with `--optimized`, tries about 20,000 a minute.
 
 ## Where things are
 | | |

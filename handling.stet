@@ -252,6 +252,11 @@ fn Car.step(edit self, controls: Controls, aims: [Vector; 4], grounds: [Ground; 
     @is_stopped() and identical(@chassis.motion, old @chassis.motion)
   }
 
+  claim if @chassis.motion.is_still() {
+    identical(@chassis.motion.position, old @chassis.motion.position)
+      and identical(@chassis.motion.heading, old @chassis.motion.heading)
+  }
+
   // **Grip.**
   claim @chassis.grips_within(grounds)
 

@@ -12,8 +12,9 @@ pub data Aids {
   anti_lock: Bool = false,
   // Eases the engine's pull, or its braking, when a driven wheel would slide.
   traction: Bool = false,
-  // Eases the throttle and brakes the outer front wheel when the tail steps out. That's little
-  // use on wheels that are locked or spinning, so it turns on the two above as well.
+  // When the tail steps out, this brakes the outer front wheel, and eases the throttle and the
+  // other three brakes. That's little use on wheels that are locked or spinning, so it turns on the
+  // two above as well.
   stability: Bool = false,
 }
 

@@ -6,11 +6,13 @@ import ./units { Vector }
 
 // The place and movement of a car's center of mass, on the map.
 pub data Motion {
+  // In meters. A game may give from -1e9 to 1e9 for each part of this, and for the heading.
   position: Vector,
   // In radians, anticlockwise from the map's x axis. Moving keeps it between -pi and pi.
   heading: F64,
+  // In m/s. A game may give from -1,000 to 1,000 for each part.
   velocity: Vector,
-  // In radians a second, anticlockwise.
+  // In radians a second, anticlockwise. A game may give from -100 to 100.
   yaw_rate: F64,
 }
 
