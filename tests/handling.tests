@@ -51,6 +51,15 @@ test "a car that's easy to turn still slides sideways off an icy bank that it ca
   expect drive(edit car, Controls { brake: 1.0 }, bank, 120).motion.position.y < -1.0
 }
 
+test "a car that's braked on an icy hill stays there while it's steered from lock to lock" {
+  var car = rolling(hatchback, 0.0)
+  (parked, hill) = (car.motion(), Ground { surface: ice, slope: vec2(-0.1, 0.0) })
+  for turn in 0..20 {
+    controls = Controls { steering: if turn % 2 == 0 { -1.0 } else { 1.0 }, brake: 1.0 }
+    expect drive(edit car, controls, hill, 30).motion == parked
+  }
+}
+
 test "steering left turns left and loads the right, and steering right is its mirror image" {
   var one = rolling(coupe, 20.0), other = rolling(coupe, 20.0)
   left = drive(edit one, Controls { steering: 0.1 }, level(tarmac), 90)
