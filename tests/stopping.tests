@@ -9,7 +9,7 @@ import ../physics/controls { Aids, Controls }
 import ../physics/differential { DifferentialSetup }
 import ../physics/ground { Ground, Surface, gravel, ice, tarmac }
 import ../physics/motion { Motion }
-import ../physics/setup { Setup, coupe, hatchback }
+import ../physics/setup { Setup, coupe, hatchback, rally_car }
 import ./driving { drive, level, lowest_gearing, strongest_drives, widest_held_throttle }
 import ./wild { any_controls, any_grounds, any_motion, any_setup, any_vehicle }
 
@@ -97,6 +97,19 @@ test "the brakes hold anything from a kart to a truck exactly still on a gentle 
 
 test "so they do after a stop that leaves its tires pulling against each other" {
   expect rests_on_a_hill(each(3508, 3934, 6650, 14_684, 18_374, 19_686), true)
+}
+
+test "no change of the other controls moves a car that the full pedal holds on a hill" (seed: Int) {
+  var rng = random.new(seed)
+  setup = [coupe, hatchback, rally_car][rng.below(3)]
+  surface = [tarmac, gravel, ice][rng.below(3)]
+  hill = hill_of(surface, 0.7 * surface.friction * rng.float(), 7.0 * rng.float())
+
+  var car = Car.new(setup, going(0.0))
+  for _ in 0..20 {
+    controls = Controls { ..any_controls(edit rng), throttle: 0.0, brake: 1.0 }
+    expect drive(edit car, controls, hill, 1 + rng.below(10)).motion == going(0.0)
+  }
 }
 
 // The longest that any of these stops may take, in seconds.
