@@ -66,6 +66,7 @@ pub data Chassis {
   // The tires' latest forces, while a body that stood still strains against a hill or the engine.
   // One step's passes may find only part of the force that holds it, and the rest is rounded off.
   // So they carry on from these, until the tires either hold it in full or run out of grip.
+  // They're in the body's frame, so that steering doesn't turn them.
   strain: [Vector; 4]? = none,
 }
 
@@ -147,7 +148,8 @@ pub fn Chassis.step(edit self, inputs: [WheelInput; 4], drive: Drive, seconds: F
   is_pushed = slope != Vector.zero() or drive.torque != 0.0
   is_straining =
     is_pushed and (@motion.is_still() or (@strain is not none and solver.is_slow(twist)))
-  guesses = (if is_straining { @strain } else { none }) else [Vector.zero(); 4]
+  carried = (if is_straining { @strain } else { none }) else [Vector.zero(); 4]
+  guesses = each_wheel(wheel => seen_from(inputs[Int(wheel)].aim, carried[Int(wheel)]))
   var solution = solver.unloaded(corners, twist)
   if not is_parked {
     pull = seen_from(@motion.facing(), -slope * pressing)
@@ -166,7 +168,10 @@ pub fn Chassis.step(edit self, inputs: [WheelInput; 4], drive: Drive, seconds: F
     @motion.advance(solution.twist, seconds)
   }
 
-  forces = each_wheel(wheel => solution.outcomes[Int(wheel)].force.vector())
+  forces = each_wheel(wheel => {
+    solution.outcomes[Int(wheel)].force.vector().rotate(inputs[Int(wheel)].aim)
+  })
+
   @strain = if is_straining { forces } else { none }
   @lean += (solution.push - @lean) * (seconds / (spring_time + seconds))
   @tires = each_wheel(wheel => Tire {

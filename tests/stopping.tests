@@ -103,7 +103,8 @@ test "no change of the other controls moves a car that the full pedal holds on a
   var rng = random.new(seed)
   setup = [coupe, hatchback, rally_car][rng.below(3)]
   surface = [tarmac, gravel, ice][rng.below(3)]
-  hill = hill_of(surface, 0.7 * surface.friction * rng.float(), 7.0 * rng.float())
+  braking = 4.0 * setup.controls.rear_brake / setup.wheels.radius / (setup.body.mass * 9.81)
+  hill = hill_of(surface, 0.7 * min(surface.friction, braking) * rng.float(), 7.0 * rng.float())
 
   var car = Car.new(setup, going(0.0))
   for _ in 0..20 {
