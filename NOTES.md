@@ -64,6 +64,8 @@
 - Anti-lock lets a wheel lock at a crawl, or when it's sliding nearly straight sideways.
 - A car stays on a hill only if its brakes and tires can hold it. At the ends of the ranges it can
   take seconds to let go, or minutes if its wheels outweigh its body.
+- A car that's only just held, on a hill or by its handbrake against the engine, can give a few
+  microns when a tire or a brake reaches its limit, before the others take up the load.
 - A wheel can lift, but a car never tips over. There's no downforce, tire wear or damage.
 - The ground is asked about once a tick, where each wheel starts it. The car feels the mean of the
   four slopes, and all four have to be zero for the ground to be level.

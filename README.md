@@ -95,6 +95,7 @@ C++ wrapper. These are tested on random cars, drivers and ground:
 | The same, from a speed that their brakes and tires should lose in 100 s | Such a brake brings the car to exact rest within 300 s, whichever aids are on, with tarmac, gravel or ice under each wheel |
 | From karts to trucks | The same, from up to 80 m/s or a spin, at 1 to 1,000 ticks a second. The brakes stop it on a gentle hill, and hold it there |
 | Like the three that come with it | In a straight stop, anti-lock eases only a tire that's nearing a slide, and lets go of one that slides. On any level ground, traction control lets the engine turn an unbraked wheel |
+| Those three | Steering, shifting, the handbrake and the aids don't move a car that the full pedal holds on a hill with some grip and brake to spare |
 
 Some faults in stopping have shown in only one random car in 10,000 or more, so after a change to the
 solver or the aids, run `stet test tests/stopping.tests --for 10m`. That tries only some thousands of
