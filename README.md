@@ -48,7 +48,8 @@ Save that as game.cpp, and after the steps above:
 - A setup, a control, a motion or a ground that's out of range throws `handling::Error`, and leaves
   the car as it was. In plain C, a bad setup, first motion or kind of shift aborts the process unless
   you use the header's `try` forms. Clamp a gamepad's axes before you pass them.
-- At 60 ticks a second, a tick takes about 20 µs. Different cars can run on different threads.
+- At 60 ticks a second, a tick takes about 20 µs, or 30 with all the aids at work. Different cars can
+  run on different threads.
 
 ## What's proved
 These hold for every setup, and all controls and ground, in each call that returns. Each also says
