@@ -118,9 +118,15 @@ pub data Outcome { force: Force, tread_speed: F64 }
 pub fn Patch.solve(self, rotor: Rotor, hub_velocity: Vector, hub_give: Vector) -> Outcome {
   claim result.force.grip == @grip and @grip >= 0.0
 
-  locked = @resist(-hub_velocity, hub_give)
-  brake_to_lock = rotor.free_speed / rotor.give - locked.forward
-  if brake_to_lock.abs() <= rotor.brake { return Outcome { force: locked, tread_speed: 0.0 } }
+  // A locked tire is slow to solve, and most wheels turn too fast to lock in one step. The ground
+  // only helps to stop one that turns against its travel.
+  most_help = if rotor.free_speed * hub_velocity.x < 0.0 { @grip } else { 0.0 }
+  var brake_to_lock = rotor.free_speed / rotor.give
+  if brake_to_lock.abs() <= rotor.brake + most_help {
+    locked = @resist(-hub_velocity, hub_give)
+    brake_to_lock -= locked.forward
+    if brake_to_lock.abs() <= rotor.brake { return Outcome { force: locked, tread_speed: 0.0 } }
+  }
 
   braked_speed = rotor.free_speed - rotor.brake.copysign(brake_to_lock) * rotor.give
   slip = vec2(braked_speed - hub_velocity.x, -hub_velocity.y)

@@ -65,6 +65,24 @@ test "a tire pushes straight against the slip that's left" (
   expect_push_against_slip(vec2(forward, left), tread, brake, grip)
 }
 
+test "a brake either locks its wheel, or gives all that it has against its turning" (
+  forward: Speed,
+  left: Speed,
+  tread: Speed,
+  brake: Newtons,
+  grip: Newtons,
+) {
+  hub = vec2(forward, left) * each(1.0, 0.001)
+  rotor = Rotor { free_speed: tread * each(1.0, 0.02), give: 2e-4, brake }
+  outcome = Patch.new(tarmac, grip, hub, rotor.free_speed).solve(rotor, hub, vec2(8e-6, 1.4e-5))
+  given = (rotor.free_speed - outcome.tread_speed) / rotor.give - outcome.force.forward
+  if outcome.tread_speed == 0.0 {
+    expect given.abs() <= brake + 1e-6
+  } else {
+    expect given.is_near(brake.copysign(outcome.tread_speed), 1e-6)
+  }
+}
+
 type Angle = F64 where 0.0 <= it <= 7.0
 type Excess = F64 where 1.0 <= it <= 1.2
 
