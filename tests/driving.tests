@@ -49,6 +49,26 @@ pub fn drift(frame: Frame) -> F64 {
   velocity.y.atan2(velocity.x).abs()
 }
 
+// The spin at which the wheels turn the gearbox.
+pub fn driven_spin(car: Setup, frame: Frame) -> F64 {
+  front = car.differential.front_share
+  front * (frame.wheels[0].spin + frame.wheels[1].spin) / 2.0
+    + (1.0 - front) * (frame.wheels[2].spin + frame.wheels[3].spin) / 2.0
+}
+
+// Of the body and the wheels, in joules.
+pub fn energy(car: Setup, frame: Frame) -> F64 {
+  turning = frame.motion.yaw_rate * car.body.gyration_radius
+  car.body.mass * (speed(frame) * speed(frame) + turning * turning) / 2.0
+    + car.wheels.inertia * frame.wheels.sum(wheel => wheel.spin * wheel.spin) / 2.0
+}
+
+// The engine's turns for one of the wheels', which is negative in reverse.
+pub fn gearing(car: Setup, gear: Int) -> F64 {
+  gears = car.gearbox
+  gears.final_drive * if gear < 0 { -gears.reverse_ratio } else { gears.ratios[gear - 1] }
+}
+
 // The engine's turns for one of the wheels', in first or reverse.
 pub fn lowest_gearing(car: Setup) -> F64 {
   max(car.gearbox.ratios[0], car.gearbox.reverse_ratio) * car.gearbox.final_drive
@@ -71,3 +91,7 @@ pub fn widest_held_throttle(car: Setup) -> F64 {
   if rear > 0.0 { widest = min(widest, 0.99 * car.controls.rear_brake / rear) }
   widest
 }
+
+// At these rates a tick is one step, so its frame has all the forces that acted. Slower ticks are
+// cut into steps of the same lengths.
+pub type FastRate = Int where 480 <= it <= 10_000

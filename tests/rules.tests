@@ -11,7 +11,7 @@ import ../physics/motion { Motion }
 import ../physics/setup { Setup, TickRate, coupe, hatchback, rally_car }
 import ../physics/units { Vector }
 import ../physics/wheels { Wheel }
-import ./driving { drive, level, record, rolling, speed, stop }
+import ./driving { FastRate, drive, driven_spin, energy, level, record, rolling, speed, stop }
 import ./wild { any_controls, any_grounds, any_motion, any_setup }
 
 type Style = anything | in_neutral | throttle_closed
@@ -81,9 +81,6 @@ test "that holds at any tick rate, however the game knocks the car about" (
   }
 }
 
-// At these rates a tick is one step, so its frame has all the forces that acted.
-type FastRate = Int where 480 <= it <= 10_000
-
 // Returns the velocity and the yaw rate that a frame's tire forces, its slope and the air would
 // give.
 fn by_newton(car: Setup, before: Motion, frame: Frame) -> (Vector, F64) {
@@ -136,13 +133,6 @@ test "on level ground the wheels carry the car's weight, and it gains speed no f
   }
 }
 
-// The spin at which the wheels turn the gearbox.
-fn driven_spin(car: Setup, frame: Frame) -> F64 {
-  front = car.differential.front_share
-  front * (frame.wheels[0].spin + frame.wheels[1].spin) / 2.0
-    + (1.0 - front) * (frame.wheels[2].spin + frame.wheels[3].spin) / 2.0
-}
-
 test "shifts keep their distance, and no downshift overspeeds the engine" (seed: Int) {
   (car, frames) = wild_drive(seed, 1.0)
   gears = car.gearbox
@@ -160,12 +150,6 @@ test "shifts keep their distance, and no downshift overspeeds the engine" (seed:
     turns = max(driven_spin(car, before).abs(), speed(before) / car.wheels.radius) / tau
     expect turns * 60.0 * ratio <= car.engine.redline_rpm * (1.0 + 1e-9)
   }
-}
-
-fn energy(car: Setup, frame: Frame) -> F64 {
-  turning = frame.motion.yaw_rate * car.body.gyration_radius
-  car.body.mass * (speed(frame) * speed(frame) + turning * turning) / 2.0
-    + car.wheels.inertia * frame.wheels.sum(wheel => wheel.spin * wheel.spin) / 2.0
 }
 
 fn loses_energy_in_neutral(seed: Int, rate: TickRate? = none) -> Bool {
