@@ -14,9 +14,10 @@
 - **Should stability control let go of brakes that the driver is pressing?** In a slide it eases all
   but the outer front one. From 30 m/s with one side on ice, the three cars then take 155 to 205 m
   to stop, against 127 to 140 m with anti-lock alone. Keeping the pedal would straighten them less.
-- **Should the flywheel count in full at low speed?** The solver undercounts it, and by more the
-  longer a step is. So a gentle three-second start goes up to 6% further at 60 ticks a second than at
-  10,000, on energy that the engine never gave. Mending that would slow every car's start.
+- **Should a differential's lock be as firm at 60 ticks a second as at 10,000?** It moves no more
+  torque than would even out its two sides in one step, so with light wheels it's softer when steps
+  are long. A hard start then differs by over 3% in about one of a hundred random karts and trucks,
+  and by 20% in the worst. Mending it would change how every car with a lock corners.
 
 ## Rules that must always hold
 1. A tire never pushes harder than its grip, with braking, driving and cornering taken together,
@@ -32,7 +33,9 @@
    closed, that's so whatever else I do, even if I let go of the brake. With it open, it's so as far
    as the brakes and tires can hold: an engine that's stronger than the brakes moves the car.
 5. Nothing comes from nowhere: the wheels share just the car's weight and just the engine's torque,
-   and a car that coasts on level ground never gains energy.
+   and a car that coasts on level ground never gains energy. On level ground, in one gear with the
+   clutch closed, my car with its wheels and flywheel gains no more energy than the engine gives it,
+   to within 1%, at any tick rate.
 6. No setup, driving or ground in the stated ranges makes the numbers blow up. Anything outside
    them is refused, and leaves my car as it was.
 7. The same inputs always give the same drive, so that replays work.
@@ -42,6 +45,7 @@
 
 ## Other rules that a user would notice
 - The clutch works itself. The engine never stalls, and a car in gear doesn't creep at idle.
+- The flywheel counts in full at any speed and tick rate, forward and in reverse.
 - While the clutch slips, the wheels get from none to all of the engine's torque, and never its
   reverse. The flywheel takes its part of that as the wheels speed up.
 - The engine matches a new gear's speed by itself, even with the throttle closed, and the wheels
@@ -65,7 +69,8 @@
 - A car stays on a hill only if its brakes and tires can hold it. At the ends of the ranges it can
   take seconds to let go, or minutes if its wheels outweigh its body.
 - A car that's only just held, on a hill or by its handbrake against the engine, can give a few
-  microns when a tire or a brake reaches its limit, before the others take up the load.
+  microns when a tire or a brake reaches its limit, before the others take up the load. If the
+  engine is stronger than one wheel's brake, such a car can also creep.
 - A wheel can lift, but a car never tips over. There's no downforce, tire wear or damage.
 - The ground is asked about once a tick, where each wheel starts it. The car feels the mean of the
   four slopes, and all four have to be zero for the ground to be level.

@@ -51,6 +51,14 @@ Save that as game.cpp, and after the steps above:
 - At 60 ticks a second, a tick takes about 20 µs, or 30 with all the aids at work. Different cars can
   run on different threads.
 
+## Limits
+- The flywheel counts in full for every car. If the gears make it thousands of times as hard to turn
+  as a wheel, a single step's torque can be a little off, though the energy is still right to 1%.
+- Two other things can make a pull depend on the tick rate, above 480 a second. A differential's lock
+  is firmer at a faster rate, which shows in a hard start on light wheels. And the limiter eases any
+  torque that would take the engine alone past its redline in one step, which weakens an engine at the
+  ends of the ranges, with a tiny inertia or almost no room above idle.
+
 ## What's proved
 These hold for every setup, and all controls and ground, in each call that returns. Each also says
 where its proof stops.
@@ -92,9 +100,9 @@ C++ wrapper. These are tested on random cars, drivers and ground:
 
 | Cars | What's tested |
 |-|-|
-| From across the allowed ranges | The numbers stay finite, at any tick rate and with knocks. The body moves by just the frame's forces, the slope and the air, but for the last 5 mm/s of a stop. A coasting car gains no energy in neutral, and in one gear no more than its flywheel had. A slipping clutch gives no more than the engine does. A drive repeats exactly. A brake that's stronger than the engine holds a parked car. A hill that's too steep for its tires moves it, and so does one that beats its rolling resistance with the brakes off |
+| From across the allowed ranges | The numbers stay finite, at any tick rate and with knocks. The body moves by just the frame's forces, the slope and the air, but for the last 5 mm/s of a stop. A coasting car gains no energy in neutral, and in one gear no more than its flywheel had. With the clutch closed, a car gains no more than its engine gives, to within 1%. The wheels get the engine's torque less all that the flywheel takes, and from none to all of it while the clutch slips. A drive repeats exactly. A brake that's stronger than the engine holds a parked car. A hill that's too steep for its tires moves it, and so does one that beats its rolling resistance with the brakes off |
 | The same, from a speed that their brakes and tires should lose in 100 s | Such a brake brings the car to exact rest within 300 s, whichever aids are on, with tarmac, gravel or ice under each wheel |
-| From karts to trucks | The same, from up to 80 m/s or a spin, at 1 to 1,000 ticks a second. The brakes stop it on a gentle hill, and hold it there |
+| From karts to trucks | The same, from up to 80 m/s or a spin, at 1 to 1,000 ticks a second. The brakes stop it on a gentle hill, and hold it there. A gentle pull moves it as one rigid mass with its wheels and flywheel, to within 3%, at 1 to 10,000 ticks a second |
 | Like the three that come with it | In a straight stop, anti-lock eases only a tire that's nearing a slide, and lets go of one that slides. On any level ground, traction control lets the engine turn an unbraked wheel |
 | Those three | Steering, shifting, the handbrake and the aids don't move a car that the full pedal holds on a hill with some grip and brake to spare |
 

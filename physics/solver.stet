@@ -58,38 +58,23 @@ pub fn solve(
     give_at(arm, give, yaw_give) * 4.0
   })
 
-  // The treads are taken to be free of the ground, so the flywheel's force can't overshoot either.
-  shaft_give = total(wheel => {
-    corner = corners[Int(wheel)]
-    corner.drive_share * corner.drive_share * corner.rotor.give
-  })
-
   guessed = each_wheel(wheel => Outcome {
     force: Force.within(guesses[Int(wheel)], corners[Int(wheel)].patch.grip),
     tread_speed: 0.0,
   })
 
-  // `owed` is how much more force the flywheel would need, for the speed that a pass leaves it at.
-  var solution = pushed(corners, guessed, free, give, yaw_give), flywheel_force = 0.0, owed = 0.0
-  for _ in 0..passes {
-    flywheel_force += owed / (1.0 + flywheel.mass * shaft_give / seconds)
-    flywheel_force = flywheel_force.clamp(flywheel.least, flywheel.most)
-    outcomes = each_wheel(wheel => {
+  var solution = pushed(corners, guessed, free, give, yaw_give)
+  var shaft = Shaft.new(flywheel, corners, seconds)
+  for pass in 1..=passes {
+    hub_velocities = each_wheel(wheel => {
       (corner, hub_give) = (corners[Int(wheel)], hub_gives[Int(wheel)])
-      hub_velocity = seen_from(corner.aim, solution.twist.velocity_at(corner.offset))
       own_part = solution.outcomes[Int(wheel)].force.vector() * hub_give
-      lost_speed = flywheel_force * corner.drive_share * corner.rotor.give
-      rotor = Rotor { ..corner.rotor, free_speed: corner.rotor.free_speed - lost_speed }
-      corner.patch.solve(rotor, hub_velocity - own_part, hub_give)
+      seen_from(corner.aim, solution.twist.velocity_at(corner.offset)) - own_part
     })
 
+    tolerance = if pass == passes { last_tolerance } else { early_tolerance }
+    outcomes = shaft.balance(corners, hub_velocities, hub_gives, tolerance)
     solution = pushed(corners, outcomes, free, give, yaw_give)
-    shaft_speed = total(wheel => corners[Int(wheel)].drive_share * outcomes[Int(wheel)].tread_speed)
-    owed = flywheel.mass * (shaft_speed - flywheel.speed) / seconds - flywheel_force
-  }
-
-  if owed * flywheel_force < 0.0 {
-    solution.take_back(corners, flywheel_force, owed, flywheel.mass / seconds)
   }
 
   solution
@@ -110,22 +95,96 @@ inline fn pushed(
   Solution { outcomes, push, twist }
 }
 
-// The flywheel's force is a pass behind the tires', so it can end up too large. It would then drive
-// the wheels with energy from nowhere. So this takes the excess back, from each wheel that it sped
-// up.
-fn Solution.take_back(edit self, corners: [Corner; 4], used: F64, owed: F64, stiffness: F64) {
-  turning_give = total(wheel => {
-    (corner, is_locked) = (corners[Int(wheel)], @outcomes[Int(wheel)].tread_speed == 0.0)
-    if is_locked { 0.0 } else { corner.drive_share * corner.drive_share * corner.rotor.give }
+// Joins the flywheel to the driven wheels, and finds the force that it takes from them.
+data Shaft {
+  flywheel: Flywheel,
+  // The force that changes the flywheel's speed by 1 m/s in the step.
+  stiffness: F64,
+  // The best guess so far, in newtons.
+  force: F64,
+  // How much less the flywheel is owed for each newton that it takes, as last measured. That's 1 if
+  // the wheels are locked, and `most_relief` if their treads are free of the ground.
+  relief: F64,
+  most_relief: F64,
+}
+
+fn Shaft.new(flywheel: Flywheel, corners: [Corner; 4], seconds: F64) -> Shaft {
+  stiffness = flywheel.mass / seconds
+  most_relief = 1.0
+    + stiffness * total(wheel => {
+      corner = corners[Int(wheel)]
+      corner.drive_share * corner.drive_share * corner.rotor.give
+    })
+
+  Shaft { flywheel, stiffness, force: 0.0, relief: most_relief, most_relief }
+}
+
+// Returns how much more force the flywheel would need, for the speed that the wheels leave it at.
+fn Shaft.owed(self, corners: [Corner; 4], outcomes: [Outcome; 4]) -> F64 {
+  speed = total(wheel => corners[Int(wheel)].drive_share * outcomes[Int(wheel)].tread_speed)
+  @stiffness * (speed - @flywheel.speed) - @force
+}
+
+// How much the flywheel may be left owed, as a share of its force and the driven tires'. The next
+// step starts it from the wheels' speed, so whatever the last pass leaves is energy from nowhere.
+const early_tolerance = 0.05
+const last_tolerance = 1e-6
+
+// A difference in speed under this, in m/s, is just rounding.
+const rounding = 1e-12
+
+// One or two usually do. A wheel that's on the edge of sliding or locking needs more.
+const max_tries = 100
+
+// Solves the four wheels together with the flywheel, for hubs that move as `Patch.solve` has them.
+inline fn Shaft.balance(
+  edit self,
+  corners: [Corner; 4],
+  hub_velocities: [Vector; 4],
+  hub_gives: [Vector; 4],
+  tolerance: F64,
+) -> [Outcome; 4] {
+  var outcomes = each_wheel(wheel => {
+    corners[Int(wheel)].solve(@force, hub_velocities[Int(wheel)], hub_gives[Int(wheel)])
   })
 
-  force = (owed / (1.0 + stiffness * turning_give)).clamp(-used.abs(), used.abs())
-  @outcomes = each_wheel(wheel => {
-    (corner, outcome) = (corners[Int(wheel)], @outcomes[Int(wheel)])
-    speed = outcome.tread_speed
-    corrected = speed - force * corner.drive_share * corner.rotor.give
-    Outcome { ..outcome, tread_speed: corrected.clamp(min(speed, 0.0), max(speed, 0.0)) }
-  })
+  pull = total(wheel => corners[Int(wheel)].drive_share * outcomes[Int(wheel)].force.forward).abs()
+
+  // This is the secant method, kept between the forces that the least and the most relief give.
+  var owed = @owed(corners, outcomes), low = @flywheel.least, high = @flywheel.most
+  for tries in 1..=max_tries {
+    if owed.abs() <= tolerance * (@force.abs() + pull) + rounding * @stiffness { break }
+
+    (near, far) = (@force + owed / @most_relief, @force + owed)
+    (low, high) = (min(near, far).clamp(low, high), max(near, far).clamp(low, high))
+
+    // A secant can swing to and fro across the narrow range where a tire grips. Halving ends that.
+    next = if tries % 4 == 0 {
+      (low + high) / 2.0
+    } else {
+      (@force + owed / @relief).clamp(low, high)
+    }
+
+    if next == @force { break }
+
+    (change, was_owed) = (next - @force, owed)
+    @force = next
+    for at, corner in corners {
+      if corner.drive_share == 0.0 { continue }
+      outcomes[at] = corner.solve(next, hub_velocities[at], hub_gives[at])
+    }
+
+    owed = @owed(corners, outcomes)
+    @relief = ((was_owed - owed) / change).clamp(1.0, @most_relief)
+  }
+
+  outcomes
+}
+
+// Solves one wheel, while the flywheel takes a force from the differential's input.
+inline fn Corner.solve(self, taken: F64, hub_velocity: Vector, hub_give: Vector) -> Outcome {
+  free_speed = @rotor.free_speed - taken * @drive_share * @rotor.give
+  @patch.solve(Rotor { ..@rotor, free_speed }, hub_velocity, hub_give)
 }
 
 // The most that a pass may overshoot by, as a share of its correction.
