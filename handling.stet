@@ -165,10 +165,24 @@ fn Car.advance(edit self, controls: Controls, grounds: [Ground; 4]) -> Frame {
 
   // **Overspeed.** No unsafe downshift happens, and the driver gets any other once the wait is
   // over.
-  claim if is_downshift(before.gear, result.gear) { (old self).can_turn_engine_in(result.gear) }
-  claim if controls.shift is not :stay or not controls.aids.automatic {
-    result.gear == (old self).gear_after(controls.shift)
+  claim if is_downshift(before.gear, result.gear) {
+    (old self).can_turn_engine_in(result.gear, grounds)
   }
+
+  claim if controls.shift is not :stay or not controls.aids.automatic {
+    result.gear == (old self).gear_after(controls.shift, grounds)
+  }
+
+  // Just the unsafe ones that the driver asks for are refused for it. The automatic asks for none.
+  claim (result.shift is :would_overspeed) == (old self).is_too_fast_for(controls.shift, grounds)
+
+  // The clutch is open for no longer than that test allows for.
+  claim @drivetrain.clutch_left
+    == if result.shift is :shifted {
+      before.setup.clutch_ticks
+    } else {
+      max(old @drivetrain.clutch_left - 1, 0)
+    }
 
   // **Waiting.**
   claim before.is_followed_by(@drivetrain.gearbox)
@@ -185,7 +199,7 @@ fn Car.advance(edit self, controls: Controls, grounds: [Ground; 4]) -> Frame {
     1.0 / F64(@ticks_per_second),
   )
   spec gear = @drivetrain.gearbox.gear
-  prove if is_downshift(before.gear, gear) { (old self).can_turn_engine_in(gear) }
+  prove if is_downshift(before.gear, gear) { (old self).can_turn_engine_in(gear, grounds) }
 
   aims = each_wheel(wheel => @chassis.aim(wheel, controls.steering * @linkage.steering_lock))
   steps = steps_per_second.ceil_div(@ticks_per_second)
@@ -201,8 +215,8 @@ fn Car.advance(edit self, controls: Controls, grounds: [Ground; 4]) -> Frame {
   @frame(aims, grounds, shift, starts, skids)
 }
 
-// The gear that a driver's request should leave the car in.
-spec fn Car.gear_after(self, shift: Shift) -> Int {
+// The gear that a driver asks for, or the one that the car is in if it can't shift to that now.
+spec fn Car.gear_on_offer(self, shift: Shift) -> Int {
   box = @drivetrain.gearbox
   wanted = match shift {
     :stay => box.gear
@@ -211,13 +225,22 @@ spec fn Car.gear_after(self, shift: Shift) -> Int {
     :into(gear) => gear
   }
 
-  if box.wait_left > 0 or not -1 <= wanted <= box.setup.ratios.size { return box.gear }
-  if is_downshift(box.gear, wanted) and not @can_turn_engine_in(wanted) { box.gear } else { wanted }
+  if box.wait_left > 0 or not -1 <= wanted <= box.setup.ratios.size { box.gear } else { wanted }
+}
+
+spec fn Car.is_too_fast_for(self, shift: Shift, grounds: [Ground; 4]) -> Bool {
+  wanted = @gear_on_offer(shift)
+  is_downshift(@drivetrain.gearbox.gear, wanted) and not @can_turn_engine_in(wanted, grounds)
+}
+
+// The gear that a driver's request should leave the car in.
+spec fn Car.gear_after(self, shift: Shift, grounds: [Ground; 4]) -> Int {
+  if @is_too_fast_for(shift, grounds) { @drivetrain.gearbox.gear } else { @gear_on_offer(shift) }
 }
 
 // Whether a gear keeps the engine within its redline, at the speed of the road and of the driven
-// wheels.
-spec fn Car.can_turn_engine_in(self, gear: Int) -> Bool {
+// wheels now, and at that of the road when the clutch closes.
+spec fn Car.can_turn_engine_in(self, gear: Int, grounds: [Ground; 4]) -> Bool {
   (box, tires, front) =
     (@drivetrain.gearbox.setup, @chassis.tires, @drivetrain.differential.front_share)
   if gear == 0 or not -1 <= gear <= box.ratios.size { return false }
@@ -225,10 +248,26 @@ spec fn Car.can_turn_engine_in(self, gear: Int) -> Bool {
   ratio = box.final_drive * if gear == -1 { -box.reverse_ratio } else { box.ratios[gear - 1] }
   velocity = @chassis.motion.velocity
   road = velocity.length() / @chassis.wheels.radius
+  road_later = @speed_as_clutch_closes(grounds) / @chassis.wheels.radius
   driven = (front / 2.0 * tires[0].spin + front / 2.0 * tires[1].spin)
     + ((1.0 - front) / 2.0 * tires[2].spin + (1.0 - front) / 2.0 * tires[3].spin)
   (ratio * road * (60.0 / tau)).abs() <= @drivetrain.engine.setup.redline_rpm
     and (ratio * driven * (60.0 / tau)).abs() <= @drivetrain.engine.setup.redline_rpm
+    and (ratio * road_later * (60.0 / tau)).abs() <= @drivetrain.engine.setup.redline_rpm
+}
+
+// How fast the car would go by the end of a shift, if nothing but the mean of four slopes pulled on
+// it.
+spec fn Car.speed_as_clutch_closes(self, grounds: [Ground; 4]) -> F64 {
+  rise_x =
+    ((grounds[0].slope.x + grounds[1].slope.x) + (grounds[2].slope.x + grounds[3].slope.x)) / 4.0
+  rise_y =
+    ((grounds[0].slope.y + grounds[1].slope.y) + (grounds[2].slope.y + grounds[3].slope.y)) / 4.0
+  pull_per_rise = 9.81 / (1.0 + (rise_x * rise_x + rise_y * rise_y)).sqrt()
+  seconds = F64(@drivetrain.gearbox.setup.clutch_ticks) / F64(@ticks_per_second)
+  x = @chassis.motion.velocity.x + -rise_x * pull_per_rise * seconds
+  y = @chassis.motion.velocity.y + -rise_y * pull_per_rise * seconds
+  (x * x + y * y).sqrt()
 }
 
 spec fn Car.is_stopped(self) -> Bool {

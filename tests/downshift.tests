@@ -1,12 +1,17 @@
 // Downshifts on a hill, which goes on pulling while the clutch is open.
 
+import math { tau }
+import random
 import vectors { vec2 }
-import ../physics/controls { Controls }
+import ../handling { Car }
+import ../physics/controls { Aids, Controls }
 import ../physics/gearbox { ShiftResult }
 import ../physics/ground { Ground, tarmac }
+import ../physics/motion { Motion }
 import ../physics/setup { hatchback }
 import ../physics/units { Vector }
-import ./driving { drive, level, record, rolling, speed }
+import ./driving { drive, driven_spin, gearing, level, record, rolling, speed }
+import ./wild { any_vehicle }
 
 // The hatchback coasts down to a speed in second, and then meets a slope and asks for first. On
 // level ground, that's safe up to 14.96 m/s.
@@ -35,4 +40,47 @@ test asking_for_first {
   15.1, vec2(0.2, 0.0), 0.0, 15   => :would_overspeed
   14.1, vec2(-0.1, 0.0), 0.0, 60  => :would_overspeed  // It adds 0.98 m/s.
   13.9, vec2(-0.1, 0.0), 0.0, 60  => :shifted
+}
+
+// This one knows nothing of how a shift is judged. It only watches the engine.
+test "on a steady hill, no downshift by the driver or the automatic ends over the redline" (
+  seed: Int,
+) {
+  var rng = random.new(seed)
+  var setup = any_vehicle(edit rng)
+  setup.gearbox.clutch_ticks = 1 + rng.below(setup.ticks_per_second)
+  setup.gearbox.wait_ticks = 0
+  (gear, asked) = each(
+    (1, Controls { shift: :into(1) }),
+    (-1, Controls { shift: :into(-1) }),
+    (1, Controls { throttle: 1.0, aids: Aids { automatic: true } }),
+  )
+  limit = setup.engine.redline_rpm / 60.0 * tau / gearing(setup, gear) * setup.wheels.radius
+
+  // It goes straight down the hill, in top gear, at any heading.
+  heading = 7.0 * rng.float()
+  way = vec2(heading.cos(), heading.sin())
+  velocity = way * limit * (1.0 - 0.5 * rng.float().powi(2))
+  var car = Car.new(setup, Motion { position: vec2(0.0, 0.0), heading, velocity, yaw_rate: 0.0 })
+  _ = drive(edit car, Controls { shift: :into(setup.gearbox.ratios.size) }, level(tarmac), 1)
+
+  hill = Ground { surface: tarmac, slope: way * -limit.sign() * 0.5 * rng.float() }
+  var frame = drive(edit car, asked, hill, 1)
+  if frame.shift is not :shifted { return }
+
+  for _ in 1..setup.gearbox.clutch_ticks { frame = drive(edit car, Controls {}, hill, 1) }
+  rpm = gearing(setup, frame.gear) * driven_spin(setup, frame) * 60.0 / tau
+  expect rpm.abs() <= setup.engine.redline_rpm
+}
+
+test "if a hill rules out the gear that the automatic wants, it takes the next" {
+  var setup = hatchback
+  (setup.gearbox.wait_ticks, setup.gearbox.clutch_ticks) = (0, 120)
+  (rise, gear) = each((0.0, 1), (-0.3, 2))
+  var car = rolling(setup, 11.0)
+  _ = drive(edit car, Controls { shift: :into(4) }, level(tarmac), 1)
+
+  kickdown = Controls { throttle: 1.0, aids: Aids { automatic: true } }
+  frame = drive(edit car, kickdown, Ground { surface: tarmac, slope: vec2(rise, 0.0) }, 1)
+  expect frame.shift == :shifted and frame.gear == gear
 }

@@ -81,23 +81,28 @@ test "that holds at any tick rate, however the game knocks the car about" (
   }
 }
 
+// In m/s^2, on the map.
+fn slopes_pull(frame: Frame) -> Vector {
+  var slope = vec2(0.0, 0.0)
+  for wheel in frame.wheels { slope += wheel.ground.slope / 4.0 }
+  -slope * 9.81 / (1.0 + slope.length_squared()).sqrt()
+}
+
 // Returns the velocity and the yaw rate that a frame's tire forces, its slope and the air would
 // give.
 fn by_newton(car: Setup, before: Motion, frame: Frame) -> (Vector, F64) {
   (body, seconds) = (car.body, 1.0 / F64(car.ticks_per_second))
-  var push = vec2(0.0, 0.0), moment = 0.0, slope = vec2(0.0, 0.0)
+  var push = vec2(0.0, 0.0), moment = 0.0
   for at, wheel in frame.wheels {
     ahead = body.wheelbase * if at < 2 { 1.0 - body.front_weight } else { -body.front_weight }
     left = body.track * if at % 2 == 0 { 0.5 } else { -0.5 }
     force = turned(wheel.force, wheel.steer_angle)
     push += turned(force, before.heading)
     moment += ahead * force.y - left * force.x
-    slope += wheel.ground.slope / 4.0
   }
 
-  pull = -slope * 9.81 / (1.0 + slope.length_squared()).sqrt()
   drag = 0.6 * body.drag_area * before.velocity.length() / body.mass
-  coasting = (before.velocity + pull * seconds) / (1.0 + drag * seconds)
+  coasting = (before.velocity + slopes_pull(frame) * seconds) / (1.0 + drag * seconds)
   yaw_inertia = body.mass * body.gyration_radius * body.gyration_radius
   (coasting + push / body.mass * seconds, before.yaw_rate + moment / yaw_inertia * seconds)
 }
@@ -147,7 +152,10 @@ test "shifts keep their distance, and no downshift overspeeds the engine" (seed:
     if gear == 0 or 1 <= before.gear < gear { continue }
 
     ratio = gears.final_drive * if gear < 0 { gears.reverse_ratio } else { gears.ratios[gear - 1] }
-    turns = max(driven_spin(car, before).abs(), speed(before) / car.wheels.radius) / tau
+    open_seconds = F64(gears.clutch_ticks) / F64(car.ticks_per_second)
+    later = before.motion.velocity + slopes_pull(frames[tick]) * open_seconds
+    fastest = max(speed(before), later.length())
+    turns = max(driven_spin(car, before).abs(), fastest / car.wheels.radius) / tau
     expect turns * 60.0 * ratio <= car.engine.redline_rpm * (1.0 + 1e-9)
   }
 }
