@@ -8,9 +8,6 @@
 - **Is a car at rest while a wheel spins in the air?** A setup may leave an axle with no weight and
   no brake. Nothing then slows its wheels, so the full pedal stops the body, but `is_at_rest` stays
   false. If rule 8 should cover them, wheels need some bearing friction, or such setups refusing.
-- **Should a downshift allow for a hill?** It's judged at the speed when it's asked for, and the car
-  can gain more while the clutch is open. At the very limit, the hatchback then goes 1% over its
-  redline down a 10% hill, and 4% over down a 30% one. A margin would refuse some safe shifts.
 - **Should stability control let go of brakes that the driver is pressing?** In a slide it eases all
   but the outer front one. From 30 m/s with one side on ice, the three cars then take 155 to 205 m
   to stop, against 127 to 140 m with anti-lock alone. Keeping the pedal would straighten them less.
@@ -22,9 +19,16 @@
 ## Rules that must always hold
 1. A tire never pushes harder than its grip, with braking, driving and cornering taken together,
    whichever aids are on.
-2. No downshift overspeeds my engine, and a safe one isn't refused for that. The speed of the driven
-   wheels counts, and so does that of the car over the ground, in any direction, since locked or
-   sideways wheels soon roll again. Going into reverse, or into a gear from neutral or reverse, is
+2. No downshift overspeeds my engine, counting what the hill can add while the clutch is open. Three
+   speeds are tested, and a shift that passes all three isn't refused for overspeed:
+   - That of the driven wheels.
+   - That of the car over the ground, in any direction, since locked or sideways wheels soon roll
+     again.
+   - That of the car when the clutch closes, if nothing but the slope pulled on it until then. That's
+     the slope in the tick that asks, for all of the clutch's ticks, with no credit for brakes, tires
+     or air.
+
+   This goes for the automatic too. Going into reverse, or into a gear from neutral or reverse, is
    tested in the same way.
 3. After a shift, the gearbox waits the set number of ticks, whether I shift or it does. A wait of N
    leaves N whole ticks with no shift between two ticks that have one. A request in that time is
@@ -54,7 +58,8 @@
 - An upshift or a shift into neutral is never refused for overspeed. A hill, a knock or a tire that
   grips again can still drag the engine past its redline in the gear that it's in, and nothing breaks.
 - The automatic never goes into or out of neutral or reverse. It shifts later the harder either
-  pedal has been pressed in the last few seconds, and holds its gear in wheelspin.
+  pedal has been pressed in the last few seconds, and holds its gear in wheelspin. If a hill
+  rules out the gear that it wants to shift down to, it takes the lowest one that's safe.
 - A car that's made too fast for any gear starts in neutral.
 - The aids know the true surface and speed, so they do better than a real car's would.
 - Traction control allows for rolling resistance, but not for the differentials' locks or the car's

@@ -52,6 +52,9 @@ Save that as game.cpp, and after the steps above:
   run on different threads.
 
 ## Limits
+- A downshift allows for the slope that the car is on, but the gearbox can't know the road ahead. A
+  steeper hill or a knock after the shift isn't allowed for, and nor is turning to face down the hill
+  while the clutch is open. Those can still take the engine past its redline, and nothing breaks.
 - The flywheel counts in full for every car. If the gears make it thousands of times as hard to turn
   as a wheel, a single step's torque can be a little off, though the energy is still right to 1%.
 - Two other things can make a pull depend on the tick rate, above 480 a second. A differential's lock
@@ -66,8 +69,11 @@ where its proof stops.
   the grip that the frame gives for it. That grip is at most the ground's friction, times the tire's
   compound, times its load in the frame. That the body feels no other tire force is only tested.
 - **Overspeed.** No downshift, by the driver or the automatic, goes into a gear that would put the
-  engine over its redline, at the speed that the car or its driven wheels had as the tick began. Once
-  the wait is over, the driver gets any other gear that the car has, by `up`, `down` or `into`.
+  engine over its redline at any of three speeds. Two are those that the car and its driven wheels
+  had as the tick began. The third is the car's when the clutch closes, if only that tick's slope
+  pulled on it until then. Once the wait is over, the driver gets any other gear that the car has, by
+  `up`, `down` or `into`. Just a driver's unsafe request is refused for overspeed, and the automatic
+  makes none. The engine's real speed as the clutch closes is only tested, straight down a steady hill.
 - **Waiting.** At least the set number of ticks pass between two shifts, and neither a refused tick
   nor `set_motion` shortens that. With the automatic off, the gear changes only in a tick that asks.
 - **Settings.** A car holds the setup that it was made with, and no call changes it. `set_motion`

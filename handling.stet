@@ -9,7 +9,7 @@ import ./physics/differential { DifferentialSetup }
 import ./physics/drivetrain { Drivetrain }
 import ./physics/engine { Drive }
 import ./physics/gearbox { Pace, Shift, ShiftResult, is_downshift }
-import ./physics/ground { Ground }
+import ./physics/ground { Ground, Hill }
 import ./physics/motion { Motion }
 import ./physics/setup { Setup, TickRate }
 import ./physics/units { Vector }
@@ -78,8 +78,8 @@ export fn Car.new(setup: Setup, start: Motion) -> Car {
   claim result.drivetrain.gearbox.wait_left == 0
 
   frame = Chassis.new(setup.body, setup.wheels, start)
-  drive =
-    Drivetrain.new(setup.engine, setup.gearbox, setup.differential, pace(frame, setup.differential))
+  first_pace = pace(frame, setup.differential, Vector.zero())
+  drive = Drivetrain.new(setup.engine, setup.gearbox, setup.differential, first_pace)
   Car {
     ticks_per_second: setup.ticks_per_second,
     linkage: setup.controls,
@@ -101,10 +101,12 @@ spec fn Car.setup(self) -> Setup {
   }
 }
 
-fn pace(rolling: Chassis, split: DifferentialSetup) -> Pace {
+// `gain` is the velocity that the slope would add while a shift has the clutch open.
+fn pace(rolling: Chassis, split: DifferentialSetup, gain: Vector) -> Pace {
   Pace {
     driven: split.input_spin(rolling.spins()),
     road: rolling.motion.velocity.length() / rolling.wheels.radius,
+    road_later: (rolling.motion.velocity + gain).length() / rolling.wheels.radius,
   }
 }
 
@@ -193,9 +195,10 @@ fn Car.advance(edit self, controls: Controls, grounds: [Ground; 4]) -> Frame {
   }
 
   starts = @chassis.wheel_positions()
+  open_seconds = F64(@drivetrain.gearbox.setup.clutch_ticks) / F64(@ticks_per_second)
   shift = @drivetrain.shift(
     controls,
-    pace(@chassis, @drivetrain.differential),
+    pace(@chassis, @drivetrain.differential, Hill.under(grounds).pull() * open_seconds),
     1.0 / F64(@ticks_per_second),
   )
   spec gear = @drivetrain.gearbox.gear

@@ -30,7 +30,8 @@ pub fn choose(box: Gearbox, motor: EngineSetup, pace: Pace, throttle: F64, urgen
   upshift_rpm = motor.rpm_at(gentle_upshift + urgency * (hard_upshift - gentle_upshift))
   fastest = max(pace.driven.abs(), pace.road)
   for lower in 1..box.gear {
-    if box.setup.rpm(lower, fastest) < upshift_rpm * downshift_share { return :into(lower) }
+    is_wanted = box.setup.rpm(lower, fastest) < upshift_rpm * downshift_share
+    if is_wanted and box.setup.is_safe(lower, pace, motor.redline_rpm) { return :into(lower) }
   }
 
   // Lifting off for a corner holds the gear, unless a hill takes the engine near the redline.

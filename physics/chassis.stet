@@ -3,11 +3,11 @@
 import vectors { vec2 }
 import ./body { BodySetup }
 import ./engine { Drive }
-import ./ground { Ground }
+import ./ground { Ground, Hill }
 import ./motion { Motion, Twist, seen_from }
 import ./solver { Corner, Flywheel }
 import ./tire { Force, Patch, Rotor }
-import ./units { Vector, gravity }
+import ./units { Vector }
 import ./wheels { Wheel, each_wheel, total }
 
 // Multiplies the ground's friction.
@@ -131,12 +131,8 @@ pub fn Chassis.step(edit self, inputs: [WheelInput; 4], drive: Drive, seconds: F
   // **Grip.**
   claim @grips_within(each_wheel(wheel => inputs[Int(wheel)].ground))
 
-  slope = vec2(
-    total(wheel => inputs[Int(wheel)].ground.slope.x),
-    total(wheel => inputs[Int(wheel)].ground.slope.y),
-  ) / 4.0
-  pressing = gravity / (1.0 + slope.length_squared()).sqrt()
-  weight = @body.mass * pressing
+  hill = Hill.under(each_wheel(wheel => inputs[Int(wheel)].ground))
+  weight = @body.mass * hill.pressing()
   loads = @body.loads(weight, @lean)
   twist = @motion.twist()
   corners = each_wheel(wheel => {
@@ -145,14 +141,14 @@ pub fn Chassis.step(edit self, inputs: [WheelInput; 4], drive: Drive, seconds: F
 
   // A car with nothing to move it skips the solver, so no rounding can make it creep.
   is_parked = @is_at_rest() and inputs.all(input => input.ground.is_level() and input.is_held())
-  is_pushed = slope != Vector.zero() or drive.torque != 0.0
+  is_pushed = hill.slope != Vector.zero() or drive.torque != 0.0
   is_straining =
     is_pushed and (@motion.is_still() or (@strain is not none and solver.is_slow(twist)))
   carried = (if is_straining { @strain } else { none }) else [Vector.zero(); 4]
   guesses = each_wheel(wheel => seen_from(inputs[Int(wheel)].aim, carried[Int(wheel)]))
   var solution = solver.unloaded(corners, twist)
   if not is_parked {
-    pull = seen_from(@motion.facing(), -slope * pressing)
+    pull = seen_from(@motion.facing(), hill.pull())
     shaft_spin = total(wheel => inputs[Int(wheel)].drive_share * @tires[Int(wheel)].spin)
     (least, most) = drive.flywheel_limits()
     flywheel = Flywheel {

@@ -46,12 +46,17 @@ pub data Pace {
   // What they would if they rolled at the car's whole speed. A locked wheel or a sideways car soon
   // rolls again, so this has to be safe too.
   road: F64,
+  // The same when the clutch closes after a shift, if nothing but the slope pulls on the car until
+  // then. The brakes get no credit, since the driver may let go of them.
+  road_later: F64,
 }
 
 pub fn GearboxSetup.is_safe(self, gear: Int, pace: Pace, redline: F64) -> Bool {
   require @has(gear)
 
-  @rpm(gear, pace.driven).abs() <= redline and @rpm(gear, pace.road).abs() <= redline
+  @rpm(gear, pace.driven).abs() <= redline
+    and @rpm(gear, pace.road).abs() <= redline
+    and @rpm(gear, pace.road_later).abs() <= redline
 }
 
 // What the driver asks of the gearbox. `down` goes from first through neutral to reverse.

@@ -1,6 +1,8 @@
 // What the game says about the ground under a wheel.
 
-import ./units { Vector }
+import vectors { vec2 }
+import ./units { Vector, gravity }
+import ./wheels { total }
 
 // What the ground is made of. Use one of the constants, change one, or blend them.
 pub data Surface {
@@ -55,3 +57,21 @@ pub fn Ground.is_valid(self) -> Bool {
 }
 
 pub fn Ground.is_level(self) -> Bool { @slope.x == 0.0 and @slope.y == 0.0 }
+
+// The slope that a car feels, which is the mean of those under its wheels.
+pub data Hill { slope: Vector }
+
+pub fn Hill.under(grounds: [Ground; 4]) -> Hill {
+  sum = vec2(
+    total(wheel => grounds[Int(wheel)].slope.x),
+    total(wheel => grounds[Int(wheel)].slope.y),
+  )
+
+  Hill { slope: sum / 4.0 }
+}
+
+// The part of gravity that presses the car to the ground, in m/s^2.
+pub fn Hill.pressing(self) -> F64 { gravity / (1.0 + @slope.length_squared()).sqrt() }
+
+// The part that pulls it along, on the map.
+pub fn Hill.pull(self) -> Vector { -@slope * @pressing() }
