@@ -72,8 +72,7 @@ pub fn solve(
       seen_from(corner.aim, solution.twist.velocity_at(corner.offset)) - own_part
     })
 
-    tolerance = if pass == passes { last_tolerance } else { early_tolerance }
-    outcomes = shaft.balance(corners, hub_velocities, hub_gives, tolerance)
+    outcomes = shaft.balance(corners, hub_velocities, hub_gives, is_last: pass == passes)
     solution = pushed(corners, outcomes, free, give, yaw_give)
   }
 
@@ -125,10 +124,12 @@ fn Shaft.owed(self, corners: [Corner; 4], outcomes: [Outcome; 4]) -> F64 {
   @stiffness * (speed - @flywheel.speed) - @force
 }
 
-// How much the flywheel may be left owed, as a share of its force and the driven tires'. The next
-// step starts it from the wheels' speed, so whatever the last pass leaves is energy from nowhere.
-const early_tolerance = 0.05
+// How much the last pass may leave the flywheel owed, as a share of its force. The next step starts
+// it from the wheels' speed, so that's energy from nowhere.
 const last_tolerance = 1e-6
+
+// The passes before that needn't be any closer than this share of its force and the driven tires'.
+const early_tolerance = 0.05
 
 // A difference in speed under this, in m/s, is just rounding.
 const rounding = 1e-12
@@ -142,7 +143,7 @@ inline fn Shaft.balance(
   corners: [Corner; 4],
   hub_velocities: [Vector; 4],
   hub_gives: [Vector; 4],
-  tolerance: F64,
+  is_last: Bool,
 ) -> [Outcome; 4] {
   var outcomes = each_wheel(wheel => {
     corners[Int(wheel)].solve(@force, hub_velocities[Int(wheel)], hub_gives[Int(wheel)])
@@ -153,7 +154,13 @@ inline fn Shaft.balance(
   // This is the secant method, kept between the forces that the least and the most relief give.
   var owed = @owed(corners, outcomes), low = @flywheel.least, high = @flywheel.most
   for tries in 1..=max_tries {
-    if owed.abs() <= tolerance * (@force.abs() + pull) + rounding * @stiffness { break }
+    allowed = if is_last {
+      last_tolerance * @force.abs()
+    } else {
+      early_tolerance * (@force.abs() + pull)
+    }
+
+    if owed.abs() <= allowed + rounding * @stiffness { break }
 
     (near, far) = (@force + owed / @most_relief, @force + owed)
     (low, high) = (min(near, far).clamp(low, high), max(near, far).clamp(low, high))

@@ -198,3 +198,8 @@ test "in each step, any car's wheels get the engine's torque less all that the f
 ) {
   expect pays_for_the_flywheel(seed, each(480, rate))
 }
+
+test "that holds when the tires pull far harder than the flywheel does" {
+  seed = each(315, 611, 1245)
+  expect pays_for_the_flywheel(seed, each(480, 480 + seed))
+}
