@@ -78,7 +78,8 @@ pub fn anti_lock(
   wheel_inertia: F64,
   seconds: F64,
 ) -> [F64; 4] {
-  // **Anti-lock.** Each brake is a number, from none to what the pedal asks.
+  // **Anti-lock.** In every call, each brake is a number, from none to what the pedal asks.
+  claim never panics
   claim every at in 0..4 {
     if demands[at].pedal >= 0.0 { 0.0 <= result[at] <= demands[at].pedal }
   }
