@@ -70,6 +70,7 @@
   even if a locked differential then drags a wheel into a slide.
 - If the engine spins a wheel against the car's travel, anti-lock lets it turn that way no faster
   than the road goes by, as far as the pedal can hold it.
+- If a bug ever gave anti-lock a NaN, that wheel would get all of its pedal, and the game would go on.
 - Anti-lock lets a wheel lock at a crawl, or when it's sliding nearly straight sideways.
 - A car stays on a hill only if its brakes and tires can hold it. At the ends of the ranges it can
   take seconds to let go, or minutes if its wheels outweigh its body.

@@ -87,8 +87,8 @@ where its proof stops.
 - **Anti-lock.** With stability control off, the engine is given the driver's throttle, and each
   wheel all of its handbrake and from none to all of its pedal's torque. With anti-lock off too, it's
   given all of both. With stability control on, it's only proved that the anti-lock function returns
-  from none to all of the torque that it's given. That its sums give a number is checked on every
-  call. How far it eases a brake is only tested.
+  from none to all of the torque that it's given. That function never panics, so this covers every call
+  of it. That its sums give a number, and how far it eases a brake, are only tested.
 - **Sharing.** The wheels are given the differential's four torques, which add up to the one that it
   gets. With traction and stability control off, that's what the gearbox gives. The function that
   shifts weight gives no wheel a negative load, and its four loads add up to the weight that it's

@@ -86,6 +86,24 @@ pub fn anti_lock(
 
   if demands.all(demand => demand.pedal == 0.0) { return [0.0; 4] }
 
+  // As in a real car, if the sums ever went wrong, the driver would be left with plain brakes.
+  wanted = wanted_pedals(drive, readings, demands, wheel_inertia, seconds)
+  each_wheel(wheel => max(wanted[Int(wheel)], 0.0).min_ignoring_nan(demands[Int(wheel)].pedal))
+}
+
+// Anti-lock's sums.
+fn wanted_pedals(
+  drive: Drive,
+  readings: [Reading; 4],
+  demands: [Demand; 4],
+  wheel_inertia: F64,
+  seconds: F64,
+) -> [F64; 4] {
+  // Plain brakes would hide a NaN, so the tests look for one here, in their drives too.
+  tested claim if could_come_from_a_car(drive, readings, demands, wheel_inertia, seconds) {
+    result.all(torque => torque.is_finite())
+  }
+
   // The flywheel takes torque as the wheels speed up, and gives it back as they slow. In a low gear
   // that's far more than a wheel's own inertia does, and it depends in turn on all four brakes.
   stiffness = wheel_inertia / seconds
@@ -106,10 +124,31 @@ pub fn anti_lock(
     spin_after(wheel, readings[Int(wheel)], demands[Int(wheel)].less(flywheel), stiffness)
   })
 
-  wanted = holding_the_engine(eased, spins, readings, demands)
-  if wanted.any(torque => torque.is_nan()) { panic("anti-lock's sums are of finite numbers") }
-  each_wheel(wheel => wanted[Int(wheel)].clamp(0.0, demands[Int(wheel)].pedal))
+  holding_the_engine(eased, spins, readings, demands)
 }
+
+// These limits are far wider than any car's. They only keep the sums from overflowing.
+spec fn could_come_from_a_car(
+  drive: Drive,
+  readings: [Reading; 4],
+  demands: [Demand; 4],
+  wheel_inertia: F64,
+  seconds: F64,
+) -> Bool {
+  1e-6 <= seconds <= 1.0
+    and 1e-6 <= wheel_inertia <= 1e6
+    and are_modest([drive.torque, drive.inertia])
+    and readings.all(it => are_modest([
+      it.spin,
+      it.rolling_spin,
+      it.best_slip,
+      it.road_torque,
+      it.rolling_torque,
+    ]))
+    and demands.all(it => are_modest([it.drive, it.drive_share, it.pedal, it.handbrake]))
+}
+
+spec fn are_modest(numbers: [F64]) -> Bool { numbers.all(number => number.abs() <= 1e20) }
 
 // A wheel that a differential's lock drags doesn't speed up when it's let go. Its share of the
 // engine's torque goes to the others, whose brakes may be too weak for it. So this puts back as
