@@ -1,20 +1,10 @@
 # Notes
 
 ## Open questions
-- **Should traction control allow for the brakes?** It doesn't, so with both pedals down at a low
-  speed it can ease the engine before a braked wheel would spin. That errs toward stopping, and
-  allowing for them would have the engine push harder against the brakes. On ice, at full throttle
-  and 30% brake, the rally car pulls away without the aid and stays put with it.
-- **Is a car at rest while a wheel spins in the air?** A setup may leave an axle with no weight and
-  no brake. Nothing then slows its wheels, so the full pedal stops the body, but `is_at_rest` stays
-  false. If rule 8 should cover them, wheels need some bearing friction, or such setups refusing.
-- **Should stability control let go of brakes that the driver is pressing?** In a slide it eases all
-  but the outer front one. From 30 m/s with one side on ice, the three cars then take 155 to 205 m
-  to stop, against 127 to 140 m with anti-lock alone. Keeping the pedal would straighten them less.
 - **Should a differential's lock be as firm at 60 ticks a second as at 10,000?** It moves no more
   torque than would even out its two sides in one step, so with light wheels it's softer when steps
   are long. A hard start then differs by over 3% in about one of a hundred random karts and trucks,
-  and by 20% in the worst. Mending it would change how every car with a lock corners.
+  and by 20% in one. Mending it would change how every car with a lock corners.
 
 ## Rules that must always hold
 1. A tire never pushes harder than its grip, with braking, driving and cornering taken together,
@@ -44,7 +34,8 @@
    them is refused, and leaves my car as it was.
 7. The same inputs always give the same drive, so that replays work.
 8. On level tarmac, gravel or ice, if the brake is stronger than the engine at every driven wheel,
-   the full pedal brings my car to rest, whichever aids are on.
+   the full pedal brings my car to rest, whichever aids are on. A wheel with no weight and no brake
+   may spin on. The body still stops and stays still, and `is_at_rest` waits for the wheels.
 9. Anti-lock never brakes harder than the pedal asks, and doesn't close my throttle.
 
 ## Other rules that a user would notice
@@ -64,6 +55,9 @@
 - The aids know the true surface and speed, so they do better than a real car's would.
 - Traction control allows for rolling resistance, but not for the differentials' locks or the car's
   acceleration. So it acts a little early, and very early on ground whose `peak_slip` is near 0.01.
+- Traction control doesn't allow for the brakes. So with both pedals down at a low speed, it can ease
+  the engine before a braked wheel would spin, and even keep the car from pulling away.
+- Stability control may ease brakes that the driver is pressing. A longer stop is better than a spin.
 - Anti-lock eases a wheel's brake only as far as keeps it from sliding under braking, at any
   throttle, forward or in reverse. It keeps more in hand at the rear, to hold the car straight.
 - Anti-lock doesn't ease the four brakes so far that together they do less work than the engine,

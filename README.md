@@ -55,6 +55,8 @@ Save that as game.cpp, and after the steps above:
 - A downshift allows for the slope that the car is on, but the gearbox can't know the road ahead. A
   steeper hill or a knock after the shift isn't allowed for, and nor is turning to face down the hill
   while the clutch is open. Those can still take the engine past its redline, and nothing breaks.
+- A wheel with no weight and no brake may spin on. The brakes still stop the body and keep it still,
+  but `is_at_rest` waits for the wheels, so it stays false.
 - The flywheel counts in full for every car. If the gears make it thousands of times as hard to turn
   as a wheel, a single step's torque can be a little off, though the energy is still right to 1%.
 - Two other things can make a pull depend on the tick rate, above 480 a second. A differential's lock

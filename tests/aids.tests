@@ -72,6 +72,15 @@ test "on any ground, traction control lets the engine turn a wheel if it's stron
   expect is_stuck or frames[60..].any(frame => not frame.is_at_rest)
 }
 
+test "traction control doesn't allow for the brakes, so with both pedals down it can hold a car" {
+  speeds = [Aids {}, traction].map(aids => {
+    var car = rolling(rally_car, 0.0)
+    speed(drive(edit car, Controls { throttle: 1.0, brake: 0.3, aids }, level(ice), 180))
+  })
+
+  expect speeds[0] > 1.0 and speeds[1] == 0.0
+}
+
 test "traction control leaves a gentle start alone" {
   expect launch(tarmac, 1, 0.3, traction) == launch(tarmac, 1, 0.3, Aids {})
 }
@@ -103,6 +112,25 @@ test "stability control takes at least a third off the slide in a swerve" {
 
 test "stability control keeps the coupe from spinning on ice" {
   expect swerve(coupe, ice, 0.25, Aids {}) > 1.0 and swerve(coupe, ice, 0.25, stability) < 0.3
+}
+
+// How far the full pedal takes to stop from 30 m/s, with the left wheels on ice.
+fn split_stop(setup: Setup, aids: Aids) -> F64 {
+  var car = rolling(setup, 30.0)
+  for _ in 0..6000 {
+    frame = car.tick(
+      Controls { brake: 1.0, aids },
+      (wheel, _) => level(if wheel.side > 0.0 { ice } else { tarmac }),
+    )
+    if frame.is_at_rest { return frame.motion.position.length() }
+  }
+
+  panic("the car never stopped")
+}
+
+test "stability control may ease brakes that the driver is pressing, for a longer stop" {
+  setup = each(coupe, hatchback, rally_car)
+  expect split_stop(setup, stability) > 1.1 * split_stop(setup, anti_lock)
 }
 
 test "stability control leaves a gentle corner alone" {

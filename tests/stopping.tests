@@ -10,7 +10,7 @@ import ../physics/differential { DifferentialSetup }
 import ../physics/ground { Ground, Surface, gravel, ice, tarmac }
 import ../physics/motion { Motion }
 import ../physics/setup { Setup, coupe, hatchback, rally_car }
-import ./driving { drive, level, lowest_gearing, strongest_drives, widest_held_throttle }
+import ./driving { drive, level, lowest_gearing, record, strongest_drives, widest_held_throttle }
 import ./wild { any_controls, any_grounds, any_motion, any_setup, any_vehicle }
 
 test "any parked car stays exactly where it is, while its brakes are stronger than its engine" (
@@ -200,12 +200,15 @@ test "that includes one whose tires end up pulling against each other" {
   expect stops_in_time(each(6877, 15_698, 38_441, 45_379))
 }
 
-test "a wheel with no brake and no load spins on, though the body has stopped" {
+test "a wheel with no brake and no load spins on, though the body has stopped and stays still" {
   var setup = hatchback
   (setup.body.front_weight, setup.controls.rear_brake) = (1.0, 0.0)
   var car = Car.new(setup, going(5.0))
   frame = drive(edit car, Controls { brake: 1.0 }, level(tarmac), 180)
   expect frame.motion.is_still() and frame.wheels[2].spin > 0.0 and not frame.is_at_rest
+
+  later = record(edit car, Controls { brake: 1.0 }, level(tarmac), 180)
+  expect later.all(each => each.motion == frame.motion and not each.is_at_rest)
 }
 
 test "anti-lock doesn't let the engine drive round a corner through locked differentials" {
