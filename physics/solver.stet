@@ -129,7 +129,8 @@ fn Shaft.owed(self, corners: [Corner; 4], outcomes: [Outcome; 4]) -> F64 {
 const last_tolerance = 1e-6
 
 // The passes before that needn't be any closer than this share of its force and the driven tires'.
-const early_tolerance = 0.05
+// Less slows a car that strains against its brakes, and at 0.6 a gentle start can be 3% off.
+const early_tolerance = 0.25
 
 // A difference in speed under this, in m/s, is just rounding.
 const rounding = 1e-12

@@ -80,7 +80,7 @@ pub fn slide(slip: F64) -> F64 { ((slip - 1.0) / (full_slide - 1.0)).clamp(0.0, 
 const max_newton_steps = 20
 
 // Returns the force against a slip. Each newton takes `give` off the slip by the end of the step.
-fn Patch.resist(self, slip: Vector, give: Vector) -> Force {
+inline fn Patch.resist(self, slip: Vector, give: Vector) -> Force {
   if @grip < least_grip { return Force.within(Vector.zero(), @grip) }
 
   softness = @slip_speed_at_grip / @grip
@@ -115,7 +115,7 @@ pub data Outcome { force: Force, tread_speed: F64 }
 
 // Solves for the tire and the brake together. `hub_velocity` is what the hub would have after the
 // step without this tire, and `hub_give` is what one newton changes that by.
-pub fn Patch.solve(self, rotor: Rotor, hub_velocity: Vector, hub_give: Vector) -> Outcome {
+pub inline fn Patch.solve(self, rotor: Rotor, hub_velocity: Vector, hub_give: Vector) -> Outcome {
   claim result.force.grip == @grip and @grip >= 0.0
 
   // A locked tire is slow to solve, and most wheels turn too fast to lock in one step. The ground
