@@ -4,7 +4,7 @@
 - **Should a differential's lock be as firm at 60 ticks a second as at 10,000?** It moves no more
   torque than would even out its two sides in one step, so with light wheels it's softer when steps
   are long. A hard start then differs by over 3% in about one of a hundred random karts and trucks,
-  and by 20% in one. Mending it would change how every car with a lock corners.
+  and by as much as 20%. Mending it would change how every car with a lock corners.
 
 ## Rules that must always hold
 1. A tire never pushes harder than its grip, with braking, driving and cornering taken together,

@@ -48,8 +48,8 @@ Save that as game.cpp, and after the steps above:
 - A setup, a control, a motion or a ground that's out of range throws `handling::Error`, and leaves
   the car as it was. In plain C, a bad setup, first motion or kind of shift aborts the process unless
   you use the header's `try` forms. Clamp a gamepad's axes before you pass them.
-- At 60 ticks a second, a tick takes about 20 µs, or 30 with all the aids at work. Different cars can
-  run on different threads.
+- At 60 ticks a second, a tick takes about 12 µs, or 30 in a slide or with all the aids at work.
+  Different cars can run on different threads.
 
 ## Limits
 - A downshift allows for the slope that the car is on, but the gearbox can't know the road ahead. A
@@ -59,10 +59,10 @@ Save that as game.cpp, and after the steps above:
   but `is_at_rest` waits for the wheels, so it stays false.
 - The flywheel counts in full for every car. If the gears make it thousands of times as hard to turn
   as a wheel, a single step's torque can be a little off, though the energy is still right to 1%.
-- Two other things can make a pull depend on the tick rate, above 480 a second. A differential's lock
-  is firmer at a faster rate, which shows in a hard start on light wheels. And the limiter eases any
-  torque that would take the engine alone past its redline in one step, which weakens an engine at the
-  ends of the ranges, with a tiny inertia or almost no room above idle.
+- Two other things can make a pull differ between, say, 60 and 10,000 ticks a second. A differential's
+  lock is firmer at the faster rate, which shows in a hard start on light wheels. And the limiter eases
+  any torque that would take the engine alone past its redline in one step. At the ends of the ranges,
+  that weakens an engine with a tiny inertia, or with almost no room above idle.
 
 ## What's proved
 These hold for every setup, and all controls and ground, in each call that returns. Each also says
