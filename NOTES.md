@@ -1,10 +1,7 @@
 # Notes
 
 ## Open questions
-- **Should a differential's lock be as firm at 60 ticks a second as at 10,000?** It moves no more
-  torque than would even out its two sides in one step, so with light wheels it's softer when steps
-  are long. A hard start then differs by over 3% in about one of a hundred random karts and trucks,
-  and by as much as 20%. Mending it would change how every car with a lock corners.
+None.
 
 ## Rules that must always hold
 1. A tire never pushes harder than its grip, with braking, driving and cornering taken together,
@@ -37,6 +34,15 @@
    the full pedal brings my car to rest, whichever aids are on. A wheel with no weight and no brake
    may spin on. The body still stops and stays still, and `is_at_rest` waits for the wheels.
 9. Anti-lock never brakes harder than the pedal asks, and doesn't close my throttle.
+10. A car that I copy, load or restore drives on exactly as the saved one would have, to the last bit.
+    The same setup, start and calls give the same save, and a car that was just loaded or restored
+    gives its save again. Every real save loads, within limits that are far beyond any race.
+11. No bytes can end or hang my game, as they're loaded or in later ticks, even if they're forged. A
+    refused save leaves my car as it was.
+12. Along a restored drive, the gearbox still waits its ticks and refuses to overspeed, and a parked
+    car stays still. Restoring isn't a shift, so rules 2 and 3 never refuse it, and it leaves nothing
+    of the abandoned drive.
+13. A car keeps its setup for life. A save whose setup differs in any number can't be restored into it.
 
 ## Other rules that a user would notice
 - The clutch works itself. The engine never stalls, and a car in gear doesn't creep at idle.
@@ -52,6 +58,8 @@
   pedal has been pressed in the last few seconds, and holds its gear in wheelspin. If a hill
   rules out the gear that it wants to shift down to, it takes the lowest one that's safe.
 - A car that's made too fast for any gear starts in neutral.
+- A differential's lock moves no more torque than would even out its two sides in one step. So with
+  light wheels it's softer at 60 ticks a second than at 10,000. The owner has settled that it stays so.
 - The aids know the true surface and speed, so they do better than a real car's would.
 - Traction control allows for rolling resistance, but not for the differentials' locks or the car's
   acceleration. So it acts a little early, and very early on ground whose `peak_slip` is near 0.01.
@@ -77,3 +85,8 @@
 - A frame's loads, grips and forces are those of the tick's last step, of which there are at least
   480 a second. A skid mark covers the whole tick.
 - A tire marks any surface once it's past its best slip. What that looks like is up to the game.
+- A save that's refused for more than one reason gets the first of damaged, unknown version and
+  another setup. So a version that was changed by accident counts as damage.
+- Setups are compared bit for bit, so one with 0.0 where the other has -0.0 is another setup.
+- A forged save is refused as damaged if it has a force, a heading or a memory of the pedals that no
+  real car could have, or is past the limits on speed. Any other is taken at its word.

@@ -59,10 +59,12 @@ Save that as game.cpp, and after the steps above:
   but `is_at_rest` waits for the wheels, so it stays false.
 - The flywheel counts in full for every car. If the gears make it thousands of times as hard to turn
   as a wheel, a single step's torque can be a little off, though the energy is still right to 1%.
-- Two other things can make a pull differ between, say, 60 and 10,000 ticks a second. A differential's
-  lock is firmer at the faster rate, which shows in a hard start on light wheels. And the limiter eases
-  any torque that would take the engine alone past its redline in one step. At the ends of the ranges,
-  that weakens an engine with a tiny inertia, or with almost no room above idle.
+- A differential's lock moves no more torque than would even out its two sides in one step. So on light
+  wheels it's softer at 60 ticks a second than at 10,000. A hard start then differs by over 3% in about
+  one of a hundred random karts and trucks, and by as much as 20%.
+- The limiter can also make a pull differ between tick rates. It eases any torque that would take the
+  engine alone past its redline in one step. At the ends of the ranges, that weakens an engine with a
+  tiny inertia, or with almost no room above idle.
 
 ## What's proved
 These hold for every setup, and all controls and ground, in each call that returns. Each also says
