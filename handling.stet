@@ -59,6 +59,26 @@ pub data Frame {
   wheels: [WheelFrame; 4],
 }
 
+// A wheel as it is now.
+pub data WheelLook {
+  // On the map.
+  position: Vector,
+  // In rad/s, forward.
+  spin: F64,
+}
+
+// A car as it is now. After a tick, each of these is the same as in the frame.
+pub data Look {
+  motion: Motion,
+  // Whether the body and all four wheels are exactly still.
+  is_at_rest: Bool,
+  engine_rpm: F64,
+  // -1 is reverse, and 0 is neutral.
+  gear: Int,
+  // Front left, front right, rear left, rear right.
+  wheels: [WheelLook; 4],
+}
+
 // Which input was out of range, or not a number. These ranges aren't in the inputs' types, since
 // breaking one of those aborts the call, and the game can't then trust the car that it was editing.
 pub type BadInput = controls | ground(Wheel) | motion
@@ -88,8 +108,8 @@ export fn Car.new(setup: Setup, start: Motion) -> Car {
   }
 }
 
-// The settings that a car goes by.
-spec fn Car.setup(self) -> Setup {
+// The settings that a car goes by. The caller owns the result, and has to free its lists.
+export fn Car.setup(self) -> Setup {
   Setup {
     ticks_per_second: @ticks_per_second,
     body: @chassis.body,
@@ -111,6 +131,21 @@ fn pace(rolling: Chassis, split: DifferentialSetup, gain: Vector) -> Pace {
 }
 
 export fn Car.motion(self) -> Motion { @chassis.motion }
+
+// What a game needs to draw the car without ticking it.
+export fn Car.look(self) -> Look {
+  positions = @chassis.wheel_positions()
+  Look {
+    motion: @chassis.motion,
+    is_at_rest: @chassis.is_at_rest(),
+    engine_rpm: @drivetrain.engine.rpm,
+    gear: @drivetrain.gearbox.gear,
+    wheels: each_wheel(wheel => WheelLook {
+      position: positions[Int(wheel)],
+      spin: @chassis.tires[Int(wheel)].spin,
+    }),
+  }
+}
 
 // Moves or knocks the body, as after a collision. The wheels keep their spin.
 export fn Car.set_motion(edit self, motion: Motion) fails BadInput {
@@ -153,6 +188,9 @@ fn Car.advance(edit self, controls: Controls, grounds: [Ground; 4]) -> Frame {
   claim result.gear == @drivetrain.gearbox.gear
   claim (result.shift is :shifted) == (result.gear != before.gear)
   claim identical(@setup(), (old self).setup())
+
+  // **Looking.**
+  claim @look().matches(result)
 
   // **Grip.**
   claim every wheel in result.wheels {
@@ -216,6 +254,16 @@ fn Car.advance(edit self, controls: Controls, grounds: [Ground; 4]) -> Frame {
   }
 
   @frame(aims, grounds, shift, starts, skids)
+}
+
+spec fn Look.matches(self, frame: Frame) -> Bool {
+  identical(
+    (@motion, @is_at_rest, @engine_rpm, @gear),
+    (frame.motion, frame.is_at_rest, frame.engine_rpm, frame.gear),
+  )
+    and every at, wheel in @wheels {
+      identical((wheel.position, wheel.spin), (frame.wheels[at].position, frame.wheels[at].spin))
+    }
 }
 
 // The gear that a driver asks for, or the one that the car is in if it can't shift to that now.

@@ -19,6 +19,7 @@ namespace handling {
 using Controls = handling_Controls;
 using Frame = handling_Frame;
 using Ground = handling_Ground;
+using Look = handling_Look;
 using Motion = handling_Motion;
 using Setup = handling_Setup;
 using Surface = handling_Surface;
@@ -34,17 +35,23 @@ class Car {
  public:
   // The car keeps its own copy of the setup.
   explicit Car(const Setup &setup, const Motion &start = {}) {
-    auto made = std::make_unique<handling_Car>();
-    if (handling_try_Car_new(nullptr, &setup, &start, made.get()) != handling_RETURNED) {
-      throw Error(handling_stopped());
-    }
-    car_.reset(made.release());
+    held_ = std::make_unique<Held>([&](handling_Car *made) {
+      if (handling_try_Car_new(nullptr, &setup, &start, made) != handling_RETURNED) {
+        throw Error(handling_stopped());
+      }
+    });
   }
 
-  Motion motion() const { return handling_Car_motion(car_.get()); }
+  // Its gears and torque curve point into this car, so even a copy of it lasts only as long.
+  const Setup &setup() const & { return held_->setup; }
+  const Setup &setup() const && = delete;
+
+  Look look() const { return handling_Car_look(&held_->car); }
+
+  Motion motion() const { return handling_Car_motion(&held_->car); }
 
   void set_motion(const Motion &motion) {
-    auto result = handling_Car_set_motion(car_.get(), &motion);
+    auto result = handling_Car_set_motion(&held_->car, &motion);
     if (result.kind == handling_NothingOrBadInput_failed) throw error(result.failed);
   }
 
@@ -72,7 +79,7 @@ class Car {
       return {.surface = {}, .slope = {std::numeric_limits<double>::quiet_NaN(), 0}};
     };
 
-    auto result = handling_Car_tick(car_.get(), &controls, ask, &call);
+    auto result = handling_Car_tick(&held_->car, &controls, ask, &call);
     if (call.thrown) std::rethrow_exception(call.thrown);
     if (result.kind == handling_FrameOrBadInput_failed) throw error(result.failed);
     return result.ok;
@@ -85,14 +92,26 @@ class Car {
     return Error("the ground under wheel " + std::to_string(bad.ground) + " is out of range");
   }
 
-  struct Drop {
-    void operator()(handling_Car *car) const {
-      handling_drop_Car(car);
-      delete car;
+  // What the library made, and has to free.
+  struct Held {
+    handling_Car car;
+    Setup setup;
+
+    template <class Make>
+    explicit Held(Make make) {
+      make(&car);
+      setup = handling_Car_setup(&car);
+    }
+
+    Held(const Held &) = delete;
+
+    ~Held() {
+      handling_drop_Setup(&setup);
+      handling_drop_Car(&car);
     }
   };
 
-  std::unique_ptr<handling_Car, Drop> car_;
+  std::unique_ptr<Held> held_;
 };
 
 }  // namespace handling

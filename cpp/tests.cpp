@@ -152,6 +152,17 @@ static void a_car_keeps_its_own_copy_of_the_gears() {
   EXPECT(car.tick(third, on_tarmac).shift == handling_ShiftResult_no_such_gear);
 }
 
+static void a_car_can_be_seen_without_a_tick() {
+  Car car(handling_hatchback, {.velocity = {16, 0}});
+  Look look = car.look();
+  EXPECT(look.gear == 2 && std::abs(look.engine_rpm - 4171) < 0.5 && !look.is_at_rest);
+  EXPECT(std::abs(look.wheels.data[handling_Wheel_front_left].position.y - 0.74) < 1e-9);
+
+  const Setup &setup = car.setup();
+  EXPECT(setup.body.mass == 1100 && setup.gearbox.ratios.size == 5 && setup.gearbox.ratios.data[4] == 0.88);
+  EXPECT(Car(setup, look.motion).look().engine_rpm == look.engine_rpm);
+}
+
 // Drives at random for an hour, over stripes of each surface, and returns where the car ends up.
 static Vector drive_for_an_hour(const Setup &setup) {
   const Surface stripes[] = {handling_tarmac, handling_gravel, handling_tarmac, handling_ice};
@@ -209,6 +220,7 @@ int main() {
   a_bad_setup_is_refused();
   every_number_in_a_setup_is_checked();
   a_car_keeps_its_own_copy_of_the_gears();
+  a_car_can_be_seen_without_a_tick();
   long_drives_keep_the_rules_and_repeat_exactly_on_any_thread();
   std::puts("The C++ tests passed.");
 }
