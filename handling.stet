@@ -108,6 +108,14 @@ export fn Car.new(setup: Setup, start: Motion) -> Car {
   }
 }
 
+// Makes a second car that goes on just as this one would. The two share nothing.
+export fn Car.clone(self) -> Car {
+  // **Copies.**
+  claim identical(result, self)
+
+  self
+}
+
 // The settings that a car goes by. The caller owns the result, and has to free its lists.
 export fn Car.setup(self) -> Setup {
   Setup {

@@ -30,7 +30,8 @@ struct Error : std::runtime_error {
   using std::runtime_error::runtime_error;
 };
 
-// A car can be moved, but not copied. Different cars can be used on different threads at once.
+// A copy of a car goes on just as the original would, and shares nothing with it. Different cars can
+// be used on different threads at once.
 class Car {
  public:
   // The car keeps its own copy of the setup.
@@ -40,6 +41,16 @@ class Car {
         throw Error(handling_stopped());
       }
     });
+  }
+
+  Car(const Car &other)
+      : held_(std::make_unique<Held>([&](handling_Car *made) { handling_Car_clone(&other.held_->car, made); })) {}
+  Car(Car &&) = default;
+
+  // This ends the car's life, and puts another in its place, with that one's setup.
+  Car &operator=(Car other) noexcept {
+    held_.swap(other.held_);
+    return *this;
   }
 
   // Its gears and torque curve point into this car, so even a copy of it lasts only as long.

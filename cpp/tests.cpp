@@ -2,7 +2,6 @@
 #include <cmath>
 #include <cstddef>
 #include <cstdio>
-#include <cstdlib>
 #include <random>
 #include <string>
 #include <thread>
@@ -10,18 +9,9 @@
 #include <vector>
 
 #include "handling.hpp"
+#include "testing.hpp"
 
 using namespace handling;
-
-#define EXPECT(condition)                                                \
-  do {                                                                   \
-    if (!(condition)) {                                                  \
-      std::printf("%s:%d: failed: %s\n", __FILE__, __LINE__, #condition); \
-      std::exit(1);                                                      \
-    }                                                                    \
-  } while (false)
-
-static Ground on_tarmac(Wheel, Vector) { return {.surface = handling_tarmac}; }
 
 // Returns the message of what the action throws.
 template <class Action>

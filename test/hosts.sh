@@ -5,5 +5,6 @@ set -eu
 stet build --lib c handling.stet -o dist/c
 make --silent --always-make
 dist/tests
+dist/save_tests
 dist/demo dist/laps.svg
 grep -q polyline dist/laps.svg
