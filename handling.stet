@@ -1,7 +1,9 @@
 // Drives a car for a game. The game makes a Car from a Setup, and calls `tick` at a steady rate
 // with the driver's controls and a callback that describes the ground.
 
+import bytes { Bytes }
 import math { tau }
+import ./envelope { Refusal }
 import ./physics/assists { Demand, Reading }
 import ./physics/chassis { Chassis, WheelInput }
 import ./physics/controls { ControlSetup, Controls }
@@ -90,6 +92,10 @@ pub type Car {
   drivetrain: Drivetrain,
 }
 
+// A save holds the whole car, so nothing that a tick depends on can be left out. saved/ records
+// these types, and stet refuses a change to them after which old saves couldn't be read.
+Car is Bytes
+
 // Makes a car. If it starts out moving, its wheels are rolling, in the lowest gear that's safe.
 export fn Car.new(setup: Setup, start: Motion) -> Car {
   require start.is_valid(), "the motion is out of range"
@@ -114,6 +120,15 @@ export fn Car.clone(self) -> Car {
   claim identical(result, self)
 
   self
+}
+
+// Returns all that the car is, as bytes that the caller owns. The same setup, start and calls give
+// the same bytes.
+export fn Car.save(self) -> List<u8> { envelope.seal(bytes.encode(self)) }
+
+// Makes a car that goes on just as the saved one would have. The bytes may be anything.
+export fn Car.load(save: [u8]) -> Car fails Refusal {
+  bytes.try_decode<Car>(envelope.open(save)) else fail :damaged
 }
 
 // The settings that a car goes by. The caller owns the result, and has to free its lists.

@@ -2,11 +2,15 @@
 // lambda for the ground, and throws handling::Error where the C interface gives a status.
 #pragma once
 
+#include <cstdint>
 #include <exception>
 #include <limits>
 #include <memory>
+#include <span>
 #include <stdexcept>
 #include <string>
+#include <utility>
+#include <vector>
 
 // Otherwise the C types are hidden, and gcc warns about each class that holds one.
 #ifndef STET_HIDES_NOTHING
@@ -30,6 +34,23 @@ struct Error : std::runtime_error {
   using std::runtime_error::runtime_error;
 };
 
+enum class Refusal {
+  damaged = handling_Refusal_damaged,
+  unknown_version = handling_Refusal_unknown_version,
+  another_setup = handling_Refusal_another_setup,
+};
+
+// What `load` and `restore` throw.
+struct SaveError : Error {
+  explicit SaveError(Refusal why)
+      : Error(why == Refusal::damaged           ? "the save is damaged"
+              : why == Refusal::unknown_version ? "the save has an unknown version"
+                                                : "the save is of a car with another setup"),
+        reason(why) {}
+
+  Refusal reason;
+};
+
 // A copy of a car goes on just as the original would, and shares nothing with it. Different cars can
 // be used on different threads at once.
 class Car {
@@ -51,6 +72,21 @@ class Car {
   Car &operator=(Car other) noexcept {
     held_.swap(other.held_);
     return *this;
+  }
+
+  std::vector<uint8_t> save() const {
+    handling_U8List bytes = handling_Car_save(&held_->car);
+    std::unique_ptr<handling_U8List, void (*)(handling_U8List *)> drop(&bytes, handling_drop_U8List);
+    return {bytes.data, bytes.data + bytes.size};
+  }
+
+  // Makes a car that goes on just as the saved one would have, or throws SaveError.
+  static Car load(std::span<const uint8_t> save) {
+    return Car(std::make_unique<Held>([&](handling_Car *made) {
+      auto result = handling_Car_load({.data = save.data(), .size = save.size()});
+      if (result.kind == handling_CarOrRefusal_failed) throw SaveError(Refusal(result.failed));
+      *made = result.ok;
+    }));
   }
 
   // Its gears and torque curve point into this car, so even a copy of it lasts only as long.
@@ -121,6 +157,8 @@ class Car {
       handling_drop_Car(&car);
     }
   };
+
+  explicit Car(std::unique_ptr<Held> held) : held_(std::move(held)) {}
 
   std::unique_ptr<Held> held_;
 };

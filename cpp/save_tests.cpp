@@ -1,8 +1,13 @@
-// Tests copies and saves of cars, as a game makes them.
+// Tests copies and saves of cars, as a game makes them. Run it as `save_tests write FILE` first, and
+// then as `save_tests read FILE`, so that the tests have a save from another run.
 #include <bit>
 #include <cmath>
 #include <cstdint>
 #include <cstdio>
+#include <fstream>
+#include <iterator>
+#include <optional>
+#include <string>
 #include <thread>
 #include <vector>
 
@@ -62,7 +67,62 @@ static void copies_slide_on_alike_on_their_own_threads() {
   EXPECT(copies[3].setup().gearbox.ratios.data[5] == 0.97);
 }
 
-int main() {
+using Save = std::vector<uint8_t>;
+
+static void a_save_from_another_run_slides_on_alike(const Save &save) {
+  Car original = sideways_rally_car(), loaded = Car::load(save);
+  EXPECT(original.save() == save && loaded.save() == save);
+
+  Car copy = original;
+  EXPECT(slide(loaded, 180) == slide(copy, 180));
+  EXPECT(loaded.save() == copy.save());
+}
+
+// The hatchback after tick 5, with 26 ticks of its wait left.
+static Car in_mid_shift() {
+  Car car(handling_hatchback, {.velocity = {16, 0}});
+  for (int tick = 1; tick <= 5; tick++) car.tick({.throttle = 1, .shift = {.kind = handling_Shift_up}}, on_tarmac);
+  return car;
+}
+
+template <class Action>
+static std::optional<Refusal> refusal_of(Action action) {
+  try {
+    action();
+  } catch (const SaveError &error) {
+    return error.reason;
+  }
+  return {};
+}
+
+static void any_damage_is_refused() {
+  const Save save = in_mid_shift().save();
+  auto expect_damaged = [&](const Save &bytes) {
+    EXPECT(refusal_of([&] { Car::load(bytes); }) == Refusal::damaged);
+  };
+
+  for (size_t size = 0; size < save.size(); size++) expect_damaged(Save(save.begin(), save.begin() + size));
+
+  Save changed = save;
+  for (uint8_t &byte : changed) {
+    for (uint8_t was = byte++; byte != was; byte++) expect_damaged(changed);
+  }
+
+  changed.push_back(0);
+  expect_damaged(changed);
+}
+
+int main(int count, char **arguments) {
+  EXPECT(count == 3);
+  if (arguments[1] == std::string("write")) {
+    Save save = sideways_rally_car().save();
+    std::ofstream(arguments[2], std::ios::binary) << std::string(save.begin(), save.end());
+    return 0;
+  }
+
+  std::ifstream file(arguments[2], std::ios::binary);
+  a_save_from_another_run_slides_on_alike(Save(std::istreambuf_iterator<char>(file), {}));
   copies_slide_on_alike_on_their_own_threads();
+  any_damage_is_refused();
   std::puts("The C++ tests of saves passed.");
 }

@@ -1,5 +1,6 @@
 // Which gear the car is in, and when that may change. Only this module can change it.
 
+import bytes { Bytes }
 import ./units { rpm_per_spin }
 
 // Turns of the input for one of the output.
@@ -70,6 +71,9 @@ pub type Gearbox {
   // How many more ticks will refuse a shift.
   pub readonly wait_left: Ticks,
 } where -1 <= gear <= setup.ratios.size
+
+// For saves. A reader tests the `where` above.
+pub Gearbox is Bytes
 
 // Starts in the lowest forward gear that's safe, or in neutral if none is.
 pub fn Gearbox.new(setup: GearboxSetup, pace: Pace, redline: F64) -> Gearbox {

@@ -3,14 +3,18 @@
 // A tire is far too stiff to take its force from the slip at the start of a step: a slow car would
 // shake and creep. So the force is found from the slip that will be left at the end of it.
 
+import bytes { Bytes }
 import vectors { vec2 }
 import ./ground { Surface }
 import ./units { Vector }
 
-// The ground's force on a tire, in newtons. Only this module can make one.
+// The ground's force on a tire, in newtons. Only this module can make one, or read one from a save.
 pub type Force { pub readonly forward: F64, pub readonly left: F64, pub readonly grip: F64 }
   // **Grip.**
   claim @forward * @forward + @left * @left <= @grip * @grip
+
+// For saves. A reader tests the claim above.
+pub Force is Bytes
 
 // A tire with less grip than this, in newtons, pushes nothing.
 const least_grip = 1e-6

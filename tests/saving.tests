@@ -1,0 +1,159 @@
+// A car that's copied, or loaded from a save, goes on as the original would have.
+
+import random { Rng }
+import vectors { vec2 }
+import ../handling { Car, Frame }
+import ../physics/controls { Aids, Controls }
+import ../physics/ground { Ground, gravel, tarmac }
+import ../physics/motion { Motion }
+import ../physics/setup { coupe, hatchback, rally_car }
+import ./driving { drive, drift, level, record, rolling }
+import ./wild { any_controls, any_grounds, any_motion, any_setup }
+
+fn reloaded(car: Car) -> Car { Car.load(car.save()) }
+
+fn hill(rise: F64) -> Ground { Ground { surface: tarmac, slope: vec2(rise, 0.0) } }
+
+// The ticks that shift and the gears that they get, where the first frame is of tick `first`.
+fn shifts(frames: [Frame], first: Int) -> List<(Int, Int)> {
+  var found = List<(Int, Int)>()
+  for at, frame in frames {
+    if frame.shift is :shifted { found.push((first + at, frame.gear)) }
+  }
+
+  found
+}
+
+test "a car that's saved in a slide slides on as its copy does" {
+  sliding = Controls { steering: 0.3, throttle: 1.0, aids: Aids { automatic: true } }
+  var original = rolling(rally_car, 25.0)
+  saved_frame = drive(edit original, sliding, level(gravel), 90)
+  expect saved_frame.gear == 4 and drift(saved_frame).to_degrees().is_near(39.0, 0.5)
+
+  save = original.save()
+  var twin = original.clone(), loaded = Car.load(save)
+  frames = record(edit twin, sliding, level(gravel), 180)
+  expect (frames[179].motion.position - vec2(100.43, 40.36)).max_abs_component() < 0.005
+  expect record(edit loaded, sliding, level(gravel), 180) == frames
+  expect loaded.save() == twin.save()
+  expect original.save() == save
+}
+
+const shifting_up = Controls { throttle: 1.0, shift: :up }
+
+// The hatchback after tick 5, with 26 ticks of its wait left, and its clutch open for 10 more.
+pub fn in_mid_shift() -> Car {
+  var car = rolling(hatchback, 16.0)
+  _ = drive(edit car, shifting_up, level(tarmac), 5)
+  car
+}
+
+// Drives from tick 6 to tick 63.
+fn expect_rest_of_shift(edit car: Car) -> List<Frame> {
+  expect car.look().gear == 3
+
+  frames = record(edit car, shifting_up, level(tarmac), 58)
+  for at, frame in frames[..26] {
+    expect frame.shift == :too_soon
+    expect (frame.wheels[0].force.x > 0.0) == (6 + at >= 16)
+  }
+
+  expect shifts(frames, 6) == [(32, 4), (63, 5)]
+  frames
+}
+
+test "a car that's saved in a shift has just the rest of its wait and its open clutch" {
+  var original = in_mid_shift()
+  var loaded = reloaded(original)
+  expect expect_rest_of_shift(edit loaded) == expect_rest_of_shift(edit original)
+}
+
+test "a save has the automatic's memory" {
+  flat_out = Controls { throttle: 1.0, aids: Aids { automatic: true } }
+  easing = Controls { ..flat_out, throttle: 0.3 }
+  var original = rolling(coupe, 0.0)
+  _ = drive(edit original, flat_out, level(tarmac), 120)
+  var loaded = reloaded(original), remade = Car.new(coupe, original.motion())
+  frames = record(edit loaded, easing, level(tarmac), 300)
+  expect shifts(frames, 121) == [(252, 2), (401, 3)]
+  expect record(edit original, easing, level(tarmac), 300) == frames
+  expect shifts(record(edit remade, easing, level(tarmac), 100), 121) == [(190, 2)]
+}
+
+test "a car that's braked on a hill stays there, though it's loaded before every tick" {
+  var car = rolling(coupe, 0.0), never_saved = rolling(coupe, 0.0)
+  start = car.motion()
+  for _ in 0..600 {
+    car = reloaded(car)
+    frame = drive(edit car, Controls { brake: 1.0 }, hill(0.2), 1)
+    expect frame.motion == start
+    expect frame == drive(edit never_saved, Controls { brake: 1.0 }, hill(0.2), 1)
+  }
+}
+
+fn expect_coasts_on_alike(edit car: Car, under: Ground) {
+  var loaded = reloaded(car)
+  expect record(edit loaded, Controls {}, under, 60) == record(edit car, Controls {}, under, 60)
+}
+
+test "a car loads that's further and faster than a game may set it" {
+  var sleek = coupe
+  sleek.body.drag_area = 0.0
+  start = Motion {
+    position: vec2(1e9, 0.0),
+    heading: 0.0,
+    velocity: vec2(1000.0, 0.0),
+    yaw_rate: 0.0,
+  }
+
+  var car = Car.new(sleek, start)
+  end = drive(edit car, Controls {}, hill(-10.0), 60).motion
+  expect end.position.x.is_near(1e9 + 1005.0, 0.5) and end.velocity.x.is_near(1010.0, 0.5)
+  expect_coasts_on_alike(edit car, hill(-10.0))
+}
+
+test "so does one that a hill has taken far past its redline" {
+  var car = rolling(hatchback, 14.0)
+  frame = drive(edit car, Controls {}, hill(-1.0), 180)
+  expect frame.gear == 1 and frame.engine_rpm.is_near(10_941.0, 0.5)
+  expect_coasts_on_alike(edit car, hill(-1.0))
+}
+
+test "a car loads that has never had a tick" {
+  original = rolling(hatchback, 16.0)
+  loaded = reloaded(original)
+  expect loaded.setup() == hatchback and loaded.look() == original.look()
+}
+
+test "each of the three cars fits in a packet, even as it strains on a hill in a shift" {
+  var car = rolling(each(coupe, hatchback, rally_car), 0.0)
+  _ = drive(edit car, Controls { brake: 1.0, shift: :down }, hill(0.2), 1)
+  expect car.save().size <= 1200
+}
+
+// Makes one tick, and sometimes a knock before it.
+pub fn drive_wildly(edit car: Car, edit rng: Rng) -> Frame {
+  if rng.below(8) == 0 { car.set_motion(any_motion(edit rng)) }
+  grounds = any_grounds(edit rng, 10.0)
+  car.tick(any_controls(edit rng), (wheel, _) => grounds[Int(wheel)])
+}
+
+test "any car loads before every tick, gives its save again, and drives on alike" (seed: Int) {
+  var rng = random.new(seed)
+  var original = Car.new(any_setup(edit rng), any_motion(edit rng))
+  var car = original.clone()
+  for _ in 0..30 {
+    save = car.save()
+    car = Car.load(save)
+    expect car.save() == save and original.save() == save
+
+    var same_rng = copy rng
+    expect drive_wildly(edit car, edit same_rng) == drive_wildly(edit original, edit rng)
+  }
+}
+
+test "a save that's cut short or lengthened is refused" {
+  save = in_mid_shift().save()
+  for size in 0..save.size { expect Car.load(save[..size]) fails :damaged }
+  expect Car.load(save + [0]) fails :damaged
+}
