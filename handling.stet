@@ -131,6 +131,16 @@ export fn Car.load(save: [u8]) -> Car fails Refusal {
   bytes.try_decode<Car>(envelope.open(save)) else fail :damaged
 }
 
+// Makes this car go on just as the saved one would have, if they have the same setup. It isn't a
+// shift, and leaves nothing of the drive so far. A restore that fails changes nothing.
+export fn Car.restore(edit self, save: [u8]) fails Refusal {
+  saved = Car.load(save)
+
+  // `==` would take -0.0 for 0.0, and the car's setup would then change.
+  if bytes.encode(saved.setup()) != bytes.encode(@setup()) { fail :another_setup }
+  self = saved
+}
+
 // The settings that a car goes by. The caller owns the result, and has to free its lists.
 export fn Car.setup(self) -> Setup {
   Setup {

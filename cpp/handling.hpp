@@ -89,6 +89,13 @@ class Car {
     }));
   }
 
+  // Makes this car go on just as the saved one would have. If it throws SaveError, the car is left as
+  // it was.
+  void restore(std::span<const uint8_t> save) {
+    auto result = handling_Car_restore(&held_->car, {.data = save.data(), .size = save.size()});
+    if (result.kind == handling_NothingOrRefusal_failed) throw SaveError(Refusal(result.failed));
+  }
+
   // Its gears and torque curve point into this car, so even a copy of it lasts only as long.
   const Setup &setup() const & { return held_->setup; }
   const Setup &setup() const && = delete;

@@ -1,6 +1,8 @@
 // Tests copies and saves of cars, as a game makes them. Run it as `save_tests write FILE` first, and
 // then as `save_tests read FILE`, so that the tests have a save from another run.
+#include <algorithm>
 #include <bit>
+#include <chrono>
 #include <cmath>
 #include <cstdint>
 #include <cstdio>
@@ -9,6 +11,7 @@
 #include <optional>
 #include <string>
 #include <thread>
+#include <utility>
 #include <vector>
 
 #include "handling.hpp"
@@ -74,8 +77,14 @@ static void a_save_from_another_run_slides_on_alike(const Save &save) {
   EXPECT(original.save() == save && loaded.save() == save);
 
   Car copy = original;
-  EXPECT(slide(loaded, 180) == slide(copy, 180));
-  EXPECT(loaded.save() == copy.save());
+  Trace expected = slide(copy, 180);
+  EXPECT(slide(loaded, 180) == expected);
+
+  original.set_motion({.position = original.motion().position});
+  for (int tick = 0; tick < 8; tick++) original.tick({.brake = 1}, on_gravel);
+  original.restore(save);
+  EXPECT(slide(original, 180) == expected);
+  EXPECT(loaded.save() == copy.save() && original.save() == copy.save());
 }
 
 // The hatchback after tick 5, with 26 ticks of its wait left.
@@ -97,8 +106,12 @@ static std::optional<Refusal> refusal_of(Action action) {
 
 static void any_damage_is_refused() {
   const Save save = in_mid_shift().save();
+  Car car(handling_hatchback);
+  const Save before = car.save();
   auto expect_damaged = [&](const Save &bytes) {
     EXPECT(refusal_of([&] { Car::load(bytes); }) == Refusal::damaged);
+    EXPECT(refusal_of([&] { car.restore(bytes); }) == Refusal::damaged);
+    EXPECT(car.save() == before);
   };
 
   for (size_t size = 0; size < save.size(); size++) expect_damaged(Save(save.begin(), save.begin() + size));
@@ -110,6 +123,59 @@ static void any_damage_is_refused() {
 
   changed.push_back(0);
   expect_damaged(changed);
+}
+
+static void a_setup_that_differs_in_any_number_is_another_setup() {
+  Setup setup = handling_rally_car;
+  double ratios[] = {2.0, 1.0}, curve[] = {100.0, 200.0};
+  setup.gearbox.ratios = {.data = ratios, .size = 2};
+  setup.engine.torque_curve = {.data = curve, .size = 2};
+  const Save save = Car(setup, {.velocity = {10, 0}}).save();
+  auto refuses = [&](auto *field, auto other) {
+    auto same = std::exchange(*field, other);
+    Car car(setup);
+    *field = same;
+    const Save before = car.save();
+    return refusal_of([&] { car.restore(save); }) == Refusal::another_setup && car.save() == before;
+  };
+
+  auto &[rate, body, wheels, controls, engine, gearbox, split] = setup;
+  for (double *field :
+       {&body.mass, &body.gyration_radius, &body.wheelbase, &body.track, &body.center_height,
+        &body.front_weight, &body.front_roll, &body.drag_area, &wheels.radius, &wheels.inertia,
+        &wheels.front_compound, &wheels.rear_compound, &controls.steering_lock, &controls.front_brake,
+        &controls.rear_brake, &controls.handbrake, &engine.idle_rpm, &engine.launch_rpm, &engine.redline_rpm,
+        &curve[0], &curve[1], &engine.braking, &engine.inertia, &ratios[0], &ratios[1], &gearbox.reverse_ratio,
+        &gearbox.final_drive, &split.front_share, &split.front_lock, &split.rear_lock, &split.center_lock}) {
+    EXPECT(refuses(field, std::nextafter(*field, 0.0)));
+  }
+
+  EXPECT(refuses(&rate, 61) && refuses(&gearbox.ratios.size, 1));
+  EXPECT(refuses(&gearbox.wait_ticks, 11) && refuses(&gearbox.clutch_ticks, 2));
+  EXPECT(!refusal_of([&] { Car(setup).restore(save); }));
+}
+
+// In microseconds. It's the best of many batches, since the machine may be busy.
+template <class Action>
+static double time_of(Action action) {
+  double best = INFINITY;
+  for (int batch = 0; batch < 100; batch++) {
+    auto start = std::chrono::steady_clock::now();
+    for (int i = 0; i < 20; i++) action();
+    best = std::min(best, std::chrono::duration<double, std::micro>(std::chrono::steady_clock::now() - start).count());
+  }
+  return best / 20;
+}
+
+static void saving_and_restoring_are_quick() {
+  for (const Setup &setup : {handling_coupe, handling_hatchback, handling_rally_car}) {
+    Car car(setup, {.velocity = {25, 0}});
+    slide(car, 90);
+    Save save;
+    double saving = time_of([&] { save = car.save(); }), restoring = time_of([&] { car.restore(save); });
+    std::printf("%zu bytes, saved in %.1f µs and restored in %.1f\n", save.size(), saving, restoring);
+    EXPECT(saving <= 20 && restoring <= 20);
+  }
 }
 
 int main(int count, char **arguments) {
@@ -124,5 +190,7 @@ int main(int count, char **arguments) {
   a_save_from_another_run_slides_on_alike(Save(std::istreambuf_iterator<char>(file), {}));
   copies_slide_on_alike_on_their_own_threads();
   any_damage_is_refused();
+  a_setup_that_differs_in_any_number_is_another_setup();
+  saving_and_restoring_are_quick();
   std::puts("The C++ tests of saves passed.");
 }

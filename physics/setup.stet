@@ -1,5 +1,6 @@
 // All that makes one car differ from another, and cars to start from.
 
+import bytes { Bytes }
 import ./body { BodySetup }
 import ./chassis { WheelSetup }
 import ./controls { ControlSetup }
@@ -19,6 +20,9 @@ pub data Setup {
   gearbox: GearboxSetup,
   differential: DifferentialSetup,
 }
+
+// For comparing two setups bit for bit.
+pub Setup is Bytes
 
 // A low, powerful car with rear-wheel drive.
 export const coupe = Setup {

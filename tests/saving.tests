@@ -1,4 +1,4 @@
-// A car that's copied, or loaded from a save, goes on as the original would have.
+// A car that's copied, loaded or restored goes on as the original would have.
 
 import random { Rng }
 import vectors { vec2 }
@@ -6,8 +6,8 @@ import ../handling { Car, Frame }
 import ../physics/controls { Aids, Controls }
 import ../physics/ground { Ground, gravel, tarmac }
 import ../physics/motion { Motion }
-import ../physics/setup { coupe, hatchback, rally_car }
-import ./driving { drive, drift, level, record, rolling }
+import ../physics/setup { Setup, coupe, hatchback, rally_car }
+import ./driving { drive, drift, level, record, rolling, stop }
 import ./wild { any_controls, any_grounds, any_motion, any_setup }
 
 fn reloaded(car: Car) -> Car { Car.load(car.save()) }
@@ -24,7 +24,7 @@ fn shifts(frames: [Frame], first: Int) -> List<(Int, Int)> {
   found
 }
 
-test "a car that's saved in a slide slides on as its copy does" {
+test "a car that's saved in a slide slides on alike, whether it's copied, loaded or restored" {
   sliding = Controls { steering: 0.3, throttle: 1.0, aids: Aids { automatic: true } }
   var original = rolling(rally_car, 25.0)
   saved_frame = drive(edit original, sliding, level(gravel), 90)
@@ -37,6 +37,12 @@ test "a car that's saved in a slide slides on as its copy does" {
   expect record(edit loaded, sliding, level(gravel), 180) == frames
   expect loaded.save() == twin.save()
   expect original.save() == save
+
+  original.set_motion(Motion { ..original.motion(), velocity: vec2(0.0, 0.0), yaw_rate: 0.0 })
+  _ = drive(edit original, Controls { brake: 1.0 }, level(gravel), 8)
+  original.restore(save)
+  expect record(edit original, sliding, level(gravel), 180) == frames
+  expect original.save() == twin.save()
 }
 
 const shifting_up = Controls { throttle: 1.0, shift: :up }
@@ -64,8 +70,35 @@ fn expect_rest_of_shift(edit car: Car) -> List<Frame> {
 
 test "a car that's saved in a shift has just the rest of its wait and its open clutch" {
   var original = in_mid_shift()
-  var loaded = reloaded(original)
-  expect expect_rest_of_shift(edit loaded) == expect_rest_of_shift(edit original)
+  save = original.save()
+  var loaded = Car.load(save)
+  frames = expect_rest_of_shift(edit loaded)
+  expect expect_rest_of_shift(edit original) == frames
+
+  // It has only just got fifth, so a shift would be too soon.
+  original.restore(save)
+  expect expect_rest_of_shift(edit original) == frames
+}
+
+test "a restore isn't refused for overspeed, and a downshift after it still is" {
+  var car = rolling(hatchback, 45.0)
+  fast = car.save()
+  car.restore(rolling(hatchback, 5.0).save())
+  expect car.look().gear == 1
+
+  car.restore(fast)
+  frame = drive(edit car, Controls { shift: :into(1) }, level(tarmac), 1)
+  expect frame.shift == :would_overspeed and frame.gear == 4
+}
+
+test "a car that's restored to where it was parked stays there" {
+  var car = rolling(coupe, 10.0)
+  rest = stop(edit car, Controls { brake: 1.0 }, level(tarmac)).motion
+  parked = car.save()
+  _ = drive(edit car, Controls { steering: 1.0, throttle: 1.0 }, level(gravel), 60)
+  car.restore(parked)
+  expect record(edit car, Controls {}, level(tarmac), 60)
+    .all(frame => frame.is_at_rest and frame.motion == rest)
 }
 
 test "a save has the automatic's memory" {
@@ -152,6 +185,37 @@ test "any car loads before every tick, gives its save again, and drives on alike
   }
 }
 
+test "any car can be restored back or forward, and nothing remains of its drive" (seed: Int) {
+  var rng = random.new(seed), history = List<(List<u8>, Rng, Frame)>()
+  var car = Car.new(any_setup(edit rng), any_motion(edit rng))
+  for _ in 0..10 {
+    (save, inputs) = (car.save(), copy rng)
+    frame = drive_wildly(edit car, edit rng)
+    history.push((save, inputs, frame))
+  }
+
+  for _ in 0..10 {
+    (save, inputs, frame) = history[rng.below(10)]
+    car.restore(save)
+    expect car.save() == save
+
+    var same_rng = copy inputs
+    expect drive_wildly(edit car, edit same_rng) == frame
+  }
+}
+
+test "a save of another setup is refused, and leaves the car as it was" {
+  var taller = hatchback, signed = hatchback
+  taller.gearbox.ratios[4] = 0.89
+  signed.differential.rear_lock = -0.0
+  other = each(coupe, Setup { ..hatchback, ticks_per_second: 120 }, taller, signed)
+  var car = rolling(other, 10.0)
+  before = car.save()
+  expect car.restore(in_mid_shift().save()) fails :another_setup
+  expect car.save() == before
+}
+
+// cpp/save_tests.cpp also changes each byte to each other value.
 test "a save that's cut short or lengthened is refused" {
   save = in_mid_shift().save()
   for size in 0..save.size { expect Car.load(save[..size]) fails :damaged }
