@@ -128,8 +128,12 @@ export fn Car.save(self) -> List<u8> { envelope.seal(bytes.encode(self)) }
 
 // Makes a car that goes on just as the saved one would have. The bytes may be anything.
 export fn Car.load(save: [u8]) -> Car fails Refusal {
-  bytes.try_decode<Car>(envelope.open(save)) else fail :damaged
+  car = bytes.try_decode<Car>(envelope.open(save)) else fail :damaged
+  if not car.is_loadable() { fail :damaged }
+  car
 }
+
+fn Car.is_loadable(self) -> Bool { @chassis.is_loadable() and @drivetrain.is_loadable() }
 
 // Makes this car go on just as the saved one would have, if they have the same setup. It isn't a
 // shift, and leaves nothing of the drive so far. A restore that fails changes nothing.

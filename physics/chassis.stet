@@ -102,6 +102,33 @@ pub fn Chassis.is_at_rest(self) -> Bool {
   @motion.is_still() and @tires.all(each => each.spin == 0.0)
 }
 
+// The fastest that a saved wheel may spin, in rad/s. That's enough for the smallest one to roll at
+// the limits of a saved motion, and a thousandth of what a step can take.
+const fastest_saved_spin = 1e12
+
+// In newtons. This is twice what the heaviest car's four tires could grip with.
+const largest_saved_force = 1e8
+
+// Whether a save may have this. A step's guards rely on these limits, and bytes can be forged.
+pub fn Chassis.is_loadable(self) -> Bool {
+  @motion.is_loadable()
+    and @tires.all(each => each.is_loadable())
+    and is_saved_force(@lean)
+    and (@strain else [Vector.zero(); 4]).all(is_saved_force)
+}
+
+fn Tire.is_loadable(self) -> Bool {
+  @spin.abs() <= fastest_saved_spin
+    and @slip.is_finite()
+    and 0.0 <= @load <= largest_saved_force
+    and 0.0 <= @force.grip <= largest_saved_force
+    and is_saved_force(@force.vector())
+}
+
+fn is_saved_force(force: Vector) -> Bool {
+  force.x.abs() <= largest_saved_force and force.y.abs() <= largest_saved_force
+}
+
 // Whether each tire has no more grip than its ground, its compound and its load allow.
 pub spec fn Chassis.grips_within(self, grounds: [Ground; 4]) -> Bool {
   every at in 0..4 {

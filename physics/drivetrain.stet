@@ -32,6 +32,14 @@ pub fn Drivetrain.new(
   }
 }
 
+// Whether a save may have this. The types already see to the setup's ranges and the gear.
+pub fn Drivetrain.is_loadable(self) -> Bool {
+  @gearbox.wait_left <= @gearbox.setup.wait_ticks
+    and @clutch_left <= @gearbox.setup.clutch_ticks
+    and @engine.rpm.is_finite()
+    and 0.0 <= @urgency <= 1.0
+}
+
 // Call this once at the start of every tick.
 pub fn Drivetrain.shift(edit self, controls: Controls, pace: Pace, seconds: F64) -> ShiftResult {
   // **Overspeed.**

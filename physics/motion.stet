@@ -60,3 +60,13 @@ pub fn Motion.is_valid(self) -> Bool {
     and @velocity.y.abs() <= 1000.0
     and @yaw_rate.abs() <= 100.0
 }
+
+// Whether a save may have this. A hill can take a car far past what a game may set, though a fall
+// with no drag takes three years to reach this speed. Nothing takes a heading past its range.
+pub fn Motion.is_loadable(self) -> Bool {
+  @position.is_finite()
+    and @heading.abs() <= 1e9
+    and @velocity.x.abs() <= 1e9
+    and @velocity.y.abs() <= 1e9
+    and @yaw_rate.abs() <= 1e9
+}

@@ -3,7 +3,6 @@
 import random { Rng }
 import vectors { vec2 }
 import ../handling { Car }
-import ../physics/body { BodySetup }
 import ../physics/chassis { WheelSetup }
 import ../physics/controls { Aids, Controls }
 import ../physics/differential { DifferentialSetup }
