@@ -1,6 +1,7 @@
 // Saves that were altered, and then made to pass for undamaged.
 
 import bytes { Bytes }
+import random { Rng }
 import vectors { vec2 }
 import ../envelope
 import ../handling { Car }
@@ -12,10 +13,11 @@ import ../physics/engine { Engine }
 import ../physics/gearbox { GearboxSetup }
 import ../physics/ground { Ground, tarmac }
 import ../physics/motion { Motion }
-import ../physics/setup { hatchback }
+import ../physics/setup { Setup, hatchback }
 import ../physics/units { Vector }
 import ./driving { drive, rolling }
-import ./saving { in_mid_shift }
+import ./saving { drive_wildly, in_mid_shift }
+import ./wild { any_controls, any_grounds, any_motion, any_setup }
 
 // These are written as a Car and its parts are, but have none of their rules.
 data Forgery is Bytes {
@@ -203,5 +205,127 @@ test "a save's limits are those in README.md" {
   expect_limit(1e9, (chassis, x) => chassis.motion.yaw_rate = x)
   for at in 0..4 {
     expect_limit(1e12, (chassis, x) => chassis.tires[at].spin = x)
+  }
+}
+
+// Zero, the limit, the least number that there is, or any size between those.
+fn any_size(edit rng: Rng, limit: F64) -> F64 {
+  match rng.below(8) {
+    0 => 0.0
+    1 | 2 | 3 => limit
+    4 => F64.from_bits(1)
+    5 => limit * F64(10.0).pow(-320.0 * rng.float())
+    else => limit * F64(10.0).pow(-14.0 * rng.float())
+  }
+}
+
+fn any_number(edit rng: Rng, limit: F64) -> F64 {
+  any_size(edit rng, limit) * if rng.below(2) == 0 { 1.0 } else { -1.0 }
+}
+
+fn any_vector(edit rng: Rng, limit: F64) -> Vector {
+  vec2(any_number(edit rng, limit), any_number(edit rng, limit))
+}
+
+// A forger picks the setup too, and may pick numbers that no designer would.
+fn any_odd_setup(edit rng: Rng) -> Setup {
+  var setup = any_setup(edit rng)
+  for _ in 0..rng.below(6) {
+    size = any_size(edit rng, 1.0)
+    match rng.below(12) {
+      0 | 1 => setup.differential.front_share = size
+      2 => setup.differential.front_share = 1.0 - size
+      3 => setup.body.front_weight = size
+      4 => setup.body.center_height = size
+      5 => setup.controls.front_brake = size
+      6 => setup.engine.torque_curve = [size, 0.0]
+      7 => setup.gearbox.ratios = [0.1]
+      8 => setup.gearbox.wait_ticks = Int.max_value()
+      9 => setup.gearbox.clutch_ticks = Int.max_value()
+      10 => setup.engine.redline_rpm = F64.from_bits(setup.engine.launch_rpm.bits() + 1)
+      else => setup.ticks_per_second = 1 + rng.below(30)
+    }
+  }
+
+  setup
+}
+
+// Any car, in a state from anywhere within the limits, whose parts needn't fit each other.
+fn any_forgery(edit rng: Rng) -> Forgery {
+  setup = any_odd_setup(edit rng)
+  var forgery = Forgery.of(Car.new(setup, any_motion(edit rng)))
+  edit chassis = forgery.chassis
+  if rng.below(4) > 0 {
+    chassis.motion = Motion {
+      position: any_vector(edit rng, F64.max_value()),
+      heading: any_number(edit rng, 1e9),
+      velocity: any_vector(edit rng, 1e9),
+      yaw_rate: any_number(edit rng, 1e9),
+    }
+  }
+
+  for edit tire in chassis.tires {
+    grip = any_size(edit rng, 1e8)
+    push = any_vector(edit rng, 0.5) * grip
+    tire = ForgedTire {
+      spin: any_number(edit rng, 1e12),
+      load: any_size(edit rng, 1e8),
+      slip: any_number(edit rng, F64.max_value()),
+      force: ForgedForce { forward: push.x, left: push.y, grip },
+    }
+  }
+
+  chassis.lean = any_vector(edit rng, 1e8)
+  var strain = [Vector.zero(); 4]
+  for edit force in strain { force = any_vector(edit rng, 1e8) }
+  if rng.below(2) == 0 { chassis.strain = strain }
+
+  edit drivetrain = forgery.drivetrain
+  drivetrain.engine.rpm = any_number(edit rng, F64.max_value())
+  drivetrain.urgency = any_size(edit rng, 1.0)
+  drivetrain.gearbox.gear = rng.below(setup.gearbox.ratios.size + 2) - 1
+  drivetrain.gearbox.wait_left = setup.gearbox.wait_ticks * rng.below(2)
+  drivetrain.clutch_left = setup.gearbox.clutch_ticks * rng.below(2)
+  forgery
+}
+
+// Drives a forged car, and returns the fastest that a wheel spun.
+fn fastest_spin(seed: Int, ticks_per_stretch: Int) -> F64 {
+  var rng = random.new(seed), fastest = 0.0
+  var car = Car.load(any_forgery(edit rng).save())
+  for _ in 0..6 {
+    if rng.below(8) == 0 { car.set_motion(any_motion(edit rng)) }
+    (controls, grounds) = (any_controls(edit rng), any_grounds(edit rng, 10.0))
+    for _ in 0..ticks_per_stretch {
+      frame = car.tick(controls, (wheel, _) => grounds[Int(wheel)])
+      expect frame.motion.velocity.is_finite() and frame.engine_rpm.is_finite()
+      for wheel in frame.wheels {
+        expect wheel.position.is_finite() and wheel.force.is_finite() and wheel.slip.is_finite()
+        fastest = max(fastest, wheel.spin.abs())
+      }
+    }
+  }
+
+  fastest
+}
+
+// A step's guard would end the game at a spin of 1e15.
+test "a forged car that loads can be driven, and its wheels stay near their limit" (seed: Int) {
+  expect fastest_spin(seed, 3) <= 2e12
+}
+
+test "contents with any bytes changed are refused, or give a car that can be driven" (seed: Int) {
+  var rng = random.new(seed), forged = contents(in_mid_shift())
+  for _ in 0..=rng.below(3) {
+    (at, byte) = (rng.below(forged.size), u8(rng.below(256)))
+    forged[at] = byte
+  }
+
+  save = envelope.seal(forged)
+  if not loads(save) { return }
+
+  var car = Car.load(save)
+  for _ in 0..5 {
+    expect drive_wildly(edit car, edit rng).motion.velocity.is_finite()
   }
 }
