@@ -101,7 +101,7 @@ export fn Car.new(setup: Setup, start: Motion) -> Car {
   require start.is_valid(), "the motion is out of range"
 
   claim identical(result.setup(), setup) and identical(result.chassis.motion, start)
-  claim result.drivetrain.gearbox.wait_left == 0
+  claim result.drivetrain.gearbox.wait_left == 0 and result.keeps_to_its_gearbox()
 
   frame = Chassis.new(setup.body, setup.wheels, start)
   first_pace = pace(frame, setup.differential, Vector.zero())
@@ -124,10 +124,21 @@ export fn Car.clone(self) -> Car {
 
 // Returns all that the car is, as bytes that the caller owns. The same setup, start and calls give
 // the same bytes.
-export fn Car.save(self) -> List<u8> { envelope.seal(bytes.encode(self)) }
+export fn Car.save(self) -> List<u8> {
+  claim never panics
+  claim envelope.is_intact(result)
+
+  envelope.seal(bytes.encode(self))
+}
 
 // Makes a car that goes on just as the saved one would have. The bytes may be anything.
 export fn Car.load(save: [u8]) -> Car fails Refusal {
+  // **Bad saves.**
+  claim never panics
+  claim terminates
+  claim if not envelope.is_intact(save) { fails :damaged }
+  claim if succeeds { result.keeps_to_its_gearbox() }
+
   car = bytes.try_decode<Car>(envelope.open(save)) else fail :damaged
   if not car.is_loadable() { fail :damaged }
   car
@@ -135,13 +146,33 @@ export fn Car.load(save: [u8]) -> Car fails Refusal {
 
 fn Car.is_loadable(self) -> Bool { @chassis.is_loadable() and @drivetrain.is_loadable() }
 
+spec fn Car.keeps_to_its_gearbox(self) -> Bool {
+  box = @drivetrain.gearbox
+  -1 <= box.gear <= box.setup.ratios.size
+    and 0 <= box.wait_left <= box.setup.wait_ticks
+    and 0 <= @drivetrain.clutch_left <= box.setup.clutch_ticks
+}
+
 // Makes this car go on just as the saved one would have, if they have the same setup. It isn't a
 // shift, and leaves nothing of the drive so far. A restore that fails changes nothing.
 export fn Car.restore(edit self, save: [u8]) fails Refusal {
-  saved = Car.load(save)
+  // **Bad saves.**
+  claim never panics
+  claim terminates
+  claim if fails { identical(self, old self) }
+  claim if not envelope.is_intact(save) { fails :damaged }
 
-  // `==` would take -0.0 for 0.0, and the car's setup would then change.
-  if bytes.encode(saved.setup()) != bytes.encode(@setup()) { fail :another_setup }
+  // **Settings.**
+  claim identical(@setup(), (old self).setup())
+
+  // **Copies.** Nothing but the setup matters of the car that it was.
+  claim if succeeds { Car.load(save) returns loaded and identical(self, loaded) }
+  claim if Car.load(save) returns loaded {
+    if identical(loaded.setup(), (old self).setup()) { succeeds } else { fails :another_setup }
+  }
+
+  saved = Car.load(save)
+  if not saved.setup().is_same_as(@setup()) { fail :another_setup }
   self = saved
 }
 
@@ -263,6 +294,9 @@ fn Car.advance(edit self, controls: Controls, grounds: [Ground; 4]) -> Frame {
 
   // **Waiting.**
   claim before.is_followed_by(@drivetrain.gearbox)
+
+  // So no real save is refused for its gear, its wait or its clutch.
+  claim if (old self).keeps_to_its_gearbox() { @keeps_to_its_gearbox() }
 
   // **Rest.**
   claim if (old self).is_undisturbed(controls, grounds) {
@@ -540,7 +574,7 @@ fn advanced(take car: Car, controls: Controls, grounds: [Ground; 4]) -> (Car, Fr
   (car, frame)
 }
 
-// Either call that can change a car.
+// Either call that can change a car along one drive. A restore swaps that drive for the saved one.
 type Call = tick(Controls, [Ground; 4]) | set_motion(Motion)
 
 // What the claims of one call add up to. After a tick that shifts, this makes more calls until the
@@ -583,4 +617,11 @@ fn make(edit car: Car, call: Call) -> Bool {
   }
 
   call is :tick(_, _)
+}
+
+// **Copies.** A save gives back the very car that was saved, if that was within a save's limits.
+pub proof fn a_save_loads_as_its_car(car: Car) {
+  require car.is_loadable()
+
+  claim Car.load(car.save()) returns loaded and identical(loaded, car)
 }

@@ -21,8 +21,17 @@ pub data Setup {
   differential: DifferentialSetup,
 }
 
-// For comparing two setups bit for bit.
-pub Setup is Bytes
+Setup is Bytes
+
+// Compares bit for bit, where `==` would take -0.0 for 0.0.
+pub fn Setup.is_same_as(self, other: Setup) -> Bool {
+  claim result == identical(self, other)
+
+  (ours, theirs) = (bytes.encode(self), bytes.encode(other))
+  prove bytes.try_decode<Setup>(ours) is some(back) and identical(back, self)
+  prove bytes.try_decode<Setup>(theirs) is some(back) and identical(back, other)
+  ours == theirs
+}
 
 // A low, powerful car with rear-wheel drive.
 export const coupe = Setup {
