@@ -80,6 +80,15 @@ test "a car that's saved in a shift has just the rest of its wait and its open c
   expect expect_rest_of_shift(edit original) == frames
 }
 
+// Players have saves like this one, so every later release has to load it. Never write it again.
+const first_version: [u8] = embed "mid_shift_v1.save"
+
+test "a save in the format's first version still loads" {
+  var car = Car.load(first_version)
+  expect car.setup() == hatchback
+  _ = expect_rest_of_shift(edit car)
+}
+
 test "a restore isn't refused for overspeed, and a downshift after it still is" {
   var car = rolling(hatchback, 45.0)
   fast = car.save()
