@@ -2,7 +2,8 @@
 A library that a C++ game calls to drive a car, from the pedals through the gearbox and the
 differentials to four slipping tires. It has weight transfer, automatic shifting, anti-lock brakes,
 and traction and stability control. The game passes the controls and says what's under each wheel.
-Every tick gives back the motion, the engine speed, the gear and the skid marks.
+Every tick gives back the motion, the engine speed, the gear and the skid marks. A car can be copied,
+or saved and brought back exactly, for rewinds, rollbacks and replays.
 
 ## Build it and try it
 You need `make` and a C++20 compiler, gcc or clang.
@@ -11,8 +12,8 @@ You need `make` and a C++20 compiler, gcc or clang.
     make
     dist/demo dist/laps.svg
 
-The demo laps a track on tarmac, gravel and ice, and draws the skid marks. `dist/tests` runs the C++
-tests. For a game that you ship, write `release` in place of `build`, which also checks the proofs.
+The demo laps a track on tarmac, gravel and ice, and draws the skid marks. `sh test/hosts.sh` runs
+the C++ tests. For a game that you ship, write `release` in place of `build`, which also checks the proofs.
 
 ## Call it
 ```cpp
@@ -51,7 +52,84 @@ Save that as game.cpp, and after the steps above:
 - At 60 ticks a second, a tick takes about 12 µs, or 30 in a slide or with all the aids at work.
   Different cars can run on different threads.
 
+## Save it, and roll it back
+```cpp
+#include <cstdio>
+#include "handling.hpp"
+
+int main() {
+  auto ground_at = [](handling::Wheel, handling::Vector) { return handling::Ground{.surface = handling_gravel}; };
+  auto drive = [&](handling::Car &car, double steering, int ticks) {
+    for (int tick = 0; tick < ticks; tick++) {
+      car.tick({.steering = steering, .throttle = 1, .aids = {.automatic = true}}, ground_at);
+    }
+  };
+  auto show = [](const char *name, const handling::Car &car) {
+    handling::Look look = car.look();
+    std::printf("%-12s (%.2f, %.2f)\n", name, look.motion.position.x, look.motion.position.y);
+  };
+
+  // Another player's car, as both machines have it after the last tick whose input has arrived.
+  handling::Car ours(handling_rally_car, {.velocity = {25, 0}});
+  drive(ours, 0.3, 90);
+  handling::Car theirs = ours;
+  std::vector<uint8_t> confirmed = ours.save();
+
+  // Their input is late, so we guess that they held the wheel. In fact they caught the slide.
+  drive(ours, 0.3, 30);
+  drive(theirs, -0.5, 30);
+  show("guessed", ours);
+
+  // When it comes, we go back, and make those ticks again.
+  ours.restore(confirmed);
+  drive(ours, -0.5, 30);
+  show("rolled back", ours);
+  std::puts(ours.save() == theirs.save() ? "in step" : "drifted apart");
+
+  confirmed.pop_back();
+  try {
+    handling::Car loaded = handling::Car::load(confirmed);
+  } catch (const handling::SaveError &error) {
+    if (error.reason == handling::Refusal::damaged) std::puts(error.what());
+  }
+}
+```
+Built as above, that prints:
+```text
+guessed      (52.63, 9.39)
+rolled back  (52.86, 9.43)
+in step
+the save is damaged
+```
+
+| | C++ | C, after `handling_Car_` |
+|-|-|-|
+| Make a second car that shares nothing with the first | `Car twin = car` | `clone` |
+| Get its bytes, at any time | `car.save()` | `save`, and free it with `handling_drop_U8List` |
+| Make a new car from the bytes alone | `Car::load(bytes)` | `load` |
+| Take a car back or forward to a save with the same setup | `car.restore(bytes)` | `restore` |
+| Get its motion, gear, engine speed, rest and wheels without a tick | `car.look()` | `look` |
+| Get its setup | `car.setup()` | `setup`, and free it with `handling_drop_Setup` |
+
+- A refused save throws `handling::SaveError`, and leaves the car as it was. Its `reason` is `damaged`,
+  `unknown_version` or `another_setup`. In plain C that's the call's result, and needs no `try` form.
+- Restoring isn't a shift. The wait and the open clutch have just the ticks left that they had.
+- A save of one of the three cars is under 1,000 bytes. Saving takes about 1 µs, and restoring 2. More
+  gears or points of torque take more bytes and time, so limit the size of what a stranger may send.
+- **A save is no proof against cheating.** Its checksum catches accidents, and anyone can work out a
+  new one. A forged save can't end the game, but it can put a car anywhere, at any speed within the
+  limits below, and `load` takes whatever setup it has. To check a drive, replay its inputs.
+- **For a drive to repeat on two machines,** they need the same release of this library, built by the
+  same version of Stet. They need the same save, or the same setup and start. And they need the same
+  controls, knocks and answers about the ground, in the same ticks, to the last bit. The library has
+  its own sines and sets its own rounding, but your game's sums for those inputs may differ between
+  compilers and processors. Repeating has only been tested on x86-64.
+- A later release can read today's saves, but if its physics differs, so will the drive from there.
+
 ## Limits
+- A save loads if each part of the car's velocity is within 1e9 m/s, its yaw rate within 1e9 rad/s and
+  each wheel's spin within 1e12 rad/s. Past that it's refused as damaged. A fall with no drag would
+  take three years to get there. Distance has no limit.
 - A downshift allows for the slope that the car is on, but the gearbox can't know the road ahead. A
   steeper hill or a knock after the shift isn't allowed for, and nor is turning to face down the hill
   while the clutch is open. Those can still take the engine past its redline, and nothing breaks.
@@ -80,6 +158,7 @@ where its proof stops.
   makes none. The engine's real speed as the clutch closes is only tested, straight down a steady hill.
 - **Waiting.** At least the set number of ticks pass between two shifts, and neither a refused tick
   nor `set_motion` shortens that. With the automatic off, the gear changes only in a tick that asks.
+  After a restore, that's counted along the saved drive.
 - **Settings.** A car holds the setup that it was made with, and no call changes it. `set_motion`
   changes the motion and nothing else.
 - **Refusal.** `tick` and `set_motion` refuse just the inputs that fail their range checks, and then
@@ -98,11 +177,22 @@ where its proof stops.
   shifts weight gives no wheel a negative load, and its four loads add up to the weight that it's
   given. Both sums are to within a millionth of a unit. That the weight and the gearbox's torque are
   right is only tested, and so is what the flywheel then takes from the wheels or gives back.
+- **Copies.** A copy is the same as its car in every bit. So is a car that's loaded from its save, or
+  restored from it with the same setup, if the saved car passes the checks that loading makes. So all
+  the rules here go on holding for it. A tick always leaves a gear, a wait and a clutch that pass. That
+  a real car's other numbers pass, and that the checks have the documented limits, is only tested.
+- **Bad saves.** Saving never fails, and loading and restoring never panic or hang, whatever the bytes,
+  short of running out of memory. A save that's cut short, lengthened or has one byte changed is
+  refused as damaged. No car loads whose gear doesn't exist, or whose wait or open clutch is longer
+  than its setup's. A save of another setup isn't restored, and a refused restore leaves the car exactly
+  as it was. That a forged car survives its later ticks is only tested, as are the refusals of an
+  unknown version and of a number that isn't finite.
+- **Looking.** After a tick, a look matches the frame. A look at any other time is only tested.
 
 ## What's checked at run time
-A setup and a car's first motion are checked against their ranges as the car is made. It isn't proved
-that the numbers never blow up. Forces, loads, torques and spins are checked in each step, so a bug
-that blew them up would abort the process.
+A setup and a car's first motion are checked against their ranges as the car is made, and a save as it's
+read. It isn't proved that the numbers never blow up. Forces, loads, torques and spins are checked in
+each step, so a bug that blew them up would abort the process.
 
 ## What's only tested
 All the rest: how the cars feel, the engine, the automatic's choices, the aids, the skid marks and the
@@ -111,7 +201,9 @@ C++ wrapper. These are tested on random cars, drivers and ground:
 | Cars | What's tested |
 |-|-|
 | From across the allowed ranges | The numbers stay finite, at any tick rate and with knocks. The body moves by just the frame's forces, the slope and the air, but for the last 5 mm/s of a stop. A coasting car gains no energy in neutral, and in one gear no more than its flywheel had. With the clutch closed, a car gains no more than its engine gives, to within 1%. The wheels get the engine's torque less all that the flywheel takes, and from none to all of it while the clutch slips. A drive repeats exactly. A brake that's stronger than the engine holds a parked car. A hill that's too steep for its tires moves it, and so does one that beats its rolling resistance with the brakes off |
-| The same, from a speed that their brakes and tires should lose in 100 s | Such a brake brings the car to exact rest within 300 s, whichever aids are on, with tarmac, gravel or ice under each wheel |
+| The same, saved before every tick | Each save loads and restores, gives the same bytes again, and drives on alike |
+| The same, forged into any state that loads | Ticks give finite numbers, and no wheel spins at over twice a save's limit, where a step can take a thousand times |
+| From across the ranges, from a speed that their brakes and tires should lose in 100 s | Such a brake brings the car to exact rest within 300 s, whichever aids are on, with tarmac, gravel or ice under each wheel |
 | From karts to trucks | The same, from up to 80 m/s or a spin, at 1 to 1,000 ticks a second. The brakes stop it on a gentle hill, and hold it there. A gentle pull moves it as one rigid mass with its wheels and flywheel, to within 3%, at 1 to 10,000 ticks a second |
 | Like the three that come with it | In a straight stop, anti-lock eases only a tire that's nearing a slide, and lets go of one that slides. On any level ground, traction control lets the engine turn an unbraked wheel |
 | Those three | Steering, shifting, the handbrake and the aids don't move a car that the full pedal holds on a hill with some grip and brake to spare |
@@ -124,6 +216,8 @@ stops. A test that loops over seeds, run with `--optimized`, tries about 20,000 
 | | |
 |-|-|
 | handling.stet | The car and its tick, with the claims that a game relies on |
+| envelope.stet | A save's header: its checksum, size and version |
+| saved/ | Stet's record of the types in a save. After a change to those, run `stet accept`. If earlier releases couldn't read the new saves, raise the version in envelope.stet, and go on opening the old one |
 | physics/ | One module for each part of the car, with its tests. setup.stet has the three cars |
 | tests/ | Tests of whole drives |
 | cpp/ | The wrapper, the demo and the C++ tests |
