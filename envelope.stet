@@ -55,12 +55,7 @@ pub proof fn a_change_shows(sealed: [u8], changed: [u8], at: Int, byte: u8) {
 
   claim not is_intact(changed)
 
-  if at >= 4 {
-    prove changed[4..] == sealed[4..].with_item_at(at - 4, byte)
-    crc32_shows_change(0, sealed[4..], at - 4, byte)
-  } else {
-    prove changed[4..] == sealed[4..]
-  }
+  if at >= 4 { crc32_shows_change(0, sealed[4..], at - 4, byte) }
 }
 
 // **Damage.** A save isn't the beginning of another, so it can't be cut short or lengthened unseen.
