@@ -100,7 +100,7 @@ Car is Bytes
 export fn Car.new(setup: Setup, start: Motion) -> Car {
   require start.is_valid(), "the motion is out of range"
 
-  claim identical(result.setup(), setup) and identical(result.chassis.motion, start)
+  claim identical(result.settings(), setup) and identical(result.chassis.motion, start)
   claim result.drivetrain.gearbox.wait_left == 0 and result.keeps_to_its_gearbox()
 
   frame = Chassis.new(setup.body, setup.wheels, start)
@@ -163,12 +163,16 @@ export fn Car.restore(edit self, save: [u8]) fails Refusal {
   claim if not envelope.is_intact(save) { fails :damaged }
 
   // **Settings.**
-  claim identical(@setup(), (old self).setup())
+  claim identical(@settings(), (old self).settings())
 
   // **Copies.** Nothing but the setup matters of the car that it was.
   claim if succeeds { Car.load(save) returns loaded and identical(self, loaded) }
   claim if Car.load(save) returns loaded {
-    if identical(loaded.setup(), (old self).setup()) { succeeds } else { fails :another_setup }
+    if identical(loaded.settings(), (old self).settings()) {
+      succeeds
+    } else {
+      fails :another_setup
+    }
   }
 
   saved = Car.load(save)
@@ -176,8 +180,24 @@ export fn Car.restore(edit self, save: [u8]) fails Refusal {
   self = saved
 }
 
-// The settings that a car goes by. The caller owns the result, and has to free its lists.
+// The setup that the car was made with. The caller owns the result, and has to free its lists.
 export fn Car.setup(self) -> Setup {
+  // **Settings.**
+  claim identical(result, @settings())
+
+  Setup {
+    ticks_per_second: @ticks_per_second,
+    body: @chassis.body,
+    wheels: @chassis.wheels,
+    controls: @linkage,
+    engine: @drivetrain.engine.setup,
+    gearbox: @drivetrain.gearbox.setup,
+    differential: @drivetrain.differential,
+  }
+}
+
+// The settings that a car goes by, for claims, which mustn't lean on the code above.
+spec fn Car.settings(self) -> Setup {
   Setup {
     ticks_per_second: @ticks_per_second,
     body: @chassis.body,
@@ -255,7 +275,7 @@ fn Car.advance(edit self, controls: Controls, grounds: [Ground; 4]) -> Frame {
   claim identical(result.motion, @chassis.motion) and result.is_at_rest == @is_stopped()
   claim result.gear == @drivetrain.gearbox.gear
   claim (result.shift is :shifted) == (result.gear != before.gear)
-  claim identical(@setup(), (old self).setup())
+  claim identical(@settings(), (old self).settings())
 
   // **Looking.**
   claim @look().matches(result)
