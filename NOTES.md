@@ -23,12 +23,14 @@ None.
 4. Once I've braked to rest on level ground, my car stays exactly where it is. With the throttle
    closed, that's so whatever else I do, even if I let go of the brake. With it open, it's so as far
    as the brakes and tires can hold: an engine that's stronger than the brakes moves the car.
-5. Nothing comes from nowhere: the wheels share just the car's weight and just the engine's torque,
-   and a car that coasts on level ground never gains energy. On level ground, in one gear with the
-   clutch closed, my car with its wheels and flywheel gains no more energy than the engine gives it,
-   to within 1%, at any tick rate.
-6. No setup, driving or ground in the stated ranges makes the numbers blow up. Anything outside
-   them is refused, and leaves my car as it was.
+5. Nothing comes from nowhere: in every tick the wheels share just the weight of the car's present
+   mass and just the engine's torque, and a car that coasts on level ground never gains energy. On
+   level ground, in one gear with the clutch closed, my car with its wheels and flywheel gains no more
+   energy than the engine gives it, to within 1%, at any tick rate. What a knock or a new mass adds or
+   takes is my game's doing.
+6. No setup, mass, driving or ground in the stated ranges makes the numbers blow up. Anything outside
+   them is refused, and leaves my car as it was. A refused mass doesn't end my game, with or without
+   the wrapper.
 7. The same inputs always give the same drive, so that replays work.
 8. On level tarmac, gravel or ice, if the brake is stronger than the engine at every driven wheel,
    the full pedal brings my car to rest, whichever aids are on. A wheel with no weight and no brake
@@ -43,6 +45,11 @@ None.
     car stays still. Restoring isn't a shift, so rules 2 and 3 never refuse it, and it leaves nothing
     of the abandoned drive.
 13. A car keeps its setup for life. A save whose setup differs in any number can't be restored into it.
+    The mass that I set isn't part of the setup, which keeps the mass that the car was made with. A copy
+    or a save has the present mass too, and a restore brings it back.
+14. From the tick after I set its mass, my car drives as one that was made with that mass, until I set it
+    again. Setting it isn't a tick: the motion, the wheels' spins, the gear, the wait, the clutch and the
+    engine's speed stay as they are. A car whose mass I never change drives and saves as it always has.
 
 ## Other rules that a user would notice
 - The clutch works itself. The engine never stalls, and a car in gear doesn't creep at idle.
