@@ -20,10 +20,10 @@ pub type Refusal =
   // It's of a car whose setup differs from that of the one that it was to be restored into.
   | another_setup
 
-const current_version: u32 = 1
+const latest_version: u32 = 2
 const header_size = 16
 
-pub fn seal(contents: [u8], version: u32 = current_version) -> List<u8> {
+pub fn seal(contents: [u8], version: u32) -> List<u8> {
   claim is_intact(result) and result.le32(12) == version and result[header_size..] == contents
 
   var sealed = List<u8>()
@@ -35,11 +35,12 @@ pub fn seal(contents: [u8], version: u32 = current_version) -> List<u8> {
   sealed
 }
 
-// Returns the contents.
-pub fn open(sealed: [u8]) -> [u8] fails Refusal {
+// Returns the contents and their version.
+pub fn open(sealed: [u8]) -> ([u8], u32) fails Refusal {
   if not is_intact(sealed) { fail :damaged }
-  if sealed.le32(12) != current_version { fail :unknown_version }
-  sealed[header_size..]
+  version = sealed.le32(12) else fail :damaged
+  if not 1 <= version <= latest_version { fail :unknown_version }
+  (sealed[header_size..], version)
 }
 
 pub fn is_intact(sealed: [u8]) -> Bool {

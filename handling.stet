@@ -5,6 +5,7 @@ import bytes { Bytes }
 import math { tau }
 import ./envelope { Refusal }
 import ./physics/assists { Demand, Reading }
+import ./physics/body { BodySetup, Mass }
 import ./physics/chassis { Chassis, WheelInput }
 import ./physics/controls { ControlSetup, Controls }
 import ./physics/differential { DifferentialSetup }
@@ -90,11 +91,40 @@ pub type Car {
   linkage: ControlSetup,
   chassis: Chassis,
   drivetrain: Drivetrain,
+  // The mass that it was made with. The chassis has the present one.
+  setup_mass: Mass,
 }
 
 // A save holds the whole car, so nothing that a tick depends on can be left out. saved/ records
 // these types, and stet refuses a change to them after which old saves couldn't be read.
-Car is Bytes
+Car is Bytes {
+  is_saved = true
+  version = 2
+  fn upgrade(take old: CarV1) -> Car { old.into_car() }
+}
+
+// A car whose mass is its setup's, as the first version of a save has it. Such a car is still saved
+// that way, so that its bytes are the same as in earlier releases.
+data CarV1 is Bytes {
+  ticks_per_second: TickRate,
+  linkage: ControlSetup,
+  chassis: Chassis,
+  drivetrain: Drivetrain,
+}
+
+fn CarV1.of(car: Car) -> CarV1 {
+  CarV1 {
+    ticks_per_second: car.ticks_per_second,
+    linkage: car.linkage,
+    chassis: car.chassis,
+    drivetrain: car.drivetrain,
+  }
+}
+
+fn CarV1.into_car(take self) -> Car {
+  CarV1 { ticks_per_second, linkage, chassis, drivetrain } = take self
+  Car { ticks_per_second, linkage, setup_mass: chassis.body.mass, chassis, drivetrain }
+}
 
 // Makes a car. If it starts out moving, its wheels are rolling, in the lowest gear that's safe.
 export fn Car.new(setup: Setup, start: Motion) -> Car {
@@ -111,6 +141,7 @@ export fn Car.new(setup: Setup, start: Motion) -> Car {
     linkage: setup.controls,
     chassis: frame,
     drivetrain: drive,
+    setup_mass: setup.body.mass,
   }
 }
 
@@ -128,7 +159,11 @@ export fn Car.save(self) -> List<u8> {
   claim never panics
   claim envelope.is_intact(result)
 
-  envelope.seal(bytes.encode(self))
+  if @chassis.body.mass == @setup_mass {
+    envelope.seal(bytes.encode(CarV1.of(self)), 1)
+  } else {
+    envelope.seal(bytes.encode(self), 2)
+  }
 }
 
 // Makes a car that goes on just as the saved one would have. The bytes may be anything.
@@ -139,7 +174,13 @@ export fn Car.load(save: [u8]) -> Car fails Refusal {
   claim if not envelope.is_intact(save) { fails :damaged }
   claim if succeeds { result.keeps_to_its_gearbox() }
 
-  car = bytes.try_decode<Car>(envelope.open(save)) else fail :damaged
+  (contents, version) = envelope.open(save)
+  car = if version == 1 {
+    (bytes.try_decode<CarV1>(contents) else fail :damaged).into_car()
+  } else {
+    bytes.try_decode<Car>(contents) else fail :damaged
+  }
+
   if not car.is_loadable() { fail :damaged }
   car
 }
@@ -187,7 +228,7 @@ export fn Car.setup(self) -> Setup {
 
   Setup {
     ticks_per_second: @ticks_per_second,
-    body: @chassis.body,
+    body: BodySetup { ..@chassis.body, mass: @setup_mass },
     wheels: @chassis.wheels,
     controls: @linkage,
     engine: @drivetrain.engine.setup,
@@ -200,7 +241,7 @@ export fn Car.setup(self) -> Setup {
 spec fn Car.settings(self) -> Setup {
   Setup {
     ticks_per_second: @ticks_per_second,
-    body: @chassis.body,
+    body: BodySetup { ..@chassis.body, mass: @setup_mass },
     wheels: @chassis.wheels,
     controls: @linkage,
     engine: @drivetrain.engine.setup,

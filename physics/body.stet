@@ -4,6 +4,9 @@ import vectors { vec2 }
 import ./units { Share, Vector }
 import ./wheels { Wheel }
 
+// Any mass that a body may have, in kg.
+pub type Mass = F64 where 50.0 <= it <= 100_000.0
+
 pub data BodySetup {
   // In kg.
   mass: F64 where 50.0 <= it <= 100_000.0,

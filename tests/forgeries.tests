@@ -27,6 +27,20 @@ data Forgery is Bytes {
   drivetrain: ForgedDrivetrain,
 }
 
+// The second version adds the setup's mass, and its chassis has the present one.
+data ForgeryV2 {
+  ticks_per_second: Int,
+  linkage: ControlSetup,
+  chassis: ForgedChassis,
+  drivetrain: ForgedDrivetrain,
+  setup_mass: F64,
+}
+
+ForgeryV2 is Bytes {
+  is_saved = true
+  version = 2
+}
+
 data ForgedChassis {
   body: BodySetup,
   wheels: WheelSetup,
@@ -51,14 +65,24 @@ data ForgedGearbox { setup: GearboxSetup, gear: Int, wait_left: Int }
 
 fn contents(car: Car) -> List<u8> {
   save = car.save()
-  envelope.open(save)
+  envelope.open(save).0
 }
 
 fn Forgery.of(car: Car) -> Forgery {
   bytes.try_decode<Forgery>(contents(car)) else panic("a Forgery has to have a Car's fields")
 }
 
-fn Forgery.save(self) -> List<u8> { envelope.seal(bytes.encode(self)) }
+fn Forgery.save(self) -> List<u8> { envelope.seal(bytes.encode(self), 1) }
+
+fn Forgery.contents_v2(self, setup_mass: F64) -> List<u8> {
+  bytes.encode(ForgeryV2 {
+    ticks_per_second: @ticks_per_second,
+    linkage: @linkage,
+    chassis: @chassis,
+    drivetrain: @drivetrain,
+    setup_mass,
+  })
+}
 
 // Whether a save loads. If it doesn't, it has to be damaged, and a restore has to change nothing.
 fn loads(save: [u8]) -> Bool {
@@ -99,7 +123,7 @@ test "a saved wait and open clutch are no longer than the setup's" {
 fn with_replaced(from: [u8], to: [u8]) -> List<u8> {
   real = contents(in_mid_shift())
   expect real.replace(from, []).size == real.size - from.size
-  envelope.seal(real.replace(from, to))
+  envelope.seal(real.replace(from, to), 1)
 }
 
 fn loads_with_number(from: F64, to: F64) -> Bool {
@@ -116,6 +140,19 @@ test "a saved setup has to be in range" {
   expect loads_with_number(6500.0, 3001.0) and not loads_with_number(6500.0, 3000.0)
 }
 
+test "the second version has a setup's mass of its own, which has to be in range" {
+  mass = each(F64.nan(), 0.0, 49.9, 50.0, 100_000.0, 100_000.1, F64.infinity())
+  save = envelope.seal(Forgery.of(in_mid_shift()).contents_v2(mass), 2)
+  expect loads(save) == (50.0 <= mass <= 100_000.0)
+  if loads(save) {
+    expect Car.load(save).setup().body.mass == mass and Car.load(save).save() == save
+  }
+}
+
+test "the first version can't have one" {
+  expect not loads(envelope.seal(Forgery.of(in_mid_shift()).contents_v2(1200.0), 1))
+}
+
 // What comes before one float, and before a list of five, such as the hatchback's gears or its
 // torque curve (stet doc BYTES.binary).
 const one_float: u8 = 226
@@ -129,7 +166,7 @@ test "a count of a billion gears is refused" {
 }
 
 test "a later version is unknown, whatever it holds" {
-  save = envelope.seal(each(contents(in_mid_shift()), [1, 2, 3]), 2)
+  save = envelope.seal(each(contents(in_mid_shift()), [1, 2, 3]), 3)
   var car = rolling(hatchback, 5.0)
   before = car.save()
   expect Car.load(save) fails :unknown_version
@@ -139,8 +176,8 @@ test "a later version is unknown, whatever it holds" {
 
 test "contents that are cut short or lengthened are refused" {
   real = contents(in_mid_shift())
-  for size in 0..real.size { expect not loads(envelope.seal(real[..size])) }
-  expect not loads(envelope.seal(real + [0]))
+  for size in 0..real.size { expect not loads(envelope.seal(real[..size], 1)) }
+  expect not loads(envelope.seal(real + [0], 1))
 }
 
 // Where each float is in the contents of a hatchback's save.
@@ -179,7 +216,7 @@ test "every number in a save has to be finite" {
   for at in places {
     var forged = copy real
     forged.store_le64(at, bad.bits())
-    expect not loads(envelope.seal(forged))
+    expect not loads(envelope.seal(forged, 1))
   }
 }
 
@@ -321,7 +358,7 @@ test "contents with any bytes changed are refused, or give a car that can be dri
     forged[at] = byte
   }
 
-  save = envelope.seal(forged)
+  save = envelope.seal(forged, 1)
   if not loads(save) { return }
 
   var car = Car.load(save)

@@ -83,9 +83,9 @@ test "a car that's saved in a shift has just the rest of its wait and its open c
 // Players have saves like this one, so every later release has to load it. Never write it again.
 const first_version: [u8] = embed "mid_shift_v1.save"
 
-test "a save in the format's first version still loads" {
+test "a save in the format's first version still loads, and gives its bytes again" {
   var car = Car.load(first_version)
-  expect car.setup() == hatchback
+  expect car.setup() == hatchback and car.save() == first_version
   _ = expect_rest_of_shift(edit car)
 }
 
