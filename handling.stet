@@ -84,7 +84,7 @@ pub data Look {
 
 // Which input was out of range, or not a number. These ranges aren't in the inputs' types, since
 // breaking one of those aborts the call, and the game can't then trust the car that it was editing.
-pub type BadInput = controls | ground(Wheel) | motion
+pub type BadInput = controls | ground(Wheel) | motion | mass
 
 pub type Car {
   ticks_per_second: TickRate,
@@ -221,7 +221,8 @@ export fn Car.restore(edit self, save: [u8]) fails Refusal {
   self = saved
 }
 
-// The setup that the car was made with. The caller owns the result, and has to free its lists.
+// The setup that the car was made with, whatever its mass is now. The caller owns the result, and
+// has to free its lists.
 export fn Car.setup(self) -> Setup {
   // **Settings.**
   claim identical(result, @settings())
@@ -291,6 +292,28 @@ export fn Car.set_motion(edit self, motion: Motion) fails BadInput {
   @chassis.motion = motion
 }
 
+// The car's present mass, in kg.
+export fn Car.mass(self) -> F64 { @chassis.body.mass }
+
+// Changes the mass, as when fuel is burned or taken on, to anything from 50 to 100,000 kg. The car
+// moves on as it was, and its setup keeps the mass that it was made with.
+export fn Car.set_mass(edit self, mass: F64) fails BadInput {
+  // **Refusal.**
+  claim never panics
+  claim if 50.0 <= mass <= 100_000.0 { succeeds } else { fails :mass }
+  claim if fails { identical(self, old self) }
+
+  // **Mass.** Nothing else changes, so a new mass is no way round the gearbox's rules.
+  claim if succeeds {
+    identical(self, Car {
+      ..old self,
+      chassis: Chassis { ..old @chassis, body: BodySetup { ..old @chassis.body, mass } },
+    })
+  }
+
+  @chassis.body.mass = Mass.of(mass) else fail :mass
+}
+
 // A tick is cut into at least this many steps a second, so a car feels the same at any tick rate.
 const steps_per_second = 480
 
@@ -317,6 +340,9 @@ fn Car.advance(edit self, controls: Controls, grounds: [Ground; 4]) -> Frame {
   claim result.gear == @drivetrain.gearbox.gear
   claim (result.shift is :shifted) == (result.gear != before.gear)
   claim identical(@settings(), (old self).settings())
+
+  // **Mass.**
+  claim identical(@mass(), (old self).mass())
 
   // **Looking.**
   claim @look().matches(result)
@@ -635,8 +661,8 @@ fn advanced(take car: Car, controls: Controls, grounds: [Ground; 4]) -> (Car, Fr
   (car, frame)
 }
 
-// Either call that can change a car along one drive. A restore swaps that drive for the saved one.
-type Call = tick(Controls, [Ground; 4]) | set_motion(Motion)
+// Any call that can change a car along one drive. A restore swaps that drive for the saved one.
+type Call = tick(Controls, [Ground; 4]) | set_motion(Motion) | set_mass(F64)
 
 // What the claims of one call add up to. After a tick that shifts, this makes more calls until the
 // gear changes again, and returns how many ticks were accepted in between.
@@ -675,6 +701,7 @@ fn make(edit car: Car, call: Call) -> Bool {
   match call {
     :tick(controls, grounds) => _ = tick_over(edit car, controls, grounds)
     :set_motion(motion) => car.set_motion(motion)
+    :set_mass(mass) => car.set_mass(mass)
   }
 
   call is :tick(_, _)

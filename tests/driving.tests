@@ -3,11 +3,13 @@
 import vectors { vec2 }
 import ../handling { Car, Frame }
 import ../physics/controls { Controls }
-import ../physics/ground { Ground, Surface }
+import ../physics/ground { Ground, Surface, tarmac }
 import ../physics/motion { Motion }
 import ../physics/setup { Setup }
 
 pub fn level(surface: Surface) -> Ground { Ground { surface, slope: vec2(0.0, 0.0) } }
+
+pub fn hill(rise: F64) -> Ground { Ground { surface: tarmac, slope: vec2(rise, 0.0) } }
 
 // A car at the origin, going along the x axis.
 pub fn rolling(setup: Setup, speed: F64) -> Car {

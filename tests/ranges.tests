@@ -91,6 +91,18 @@ test "a motion's ranges" {
   expect_range(-100.0, 100.0, yaw_rate => takes_motion(Motion { ..still, yaw_rate }))
 }
 
+fn takes_mass(mass: F64) -> Bool {
+  var car = rolling(coupe, 10.0)
+  car.set_mass(mass) catch e {
+    expect e == :mass
+    return false
+  }
+
+  true
+}
+
+test "the mass's range" { expect_range(50.0, 100_000.0, takes_mass) }
+
 test "a gear that's far out of range is just refused" {
   var car = rolling(coupe, 10.0)
   controls = Controls { shift: :into(each(Int.min_value(), -2, 7, Int.max_value())) }

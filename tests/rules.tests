@@ -45,7 +45,7 @@ fn wild_drive(
   (chosen, frames)
 }
 
-fn expect_sound(car: Setup, frame: Frame) {
+pub fn expect_sound(car: Setup, frame: Frame) {
   expect frame.motion.position.is_finite()
     and frame.motion.velocity.is_finite()
     and frame.motion.yaw_rate.is_finite()

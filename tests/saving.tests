@@ -7,12 +7,10 @@ import ../physics/controls { Aids, Controls }
 import ../physics/ground { Ground, gravel, tarmac }
 import ../physics/motion { Motion }
 import ../physics/setup { Setup, coupe, hatchback, rally_car }
-import ./driving { drive, drift, level, record, rolling, stop }
+import ./driving { drive, drift, hill, level, record, rolling, stop }
 import ./wild { any_controls, any_grounds, any_motion, any_setup }
 
 fn reloaded(car: Car) -> Car { Car.load(car.save()) }
-
-fn hill(rise: F64) -> Ground { Ground { surface: tarmac, slope: vec2(rise, 0.0) } }
 
 // The ticks that shift and the gears that they get, where the first frame is of tick `first`.
 fn shifts(frames: [Frame], first: Int) -> List<(Int, Int)> {
@@ -55,7 +53,7 @@ pub fn in_mid_shift() -> Car {
 }
 
 // Drives from tick 6 to tick 63.
-fn expect_rest_of_shift(edit car: Car) -> List<Frame> {
+pub fn expect_rest_of_shift(edit car: Car) -> List<Frame> {
   expect car.look().gear == 3
 
   frames = record(edit car, shifting_up, level(tarmac), 58)

@@ -29,6 +29,8 @@ fn coin(edit rng: Rng) -> Bool { rng.below(2) == 0 }
 
 fn torque(edit rng: Rng) -> F64 { between(edit rng, 0.0, 100_000.0) }
 
+pub fn any_mass(edit rng: Rng) -> F64 { between(edit rng, 50.0, 100_000.0) }
+
 pub fn any_setup(edit rng: Rng) -> Setup {
   if rng.below(4) == 0 { return [coupe, hatchback, rally_car][rng.below(3)] }
 
@@ -38,7 +40,7 @@ pub fn any_setup(edit rng: Rng) -> Setup {
   Setup {
     ticks_per_second: [30, 60, 144, 480, 10_000][rng.below(5)],
     body: BodySetup {
-      mass: between(edit rng, 50.0, 100_000.0),
+      mass: any_mass(edit rng),
       gyration_radius: between(edit rng, 0.2, 10.0),
       wheelbase: between(edit rng, 0.5, 20.0),
       track: between(edit rng, 0.5, 5.0),
