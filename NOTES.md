@@ -86,6 +86,9 @@ None.
 - A car that's only just held, on a hill or by its handbrake against the engine, can give a few
   microns when a tire or a brake reaches its limit, before the others take up the load. If the
   engine is stronger than one wheel's brake, such a car can also creep.
+- A new mass keeps the body's lean, so each wheel starts with the share of the weight that it had. The
+  aids go by the tires' old forces for one more step. A car that's held against both a hill and its
+  engine can give a micron or so as its mass changes.
 - A wheel can lift, but a car never tips over. There's no downforce, tire wear or damage.
 - The ground is asked about once a tick, where each wheel starts it. The car feels the mean of the
   four slopes, and all four have to be zero for the ground to be level.

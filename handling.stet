@@ -303,15 +303,23 @@ export fn Car.set_mass(edit self, mass: F64) fails BadInput {
   claim if 50.0 <= mass <= 100_000.0 { succeeds } else { fails :mass }
   claim if fails { identical(self, old self) }
 
-  // **Mass.** Nothing else changes, so a new mass is no way round the gearbox's rules.
+  // **Mass.** Only the forces that carry it change too, so it's no way round the gearbox's rules.
   claim if succeeds {
     identical(self, Car {
       ..old self,
-      chassis: Chassis { ..old @chassis, body: BodySetup { ..old @chassis.body, mass } },
+      chassis: Chassis {
+        ..old @chassis,
+        body: BodySetup { ..old @chassis.body, mass },
+        lean: @chassis.lean,
+        strain: @chassis.strain,
+      },
     })
   }
 
-  @chassis.body.mass = Mass.of(mass) else fail :mass
+  // **Copies.** A car that could be saved and loaded still can.
+  claim if (old self).is_loadable() { @is_loadable() }
+
+  @chassis.set_mass(Mass.of(mass) else fail :mass)
 }
 
 // A tick is cut into at least this many steps a second, so a car feels the same at any tick rate.

@@ -1,7 +1,7 @@
 // The body on its four wheels, moved one short step at a time.
 
 import vectors { vec2 }
-import ./body { BodySetup }
+import ./body { BodySetup, Mass }
 import ./engine { Drive }
 import ./ground { Ground, Hill }
 import ./motion { Motion, Twist, seen_from }
@@ -57,6 +57,7 @@ pub data WheelInput {
 fn WheelInput.is_held(self) -> Bool { @drive == 0.0 or @drive.abs() <= @brake }
 
 pub data Chassis {
+  // With the present mass, which may not be the setup's.
   body: BodySetup,
   wheels: WheelSetup,
   motion: Motion,
@@ -127,6 +128,30 @@ fn Tire.is_loadable(self) -> Bool {
 
 fn is_saved_force(force: Vector) -> Bool {
   force.x.abs() <= largest_saved_force and force.y.abs() <= largest_saved_force
+}
+
+// The forces that carry the body change in proportion. Otherwise a car that got lighter would lean
+// as hard as the heavy one did, lift its wheels, and slip down a hill that it should stay on.
+pub fn Chassis.set_mass(edit self, mass: Mass) {
+  ratio = mass / @body.mass
+  @body.mass = mass
+  @lean = scaled(@lean, ratio)
+  if @strain is some(forces) and not cancel_out(forces) {
+    @strain = each_wheel(wheel => scaled(forces[Int(wheel)], ratio))
+  }
+}
+
+// A real force stays well within this limit, but a forged one could grow past a step's guards.
+fn scaled(force: Vector, ratio: F64) -> Vector {
+  most = largest_saved_force
+  vec2((force.x * ratio).clamp(-most, most), (force.y * ratio).clamp(-most, most))
+}
+
+// Whether the tires all but cancel each other. Then they're holding the car against its engine,
+// which pulls no harder on a heavier one, and not against a hill.
+fn cancel_out(forces: [Vector; 4]) -> Bool {
+  sum = vec2(total(wheel => forces[Int(wheel)].x), total(wheel => forces[Int(wheel)].y))
+  sum.length() < 0.1 * total(wheel => forces[Int(wheel)].length())
 }
 
 // Whether each tire has no more grip than its ground, its compound and its load allow.

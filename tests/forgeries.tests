@@ -15,9 +15,9 @@ import ../physics/ground { Ground, tarmac }
 import ../physics/motion { Motion }
 import ../physics/setup { Setup, hatchback }
 import ../physics/units { Vector }
-import ./driving { drive, rolling }
+import ./driving { drive, hill, rolling }
 import ./saving { drive_wildly, in_mid_shift }
-import ./wild { any_controls, any_grounds, any_motion, any_setup }
+import ./wild { any_controls, any_grounds, any_mass, any_motion, any_setup }
 
 // These are written as a Car and its parts are, but have none of their rules.
 data Forgery is Bytes {
@@ -332,6 +332,7 @@ fn fastest_spin(seed: Int, ticks_per_stretch: Int) -> F64 {
   var car = Car.load(any_forgery(edit rng).save())
   for _ in 0..6 {
     if rng.below(8) == 0 { car.set_motion(any_motion(edit rng)) }
+    if rng.below(4) == 0 { car.set_mass(any_mass(edit rng)) }
     (controls, grounds) = (any_controls(edit rng), any_grounds(edit rng, 10.0))
     for _ in 0..ticks_per_stretch {
       frame = car.tick(controls, (wheel, _) => grounds[Int(wheel)])
@@ -349,6 +350,18 @@ fn fastest_spin(seed: Int, ticks_per_stretch: Int) -> F64 {
 // A step's guard would end the game at a spin of 1e15.
 test "a forged car that loads can be driven, and its wheels stay near their limit" (seed: Int) {
   expect fastest_spin(seed, 3) <= 2e12
+}
+
+test "a forged car that leans its hardest can be made 2,000 times as heavy, and still loads" {
+  var forgery = Forgery.of(rolling(hatchback, 0.0))
+  forgery.chassis.body.mass = 50.0
+  forgery.chassis.lean = vec2(1e8, -1e8)
+  forgery.chassis.strain = [vec2(-1e8, 1e8); 4]
+
+  var car = Car.load(forgery.save())
+  car.set_mass(100_000.0)
+  expect loads(car.save())
+  expect drive(edit car, Controls { brake: 1.0 }, hill(0.2), 1).motion.velocity.is_finite()
 }
 
 test "contents with any bytes changed are refused, or give a car that can be driven" (seed: Int) {

@@ -4,7 +4,7 @@ import random
 import vectors { vec2 }
 import ../handling { Car, Frame }
 import ../physics/controls { Aids, Controls }
-import ../physics/ground { gravel, tarmac }
+import ../physics/ground { Ground, gravel, tarmac }
 import ../physics/setup { Setup, coupe, hatchback, rally_car }
 import ./driving { drive, hill, level, record, rolling, speed, stop }
 import ./rules { expect_sound }
@@ -103,6 +103,49 @@ test "a car on a hill stays there until it's too heavy for its brake" {
   car.set_mass(2700.0)
   end = drive(edit car, braking, hill(0.2), 120)
   expect end.motion.position.x.is_near(-0.72, 0.02) and speed(end).is_near(0.71, 0.02)
+}
+
+test "a hill doesn't move a car that it wouldn't have moved at its new mass" {
+  (setup, mass) = (each(coupe, hatchback, rally_car), each(50.0, 250.0, 1000.0, 1800.0))
+  under = Ground { surface: tarmac, slope: each(vec2(0.6, 0.0), vec2(-0.4, 0.6), vec2(0.0, 0.8)) }
+  braking = Controls { steering: 0.5, brake: 1.0, handbrake: 1.0 }
+  var car = rolling(setup, 0.0), made_so = rolling(weighing(setup, mass), 0.0)
+  start = car.motion()
+  _ = drive(edit car, braking, under, 60)
+  car.set_mass(mass)
+  expect drive(edit made_so, braking, under, 60).motion == start
+  expect drive(edit car, braking, under, 60).motion == start
+}
+
+test "a car that its handbrake holds against its engine stays still as it gets heavier" {
+  (setup, throttle) = each((hatchback, 0.4), (rally_car, 0.5))
+  holding = Controls { steering: 1.0, throttle, handbrake: 1.0 }
+  var car = rolling(setup, 0.0)
+  start = car.motion()
+  _ = drive(edit car, holding, level(tarmac), 60)
+  car.set_mass(each(1430.0, 100_000.0))
+  expect drive(edit car, holding, level(tarmac), 60).motion == start
+}
+
+test "each wheel keeps its share of the weight in a slide" {
+  var car = in_a_slide(), unchanged = in_a_slide()
+  mass = each(50.0, 1170.0, 100_000.0)
+  car.set_mass(mass)
+  frame = drive(edit car, sliding, level(gravel), 1)
+  for at, wheel in drive(edit unchanged, sliding, level(gravel), 1).wheels {
+    expect (frame.wheels[at].load / weight(frame)).is_near(wheel.load / (1250.0 * 9.81), 0.03)
+  }
+}
+
+test "setting the mass that a car already has changes nothing" (seed: Int) {
+  var rng = random.new(seed)
+  var car = rolling(any_setup(edit rng), each(0.0, 20.0))
+  for _ in 0..10 {
+    _ = drive_wildly(edit car, edit rng)
+    before = car.save()
+    car.set_mass(car.mass())
+    expect car.save() == before
+  }
 }
 
 test "a new mass leaves a shift the rest of its wait and its open clutch" {
