@@ -117,6 +117,16 @@ test "a hill doesn't move a car that it wouldn't have moved at its new mass" {
   expect drive(edit car, braking, under, 60).motion == start
 }
 
+test "nor does it move one that only its handbrake holds" {
+  (setup, rise) = each((coupe, -0.4), (hatchback, -0.3), (rally_car, -0.35))
+  (under, holding) = (hill(rise), Controls { steering: 1.0, handbrake: 1.0 })
+  var car = rolling(setup, 0.0)
+  start = car.motion()
+  _ = drive(edit car, holding, under, 30)
+  car.set_mass(100.0)
+  expect drive(edit car, holding, under, 30).motion == start
+}
+
 test "a car that its handbrake holds against its engine stays still as it gets heavier" {
   (setup, throttle) = each((hatchback, 0.4), (rally_car, 0.5))
   holding = Controls { steering: 1.0, throttle, handbrake: 1.0 }

@@ -12,7 +12,7 @@ import ../physics/setup { Setup, TickRate, coupe, hatchback, rally_car }
 import ../physics/units { Vector }
 import ../physics/wheels { Wheel }
 import ./driving { FastRate, drive, driven_spin, energy, level, record, rolling, speed, stop }
-import ./wild { any_controls, any_grounds, any_motion, any_setup }
+import ./wild { any_controls, any_grounds, any_mass, any_motion, any_setup }
 
 type Style = anything | in_neutral | throttle_closed
 
@@ -81,10 +81,35 @@ test "that holds at any tick rate, however the game knocks the car about" (
   }
 }
 
-// In m/s^2, on the map.
-fn slopes_pull(frame: Frame) -> Vector {
+test "however its mass changes, the wheels share just its present weight, and nothing blows up" (
+  seed: Int,
+) {
+  var rng = random.new(seed)
+  chosen = any_setup(edit rng)
+  var car = Car.new(chosen, any_motion(edit rng)), mass = chosen.body.mass
+  for _ in 0..30 {
+    if rng.below(2) == 0 {
+      mass = any_mass(edit rng)
+      car.set_mass(mass)
+    }
+
+    grounds = any_grounds(edit rng, [0.0, 10.0][rng.below(2)])
+    frame = car.tick(any_controls(edit rng), (wheel, _) => grounds[Int(wheel)])
+    weight = mass * 9.81 / (1.0 + mean_slope(frame).length_squared()).sqrt()
+    expect frame.wheels.sum(wheel => wheel.load).is_near(weight, 1e-6)
+    expect_sound(chosen, frame)
+  }
+}
+
+fn mean_slope(frame: Frame) -> Vector {
   var slope = vec2(0.0, 0.0)
   for wheel in frame.wheels { slope += wheel.ground.slope / 4.0 }
+  slope
+}
+
+// In m/s^2, on the map.
+fn slopes_pull(frame: Frame) -> Vector {
+  slope = mean_slope(frame)
   -slope * 9.81 / (1.0 + slope.length_squared()).sqrt()
 }
 
@@ -178,6 +203,22 @@ test "nor does one whose ticks are long" (seed: Int, rate: SlowRate) {
 
 test "nor does a heavy one on very light wheels, whose tires take longest to solve" {
   expect loses_energy_in_neutral(each(2362, 8625, 17_991, 18_917))
+}
+
+test "nor does one whose mass changes before every tick, apart from what that adds" (seed: Int) {
+  var rng = random.new(seed)
+  var chosen = any_setup(edit rng)
+  var car = Car.new(chosen, any_motion(edit rng))
+  var before = drive(edit car, Controls { shift: :into(0) }, level(tarmac), 1)
+  for _ in 0..30 {
+    chosen.body.mass = any_mass(edit rng)
+    car.set_mass(chosen.body.mass)
+    controls = Controls { ..any_controls(edit rng), shift: :into(0) }
+    grounds = any_grounds(edit rng, 0.0)
+    after = car.tick(controls, (wheel, _) => grounds[Int(wheel)])
+    expect energy(chosen, after) <= energy(chosen, before) * (1.0 + 1e-12) + 1e-12
+    before = after
+  }
 }
 
 fn gains_only_the_flywheels_energy(seed: Int) -> Bool {

@@ -8,7 +8,7 @@ import ../physics/ground { Ground, gravel, tarmac }
 import ../physics/motion { Motion }
 import ../physics/setup { Setup, coupe, hatchback, rally_car }
 import ./driving { drive, drift, hill, level, record, rolling, stop }
-import ./wild { any_controls, any_grounds, any_motion, any_setup }
+import ./wild { any_controls, any_grounds, any_mass, any_motion, any_setup }
 
 fn reloaded(car: Car) -> Car { Car.load(car.save()) }
 
@@ -84,6 +84,39 @@ const first_version: [u8] = embed "mid_shift_v1.save"
 test "a save in the format's first version still loads, and gives its bytes again" {
   var car = Car.load(first_version)
   expect car.setup() == hatchback and car.save() == first_version
+  _ = expect_rest_of_shift(edit car)
+}
+
+test "a copy or a save has the present mass, and a restore brings it back" {
+  var car = in_mid_shift()
+  empty = car.save()
+  car.set_mass(1200.0)
+  full = car.save()
+  for twin in [car.clone(), Car.load(full)] {
+    expect twin.mass() == 1200.0 and twin.setup() == hatchback
+  }
+
+  car.restore(empty)
+  expect car.mass() == 1100.0
+  car.restore(full)
+  expect car.mass() == 1200.0 and car.setup() == hatchback
+}
+
+test "a car that was made with another mass has another setup, whatever the two weigh now" {
+  var heavy = hatchback
+  heavy.body.mass = 1200.0
+  var made_heavy = rolling(heavy, 16.0), car = rolling(hatchback, 16.0)
+  car.set_mass(1200.0)
+  expect made_heavy.restore(car.save()) fails :another_setup
+  expect car.restore(made_heavy.save()) fails :another_setup
+}
+
+// The same car as in the first version's save, once it's set to 1,200 kg. Never write it again.
+const second_version: [u8] = embed "mid_shift_v2.save"
+
+test "a save in the format's second version still loads, and gives its bytes again" {
+  var car = Car.load(second_version)
+  expect car.setup() == hatchback and car.mass() == 1200.0 and car.save() == second_version
   _ = expect_rest_of_shift(edit car)
 }
 
@@ -167,13 +200,15 @@ test "a car loads that has never had a tick" {
 
 test "each of the three cars fits in a packet, even as it strains on a hill in a shift" {
   var car = rolling(each(coupe, hatchback, rally_car), 0.0)
+  car.set_mass(car.mass() + each(0.0, 80.0))
   _ = drive(edit car, Controls { brake: 1.0, shift: :down }, hill(0.2), 1)
   expect car.save().size <= 1200
 }
 
-// Makes one tick, and sometimes a knock before it.
+// Makes one tick, and sometimes a knock or a new mass before it.
 pub fn drive_wildly(edit car: Car, edit rng: Rng) -> Frame {
   if rng.below(8) == 0 { car.set_motion(any_motion(edit rng)) }
+  if rng.below(8) == 0 { car.set_mass(any_mass(edit rng)) }
   grounds = any_grounds(edit rng, 10.0)
   car.tick(any_controls(edit rng), (wheel, _) => grounds[Int(wheel)])
 }

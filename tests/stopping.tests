@@ -10,7 +10,7 @@ import ../physics/ground { Ground, Surface, gravel, ice, tarmac }
 import ../physics/motion { Motion }
 import ../physics/setup { Setup, coupe, hatchback, rally_car }
 import ./driving { drive, level, lowest_gearing, record, strongest_drives, widest_held_throttle }
-import ./wild { any_controls, any_grounds, any_motion, any_setup, any_vehicle }
+import ./wild { any_controls, any_grounds, any_mass, any_motion, any_setup, any_vehicle }
 
 test "any parked car stays exactly where it is, while its brakes are stronger than its engine" (
   seed: Int,
@@ -23,6 +23,7 @@ test "any parked car stays exactly where it is, while its brakes are stronger th
     var controls = any_controls(edit rng)
     controls.throttle *= controls.brake * widest_held_throttle(setup)
     grounds = any_grounds(edit rng, 0.0)
+    if rng.below(2) == 0 { car.set_mass(any_mass(edit rng)) }
     for _ in 0..=rng.below(30) {
       frame = car.tick(controls, (wheel, _) => grounds[Int(wheel)])
       expect frame.is_at_rest and frame.motion == parked
