@@ -2,8 +2,8 @@
 A library that a C++ game calls to drive a car, from the pedals through the gearbox and the
 differentials to four slipping tires. It has weight transfer, automatic shifting, anti-lock brakes,
 and traction and stability control. The game passes the controls and says what's under each wheel.
-Every tick gives back the motion, the engine speed, the gear and the skid marks. A car can be copied,
-or saved and brought back exactly, for rewinds, rollbacks and replays.
+Every tick gives back the motion, the engine speed, the gear and the skid marks. A car's mass can change
+as it races. It can be copied, or saved and brought back exactly, for rewinds, rollbacks and replays.
 
 ## Build it and try it
 You need `make` and a C++20 compiler, gcc or clang.
@@ -46,11 +46,26 @@ Save that as game.cpp, and after the steps above:
 - Units are SI, angles are in radians, and positive steering turns left.
 - The car moves in a plane. A slope pulls on it, but heights, jumps and collisions are the game's,
   which can knock the car with `set_motion`.
-- A setup, a control, a motion or a ground that's out of range throws `handling::Error`, and leaves
-  the car as it was. In plain C, a bad setup, first motion or kind of shift aborts the process unless
-  you use the header's `try` forms. Clamp a gamepad's axes before you pass them.
+- A setup, a control, a motion, a mass or a ground that's out of range throws `handling::Error`, and
+  leaves the car as it was. In plain C, a bad setup, first motion or kind of shift aborts the process
+  unless you use the header's `try` forms. Clamp a gamepad's axes before you pass them.
 - At 60 ticks a second, a tick takes about 12 µs, or 30 in a slide or with all the aids at work.
   Different cars can run on different threads.
+
+## Change its mass
+```cpp
+double dry = car.setup().body.mass;  // The mass that it was made with, in kg.
+car.set_mass(dry + 80);              // A full tank.
+car.set_mass(car.mass() - 0.1);      // Burn some off.
+```
+- Set it whenever you like, even before every tick, to anything from 50 to 100,000 kg. It stays until
+  you set it again. From the next tick on, the car drives as one that was made with that mass.
+- Its motion, wheel spins, gear and engine speed stay as they are, so any energy that this adds or takes
+  is your game's doing. The weight is spread as before.
+- In plain C, call `handling_Car_set_mass` and `handling_Car_mass`. A mass that's out of range, or isn't
+  a number, gives the result `handling_BadInput_mass`, and needs no `try` form.
+- The setup keeps the mass that the car was made with. A copy or a save has the present mass too, so you
+  can restore a car to before a pit stop, and it gets back the mass that it had then.
 
 ## Save it, and roll it back
 ```cpp
@@ -121,10 +136,12 @@ the save is damaged
   limits below, and `load` takes whatever setup it has. To check a drive, replay its inputs.
 - **For a drive to repeat on two machines,** they need the same release of this library, built by the
   same version of Stet. They need the same save, or the same setup and start. And they need the same
-  controls, knocks and answers about the ground, in the same ticks, to the last bit. The library has
-  its own sines and sets its own rounding, but your game's sums for those inputs may differ between
+  controls, knocks, masses and answers about the ground, in the same ticks, to the last bit. The library
+  has its own sines and sets its own rounding, but your game's sums for those inputs may differ between
   compilers and processors. Repeating has only been tested on x86-64.
 - A later release can read today's saves, but if its physics differs, so will the drive from there.
+- A release from before `set_mass` reads a save whose mass is its setup's. It refuses any other as
+  `unknown_version`.
 
 ## Limits
 - A save loads if each part of the car's velocity is within 1e9 m/s, its yaw rate within 1e9 rad/s and

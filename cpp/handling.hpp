@@ -109,6 +109,14 @@ class Car {
     if (result.kind == handling_NothingOrBadInput_failed) throw error(result.failed);
   }
 
+  // In kg. `setup()` keeps the mass that the car was made with.
+  double mass() const { return handling_Car_mass(&held_->car); }
+
+  void set_mass(double mass) {
+    auto result = handling_Car_set_mass(&held_->car, mass);
+    if (result.kind == handling_NothingOrBadInput_failed) throw error(result.failed);
+  }
+
   // `ground_at(Wheel, Vector)` returns the Ground there, and mustn't use this car. If it throws, or
   // an input is out of range, the car is left as it was.
   template <class GroundAt>
@@ -143,6 +151,7 @@ class Car {
   static Error error(const handling_BadInput &bad) {
     if (bad.kind == handling_BadInput_controls) return Error("the controls are out of range");
     if (bad.kind == handling_BadInput_motion) return Error("the motion is out of range");
+    if (bad.kind == handling_BadInput_mass) return Error("the mass is out of range");
     return Error("the ground under wheel " + std::to_string(bad.ground) + " is out of range");
   }
 

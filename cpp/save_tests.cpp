@@ -87,6 +87,21 @@ static void a_save_from_another_run_slides_on_alike(const Save &save) {
   EXPECT(loaded.save() == copy.save() && original.save() == copy.save());
 }
 
+static void a_changed_mass_is_copied_saved_and_restored() {
+  Car car = sideways_rally_car();
+  const Save heavy = car.save();
+  car.set_mass(1170);
+  Car copy = car, loaded = Car::load(car.save()), restored(handling_rally_car);
+  restored.restore(car.save());
+  Trace expected = slide(car, 180);
+  for (Car *twin : {&copy, &loaded, &restored}) {
+    EXPECT(twin->mass() == 1170 && twin->setup().body.mass == 1250 && slide(*twin, 180) == expected);
+  }
+
+  car.restore(heavy);
+  EXPECT(car.mass() == 1250 && car.save() == heavy);
+}
+
 // The hatchback after tick 5, with 26 ticks of its wait left.
 static Car in_mid_shift() {
   Car car(handling_hatchback, {.velocity = {16, 0}});
@@ -189,6 +204,7 @@ int main(int count, char **arguments) {
   std::ifstream file(arguments[2], std::ios::binary);
   a_save_from_another_run_slides_on_alike(Save(std::istreambuf_iterator<char>(file), {}));
   copies_slide_on_alike_on_their_own_threads();
+  a_changed_mass_is_copied_saved_and_restored();
   any_damage_is_refused();
   a_setup_that_differs_in_any_number_is_another_setup();
   saving_and_restoring_are_quick();

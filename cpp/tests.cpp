@@ -61,6 +61,7 @@ static void a_refused_call_leaves_the_car_as_it_was() {
   EXPECT(thrown_by([&] { car.tick({}, missed_ray); }) == "the ground under wheel 0 is out of range");
   EXPECT(thrown_by([&] { car.tick({}, off_the_map); }) == "off the map");
   EXPECT(thrown_by([&] { car.set_motion({.heading = NAN}); }) == "the motion is out of range");
+  EXPECT(thrown_by([&] { car.set_mass(NAN); }) == "the mass is out of range");
   EXPECT(car.tick({}, on_tarmac).motion.position.x == twin.tick({}, on_tarmac).motion.position.x);
 }
 
@@ -87,10 +88,28 @@ static void no_bytes_in_an_input_end_the_game() {
     car.tick({}, on_tarmac);
   });
 
+  with_each_byte(1350.0, sizeof(double), [&](double given) {
+    car.set_mass(given);
+    car.tick({}, on_tarmac);
+  });
+
   for (int kind = 0; kind < 256; kind++) {
     Controls controls = {.shift = {.kind = uint8_t(kind)}};
     EXPECT((thrown_by([&] { car.tick(controls, on_tarmac); }) == "nothing") == (kind < 4));
   }
+}
+
+static void a_bad_mass_is_refused_without_the_wrapper() {
+  const Motion start{};
+  handling_Car car;
+  handling_Car_new(&handling_rally_car, &start, &car);
+  for (double bad : {49.9, 100000.1, 0.0, -1250.0, double(INFINITY), double(NAN)}) {
+    auto result = handling_Car_set_mass(&car, bad);
+    EXPECT(result.kind == handling_NothingOrBadInput_failed && result.failed.kind == handling_BadInput_mass);
+    EXPECT(handling_Car_mass(&car) == 1250);
+  }
+
+  handling_drop_Car(&car);
 }
 
 static void a_bad_setup_is_refused() {
@@ -207,6 +226,7 @@ int main() {
   the_callback_is_told_where_each_wheel_is();
   no_bytes_in_an_input_end_the_game();
   a_refused_call_leaves_the_car_as_it_was();
+  a_bad_mass_is_refused_without_the_wrapper();
   a_bad_setup_is_refused();
   every_number_in_a_setup_is_checked();
   a_car_keeps_its_own_copy_of_the_gears();

@@ -12,7 +12,8 @@ grep -q polyline dist/laps.svg
 
 # README.md's examples have to run, and the rollback has to print what's shown.
 block() { awk -v fence="\`\`\`$1" -v n="$2" '/^```/ { inside = $0 == fence && ++seen == n; next } inside' README.md; }
-for example in 1 2; do
+# The second block is only a fragment.
+for example in 1 3; do
   block cpp $example > dist/game.cpp
   c++ -std=c++20 -Icpp -Idist/c dist/game.cpp dist/*.o dist/c/libhandling.a -pthread -o dist/game
   dist/game > dist/game.txt
