@@ -173,11 +173,17 @@ where its proof stops.
   pulled on it until then. Once the wait is over, the driver gets any other gear that the car has, by
   `up`, `down` or `into`. Just a driver's unsafe request is refused for overspeed, and the automatic
   makes none. The engine's real speed as the clutch closes is only tested, straight down a steady hill.
-- **Waiting.** At least the set number of ticks pass between two shifts, and neither a refused tick
-  nor `set_motion` shortens that. With the automatic off, the gear changes only in a tick that asks.
-  After a restore, that's counted along the saved drive.
+- **Waiting.** At least the set number of ticks pass between two shifts, and no refused tick,
+  `set_motion` or `set_mass` shortens that. With the automatic off, the gear changes only in a tick that
+  asks. After a restore, that's counted along the saved drive.
 - **Settings.** A car holds the setup that it was made with, and no call changes it. `set_motion`
   changes the motion and nothing else.
+- **Mass.** A car starts with its setup's mass, and only `set_mass` or a restore changes that.
+  `set_mass` never panics. It takes any mass from 50 to 100,000 kg, and refuses any other, leaving the car
+  exactly as it was. It leaves the motion, the wheels, the engine and the gearbox alone, and a car that
+  passed the checks that loading makes still does. Each frame's four loads add up to the present mass's
+  weight on that slope, to within a millionth of a newton. That the car also accelerates, turns and
+  brakes as one of that mass, and how the new weight is spread, are only tested.
 - **Refusal.** `tick` and `set_motion` refuse just the inputs that fail their range checks, and then
   leave the car exactly as it was. That those checks have the documented ranges is only tested.
 - **Rest.** A car that's at rest on level ground, with the throttle closed, stays exactly where it
@@ -192,8 +198,8 @@ where its proof stops.
 - **Sharing.** The wheels are given the differential's four torques, which add up to the one that it
   gets. With traction and stability control off, that's what the gearbox gives. The function that
   shifts weight gives no wheel a negative load, and its four loads add up to the weight that it's
-  given. Both sums are to within a millionth of a unit. That the weight and the gearbox's torque are
-  right is only tested, and so is what the flywheel then takes from the wheels or gives back.
+  given. Both sums are to within a millionth of a unit. That the gearbox's torque is right is only
+  tested, and so is what the flywheel then takes from the wheels or gives back.
 - **Copies.** A copy is the same as its car in every bit. So is a car that's loaded from its save, or
   restored from it with the same setup, if the saved car passes the checks that loading makes. So all
   the rules here go on holding for it. A tick always leaves a gear, a wait and a clutch that pass. That
@@ -218,6 +224,7 @@ C++ wrapper. These are tested on random cars, drivers and ground:
 | Cars | What's tested |
 |-|-|
 | From across the allowed ranges | The numbers stay finite, at any tick rate and with knocks. The body moves by just the frame's forces, the slope and the air, but for the last 5 mm/s of a stop. A coasting car gains no energy in neutral, and in one gear no more than its flywheel had. With the clutch closed, a car gains no more than its engine gives, to within 1%. The wheels get the engine's torque less all that the flywheel takes, and from none to all of it while the clutch slips. A drive repeats exactly. A brake that's stronger than the engine holds a parked car. A hill that's too steep for its tires moves it, and so does one that beats its rolling resistance with the brakes off |
+| The same, with changes of mass | The numbers stay finite, a parked car stays still, and a car in neutral gains only the energy that the change gave it. One whose mass is set before its first tick drives exactly as one that was made with it |
 | The same, saved before every tick | Each save loads and restores, gives the same bytes again, and drives on alike |
 | The same, forged into any state that loads | Ticks give finite numbers, and no wheel spins at over twice a save's limit, where a step can take a thousand times |
 | From across the ranges, from a speed that their brakes and tires should lose in 100 s | Such a brake brings the car to exact rest within 300 s, whichever aids are on, with tarmac, gravel or ice under each wheel |

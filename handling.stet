@@ -131,6 +131,7 @@ export fn Car.new(setup: Setup, start: Motion) -> Car {
   require start.is_valid(), "the motion is out of range"
 
   claim identical(result.settings(), setup) and identical(result.chassis.motion, start)
+  claim identical(result.mass(), setup.body.mass)
   claim result.drivetrain.gearbox.wait_left == 0 and result.keeps_to_its_gearbox()
 
   frame = Chassis.new(setup.body, setup.wheels, start)
@@ -305,6 +306,10 @@ export fn Car.set_mass(edit self, mass: F64) fails BadInput {
 
   // **Mass.** Only the forces that carry it change too, so it's no way round the gearbox's rules.
   claim if succeeds {
+    identical(@mass(), mass) and identical(@settings(), (old self).settings())
+  }
+
+  claim if succeeds {
     identical(self, Car {
       ..old self,
       chassis: Chassis {
@@ -349,8 +354,9 @@ fn Car.advance(edit self, controls: Controls, grounds: [Ground; 4]) -> Frame {
   claim (result.shift is :shifted) == (result.gear != before.gear)
   claim identical(@settings(), (old self).settings())
 
-  // **Mass.**
+  // **Mass.** It stays as it was set, and the wheels share just its weight.
   claim identical(@mass(), (old self).mass())
+  claim (result.total_load() - @weight_on(grounds)).abs() <= 1e-6
 
   // **Looking.**
   claim @look().matches(result)
@@ -414,6 +420,7 @@ fn Car.advance(edit self, controls: Controls, grounds: [Ground; 4]) -> Frame {
   var skids = [0.0; 4]
   for done in 0..steps {
     invariant done == 0 or @chassis.grips_within(grounds)
+    invariant done == 0 or @chassis.carries_its_weight(grounds)
 
     @step(controls, aims, grounds, seconds)
     for at, tire in @chassis.tires { skids[at] = max(skids[at], tire.skid()) }
@@ -430,6 +437,20 @@ spec fn Look.matches(self, frame: Frame) -> Bool {
     and every at, wheel in @wheels {
       identical((wheel.position, wheel.spin), (frame.wheels[at].position, frame.wheels[at].spin))
     }
+}
+
+spec fn Frame.total_load(self) -> F64 {
+  @wheels[0].load + @wheels[1].load + @wheels[2].load + @wheels[3].load
+}
+
+// How hard the car presses on the mean of four slopes, in newtons.
+spec fn Car.weight_on(self, grounds: [Ground; 4]) -> F64 {
+  rise = mean_slope(grounds)
+  @mass() * (9.81 / (1.0 + (rise.x * rise.x + rise.y * rise.y)).sqrt())
+}
+
+spec fn mean_slope(grounds: [Ground; 4]) -> Vector {
+  ((grounds[0].slope + grounds[1].slope) + (grounds[2].slope + grounds[3].slope)) / 4.0
 }
 
 // The gear that a driver asks for, or the one that the car is in if it can't shift to that now.
@@ -515,6 +536,9 @@ fn Car.step(edit self, controls: Controls, aims: [Vector; 4], grounds: [Ground; 
 
   // **Grip.**
   claim @chassis.grips_within(grounds)
+
+  // **Mass.**
+  claim @chassis.carries_its_weight(grounds)
 
   // **Anti-lock.** Of the aids, only stability control can add to a brake or close the throttle.
   claim before Chassis.step(_, given, _, _) {

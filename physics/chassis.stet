@@ -133,7 +133,10 @@ fn is_saved_force(force: Vector) -> Bool {
 // The forces that carry the body change in proportion. Otherwise a car that got lighter would lean
 // as hard as the heavy one did, lift its wheels, and slip down a hill that it should stay on.
 pub fn Chassis.set_mass(edit self, mass: Mass) {
+  claim if (old self).is_loadable() { @is_loadable() }
+
   ratio = mass / @body.mass
+  prove 0.0 <= ratio <= 2000.0
   @body.mass = mass
   @lean = scaled(@lean, ratio)
   if @strain is some(forces) and not cancel_out(forces) {
@@ -143,6 +146,8 @@ pub fn Chassis.set_mass(edit self, mass: Mass) {
 
 // A real force stays well within this limit, but a forged one could grow past a step's guards.
 fn scaled(force: Vector, ratio: F64) -> Vector {
+  claim if is_saved_force(force) and ratio.is_finite() { is_saved_force(result) }
+
   most = largest_saved_force
   vec2((force.x * ratio).clamp(-most, most), (force.y * ratio).clamp(-most, most))
 }
@@ -161,6 +166,12 @@ pub spec fn Chassis.grips_within(self, grounds: [Ground; 4]) -> Bool {
       0.0 <= @tires[at].force.grip <= @wheels.most_grip(at < 2, grounds[at], @tires[at].load)
     }
   }
+}
+
+// Whether the four loads add up to what presses the body to the ground.
+pub spec fn Chassis.carries_its_weight(self, grounds: [Ground; 4]) -> Bool {
+  weight = @body.mass * Hill.under(grounds).pressing()
+  (@tires[0].load + @tires[1].load + @tires[2].load + @tires[3].load - weight).abs() <= 1e-6
 }
 
 // How long the springs take to pass on about two thirds of a change in load, in seconds.
@@ -182,6 +193,9 @@ pub fn Chassis.step(edit self, inputs: [WheelInput; 4], drive: Drive, seconds: F
 
   // **Grip.**
   claim @grips_within(each_wheel(wheel => inputs[Int(wheel)].ground))
+
+  // **Mass.**
+  claim @carries_its_weight(each_wheel(wheel => inputs[Int(wheel)].ground))
 
   hill = Hill.under(each_wheel(wheel => inputs[Int(wheel)].ground))
   weight = @body.mass * hill.pressing()
