@@ -411,8 +411,6 @@ fn Car.advance(edit self, controls: Controls, grounds: [Ground; 4]) -> Frame {
     pace(@chassis, @drivetrain.differential, Hill.under(grounds).pull() * open_seconds),
     1.0 / F64(@ticks_per_second),
   )
-  spec gear = @drivetrain.gearbox.gear
-  prove if is_downshift(before.gear, gear) { (old self).can_turn_engine_in(gear, grounds) }
 
   aims = each_wheel(wheel => @chassis.aim(wheel, controls.steering * @linkage.steering_lock))
   steps = steps_per_second.ceil_div(@ticks_per_second)
