@@ -162,55 +162,58 @@ the save is damaged
   tiny inertia, or with almost no room above idle.
 
 ## What's proved
-These hold for every setup, and all controls and ground, in each call that returns. Each also says
-where its proof stops.
+These hold for every setup, and all controls and ground, in each call that returns. They're about the
+library, and not the C++ wrapper. A tick is made of short *steps*, at least 480 a second.
 - **Grip.** A tire's braking or driving force and its cornering force, taken together, never exceed
   the grip that the frame gives for it. That grip is at most the ground's friction, times the tire's
   compound, times its load in the frame. That the body feels no other tire force is only tested.
 - **Overspeed.** No downshift, by the driver or the automatic, goes into a gear that would put the
   engine over its redline at any of three speeds. Two are those that the car and its driven wheels
   had as the tick began. The third is the car's when the clutch closes, if only that tick's slope
-  pulled on it until then. Once the wait is over, the driver gets any other gear that the car has, by
-  `up`, `down` or `into`. Just a driver's unsafe request is refused for overspeed, and the automatic
-  makes none. The engine's real speed as the clutch closes is only tested, straight down a steady hill.
+  pulled on it until then. Once the wait is over, the driver gets any gear that the car has, unless it's
+  such a downshift. The automatic never asks for one. The engine's real speed as the clutch closes is
+  only tested, straight down a steady hill.
 - **Waiting.** At least the set number of ticks pass between two shifts, and no refused tick,
-  `set_motion` or `set_mass` shortens that. With the automatic off, the gear changes only in a tick that
-  asks. After a restore, that's counted along the saved drive.
+  `set_motion` or `set_mass` shortens that. After a restore, they're counted along the saved drive.
+  With the automatic off, the gear changes only in a tick that asks.
 - **Settings.** A car holds the setup that it was made with, and no call changes it. `set_motion`
   changes the motion and nothing else.
 - **Mass.** A car starts with its setup's mass, and only `set_mass` or a restore changes that.
-  `set_mass` never panics. It takes any mass from 50 to 100,000 kg, and refuses any other, leaving the car
-  exactly as it was. It leaves the motion, the wheels, the engine and the gearbox alone, and a car that
-  passed the checks that loading makes still does. Each frame's four loads add up to the present mass's
-  weight on that slope, to within a millionth of a newton. That the car also accelerates, turns and
-  brakes as one of that mass, and how the new weight is spread, are only tested.
+  `set_mass` takes any mass from 50 to 100,000 kg, and leaves the motion, the wheels, the engine and the
+  gearbox alone. It refuses any other, leaving the car exactly as it was, and never ends the game. That
+  the car then accelerates, turns and brakes as one of that mass is only tested.
+- **Weight.** Each frame's four loads add up to the present mass's weight on that slope, to within a
+  millionth of a newton. How the weight is spread and shifted among the wheels is only tested.
 - **Refusal.** `tick` and `set_motion` refuse just the inputs that fail their range checks, and then
   leave the car exactly as it was. That those checks have the documented ranges is only tested.
-- **Rest.** A car that's at rest on level ground, with the throttle closed, stays exactly where it
-  is. With it open, the car stays through each step in which no wheel's drive is stronger than its
-  brake. On any ground, a step that ends with the body still hasn't moved or turned it. Which pedal
-  positions and hills leave it still, and that braking ends in exact rest, are only tested.
-- **Anti-lock.** With stability control off, the engine is given the driver's throttle, and each
-  wheel all of its handbrake and from none to all of its pedal's torque. With anti-lock off too, it's
-  given all of both. With stability control on, it's only proved that the anti-lock function returns
-  from none to all of the torque that it's given. That function never panics, so this covers every call
-  of it. That its sums give a number, and how far it eases a brake, are only tested.
-- **Sharing.** The wheels are given the differential's four torques, which add up to the one that it
-  gets. With traction and stability control off, that's what the gearbox gives. The function that
-  shifts weight gives no wheel a negative load, and its four loads add up to the weight that it's
-  given. Both sums are to within a millionth of a unit. That the gearbox's torque is right is only
-  tested, and so is what the flywheel then takes from the wheels or gives back.
+- **Rest.** Once a car's body and all four wheels are still on level ground, it stays exactly where it
+  is while the throttle is closed. With it open, the car stays through each step in which no wheel's
+  drive is stronger than its brake. On any ground, a step that ends with the body still hasn't moved or
+  turned it. That braking ends in exact rest, and which pedals and hills leave a car still, are only
+  tested. On a hill, a braked car can in fact go on creeping, at about 1 mm/s (REVIEWS.md).
+- **Anti-lock.** It gives each wheel from none to all of the braking that's asked for, and never ends
+  the game. With stability control off, it leaves the throttle and the handbrake alone, and only the
+  pedal asks for braking. With anti-lock off too, each wheel gets all of the pedal. How far anti-lock
+  eases a brake is only tested, and so is all that stability control does.
+- **Torque.** The four wheels' torques add up to the one that the differential gets, to within a
+  millionth of a newton meter. With traction and stability control off, that's what the gearbox gives.
+  That it's the right amount, how it's divided among the wheels, and what the flywheel then takes or
+  gives back, are only tested.
 - **Copies.** A copy is the same as its car in every bit. So is a car that's loaded from its save, or
-  restored from it with the same setup, if the saved car passes the checks that loading makes. So all
-  the rules here go on holding for it. A tick always leaves a gear, a wait and a clutch that pass. That
-  a real car's other numbers pass, and that the checks have the documented limits, is only tested.
-- **Bad saves.** Saving never fails, and loading and restoring never panic or hang, whatever the bytes,
-  short of running out of memory. A save that's cut short, lengthened or has one byte changed is
+  restored from it with the same setup, if the save passes loading's checks on its numbers. All the rules
+  here then go on holding for it. `set_mass` never makes a car fail those checks. That every real drive
+  passes them, and that they have the documented limits, is only tested.
+- **Bad saves.** Saving never fails, and loading and restoring never end or hang the game, whatever the
+  bytes, short of running out of memory. A save that's cut short, lengthened or has one byte changed is
   refused as damaged. No car loads whose gear doesn't exist, or whose wait or open clutch is longer
   than its setup's. A save of another setup isn't restored, and a refused restore leaves the car exactly
   as it was. That a forged car survives its later ticks is only tested, as are the refusals of an
   unknown version and of a number that isn't finite.
 - **Looking.** After a tick, a look matches the frame. A look at any other time is only tested.
+
+Anti-lock, Torque, and Rest with the throttle open are proved of what one step asks of the engine and
+the wheels. That a tick hands your controls to each step unchanged, and that a moving wheel answers
+rightly to its brake and drive, are only tested.
 
 ## What's checked at run time
 A setup and a car's first motion are checked against their ranges as the car is made, and a save as it's
