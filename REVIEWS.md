@@ -62,3 +62,74 @@ the automatic.
   a callback, and bad setups on four threads at once. A million gears and points of torque, which took
   0.1 ms a tick.
 - Straight stops and starts of the three cars on each surface, at 1 to 10,000 ticks a second.
+
+## 2027-01-07, a second review, of commit 128d50c
+I looked where the review above didn't, again from C++, and found two more bugs. The code hasn't changed
+since then, so bugs 1 and 2 still stand. Cases have the same defaults as above.
+
+### Bug 3. With traction control, how hard a car pulls depends on the tick rate
+- **Input.** Make the rally car at rest on level ground, with tarmac under its front wheels and ice under
+  its rear ones. Hold full throttle for 5 s, with `traction` on. Change only `ticks_per_second`.
+- **Right answer.** About the same distance at every rate, as it is with no aids. handling.stet says that
+  "a car feels the same at any tick rate". README.md's Limits allow only for the limiter, and for a lock
+  on light wheels, "by as much as 20%". Neither shows in these drives with the aid off.
+- **What it did.** It went twice as far at 10,000 ticks a second as at 60. Even 144 differs from 120 and
+  240, and can decide whether the car moves at all. These are meters along x, from rest at full throttle:
+
+  | Drive | 60, 120 or 240 | 144 | 1,000 | 10,000 | No aids, at each rate |
+  |-|-|-|-|-|-|
+  | As above | 18.0 | 19.3 | 24.0 | 36.0 | 33.8 |
+  | Coupe, with ice on the left and tarmac on the right, for 5 s | 10.2 | 10.7 | 12.7 | 15.9 | 14.9 |
+  | Rally car, all on ice, with 0.2 of the brake, for 10 s | 0.0 | 7.9 | 22.2 | 57.6 | 43.8 to 43.9 |
+
+  Facing up a slope of 0.2 for 10 s, the first drive rolls 16 m back at 60 ticks a second, and climbs
+  49 m at 10,000. With no aids it climbs 37 m at both.
+
+### Bug 4. A downshift in a tight turn overspeeds the engine, on level ground
+- **Input.** Give the hatchback a final drive of 12, and make it at 8 m/s on level tarmac. Hold full
+  steering with no pedals, and ask for first in every tick.
+- **Right answer.** First is refused until the engine would be at or under 6,500 rpm when the clutch
+  closes. SPEC.md says that the gearbox "refuses any downshift that would overspeed the engine", and rule 2
+  in NOTES.md says that none does. There's no hill or knock here, and the controls never change.
+- **What it did.** It gave first in tick 80. In tick 95, with the clutch closed, the engine was at 6,735 rpm.
+  With a final drive of 9, from 9 m/s, with 0.6 of steering and 0.1 of the brake until the shift, it was
+  6,512. I didn't see it with the stock gears, or in the other two cars.
+- **For the owner.** Rule 2 also says that a shift that passes its three tests isn't refused. This one
+  passes them, so the two halves of that rule can't both hold.
+
+### Gaps that could hurt, for the owner to decide
+These are documented at least in part, or could be meant, so they aren't counted as bugs.
+- **Changing a stock car's gear ratio crashes the game.** README.md tunes a copy of `handling_coupe` by
+  setting a field. Doing the same with `setup.gearbox.ratios.data[0] = 3.8` compiles, and ends in a
+  segmentation fault. README.md doesn't say that the game needs an array of its own.
+- **A copy of `car.setup()` shares the car's lists,** which only cpp/handling.hpp says. After
+  `Setup s = car.setup()`, doing `car = Car(s)` twice, as for two respawns, read freed memory and threw
+  for a torque out of range. Setting first gear to 4 in `s` made `car.setup()` report 4, while its save
+  still had 3.4.
+- **Traction control can send a car back down a hill.** With ice under its front wheels and tarmac under
+  its rear ones, on a slope of 0.3, with the automatic and full throttle, the rally car rolls back 31 m
+  in 10 s. Without that aid it climbs 21 m. NOTES.md says only that it acts "a little early".
+- **The automatic with anti-lock spins the coupe on ice.** From 20 m/s, with the full brake and 0.02 of
+  steering, it takes first gear and swings to 133°. With either aid alone, or with traction control as
+  well, it stays within about 1°.
+- **The automatic hunts on a steady hill.** From rest up a gravel slope of 0.2 at half throttle, the
+  hatchback shifts between first and second 18 times in a minute, and keeps second for only 1.2 s. The
+  test that it "never hunts" has only the coupe, on level ground.
+- **Both pedals can make a car creep.** With both fully down on tarmac, the rally car moved 0.12 m in a
+  minute, and the coupe 1 mm.
+- **Smoothed steering makes ticks slower.** If a game multiplies the steering by 0.9 in each tick, it
+  settles at 2e-323 and not at zero. The coupe's tick on a straight then took about 40 µs, against 8.
+
+### What else I tried, and found nothing
+- 900 drives turned to another heading, which all ended in the same place to within 2% and a centimeter.
+- 225 stops on and across hills. Wherever the plain brakes stopped a car, so did anti-lock and stability control.
+- 2,000 held cars, most of them on hills, with a new mass before every tick or a pumped throttle. None
+  moved over 0.2 mm.
+- 30,000 cars given tiny numbers, down to 5e-324, for their controls, ground and motion. None aborted,
+  gave a speed that wasn't finite, or had a save that didn't load.
+- 4,000 drives of the stock cars, a step at a time. No tire force shook, and no parked car left a skid mark.
+  In 2,500 cars from karts to trucks, a force shook in four, each with both pedals down and traction control.
+- 2,000 random drives, which gave the same saves as the commit before `set_mass`, byte for byte.
+- A NaN, an infinity, -1 and 1e300 in each of a setup's real numbers, which were all refused.
+- 600,000 rounds of copies, loads and refusals, and 1.7 million cars made on one thread and freed on
+  another. Memory didn't grow.
