@@ -2,7 +2,7 @@
 CXXFLAGS = -std=c++20 -O2 -Wall -Werror -Idist/c
 RUNTIME = dist/handling_rt.o dist/handling_try.o
 
-all: dist/demo dist/tests dist/save_tests
+all: dist/demo dist/tests dist/setup_tests dist/save_tests
 
 dist/%: cpp/%.cpp $(wildcard cpp/*.hpp) dist/c/libhandling.a $(RUNTIME)
 	$(CXX) $(CXXFLAGS) $< $(RUNTIME) dist/c/libhandling.a -pthread -o $@

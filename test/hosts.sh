@@ -5,6 +5,7 @@ set -eu
 stet build --lib c handling.stet -o dist/c
 make --silent --always-make
 dist/tests
+dist/setup_tests
 dist/save_tests write dist/slide.save
 dist/save_tests read dist/slide.save
 dist/demo dist/laps.svg
