@@ -50,6 +50,8 @@ None.
 14. From the tick after I set its mass, my car drives as one that was made with that mass, until I set it
     again. Setting it isn't a tick: the motion, the wheels' spins, the gear, the wait, the clutch and the
     engine's speed stay as they are. A car whose mass I never change drives and saves as it always has.
+15. With the wrapper, a copy of a setup is my own, gears and torque curve included. I can change it without
+    changing anything else, and it outlives its car.
 
 ## Other rules that a user would notice
 - The clutch works itself. The engine never stalls, and a car in gear doesn't creep at idle.

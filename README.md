@@ -52,6 +52,56 @@ Save that as game.cpp, and after the steps above:
 - At 60 ticks a second, a tick takes about 12 µs, or 30 in a slide or with all the aids at work.
   Different cars can run on different threads.
 
+## Change its gears and torque curve
+```cpp
+#include <cstdio>
+#include "handling.hpp"
+
+int main() {
+  handling::Setup setup = handling_coupe;
+  setup.gearbox.ratios.data[0] = 3.8;           // Change one number,
+  setup.engine.torque_curve = {220, 390, 320};  // or a whole list.
+  handling::Car car(setup);
+
+  handling::Setup kept = car.setup();
+  kept.gearbox.ratios = {4.0, 2.2, 1.4, 1.0};
+  car = handling::Car(kept);  // Respawn it with those gears.
+  std::printf("%zu gears\n", car.setup().gearbox.ratios.size);
+}
+```
+A `handling::Setup` owns its lists, and copies any that you assign to it. Changing it changes nothing
+else, and it outlives its car. The same goes for a copy of its `gearbox` or its `engine`. Name the type, as
+above: `auto setup = handling_coupe` gives the plain C struct.
+
+That struct only points at its lists, and a stock setup's are read-only, so writing to them crashes.
+Without the wrapper, point your copy at arrays of your own:
+```c
+#include <stdio.h>
+#include "handling.h"
+
+int main(void) {
+  double ratios[] = {3.8, 2.2, 1.6, 1.25, 1.0, 0.85}, curve[] = {220, 390, 320};
+  handling_Setup setup = handling_coupe;
+  setup.gearbox.ratios = (handling_F64List){.data = ratios, .size = 6};
+  setup.engine.torque_curve = (handling_F64List){.data = curve, .size = 3};
+
+  handling_Motion start = {0};
+  handling_Car car;
+  handling_Car_new(&setup, &start, &car);  // The car copies both arrays.
+
+  // These lists are yours to change, and to free once. A copy of the struct would share them.
+  handling_Setup kept = handling_Car_setup(&car);
+  handling_drop_Car(&car);
+  kept.gearbox.ratios.data[0] = 4.0;
+  kept.engine.torque_curve.data[0] = 240;
+  handling_Car_new(&kept, &start, &car);
+  printf("%zu gears\n", kept.gearbox.ratios.size);
+
+  handling_drop_Setup(&kept);
+  handling_drop_Car(&car);
+}
+```
+
 ## Change its mass
 ```cpp
 double dry = car.setup().body.mass;  // The mass that it was made with, in kg.

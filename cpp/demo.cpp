@@ -76,7 +76,7 @@ static void draw(std::ostream &svg, const Frame &frame, bool shows_car) {
 
 // Returns whether the car got round.
 static bool lap(std::ostream &svg, const Stage &stage) {
-  const Setup &setup = handling_rally_car;
+  const Setup setup = handling_rally_car;
   Car car(setup, {.position = track(0), .heading = direction(track(0), track(0.01))});
   double along = 0, top_speed = 0, top_rpm = 0;
   int ticks = 0, skidding = 0, top_gear = 0;

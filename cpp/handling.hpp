@@ -25,10 +25,82 @@ using Frame = handling_Frame;
 using Ground = handling_Ground;
 using Look = handling_Look;
 using Motion = handling_Motion;
-using Setup = handling_Setup;
 using Surface = handling_Surface;
 using Vector = handling_Vec2F64;
 using Wheel = handling_Wheel;
+
+// The gears or the torque curve, at `data[0]` to `data[size - 1]`. It copies whatever it's given.
+class List : public handling_F64List {
+ public:
+  List() : handling_F64List{} {}
+  List(const handling_F64List &other) : List() { *this = other; }
+  List(const List &other) : List() { *this = other; }
+
+  List &operator=(const handling_F64List &other) { return hold({other.data, other.data + other.size}); }
+  List &operator=(const List &other) { return hold({other.data, other.data + other.size}); }
+
+  template <size_t count>
+  List &operator=(const double (&items)[count]) {
+    return hold({items, items + count});
+  }
+
+ private:
+  List &hold(std::vector<double> items) {
+    items_ = std::move(items);
+    data = items_.data();
+    size = items_.size();
+    return *this;
+  }
+
+  std::vector<double> items_;
+};
+
+// These three have the fields of the C types, but own their lists. So a copy of one shares nothing, and
+// outlives what it was copied from. A `view()` is for the C interface, and points into its owner.
+struct EngineSetup {
+  double idle_rpm = 0, launch_rpm = 0, redline_rpm = 0;
+  List torque_curve;
+  double braking = 0, inertia = 0;
+
+  EngineSetup() = default;
+  EngineSetup(const handling_EngineSetup &from)
+      : idle_rpm(from.idle_rpm), launch_rpm(from.launch_rpm), redline_rpm(from.redline_rpm),
+        torque_curve(from.torque_curve), braking(from.braking), inertia(from.inertia) {}
+
+  handling_EngineSetup view() const { return {idle_rpm, launch_rpm, redline_rpm, torque_curve, braking, inertia}; }
+};
+
+struct GearboxSetup {
+  List ratios;
+  double reverse_ratio = 0, final_drive = 0;
+  int64_t wait_ticks = 0, clutch_ticks = 0;
+
+  GearboxSetup() = default;
+  GearboxSetup(const handling_GearboxSetup &from)
+      : ratios(from.ratios), reverse_ratio(from.reverse_ratio), final_drive(from.final_drive),
+        wait_ticks(from.wait_ticks), clutch_ticks(from.clutch_ticks) {}
+
+  handling_GearboxSetup view() const { return {ratios, reverse_ratio, final_drive, wait_ticks, clutch_ticks}; }
+};
+
+struct Setup {
+  int64_t ticks_per_second = 0;
+  handling_BodySetup body{};
+  handling_WheelSetup wheels{};
+  handling_ControlSetup controls{};
+  EngineSetup engine;
+  GearboxSetup gearbox;
+  handling_DifferentialSetup differential{};
+
+  Setup() = default;
+  Setup(const handling_Setup &from)
+      : ticks_per_second(from.ticks_per_second), body(from.body), wheels(from.wheels), controls(from.controls),
+        engine(from.engine), gearbox(from.gearbox), differential(from.differential) {}
+
+  handling_Setup view() const {
+    return {ticks_per_second, body, wheels, controls, engine.view(), gearbox.view(), differential};
+  }
+};
 
 struct Error : std::runtime_error {
   using std::runtime_error::runtime_error;
@@ -56,7 +128,8 @@ struct SaveError : Error {
 class Car {
  public:
   // The car keeps its own copy of the setup.
-  explicit Car(const Setup &setup, const Motion &start = {}) {
+  explicit Car(const Setup &setup, const Motion &start = {}) : Car(setup.view(), start) {}
+  explicit Car(const handling_Setup &setup, const Motion &start = {}) {
     held_ = std::make_unique<Held>([&](handling_Car *made) {
       if (handling_try_Car_new(nullptr, &setup, &start, made) != handling_RETURNED) {
         throw Error(handling_stopped());
@@ -96,9 +169,12 @@ class Car {
     if (result.kind == handling_NothingOrRefusal_failed) throw SaveError(Refusal(result.failed));
   }
 
-  // Its gears and torque curve point into this car, so even a copy of it lasts only as long.
-  const Setup &setup() const & { return held_->setup; }
-  const Setup &setup() const && = delete;
+  // A copy of the setup that the car was made with.
+  Setup setup() const {
+    handling_Setup made = handling_Car_setup(&held_->car);
+    std::unique_ptr<handling_Setup, void (*)(handling_Setup *)> drop(&made, handling_drop_Setup);
+    return made;
+  }
 
   Look look() const { return handling_Car_look(&held_->car); }
 
@@ -158,20 +234,15 @@ class Car {
   // What the library made, and has to free.
   struct Held {
     handling_Car car;
-    Setup setup;
 
     template <class Make>
     explicit Held(Make make) {
       make(&car);
-      setup = handling_Car_setup(&car);
     }
 
     Held(const Held &) = delete;
 
-    ~Held() {
-      handling_drop_Setup(&setup);
-      handling_drop_Car(&car);
-    }
+    ~Held() { handling_drop_Car(&car); }
   };
 
   explicit Car(std::unique_ptr<Held> held) : held_(std::move(held)) {}

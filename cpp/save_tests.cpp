@@ -142,9 +142,9 @@ static void any_damage_is_refused() {
 
 static void a_setup_that_differs_in_any_number_is_another_setup() {
   Setup setup = handling_rally_car;
-  double ratios[] = {2.0, 1.0}, curve[] = {100.0, 200.0};
-  setup.gearbox.ratios = {.data = ratios, .size = 2};
-  setup.engine.torque_curve = {.data = curve, .size = 2};
+  setup.gearbox.ratios = {2.0, 1.0};
+  setup.engine.torque_curve = {100.0, 200.0};
+  double *ratios = setup.gearbox.ratios.data, *curve = setup.engine.torque_curve.data;
   const Save save = Car(setup, {.velocity = {10, 0}}).save();
   auto refuses = [&](auto *field, auto other) {
     auto same = std::exchange(*field, other);
@@ -183,7 +183,7 @@ static double time_of(Action action) {
 }
 
 static void saving_and_restoring_are_quick() {
-  for (const Setup &setup : {handling_coupe, handling_hatchback, handling_rally_car}) {
+  for (Setup setup : {handling_coupe, handling_hatchback, handling_rally_car}) {
     Car car(setup, {.velocity = {25, 0}});
     slide(car, 90);
     Save save;

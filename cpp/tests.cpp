@@ -121,9 +121,9 @@ static void a_bad_setup_is_refused() {
 
 static void every_number_in_a_setup_is_checked() {
   Setup setup = handling_coupe;
-  double ratios[] = {2.0}, curve[] = {100.0, 200.0};
-  setup.gearbox.ratios = {.data = ratios, .size = 1};
-  setup.engine.torque_curve = {.data = curve, .size = 2};
+  setup.gearbox.ratios = {2.0};
+  setup.engine.torque_curve = {100.0, 200.0};
+  double *ratios = setup.gearbox.ratios.data, *curve = setup.engine.torque_curve.data;
   auto is_refused = [&] { return thrown_by([&] { Car car(setup); }) != "nothing"; };
   auto refuses = [&](auto *field, auto bad) {
     auto good = std::exchange(*field, bad);
@@ -152,7 +152,7 @@ static void a_car_keeps_its_own_copy_of_the_gears() {
   Setup setup = handling_coupe;
   setup.gearbox.ratios = {.data = ratios, .size = 2};
   Car first(setup, {.velocity = {10, 0}});
-  ratios[0] = 0.5;
+  setup.gearbox.ratios.data[0] = 0.5;
   EXPECT(mentions(thrown_by([&] { Car car(setup); }), "GearboxSetup"));
 
   Car car = std::move(first);
@@ -211,11 +211,11 @@ static Vector drive_for_an_hour(const Setup &setup) {
 }
 
 static void long_drives_keep_the_rules_and_repeat_exactly_on_any_thread() {
-  const Setup *setups[] = {&handling_coupe, &handling_hatchback, &handling_rally_car};
+  const Setup setups[] = {handling_coupe, handling_hatchback, handling_rally_car};
   Vector ends[6];
   {
     std::vector<std::jthread> threads;
-    for (int i = 0; i < 6; i++) threads.emplace_back([&, i] { ends[i] = drive_for_an_hour(*setups[i % 3]); });
+    for (int i = 0; i < 6; i++) threads.emplace_back([&, i] { ends[i] = drive_for_an_hour(setups[i % 3]); });
   }
 
   for (int i = 0; i < 3; i++) EXPECT(ends[i].x == ends[i + 3].x && ends[i].y == ends[i + 3].y);

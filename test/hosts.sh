@@ -13,8 +13,12 @@ grep -q polyline dist/laps.svg
 
 # README.md's examples have to run, and the rollback has to print what's shown.
 block() { awk -v fence="\`\`\`$1" -v n="$2" '/^```/ { inside = $0 == fence && ++seen == n; next } inside' README.md; }
-# The second block is only a fragment.
-for example in 1 3; do
+block c 1 > dist/game.c
+cc -Wall -Werror -Idist/c dist/game.c dist/*.o dist/c/libhandling.a -pthread -o dist/game
+dist/game | grep -qx '6 gears'
+
+# The third block is only a fragment.
+for example in 1 2 4; do
   block cpp $example > dist/game.cpp
   c++ -std=c++20 -Icpp -Idist/c dist/game.cpp dist/*.o dist/c/libhandling.a -pthread -o dist/game
   dist/game > dist/game.txt
