@@ -6,10 +6,17 @@ import ../physics/controls { Controls }
 import ../physics/ground { Ground, Surface, tarmac }
 import ../physics/motion { Motion }
 import ../physics/setup { Setup }
+import ../physics/units { Vector }
+import ../physics/wheels { each_wheel }
 
 pub fn level(surface: Surface) -> Ground { Ground { surface, slope: vec2(0.0, 0.0) } }
 
 pub fn hill(rise: F64) -> Ground { Ground { surface: tarmac, slope: vec2(rise, 0.0) } }
+
+// One slope, with its own surface under each wheel.
+pub fn sloping(surfaces: [Surface; 4], slope: Vector) -> [Ground; 4] {
+  each_wheel(wheel => Ground { surface: surfaces[Int(wheel)], slope })
+}
 
 // A car at the origin, going along the x axis.
 pub fn rolling(setup: Setup, speed: F64) -> Car {
@@ -31,6 +38,12 @@ pub fn record(edit car: Car, controls: Controls, under: Ground, ticks: Size) -> 
 // Holds the controls for some ticks, and returns the last frame.
 pub fn drive(edit car: Car, controls: Controls, under: Ground, ticks: Size) -> Frame {
   record(edit car, controls, under, ticks)[ticks - 1]
+}
+
+// The same, with its own ground under each wheel.
+pub fn drive_over(edit car: Car, controls: Controls, grounds: [Ground; 4], ticks: Size) -> Frame {
+  for _ in 1..ticks { _ = car.tick(controls, (wheel, _) => grounds[Int(wheel)]) }
+  car.tick(controls, (wheel, _) => grounds[Int(wheel)])
 }
 
 // Holds the controls until the car is at rest.
