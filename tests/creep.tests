@@ -1,10 +1,15 @@
 // A braked car on a hill comes to exact rest, even if some of its tires are at their limits.
 
+import random
 import vectors { vec2 }
+import ../handling { Car }
 import ../physics/controls { Controls }
-import ../physics/ground { Ground, ice, tarmac }
+import ../physics/ground { Ground, gravel, ice, tarmac }
+import ../physics/motion { Motion }
 import ../physics/setup { coupe, rally_car }
+import ../physics/wheels { each_wheel }
 import ./driving { drive, drive_over, rolling, sloping }
+import ./wild { any_controls, any_vehicle }
 
 test "a car that's braked to a halt on a hill doesn't move at all in the next ten minutes" {
   (setup, start, grounds, controls) = each(
@@ -31,4 +36,43 @@ test "a hill that's too steep for its tires still takes a braked car back down" 
   var car = rolling(coupe, 1.0)
   hill = Ground { surface: ice, slope: vec2(0.2, 0.0) }
   expect drive(edit car, Controls { brake: 1.0 }, hill, 600).motion.position.x.is_near(-45.9, 1.0)
+}
+
+// Whether a car that's braked at a crawl comes to rest within a minute, on the steepest of some
+// hills that it would stay on if it were made standing.
+fn stops_where_it_would_stand(seed: Int) -> Bool {
+  var rng = random.new(seed)
+  setup = any_vehicle(edit rng)
+  surfaces = each_wheel(_ => [tarmac, gravel, ice][rng.below(3)])
+  var controls = Controls { ..any_controls(edit rng), throttle: 0.0 }
+  if controls.brake == 0.0 and controls.handbrake == 0.0 { controls.handbrake = 1.0 }
+
+  (way, second) = (7.0 * rng.float(), setup.ticks_per_second)
+  standing = rolling(setup, 0.0).motion()
+  var slope = vec2(way.cos(), way.sin()) * (0.5 + rng.float())
+  loop {
+    var parked = Car.new(setup, standing)
+    frame = drive_over(edit parked, controls, sloping(surfaces, slope), second)
+
+    // A car that could only just stand takes as long as you like to stop, so this eases the hill.
+    slope *= 0.8
+    if frame.is_at_rest and frame.motion.position.length() < 1e-4 { break }
+  }
+
+  velocity = vec2(rng.float() - 0.5, rng.float() - 0.5) / 10.0
+  var car = Car.new(setup, Motion { ..standing, velocity, yaw_rate: (rng.float() - 0.5) / 10.0 })
+  for _ in 0..60 {
+    before = car.motion()
+    frame = drive_over(edit car, controls, sloping(surfaces, slope), second)
+    if frame.is_at_rest and frame.motion == before { return true }
+  }
+
+  false
+}
+
+test "anything from a kart to a truck that's braked at a crawl stops wherever it could stand" (
+  seed: Int,
+) {
+  set_time_limit(120s)
+  expect stops_where_it_would_stand(seed)
 }
