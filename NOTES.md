@@ -52,6 +52,8 @@ None.
     engine's speed stay as they are. A car whose mass I never change drives and saves as it always has.
 15. With the wrapper, a copy of a setup is my own, gears and torque curve included. I can change it without
     changing anything else, and it outlives its car.
+16. A braked car that has slowed to a crawl comes to exact rest wherever the same car, made standing there,
+    would hold, whichever aids are on.
 
 ## Other rules that a user would notice
 - The clutch works itself. The engine never stalls, and a car in gear doesn't creep at idle.
@@ -85,6 +87,8 @@ None.
 - Anti-lock lets a wheel lock at a crawl, or when it's sliding nearly straight sideways.
 - A car stays on a hill only if its brakes and tires can hold it. At the ends of the ranges it can
   take seconds to let go, or minutes if its wheels outweigh its body.
+- A crawl, for rule 16, is under 0.1 m/s and 0.1 rad/s. A car that could only just stand there can take a
+  minute or two to lose that.
 - A car that's only just held, on a hill or by its handbrake against the engine, can give a few
   microns when a tire or a brake reaches its limit, before the others take up the load. If the
   engine is stronger than one wheel's brake, such a car can also creep.

@@ -240,7 +240,7 @@ library, and not the C++ wrapper. A tick is made of short *steps*, at least 480 
   is while the throttle is closed. With it open, the car stays through each step in which no wheel's
   drive is stronger than its brake. On any ground, a step that ends with the body still hasn't moved or
   turned it. That braking ends in exact rest, and which pedals and hills leave a car still, are only
-  tested. On a hill, a braked car can in fact go on creeping, at about 1 mm/s (REVIEWS.md).
+  tested.
 - **Anti-lock.** It gives each wheel from none to all of the braking that's asked for, and never ends
   the game. With stability control off, it leaves the throttle and the handbrake alone, and only the
   pedal asks for braking. With anti-lock off too, each wheel gets all of the pedal. How far anti-lock
@@ -281,7 +281,7 @@ C++ wrapper. These are tested on random cars, drivers and ground:
 | The same, saved before every tick | Each save loads and restores, gives the same bytes again, and drives on alike |
 | The same, forged into any state that loads | Ticks give finite numbers, and no wheel spins at over twice a save's limit, where a step can take a thousand times |
 | From across the ranges, from a speed that their brakes and tires should lose in 100 s | Such a brake brings the car to exact rest within 300 s, whichever aids are on, with tarmac, gravel or ice under each wheel |
-| From karts to trucks | The same, from up to 80 m/s or a spin, at 1 to 1,000 ticks a second. The brakes stop it on a gentle hill, and hold it there. A gentle pull moves it as one rigid mass with its wheels and flywheel, to within 3%, at 1 to 10,000 ticks a second |
+| From karts to trucks | The same, from up to 80 m/s or a spin, at 1 to 1,000 ticks a second. The brakes stop it on a gentle hill, and hold it there. From a crawl, with any surface under each wheel and any brake, it comes to exact rest on a hill that's a fifth less steep than one it could stand on. A gentle pull moves it as one rigid mass with its wheels and flywheel, to within 3%, at 1 to 10,000 ticks a second |
 | Like the three that come with it | In a straight stop, anti-lock eases only a tire that's nearing a slide, and lets go of one that slides. On any level ground, traction control lets the engine turn an unbraked wheel |
 | Those three | Steering, shifting, the handbrake and the aids don't move a car that the full pedal holds on a hill with some grip and brake to spare |
 

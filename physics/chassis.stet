@@ -64,9 +64,9 @@ pub data Chassis {
   tires: [Tire; 4],
   // The tires' push, as far as the springs have followed it.
   lean: Vector,
-  // The tires' latest forces, while a body that stood still strains against a hill or the engine.
-  // One step's passes may find only part of the force that holds it, and the rest is rounded off.
-  // So they carry on from these, until the tires either hold it in full or run out of grip.
+  // The tires' latest forces, while a body that stood still or crept strains against a hill or the
+  // engine. One step's passes may find only part of the force that holds it. So they carry on from
+  // these, until the tires either hold it in full or run out of grip.
   // They're in the body's frame, so that steering doesn't turn them.
   strain: [Vector; 4]? = none,
 }
@@ -177,6 +177,11 @@ pub spec fn Chassis.carries_its_weight(self, grounds: [Ground; 4]) -> Bool {
 // How long the springs take to pass on about two thirds of a change in load, in seconds.
 const spring_time = 0.08
 
+// A braked car is creeping if it's under a crawl, in m/s or rad/s, and isn't slowing enough to stop
+// in this time, in seconds.
+const crawl = 0.1
+const creep_time = 1.0
+
 // `drive` is what the gearbox gives the differential. The inputs already have its torque.
 pub fn Chassis.step(edit self, inputs: [WheelInput; 4], drive: Drive, seconds: F64) {
   // **Rest.** On level ground, only a drive that's stronger than its wheel's brake starts a car.
@@ -201,15 +206,20 @@ pub fn Chassis.step(edit self, inputs: [WheelInput; 4], drive: Drive, seconds: F
   weight = @body.mass * hill.pressing()
   loads = @body.loads(weight, @lean)
   twist = @motion.twist()
+  is_pushed = hill.slope != Vector.zero() or drive.torque != 0.0
+  is_stopping = is_pushed and inputs.any(input => input.brake > 0.0) and twist.size() < crawl
+  is_straining = is_pushed
+    and (@motion.is_still() or (@strain is not none and (is_stopping or solver.is_slow(twist))))
   corners = each_wheel(wheel => {
-    @corner(wheel, inputs[Int(wheel)], twist, loads[Int(wheel)], weight, seconds)
+    var corner = @corner(wheel, inputs[Int(wheel)], twist, loads[Int(wheel)], weight, seconds)
+
+    // A standing tire is rigid, and stays so while it strains.
+    if is_straining { corner.patch.slip_speed_at_grip = 0.0 }
+    corner
   })
 
   // A car with nothing to move it skips the solver, so no rounding can make it creep.
   is_parked = @is_at_rest() and inputs.all(input => input.ground.is_level() and input.is_held())
-  is_pushed = hill.slope != Vector.zero() or drive.torque != 0.0
-  is_straining =
-    is_pushed and (@motion.is_still() or (@strain is not none and solver.is_slow(twist)))
   carried = (if is_straining { @strain } else { none }) else [Vector.zero(); 4]
   guesses = each_wheel(wheel => seen_from(inputs[Int(wheel)].aim, carried[Int(wheel)]))
   var solution = solver.unloaded(corners, twist)
@@ -226,7 +236,7 @@ pub fn Chassis.step(edit self, inputs: [WheelInput; 4], drive: Drive, seconds: F
 
     free = @coast(twist, pull, seconds)
     solution = solver.solve(@body, corners, flywheel, free, seconds, guesses)
-    solution.finish_stopping()
+    solution.finish_stopping(seconds)
     @motion.advance(solution.twist, seconds)
   }
 
@@ -234,7 +244,11 @@ pub fn Chassis.step(edit self, inputs: [WheelInput; 4], drive: Drive, seconds: F
     solution.outcomes[Int(wheel)].force.vector().rotate(inputs[Int(wheel)].aim)
   })
 
-  @strain = if is_straining { forces } else { none }
+  // A braked car that has stopped slowing is solved from then on as a standing one is, so whatever
+  // would hold it also stops it. Any sooner, and its tires would be left pulling against each
+  // other.
+  is_creeping = is_stopping and solution.twist.size() > twist.size() * (1.0 - seconds / creep_time)
+  @strain = if is_straining or is_creeping { forces } else { none }
   @lean += (solution.push - @lean) * (seconds / (spring_time + seconds))
   @tires = each_wheel(wheel => Tire {
     spin: if is_parked { 0.0 } else { solution.outcomes[Int(wheel)].tread_speed / @wheels.radius },

@@ -25,6 +25,9 @@ pub fn Twist.velocity_at(self, offset: Vector) -> Vector {
   @velocity + offset.perpendicular() * @yaw_rate
 }
 
+// The larger of its speed, in m/s, and its yaw rate, in rad/s.
+pub fn Twist.size(self) -> F64 { max(@velocity.length(), @yaw_rate.abs()) }
+
 // Returns a vector as it's seen by something that faces along the unit vector `facing`.
 pub fn seen_from(facing: Vector, vector: Vector) -> Vector {
   vec2(facing.dot(vector), facing.cross(vector))

@@ -221,20 +221,26 @@ pub fn unloaded(corners: [Corner; 4], free: Twist) -> Solution {
 // left.
 const leftover = 0.005
 
-pub fn is_slow(twist: Twist) -> Bool {
-  twist.velocity.length() < leftover and twist.yaw_rate.abs() < leftover
-}
+pub fn is_slow(twist: Twist) -> Bool { twist.size() < leftover }
+
+// A sliding tire's force is solved to a millionth, so passes that have settled can still leave the
+// body up to this much acceleration, in m/s^2.
+const blur = 1e-4
 
 // Makes a stop exact, if the body has all but stopped and two locked wheels have the grip to hold
-// it.
-pub fn Solution.finish_stopping(edit self) {
+// it. Tires that are at their limits, or that hold only sideways, can do the same with one locked
+// wheel. That's known once the passes have settled.
+pub fn Solution.finish_stopping(edit self, seconds: F64) {
   claim every at in 0..4 { identical(@outcomes[at].force, (old @outcomes)[at].force) }
 
-  if not is_slow(@twist) or @outcomes.count(holds) < 2 { return }
+  if not is_slow(@twist) or @outcomes.all(outcome => outcome.tread_speed != 0.0) { return }
+
+  limit = if @outcomes.count(holds) >= 2 { leftover } else { blur * seconds }
+  if @twist.size() >= limit { return }
 
   @twist = Twist { velocity: Vector.zero(), yaw_rate: 0.0 }
   for edit outcome in @outcomes {
-    if outcome.tread_speed.abs() < leftover { outcome.tread_speed = 0.0 }
+    if outcome.tread_speed.abs() < limit { outcome.tread_speed = 0.0 }
   }
 }
 

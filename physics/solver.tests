@@ -26,7 +26,7 @@ fn step(twist: Twist, tread_speed: F64, brake: F64, flywheel_mass: F64 = 0.0) ->
 
   flywheel = Flywheel { mass: flywheel_mass, speed: tread_speed }
   var solution = solve(shell, corners, flywheel, twist, seconds)
-  solution.finish_stopping()
+  solution.finish_stopping(seconds)
   solution
 }
 
