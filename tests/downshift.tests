@@ -1,4 +1,5 @@
-// Downshifts on a hill, which goes on pulling while the clutch is open.
+// Downshifts on a hill, which goes on pulling while the clutch is open, and in a tight turn, where
+// the driven wheels can go faster than the body.
 
 import math { tau }
 import random
@@ -83,4 +84,25 @@ test "if a hill rules out the gear that the automatic wants, it takes the next" 
   kickdown = Controls { throttle: 1.0, aids: Aids { automatic: true } }
   frame = drive(edit car, kickdown, Ground { surface: tarmac, slope: vec2(rise, 0.0) }, 1)
   expect frame.shift == :shifted and frame.gear == gear
+}
+
+test "a downshift in a tight turn waits until the driven wheels are slow enough over the ground" {
+  (final_drive, start, steering, brake, expected) =
+    each((12.0, 8.0, 1.0, 0.0, 92), (9.0, 9.0, 0.6, 0.1, 61))
+
+  var setup = hatchback
+  setup.gearbox.final_drive = final_drive
+  var car = rolling(setup, start)
+  asking = Controls { steering, brake, shift: :into(1) }
+  var tick = 1
+  loop {
+    shift = drive(edit car, asking, level(tarmac), 1).shift
+    if shift is :shifted { break }
+    expect shift == :would_overspeed
+    tick += 1
+  }
+
+  expect (tick - expected).abs() <= 1
+  expect record(edit car, Controls { steering }, level(tarmac), 30)
+    .all(frame => frame.engine_rpm <= 6500.0)
 }
