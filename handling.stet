@@ -474,36 +474,66 @@ spec fn Car.gear_after(self, shift: Shift, grounds: [Ground; 4]) -> Int {
   if @is_too_fast_for(shift, grounds) { @drivetrain.gearbox.gear } else { @gear_on_offer(shift) }
 }
 
-// Whether a gear keeps the engine within its redline, at the speed of the road and of the driven
-// wheels now, and at that of the road when the clutch closes.
+// Whether a gear keeps the engine within its redline at five speeds: that at which the driven wheels
+// turn, and those of the body and of the driven wheels over the ground, now and when the clutch
+// closes.
 spec fn Car.can_turn_engine_in(self, gear: Int, grounds: [Ground; 4]) -> Bool {
-  (box, tires, front) =
-    (@drivetrain.gearbox.setup, @chassis.tires, @drivetrain.differential.front_share)
+  (box, tires, radius) = (@drivetrain.gearbox.setup, @chassis.tires, @chassis.wheels.radius)
   if gear == 0 or not -1 <= gear <= box.ratios.size { return false }
 
   ratio = box.final_drive * if gear == -1 { -box.reverse_ratio } else { box.ratios[gear - 1] }
-  velocity = @chassis.motion.velocity
-  road = velocity.length() / @chassis.wheels.radius
-  road_later = @speed_as_clutch_closes(grounds) / @chassis.wheels.radius
-  driven = (front / 2.0 * tires[0].spin + front / 2.0 * tires[1].spin)
-    + ((1.0 - front) / 2.0 * tires[2].spin + (1.0 - front) / 2.0 * tires[3].spin)
-  (ratio * road * (60.0 / tau)).abs() <= @drivetrain.engine.setup.redline_rpm
-    and (ratio * driven * (60.0 / tau)).abs() <= @drivetrain.engine.setup.redline_rpm
-    and (ratio * road_later * (60.0 / tau)).abs() <= @drivetrain.engine.setup.redline_rpm
+  (now, later) = (@chassis.motion.velocity, @velocity_as_clutch_closes(grounds))
+  spins = [
+    @by_torque(tires[0].spin, tires[1].spin, tires[2].spin, tires[3].spin),
+    now.length() / radius,
+    later.length() / radius,
+    @driven_ground_speed(now) / radius,
+    @driven_ground_speed(later) / radius,
+  ]
+
+  every spin in spins { (ratio * spin * (60.0 / tau)).abs() <= @drivetrain.engine.setup.redline_rpm }
 }
 
-// How fast the car would go by the end of a shift, if nothing but the mean of four slopes pulled on
-// it.
-spec fn Car.speed_as_clutch_closes(self, grounds: [Ground; 4]) -> F64 {
+// Averages a number for each wheel by the wheels' shares of the engine's torque.
+spec fn Car.by_torque(self, front_left: F64, front_right: F64, rear_left: F64, rear_right: F64) -> F64 {
+  front = @drivetrain.differential.front_share
+  (front / 2.0 * front_left + front / 2.0 * front_right)
+    + ((1.0 - front) / 2.0 * rear_left + (1.0 - front) / 2.0 * rear_right)
+}
+
+// How fast the driven wheels cross the ground, if the body has this velocity and turns as it does now.
+spec fn Car.driven_ground_speed(self, velocity: Vector) -> F64 {
+  body = @chassis.body
+  (front, rear) = ((1.0 - body.front_weight) * body.wheelbase, -body.front_weight * body.wheelbase)
+  (left, right) = (body.track / 2.0, -body.track / 2.0)
+  @by_torque(
+    @ground_speed_at(front, left, velocity),
+    @ground_speed_at(front, right, velocity),
+    @ground_speed_at(rear, left, velocity),
+    @ground_speed_at(rear, right, velocity),
+  )
+}
+
+// The speed, in any direction, of a point that's so far ahead of the center of mass and to its left.
+spec fn Car.ground_speed_at(self, ahead: F64, left: F64, velocity: Vector) -> F64 {
+  (heading, yaw_rate) = (@chassis.motion.heading, @chassis.motion.yaw_rate)
+  x = velocity.x + -(ahead * heading.sin() + left * heading.cos()) * yaw_rate
+  y = velocity.y + (ahead * heading.cos() - left * heading.sin()) * yaw_rate
+  (x * x + y * y).sqrt()
+}
+
+// The car's velocity by the end of a shift, if nothing but the mean of four slopes pulled on it.
+spec fn Car.velocity_as_clutch_closes(self, grounds: [Ground; 4]) -> Vector {
   rise_x =
     ((grounds[0].slope.x + grounds[1].slope.x) + (grounds[2].slope.x + grounds[3].slope.x)) / 4.0
   rise_y =
     ((grounds[0].slope.y + grounds[1].slope.y) + (grounds[2].slope.y + grounds[3].slope.y)) / 4.0
   pull_per_rise = 9.81 / (1.0 + (rise_x * rise_x + rise_y * rise_y)).sqrt()
   seconds = F64(@drivetrain.gearbox.setup.clutch_ticks) / F64(@ticks_per_second)
-  x = @chassis.motion.velocity.x + -rise_x * pull_per_rise * seconds
-  y = @chassis.motion.velocity.y + -rise_y * pull_per_rise * seconds
-  (x * x + y * y).sqrt()
+  Vector {
+    x: @chassis.motion.velocity.x + -rise_x * pull_per_rise * seconds,
+    y: @chassis.motion.velocity.y + -rise_y * pull_per_rise * seconds,
+  }
 }
 
 spec fn Car.is_stopped(self) -> Bool {

@@ -12,7 +12,7 @@ import ../physics/motion { Motion }
 import ../physics/setup { hatchback }
 import ../physics/units { Vector }
 import ./driving { drive, driven_spin, gearing, level, record, rolling, speed }
-import ./wild { any_vehicle }
+import ./wild { any_road_car, any_vehicle }
 
 // The hatchback coasts down to a speed in second, and then meets a slope and asks for first. On
 // level ground, that's safe up to 14.96 m/s.
@@ -105,4 +105,26 @@ test "a downshift in a tight turn waits until the driven wheels are slow enough 
   expect (tick - expected).abs() <= 1
   expect record(edit car, Controls { steering }, level(tarmac), 30)
     .all(frame => frame.engine_rpm <= 6500.0)
+}
+
+// Whether the engine is within its redline as the clutch closes, for a car that coasts round a
+// steady turn and takes first as soon as it may. This too only watches the engine.
+fn survives_a_turn(seed: Int) -> Bool {
+  var rng = random.new(seed)
+  var setup = any_road_car(edit rng)
+  (setup.gearbox.final_drive, setup.gearbox.wait_ticks) = (9.0 + 11.0 * rng.float(), 0)
+  setup.differential.front_share = [1.0, rng.float()][rng.below(2)]
+  limit = setup.engine.redline_rpm / 60.0 * tau / gearing(setup, 1) * setup.wheels.radius
+  turning = Controls { steering: (1.0 - rng.float().powi(2)) * [1.0, -1.0][rng.below(2)] }
+  var car = rolling(setup, 1.5 * limit)
+  _ = drive(edit car, turning, level(tarmac), 15)
+
+  asking = Controls { ..turning, brake: 0.1 * rng.float(), shift: :into(1) }
+  while drive(edit car, asking, level(tarmac), 1).gear != 1 {}
+  record(edit car, turning, level(tarmac), setup.gearbox.clutch_ticks + 5)
+    .all(frame => frame.engine_rpm <= setup.engine.redline_rpm)
+}
+
+test "in a steady turn, no downshift ends over the redline" (seed: Int) {
+  expect survives_a_turn(seed)
 }
