@@ -6,17 +6,19 @@ None.
 ## Rules that must always hold
 1. A tire never pushes harder than its grip, with braking, driving and cornering taken together,
    whichever aids are on.
-2. No downshift overspeeds my engine, counting what the hill can add while the clutch is open. Three
-   speeds are tested, and a shift that passes all three isn't refused for overspeed:
-   - That of the driven wheels.
+2. No downshift overspeeds my engine, counting the hill and the turn that I'm in. Five speeds are tested,
+   and a shift that passes all five isn't refused for overspeed:
+   - That at which the driven wheels turn.
    - That of the car over the ground, in any direction, since locked or sideways wheels soon roll
      again.
-   - That of the car when the clutch closes, if nothing but the slope pulled on it until then. That's
-     the slope in the tick that asks, for all of the clutch's ticks, with no credit for brakes, tires
-     or air.
+   - That of the driven wheels over the ground. It's each wheel's own speed, in any direction, counting
+     the car's turning, averaged by their shares of the engine's torque.
+   - The last two again when the clutch closes, if nothing but the slope pulled on the car until then.
+     That's the slope and the turn in the tick that asks, for all of the clutch's ticks, with no credit
+     for brakes, tires or air.
 
-   This goes for the automatic too. Going into reverse, or into a gear from neutral or reverse, is
-   tested in the same way.
+   This goes for the automatic too, and for the gear that a car is made in. Going into reverse, or into
+   a gear from neutral or reverse, is tested in the same way.
 3. After a shift, the gearbox waits the set number of ticks, whether I shift or it does. A wait of N
    leaves N whole ticks with no shift between two ticks that have one. A request in that time is
    refused, and isn't remembered.
@@ -66,8 +68,8 @@ None.
 - An upshift or a shift into neutral is never refused for overspeed. A hill, a knock or a tire that
   grips again can still drag the engine past its redline in the gear that it's in, and nothing breaks.
 - The automatic never goes into or out of neutral or reverse. It shifts later the harder either
-  pedal has been pressed in the last few seconds, and holds its gear in wheelspin. If a hill
-  rules out the gear that it wants to shift down to, it takes the lowest one that's safe.
+  pedal has been pressed in the last few seconds, and holds its gear in wheelspin. If a hill or a
+  turn rules out the gear that it wants to shift down to, it takes the lowest one that's safe.
 - A car that's made too fast for any gear starts in neutral.
 - A differential's lock moves no more torque than would even out its two sides in one step. So with
   light wheels it's softer at 60 ticks a second than at 10,000. The owner has settled that it stays so.

@@ -197,9 +197,10 @@ the save is damaged
 - A save loads if each part of the car's velocity is within 1e9 m/s, its yaw rate within 1e9 rad/s and
   each wheel's spin within 1e12 rad/s. Past that it's refused as damaged. A fall with no drag would
   take three years to get there. Distance has no limit.
-- A downshift allows for the slope that the car is on, but the gearbox can't know the road ahead. A
-  steeper hill or a knock after the shift isn't allowed for, and nor is turning to face down the hill
-  while the clutch is open. Those can still take the engine past its redline, and nothing breaks.
+- A downshift allows for the slope that the car is on and the turn that it's in, but the gearbox can't
+  know the road ahead. A steeper hill, a knock or a turn that tightens after the shift isn't allowed for,
+  and nor is turning to face down the hill while the clutch is open. Those can still take the engine past
+  its redline, and nothing breaks.
 - A wheel with no weight and no brake may spin on. The brakes still stop the body and keep it still,
   but `is_at_rest` waits for the wheels, so it stays false.
 - The flywheel counts in full for every car. If the gears make it thousands of times as hard to turn
@@ -218,11 +219,13 @@ library, and not the C++ wrapper. A tick is made of short *steps*, at least 480 
   the grip that the frame gives for it. That grip is at most the ground's friction, times the tire's
   compound, times its load in the frame. That the body feels no other tire force is only tested.
 - **Overspeed.** No downshift, by the driver or the automatic, goes into a gear that would put the
-  engine over its redline at any of three speeds. Two are those that the car and its driven wheels
-  had as the tick began. The third is the car's when the clutch closes, if only that tick's slope
-  pulled on it until then. Once the wait is over, the driver gets any gear that the car has, unless it's
-  such a downshift. The automatic never asks for one. The engine's real speed as the clutch closes is
-  only tested, straight down a steady hill.
+  engine over its redline at any of five speeds. Three are from the start of the tick: that at which
+  the driven wheels turn, the car's over the ground, and the driven wheels' over the ground, counting
+  the car's turning and their shares of the torque. The other two are those over the ground when the
+  clutch closes, if only that tick's slope pulled on the car until then. Once the wait is over, the
+  driver gets any gear that the car has, unless it's such a downshift. The automatic never asks for one.
+  The gear that a car is made in is only tested. So is the engine's real speed as the clutch closes,
+  straight down a steady hill and in a steady turn.
 - **Waiting.** At least the set number of ticks pass between two shifts, and no refused tick,
   `set_motion` or `set_mass` shortens that. After a restore, they're counted along the saved drive.
   With the automatic off, the gear changes only in a tick that asks.

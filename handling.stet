@@ -254,10 +254,13 @@ spec fn Car.settings(self) -> Setup {
 
 // `gain` is the velocity that the slope would add while a shift has the clutch open.
 fn pace(rolling: Chassis, split: DifferentialSetup, gain: Vector) -> Pace {
+  (now, radius) = (rolling.motion.velocity, rolling.wheels.radius)
   Pace {
     driven: split.input_spin(rolling.spins()),
-    road: rolling.motion.velocity.length() / rolling.wheels.radius,
-    road_later: (rolling.motion.velocity + gain).length() / rolling.wheels.radius,
+    road: now.length() / radius,
+    road_later: (now + gain).length() / radius,
+    turning: split.input_spin(rolling.ground_speeds(now)) / radius,
+    turning_later: split.input_spin(rolling.ground_speeds(now + gain)) / radius,
   }
 }
 
@@ -474,52 +477,58 @@ spec fn Car.gear_after(self, shift: Shift, grounds: [Ground; 4]) -> Int {
   if @is_too_fast_for(shift, grounds) { @drivetrain.gearbox.gear } else { @gear_on_offer(shift) }
 }
 
-// Whether a gear keeps the engine within its redline at five speeds: that at which the driven wheels
-// turn, and those of the body and of the driven wheels over the ground, now and when the clutch
-// closes.
+// Whether a gear keeps the engine within its redline at five speeds: that at which the driven
+// wheels turn, and those of the body and of the driven wheels over the ground, now and when the
+// clutch closes.
 spec fn Car.can_turn_engine_in(self, gear: Int, grounds: [Ground; 4]) -> Bool {
   (box, tires, radius) = (@drivetrain.gearbox.setup, @chassis.tires, @chassis.wheels.radius)
   if gear == 0 or not -1 <= gear <= box.ratios.size { return false }
 
   ratio = box.final_drive * if gear == -1 { -box.reverse_ratio } else { box.ratios[gear - 1] }
   (now, later) = (@chassis.motion.velocity, @velocity_as_clutch_closes(grounds))
-  spins = [
-    @by_torque(tires[0].spin, tires[1].spin, tires[2].spin, tires[3].spin),
-    now.length() / radius,
-    later.length() / radius,
-    @driven_ground_speed(now) / radius,
-    @driven_ground_speed(later) / radius,
-  ]
+  @can_take(ratio, @by_torque(tires[0].spin, tires[1].spin, tires[2].spin, tires[3].spin))
+    and @can_take(ratio, now.length() / radius)
+    and @can_take(ratio, later.length() / radius)
+    and @can_take(ratio, @driven_ground_speed(now) / radius)
+    and @can_take(ratio, @driven_ground_speed(later) / radius)
+}
 
-  every spin in spins { (ratio * spin * (60.0 / tau)).abs() <= @drivetrain.engine.setup.redline_rpm }
+spec fn Car.can_take(self, ratio: F64, spin: F64) -> Bool {
+  (ratio * spin * (60.0 / tau)).abs() <= @drivetrain.engine.setup.redline_rpm
 }
 
 // Averages a number for each wheel by the wheels' shares of the engine's torque.
-spec fn Car.by_torque(self, front_left: F64, front_right: F64, rear_left: F64, rear_right: F64) -> F64 {
+spec fn Car.by_torque(
+  self,
+  front_left: F64,
+  front_right: F64,
+  rear_left: F64,
+  rear_right: F64,
+) -> F64 {
   front = @drivetrain.differential.front_share
   (front / 2.0 * front_left + front / 2.0 * front_right)
     + ((1.0 - front) / 2.0 * rear_left + (1.0 - front) / 2.0 * rear_right)
 }
 
-// How fast the driven wheels cross the ground, if the body has this velocity and turns as it does now.
+// How fast the driven wheels cross the ground, if the body has this velocity and turns as it does
+// now.
 spec fn Car.driven_ground_speed(self, velocity: Vector) -> F64 {
-  body = @chassis.body
-  (front, rear) = ((1.0 - body.front_weight) * body.wheelbase, -body.front_weight * body.wheelbase)
-  (left, right) = (body.track / 2.0, -body.track / 2.0)
+  front_weight = @chassis.body.front_weight
   @by_torque(
-    @ground_speed_at(front, left, velocity),
-    @ground_speed_at(front, right, velocity),
-    @ground_speed_at(rear, left, velocity),
-    @ground_speed_at(rear, right, velocity),
+    @ground_speed_at(1.0 - front_weight, 1.0, velocity),
+    @ground_speed_at(1.0 - front_weight, -1.0, velocity),
+    @ground_speed_at(-front_weight, 1.0, velocity),
+    @ground_speed_at(-front_weight, -1.0, velocity),
   )
 }
 
-// The speed, in any direction, of a point that's so far ahead of the center of mass and to its left.
+// The speed, in any direction, of a point that's so many wheelbases ahead of the center of mass,
+// and so many half tracks to its left.
 spec fn Car.ground_speed_at(self, ahead: F64, left: F64, velocity: Vector) -> F64 {
-  (heading, yaw_rate) = (@chassis.motion.heading, @chassis.motion.yaw_rate)
-  x = velocity.x + -(ahead * heading.sin() + left * heading.cos()) * yaw_rate
-  y = velocity.y + (ahead * heading.cos() - left * heading.sin()) * yaw_rate
-  (x * x + y * y).sqrt()
+  (body, motion) = (@chassis.body, @chassis.motion)
+  offset = Vector { x: ahead * body.wheelbase, y: left * body.track / 2.0 }
+  arm = offset.rotate(Vector { x: motion.heading.cos(), y: motion.heading.sin() })
+  (velocity + arm.perpendicular() * motion.yaw_rate).length()
 }
 
 // The car's velocity by the end of a shift, if nothing but the mean of four slopes pulled on it.

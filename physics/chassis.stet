@@ -88,6 +88,14 @@ pub fn Chassis.wheel_positions(self) -> [Vector; 4] {
   each_wheel(wheel => @motion.position + @body.offset(wheel).rotate(facing))
 }
 
+// Returns each wheel's speed over the ground, if the body has this velocity and turns as it does
+// now.
+pub fn Chassis.ground_speeds(self, velocity: Vector) -> [F64; 4] {
+  facing = @motion.facing()
+  on_map = Twist { velocity, yaw_rate: @motion.yaw_rate }
+  each_wheel(wheel => on_map.velocity_at(@body.offset(wheel).rotate(facing)).length())
+}
+
 // Returns where a wheel points when the steering is at an angle. The inner wheel turns further, so
 // that all four circle one point (Ackermann steering).
 pub fn Chassis.aim(self, wheel: Wheel, angle: F64) -> Vector {

@@ -50,6 +50,10 @@ pub data Pace {
   // The same when the clutch closes after a shift, if nothing but the slope pulls on the car until
   // then. The brakes get no credit, since the driver may let go of them.
   road_later: F64,
+  // What the driven wheels would if each rolled at its own speed over the ground, now and when the
+  // clutch closes. In a tight turn, that can be more than the car's.
+  turning: F64,
+  turning_later: F64,
 }
 
 pub fn GearboxSetup.is_safe(self, gear: Int, pace: Pace, redline: F64) -> Bool {
@@ -58,6 +62,8 @@ pub fn GearboxSetup.is_safe(self, gear: Int, pace: Pace, redline: F64) -> Bool {
   @rpm(gear, pace.driven).abs() <= redline
     and @rpm(gear, pace.road).abs() <= redline
     and @rpm(gear, pace.road_later).abs() <= redline
+    and @rpm(gear, pace.turning).abs() <= redline
+    and @rpm(gear, pace.turning_later).abs() <= redline
 }
 
 // What the driver asks of the gearbox. `down` goes from first through neutral to reverse.

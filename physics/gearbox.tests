@@ -9,11 +9,13 @@ const three_speed = GearboxSetup {
 
 const limit = 7000.0
 
-fn steady(spin: F64) -> Pace { Pace { driven: spin, road: spin, road_later: spin } }
+fn steady(spin: F64) -> Pace {
+  Pace { driven: spin, road: spin, road_later: spin, turning: spin, turning_later: spin }
+}
 
 fn try_shift(gear: Int, shift: Shift, driven: F64, road: F64) -> (ShiftResult, Int) {
   var box = Gearbox { setup: three_speed, gear, wait_left: 0 }
-  outcome = box.tick(shift, Pace { driven, road, road_later: road }, limit)
+  outcome = box.tick(shift, Pace { ..steady(road), driven }, limit)
   (outcome, box.gear)
 }
 

@@ -128,3 +128,46 @@ fn survives_a_turn(seed: Int) -> Bool {
 test "in a steady turn, no downshift ends over the redline" (seed: Int) {
   expect survives_a_turn(seed)
 }
+
+fn spinning(speed: F64, yaw_rate: F64) -> Motion {
+  Motion { position: vec2(0.0, 0.0), heading: 0.0, velocity: vec2(speed, 0.0), yaw_rate }
+}
+
+// The hatchback spins at 4 rad/s, so that its front wheels cross the ground faster than its body
+// does, and its rear ones faster still. First is safe up to 14.96 m/s.
+fn first_gear_in_a_spin(speed: F64, front_share: F64, rise: F64) -> ShiftResult {
+  var setup = hatchback
+  (setup.differential.front_share, setup.gearbox.wait_ticks) = (front_share, 0)
+  var car = rolling(setup, 0.0)
+  _ = drive(edit car, Controls { shift: :into(2) }, level(tarmac), 1)
+  car.set_motion(spinning(speed, 4.0))
+  hill = Ground { surface: tarmac, slope: vec2(rise, 0.0) }
+  drive(edit car, Controls { shift: :into(1) }, hill, 1).shift
+}
+
+test first_gear_in_a_spin {
+  14.4, 1.0, 0.0  => :shifted  // The front wheels average 14.91 m/s.
+  14.5, 1.0, 0.0  => :would_overspeed
+  14.5, 1.0, 0.2  => :would_overspeed
+  14.0, 1.0, -0.2 => :would_overspeed  // The hill adds 0.48 m/s.
+  13.9, 1.0, -0.2 => :shifted
+  13.6, 0.0, 0.0  => :would_overspeed  // The rear ones average 15.00.
+  13.5, 0.0, 0.0  => :shifted
+  14.0, 0.5, 0.0  => :shifted
+  14.1, 0.5, 0.0  => :would_overspeed
+}
+
+test "a car that's made in a spin starts in a gear that's safe for its driven wheels" {
+  (yaw_rate, gear) = each((0.0, 1), (4.0, 2))
+  expect Car.new(hatchback, spinning(14.5, yaw_rate)).look().gear == gear
+}
+
+test "the automatic doesn't take a gear that a spin rules out" {
+  (yaw_rate, gear) = each((0.0, 1), (12.0, 2))
+  var car = rolling(hatchback, 16.0)
+  _ = drive(edit car, Controls { brake: 0.5 }, level(tarmac), 60)
+  car.set_motion(spinning(11.0, yaw_rate))
+  kickdown = Controls { throttle: 1.0, aids: Aids { automatic: true } }
+  frame = drive(edit car, kickdown, level(tarmac), 1)
+  expect frame.gear == gear and frame.shift != :would_overspeed
+}
