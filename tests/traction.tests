@@ -1,10 +1,13 @@
 // Traction control pulls alike at any tick rate.
 
+import random
 import vectors { vec2 }
 import ../physics/controls { Aids, Controls }
-import ../physics/ground { Ground, ice, tarmac }
-import ../physics/setup { Setup, TickRate, coupe, rally_car }
-import ./driving { rolling, sloping }
+import ../physics/ground { Ground, gravel, ice, tarmac }
+import ../physics/setup { Setup, TickRate, coupe, hatchback, rally_car }
+import ../physics/wheels { each_wheel }
+import ./driving { drive, level, rolling, sloping, speed }
+import ./wild { any_controls }
 
 // A drive from rest.
 data Pull { setup: Setup, grounds: [Ground; 4], controls: Controls, seconds: Int }
@@ -51,4 +54,64 @@ test "traction control pulls alike at each rate, further than without it, and wi
   }
 
   expect shortest >= 0.95 * longest
+}
+
+// How far one of the three cars drives in five seconds, with any pedals, steering, gear and ground.
+fn any_pull(seed: Int, rate: TickRate) -> F64 {
+  var rng = random.new(seed)
+  var setup = copy [coupe, hatchback, rally_car][rng.below(3)]
+
+  // The clutch's time is given in ticks, so it would differ.
+  (setup.ticks_per_second, setup.gearbox.clutch_ticks) = (rate, 0)
+  surfaces = each_wheel(_ => [tarmac, gravel, ice][rng.below(3)])
+  grounds = sloping(surfaces, vec2([0.0, 0.5 * rng.float() - 0.2][rng.below(2)], 0.0))
+  given = any_controls(edit rng)
+  controls = Controls {
+    steering: given.steering * rng.float().powi(2),
+    throttle: given.throttle,
+    brake: given.brake * rng.float(),
+    shift: :into([-1, 1, 1, 2][rng.below(4)]),
+    aids: Aids { traction: true, anti_lock: given.aids.anti_lock },
+  }
+
+  var car = rolling(setup, 0.0), distance = 0.0
+  for _ in 0..5 * rate {
+    distance += speed(car.tick(controls, (wheel, _) => grounds[Int(wheel)])) / F64(rate)
+  }
+
+  distance
+}
+
+fn pulls_alike(seed: Int, rate: TickRate = 10_000) -> Bool {
+  (usual, other) = (any_pull(seed, 60), any_pull(seed, rate))
+  (usual - other).abs() <= max(0.05 * max(usual, other), 0.5)
+}
+
+type GameRate = Int where 30 <= it <= 10_000
+
+test "so it does on any ground, with any pedals, to within 5% or half a meter" (
+  seed: Int,
+  rate: GameRate,
+) {
+  set_time_limit(120s)
+  expect pulls_alike(seed, each(rate, 10_000))
+}
+
+fn has_no_wheelspin(seed: Int, rate: TickRate = 60) -> Bool {
+  var rng = random.new(seed)
+  setup = Setup { ..[coupe, hatchback, rally_car][rng.below(3)], ticks_per_second: rate }
+  under = level([tarmac, gravel, ice][rng.below(3)])
+  aids = Aids { traction: true, anti_lock: rng.below(2) == 0 }
+  controls = Controls { throttle: 1.0, brake: rng.float(), aids }
+  var car = rolling(setup, 0.0)
+  for _ in 0..rate {
+    frame = drive(edit car, controls, under, 1)
+    if frame.wheels.any(wheel => wheel.force.x > 0.0 and wheel.slip > 1.0) { return false }
+  }
+
+  true
+}
+
+test "however hard the brake is pressed, no wheel spins" (seed: Int, rate: GameRate) {
+  expect has_no_wheelspin(seed, each(60, rate))
 }
