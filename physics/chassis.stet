@@ -186,7 +186,8 @@ pub spec fn Chassis.carries_its_weight(self, grounds: [Ground; 4]) -> Bool {
 const spring_time = 0.08
 
 // A braked car is creeping if it's under a crawl, in m/s or rad/s, and isn't slowing enough to stop
-// in this time, in seconds.
+// in this time, in seconds. It then strains until it's at twice that. One that's getting away loses
+// a little speed as its tires stop being rigid, and mustn't be caught again.
 const crawl = 0.1
 const creep_time = 1.0
 
@@ -215,7 +216,7 @@ pub fn Chassis.step(edit self, inputs: [WheelInput; 4], drive: Drive, seconds: F
   loads = @body.loads(weight, @lean)
   twist = @motion.twist()
   is_pushed = hill.slope != Vector.zero() or drive.torque != 0.0
-  is_stopping = is_pushed and inputs.any(input => input.brake > 0.0) and twist.size() < crawl
+  is_stopping = is_pushed and inputs.any(input => input.brake > 0.0) and twist.size() < 2.0 * crawl
   is_straining = is_pushed
     and (@motion.is_still() or (@strain is not none and (is_stopping or solver.is_slow(twist))))
   corners = each_wheel(wheel => {
@@ -255,7 +256,9 @@ pub fn Chassis.step(edit self, inputs: [WheelInput; 4], drive: Drive, seconds: F
   // A braked car that has stopped slowing is solved from then on as a standing one is, so whatever
   // would hold it also stops it. Any sooner, and its tires would be left pulling against each
   // other.
-  is_creeping = is_stopping and solution.twist.size() > twist.size() * (1.0 - seconds / creep_time)
+  is_creeping = is_stopping
+    and twist.size() < crawl
+    and solution.twist.size() > twist.size() * (1.0 - seconds / creep_time)
   @strain = if is_straining or is_creeping { forces } else { none }
   @lean += (solution.push - @lean) * (seconds / (spring_time + seconds))
   @tires = each_wheel(wheel => Tire {

@@ -6,7 +6,7 @@ import ../handling { Car }
 import ../physics/controls { Controls }
 import ../physics/ground { Ground, gravel, ice, tarmac }
 import ../physics/motion { Motion }
-import ../physics/setup { coupe, rally_car }
+import ../physics/setup { Setup, coupe, hatchback, rally_car }
 import ../physics/wheels { each_wheel }
 import ./driving { drive, drive_over, rolling, sloping }
 import ./wild { any_controls, any_vehicle }
@@ -75,4 +75,19 @@ test "anything from a kart to a truck that's braked at a crawl stops wherever it
 ) {
   set_time_limit(120s)
   expect stops_where_it_would_stand(seed)
+}
+
+test "a braked car that can get away isn't held at a crawl, however short its ticks are" {
+  distances = [60, 10_000].map(rate => {
+    var car = rolling(Setup { ..hatchback, ticks_per_second: rate }, 0.0)
+    controls = Controls { throttle: 0.5, brake: 0.01 }
+    drive_over(
+      edit car,
+      controls,
+      sloping([tarmac; 4], vec2(0.17, 0.0)),
+      5 * rate,
+    ).motion.position.x
+  })
+
+  expect distances[0] > 5.0 and distances[1].is_near(distances[0], 0.1)
 }
