@@ -1,7 +1,9 @@
 # Notes
 
 ## Open questions
-None.
+- May traction control firm up the differentials' locks? The owner has settled that a lock is softer at 60
+  ticks a second than at 10,000, and also wants rule 17. The soft lock was most of why the pull differed. So
+  a lock is now firm while traction control needs it, and as soft as ever otherwise.
 
 ## Rules that must always hold
 1. A tire never pushes harder than its grip, with braking, driving and cornering taken together,
@@ -56,6 +58,9 @@ None.
     changing anything else, and it outlives its car.
 16. A braked car that has slowed to a crawl comes to exact rest wherever the same car, made standing there,
     would hold, whichever aids are on.
+17. With traction control, each of the three cars pulls alike at any tick rate, to within 5%, or half a meter
+    in five seconds. That goes with the brake pressed too, and it still prevents wheelspin. README.md gives
+    the limits.
 
 ## Other rules that a user would notice
 - The clutch works itself. The engine never stalls, and a car in gear doesn't creep at idle.
@@ -73,11 +78,11 @@ None.
 - A car that's made too fast for any gear starts in neutral.
 - A differential's lock moves no more torque than would even out its two sides in one step. So with
   light wheels it's softer at 60 ticks a second than at 10,000. The owner has settled that it stays so.
+- With traction control, the locks are firm at any tick rate, up to their set torque, while the clutch slips
+  or the engine drives a tire with over about half of its grip. It never brakes a wheel.
 - The aids know the true surface and speed, so they do better than a real car's would.
-- Traction control allows for rolling resistance, but not for the differentials' locks or the car's
-  acceleration. So it acts a little early, and very early on ground whose `peak_slip` is near 0.01.
-- Traction control doesn't allow for the brakes. So with both pedals down at a low speed, it can ease
-  the engine before a braked wheel would spin, and even keep the car from pulling away.
+- Traction control allows for the brakes that are asked for, the locks, rolling resistance and the car's
+  acceleration. So with both pedals down, an engine that's stronger than the brakes pulls the car away.
 - Stability control may ease brakes that the driver is pressing. A longer stop is better than a spin.
 - Anti-lock eases a wheel's brake only as far as keeps it from sliding under braking, at any
   throttle, forward or in reverse. It keeps more in hand at the rear, to hold the car straight.

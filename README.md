@@ -207,7 +207,13 @@ the save is damaged
   as a wheel, a single step's torque can be a little off, though the energy is still right to 1%.
 - A differential's lock moves no more torque than would even out its two sides in one step. So on light
   wheels it's softer at 60 ticks a second than at 10,000. A hard start then differs by over 3% in about
-  one of a hundred random karts and trucks, and by as much as 20%.
+  one of a hundred random karts and trucks, and by as much as 20%. Traction control firms the locks
+  up as it needs them.
+- With traction control, the three cars pull alike at any tick rate, to within 5%, or half a meter in five
+  seconds. About one random start in 750 differs by more, and by up to 2 m. Those are on mixed ground, where
+  the car can only just move, or is losing to a hill. A shift's wait and open clutch are set in ticks, so scale
+  them with the rate. Other cars aren't tested for this, and at the ends of the ranges the limiter and very
+  strong locks on light wheels can still make them differ.
 - The limiter can also make a pull differ between tick rates. It eases any torque that would take the
   engine alone past its redline in one step. At the ends of the ranges, that weakens an engine with a
   tiny inertia, or with almost no room above idle.
@@ -251,7 +257,7 @@ library, and not the C++ wrapper. A tick is made of short *steps*, at least 480 
 - **Torque.** The four wheels' torques add up to the one that the differential gets, to within a
   millionth of a newton meter. With traction and stability control off, that's what the gearbox gives.
   That it's the right amount, how it's divided among the wheels, and what the flywheel then takes or
-  gives back, are only tested.
+  gives back, are only tested. So is what those aids' firm locks move from one wheel to another in a step.
 - **Copies.** A copy is the same as its car in every bit. So is a car that's loaded from its save, or
   restored from it with the same setup, if the save passes loading's checks on its numbers. All the rules
   here then go on holding for it. `set_mass` never makes a car fail those checks. That every real drive
@@ -286,7 +292,7 @@ C++ wrapper. These are tested on random cars, drivers and ground:
 | From across the ranges, from a speed that their brakes and tires should lose in 100 s | Such a brake brings the car to exact rest within 300 s, whichever aids are on, with tarmac, gravel or ice under each wheel |
 | From karts to trucks | The same, from up to 80 m/s or a spin, at 1 to 1,000 ticks a second. The brakes stop it on a gentle hill, and hold it there. From a crawl, with any surface under each wheel and any brake, it comes to exact rest on a hill that's a fifth less steep than one it could stand on. A gentle pull moves it as one rigid mass with its wheels and flywheel, to within 3%, at 1 to 10,000 ticks a second |
 | Like the three that come with it | In a straight stop, anti-lock eases only a tire that's nearing a slide, and lets go of one that slides. On any level ground, traction control lets the engine turn an unbraked wheel |
-| Those three | Steering, shifting, the handbrake and the aids don't move a car that the full pedal holds on a hill with some grip and brake to spare |
+| Those three | Steering, shifting, the handbrake and the aids don't move a car that the full pedal holds on a hill with some grip and brake to spare. With traction control, they pull alike from rest at 30 to 10,000 ticks a second, with any ground, pedals and steering, and no wheel spins under both pedals |
 
 Some faults in stopping have shown in only one random car in 10,000 or more, so after a change to the
 solver or the aids, run `stet test tests/stopping.tests --for 10m`. That tries only some thousands of

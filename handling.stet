@@ -15,6 +15,8 @@ import ./physics/gearbox { Pace, Shift, ShiftResult, is_downshift }
 import ./physics/ground { Ground, Hill }
 import ./physics/motion { Motion }
 import ./physics/setup { Setup, TickRate }
+import ./physics/solver { FirmLocks }
+import ./physics/traction
 import ./physics/units { Vector }
 import ./physics/wheels { Wheel, each_wheel }
 
@@ -333,6 +335,10 @@ export fn Car.set_mass(edit self, mass: F64) fails BadInput {
 // A tick is cut into at least this many steps a second, so a car feels the same at any tick rate.
 const steps_per_second = 480
 
+// At the fastest tick rate, in seconds. A firm lock starts every step as stiff as it is in this
+// one.
+const shortest_step = 1e-4
+
 // Moves the car on by one tick. It first calls `ground_at` once for each wheel, with the wheel's
 // place on the map. A tick that fails changes nothing.
 export fn Car.tick(edit self, controls: Controls, ground_at: fn(Wheel, Vector) -> Ground) -> Frame
@@ -578,7 +584,7 @@ fn Car.step(edit self, controls: Controls, aims: [Vector; 4], grounds: [Ground; 
   claim @chassis.carries_its_weight(grounds)
 
   // **Anti-lock.** Of the aids, only stability control can add to a brake or close the throttle.
-  claim before Chassis.step(_, given, _, _) {
+  claim before Chassis.step(_, given, _, _, _) {
     if controls.is_valid() and not controls.aids.stability {
       every at in 0..4 {
         is_asked_brake(given[at].brake, at < 2, old @linkage, controls)
@@ -590,17 +596,21 @@ fn Car.step(edit self, controls: Controls, aims: [Vector; 4], grounds: [Ground; 
     if controls.is_valid() and not controls.aids.stability { throttle == controls.throttle }
   }
 
-  // Only that and traction control come between the engine and the differential, and nothing comes
-  // between the differential and the wheels.
-  claim before DifferentialSetup.split(_, torque, _, _) {
+  // Only that and traction control come between the engine and the differential, and nothing but
+  // their firm locks comes between the differential and the wheels.
+  claim before DifferentialSetup.split(_, torque, _) {
     if not controls.aids.traction and not controls.aids.stability {
       last Drivetrain.step returned pull and identical(torque, pull.torque)
     }
   }
 
-  claim before Chassis.step(_, given, _, _) {
+  claim before Chassis.step(_, given, _, _, _) {
     last DifferentialSetup.split returned parts
       and every at in 0..4 { identical(given[at].drive, parts[at]) }
+  }
+
+  claim before Chassis.step(_, _, _, _, firm_locks) {
+    if not controls.aids.traction and not controls.aids.stability { firm_locks is none }
   }
 
   (spins, inertia) = (@chassis.spins(), @chassis.wheels.inertia)
@@ -609,11 +619,20 @@ fn Car.step(edit self, controls: Controls, aims: [Vector; 4], grounds: [Ground; 
   slide = if controls.aids.stability { assists.oversteer(readings) } else { 0.0 }
 
   var drive = @drivetrain.step(assists.steadied_throttle(controls.throttle, slide), spins, seconds)
-  if controls.aids.traction or controls.aids.stability {
-    drive.torque = assists.limit_drive(drive, readings, shares, inertia, seconds)
+  locks = @drivetrain.differential
+  has_traction = controls.aids.traction or controls.aids.stability
+  is_firm = has_traction and traction.needs_firm_locks(drive, locks, readings)
+  moved = locks.transfers(spins, inertia / if is_firm { shortest_step } else { seconds })
+  if has_traction and drive.torque != 0.0 {
+    gains = @chassis.rolling_gains(aims, grounds, seconds)
+    asked = each_wheel(wheel => {
+      @pedal_torque(wheel, controls, slide) + @linkage.handbrake_torque(wheel, controls.handbrake)
+    })
+
+    drive.torque = traction.limit_drive(drive, locks, readings, gains, asked, inertia, seconds)
   }
 
-  torques = @drivetrain.differential.split(drive.torque, spins, inertia / seconds)
+  torques = locks.split(drive.torque, moved)
   brakes = @brakes(controls, slide, readings, torques, drive, seconds)
   inputs = each_wheel(wheel => {
     at = Int(wheel)
@@ -626,7 +645,13 @@ fn Car.step(edit self, controls: Controls, aims: [Vector; 4], grounds: [Ground; 
     }
   })
 
-  @chassis.step(inputs, drive, seconds)
+  firm = FirmLocks { setup: locks, moved, wheel_radius: @chassis.wheels.radius }
+  @chassis.step(inputs, drive, seconds, if is_firm { firm } else { none })
+}
+
+// What the pedal and stability control ask of a wheel's brake, before anti-lock eases it.
+fn Car.pedal_torque(self, wheel: Wheel, controls: Controls, slide: F64) -> F64 {
+  @linkage.pedal_torque(wheel, assists.steadied_pedal(wheel, controls.brake, slide))
 }
 
 // Returns the torque that each wheel's brake gives, with the pedal and the handbrake together.
@@ -646,7 +671,7 @@ fn Car.brakes(
   demands = each_wheel(wheel => Demand {
     drive: torques[Int(wheel)],
     drive_share: @drivetrain.differential.share(wheel),
-    pedal: @linkage.pedal_torque(wheel, assists.steadied_pedal(wheel, controls.brake, slide)),
+    pedal: @pedal_torque(wheel, controls, slide),
     handbrake: @linkage.handbrake_torque(wheel, controls.handbrake),
   })
 

@@ -1,11 +1,12 @@
-// Driving aids. Each only changes a torque that a pedal could, so the tires' rules still hold.
+// Driving aids, apart from traction.stet. Each only changes a torque that a pedal or a
+// differential's lock could, so the tires' rules still hold.
 
 import ./chassis { Chassis }
 import ./engine { Drive }
 import ./ground { Ground }
 import ./motion { seen_from }
 import ./tire { best_slip_speed }
-import ./units { Vector }
+import ./units { Vector, gravity }
 import ./wheels { Wheel, each_wheel, total }
 
 // What the aids know of one wheel. Spins are in rad/s.
@@ -19,11 +20,13 @@ pub data Reading {
   side_slip: F64,
   // What the ground held it back by in the last step, in N m.
   road_torque: F64,
+  // About the most that the ground could, with a quarter of the car's weight on it.
+  grip_torque: F64,
   // Its rolling resistance, in N m.
   rolling_torque: F64,
 }
 
-pub fn read_wheels(car: Chassis, aims: [Vector; 4], grounds: [Ground; 4]) -> [Reading; 4] {
+pub inline fn read_wheels(car: Chassis, aims: [Vector; 4], grounds: [Ground; 4]) -> [Reading; 4] {
   (twist, radius) = (car.motion.twist(), car.wheels.radius)
   each_wheel(wheel => {
     at = Int(wheel)
@@ -35,6 +38,7 @@ pub fn read_wheels(car: Chassis, aims: [Vector; 4], grounds: [Ground; 4]) -> [Re
       best_slip: best_speed / radius,
       side_slip: hub_velocity.y / best_speed,
       road_torque: car.tires[at].force.forward * radius,
+      grip_torque: grounds[at].surface.friction * car.body.mass * gravity / 4.0 * radius,
       rolling_torque: grounds[at].surface.rolling_resistance * car.tires[at].load * radius,
     }
   })
@@ -47,7 +51,7 @@ fn Reading.torque_for(self, slip: F64, stiffness: F64) -> F64 {
 }
 
 // The slip that the aids allow. The rear tires keep more in hand, since they hold the car straight.
-fn allowed_slip(wheel: Wheel) -> F64 {
+pub fn allowed_slip(wheel: Wheel) -> F64 {
   if wheel.is_front { 0.9 } else { 0.6 }
 }
 
@@ -233,35 +237,6 @@ fn fixed_point(f: fn(F64) -> F64) -> F64 {
   }
 
   x
-}
-
-// Traction control: returns as much of the engine's torque as no driven wheel slips too far on.
-// That goes for its braking too, which is enough to slide the wheels on ice.
-pub fn limit_drive(
-  drive: Drive,
-  readings: [Reading; 4],
-  shares: [F64; 4],
-  wheel_inertia: F64,
-  seconds: F64,
-) -> F64 {
-  if drive.torque == 0.0 { return 0.0 }
-  direction = drive.torque.sign()
-  var size = drive.torque.abs()
-  for wheel in Wheel.all {
-    share = shares[Int(wheel)]
-    if share == 0.0 { continue }
-    stiffness = (wheel_inertia + share * share * drive.inertia) / seconds
-    most = direction * readings[Int(wheel)].drive_for(direction * allowed_slip(wheel), stiffness)
-    size = (most / share).clamp(0.0, size)
-  }
-
-  direction * size
-}
-
-// Returns the drive that would bring an unbraked wheel to a slip in one step. It has to overcome
-// the rolling resistance too.
-fn Reading.drive_for(self, slip: F64, stiffness: F64) -> F64 {
-  @torque_for(slip, stiffness) + @rolling_torque.copysign(@rolling_spin + slip * @best_slip)
 }
 
 // Stability control begins and peaks at these side slips of the rear tires.

@@ -6,6 +6,7 @@ const cruising = Reading {
   best_slip: 5.0,
   side_slip: 0.0,
   road_torque: 0.0,
+  grip_torque: 1000.0,
   rolling_torque: 10.0,
 }
 
@@ -38,6 +39,7 @@ test "anti-lock's sums give a number for every wheel" (seed: Int) {
     best_slip: 0.01 + any_size(edit rng),
     side_slip: any_number(edit rng),
     road_torque: any_number(edit rng),
+    grip_torque: any_size(edit rng),
     rolling_torque: any_size(edit rng),
   })
 

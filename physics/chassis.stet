@@ -5,7 +5,7 @@ import ./body { BodySetup, Mass }
 import ./engine { Drive }
 import ./ground { Ground, Hill }
 import ./motion { Motion, Twist, seen_from }
-import ./solver { Corner, Flywheel }
+import ./solver { Corner, FirmLocks, Flywheel }
 import ./tire { Force, Patch, Rotor }
 import ./units { Vector }
 import ./wheels { Wheel, each_wheel, total }
@@ -192,7 +192,13 @@ const crawl = 0.1
 const creep_time = 1.0
 
 // `drive` is what the gearbox gives the differential. The inputs already have its torque.
-pub fn Chassis.step(edit self, inputs: [WheelInput; 4], drive: Drive, seconds: F64) {
+pub fn Chassis.step(
+  edit self,
+  inputs: [WheelInput; 4],
+  drive: Drive,
+  seconds: F64,
+  locks: FirmLocks? = none,
+) {
   // **Rest.** On level ground, only a drive that's stronger than its wheel's brake starts a car.
   claim if (old self).is_at_rest()
       and inputs.all(input => input.ground.is_level())
@@ -244,7 +250,7 @@ pub fn Chassis.step(edit self, inputs: [WheelInput; 4], drive: Drive, seconds: F
     }
 
     free = @coast(twist, pull, seconds)
-    solution = solver.solve(@body, corners, flywheel, free, seconds, guesses)
+    solution = solver.solve(@body, corners, flywheel, free, seconds, guesses, locks)
     solution.finish_stopping(seconds)
     @motion.advance(solution.twist, seconds)
   }
@@ -276,6 +282,29 @@ const air_density = 1.2
 fn Chassis.coast(self, twist: Twist, pull: Vector, seconds: F64) -> Twist {
   drag = air_density / 2.0 * @body.drag_area * twist.velocity.length() / @body.mass
   Twist { ..twist, velocity: (twist.velocity + pull * seconds) / (1.0 + drag * seconds) }
+}
+
+// Returns how much faster each wheel would have to spin after a step to keep up with the ground, if
+// the tires pushed as they did in the last one.
+pub inline fn Chassis.rolling_gains(
+  self,
+  aims: [Vector; 4],
+  grounds: [Ground; 4],
+  seconds: F64,
+) -> [F64; 4] {
+  if @motion.is_still() { return [0.0; 4] }
+
+  (twist, give) = (@motion.twist(), seconds / @body.mass)
+  forces = each_wheel(wheel => @tires[Int(wheel)].force.vector().rotate(aims[Int(wheel)]))
+  push = vec2(total(wheel => forces[Int(wheel)].x), total(wheel => forces[Int(wheel)].y))
+  moment = total(wheel => @body.offset(wheel).cross(forces[Int(wheel)]))
+  free = @coast(twist, seen_from(@motion.facing(), Hill.under(grounds).pull()), seconds)
+
+  // The body's frame turns with it, which turns its velocity the other way.
+  turning = twist.velocity.perpendicular() * (twist.yaw_rate * seconds)
+  yaw_give = give / (@body.gyration_radius * @body.gyration_radius)
+  gain = free - twist + Twist { velocity: push * give - turning, yaw_rate: moment * yaw_give }
+  each_wheel(wheel => aims[Int(wheel)].dot(gain.velocity_at(@body.offset(wheel))) / @wheels.radius)
 }
 
 // The share of its friction that a tire would lose if it carried the whole car. This is why an

@@ -23,28 +23,51 @@ pub fn DifferentialSetup.input_spin(self, spins: [F64; 4]) -> F64 {
   total(wheel => @share(wheel) * spins[Int(wheel)])
 }
 
-// Returns each wheel's torque. `stiffness` is the torque that changes a wheel's spin by 1 rad/s in
-// one step. A lock moves no more than would even out its two sides, so it can't make them shake.
-pub fn DifferentialSetup.split(self, torque: F64, spins: [F64; 4], stiffness: F64) -> [F64; 4] {
-  require torque.abs() <= 1e8, 0.0 <= stiffness <= 1e9
+// The torque that each lock moves, in N m: from the front axle to the rear, and from left to right.
+pub data Transfers { center: F64 = 0.0, front: F64 = 0.0, rear: F64 = 0.0 }
+
+// Returns what the locks move, if the wheels have these spins with `moved` already counted.
+// `stiffness` is the torque that changes a wheel's spin by 1 rad/s in one step. A lock adds no more
+// than would even out its two sides, so it can't make them shake.
+pub fn DifferentialSetup.transfers(
+  self,
+  spins: [F64; 4],
+  stiffness: F64,
+  moved: Transfers = Transfers {},
+) -> Transfers {
+  require 0.0 <= stiffness <= 1e9
   require spins[0].abs() <= 1e15,
     spins[1].abs() <= 1e15,
     spins[2].abs() <= 1e15,
     spins[3].abs() <= 1e15
 
-  // **Nothing from nowhere.**
-  claim (result[0] + result[1] + result[2] + result[3] - torque).abs() <= 1e-6
-  claim if torque == 0.0 and spins.all(spin => spin == 0.0) { result.all(each => each == 0.0) }
+  claim if moved == Transfers {} and spins.all(spin => spin == 0.0) { result == Transfers {} }
 
   front_lead = ((spins[0] + spins[1]) - (spins[2] + spins[3])) / 2.0
-  front = torque * @front_share - (front_lead * stiffness).clamp(-@center_lock, @center_lock)
+  Transfers {
+    center: (moved.center + front_lead * stiffness).clamp(-@center_lock, @center_lock),
+    front: (moved.front + (spins[0] - spins[1]) / 2.0 * stiffness).clamp(-@front_lock, @front_lock),
+    rear: (moved.rear + (spins[2] - spins[3]) / 2.0 * stiffness).clamp(-@rear_lock, @rear_lock),
+  }
+}
+
+// Returns each wheel's torque.
+pub fn DifferentialSetup.split(self, torque: F64, moved: Transfers) -> [F64; 4] {
+  require torque.abs() <= 1e8
+  require moved.center.abs() <= @center_lock,
+    moved.front.abs() <= @front_lock,
+    moved.rear.abs() <= @rear_lock
+
+  // **Nothing from nowhere.**
+  claim (result[0] + result[1] + result[2] + result[3] - torque).abs() <= 1e-6
+  claim if torque == 0.0 and moved == Transfers {} { result.all(each => each == 0.0) }
+
+  front = torque * @front_share - moved.center
   rear = torque - front
-  front_moved = ((spins[0] - spins[1]) / 2.0 * stiffness).clamp(-@front_lock, @front_lock)
-  rear_moved = ((spins[2] - spins[3]) / 2.0 * stiffness).clamp(-@rear_lock, @rear_lock)
   [
-    front / 2.0 - front_moved,
-    front / 2.0 + front_moved,
-    rear / 2.0 - rear_moved,
-    rear / 2.0 + rear_moved,
+    front / 2.0 - moved.front,
+    front / 2.0 + moved.front,
+    rear / 2.0 - moved.rear,
+    rear / 2.0 + moved.rear,
   ]
 }

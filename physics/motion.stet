@@ -33,7 +33,7 @@ pub fn seen_from(facing: Vector, vector: Vector) -> Vector {
   vec2(facing.dot(vector), facing.cross(vector))
 }
 
-pub fn Motion.facing(self) -> Vector { vec2(@heading.cos(), @heading.sin()) }
+pub inline fn Motion.facing(self) -> Vector { vec2(@heading.cos(), @heading.sin()) }
 
 pub fn Motion.twist(self) -> Twist {
   Twist { velocity: seen_from(@facing(), @velocity), yaw_rate: @yaw_rate }

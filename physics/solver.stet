@@ -2,6 +2,7 @@
 
 import vectors { vec2 }
 import ./body { BodySetup }
+import ./differential { DifferentialSetup, Transfers }
 import ./motion { Twist, seen_from }
 import ./tire { Force, Outcome, Patch, Rotor }
 import ./units { Vector }
@@ -19,6 +20,29 @@ pub data Flywheel {
   // The limits of the force that it may take, in newtons.
   least: F64 = -F64.infinity(),
   most: F64 = F64.infinity(),
+}
+
+// Locks that go on evening out their sides as the passes find the wheels' speeds, and don't wait
+// for the next step. They act on what the wheels really do, so they only ever take energy.
+pub data FirmLocks {
+  setup: DifferentialSetup,
+  // What the wheels' drives have in them so far.
+  moved: Transfers,
+  wheel_radius: F64,
+}
+
+inline fn FirmLocks.tighten(edit self, edit corners: [Corner; 4], outcomes: [Outcome; 4]) {
+  claim every at in 0..4 { identical(corners[at].patch, (old corners)[at].patch) }
+
+  // A tread's speed changes by this much for each N m.
+  give = corners[0].rotor.give / @wheel_radius
+  moved =
+    @setup.transfers(each_wheel(wheel => outcomes[Int(wheel)].tread_speed), 1.0 / give, @moved)
+  if moved == @moved { return }
+
+  (before, after) = (@setup.split(0.0, @moved), @setup.split(0.0, moved))
+  for at, torque in after { corners[at].rotor.free_speed += (torque - before[at]) * give }
+  @moved = moved
 }
 
 pub data Solution {
@@ -44,6 +68,7 @@ pub fn solve(
   free: Twist,
   seconds: F64,
   guesses: [Vector; 4] = [Vector.zero(); 4],
+  take locks: FirmLocks? = none,
 ) -> Solution {
   // **Grip.**
   claim every at in 0..4 {
@@ -64,15 +89,17 @@ pub fn solve(
   })
 
   var solution = pushed(corners, guessed, free, give, yaw_give)
-  var shaft = Shaft.new(flywheel, corners, seconds)
+  var shaft = Shaft.new(flywheel, corners, seconds), driven = corners
   for pass in 1..=passes {
+    if pass > 1 and edit locks is some(firm) { firm.tighten(edit driven, solution.outcomes) }
+
     hub_velocities = each_wheel(wheel => {
       (corner, hub_give) = (corners[Int(wheel)], hub_gives[Int(wheel)])
       own_part = solution.outcomes[Int(wheel)].force.vector() * hub_give
       seen_from(corner.aim, solution.twist.velocity_at(corner.offset)) - own_part
     })
 
-    outcomes = shaft.balance(corners, hub_velocities, hub_gives, is_last: pass == passes)
+    outcomes = shaft.balance(driven, hub_velocities, hub_gives, is_last: pass == passes)
     solution = pushed(corners, outcomes, free, give, yaw_give)
   }
 
@@ -240,10 +267,16 @@ pub fn Solution.finish_stopping(edit self, seconds: F64) {
 
   @twist = Twist { velocity: Vector.zero(), yaw_rate: 0.0 }
   for edit outcome in @outcomes {
-    if outcome.tread_speed.abs() < limit { outcome.tread_speed = 0.0 }
+    if outcome.tread_speed.abs() < limit and not is_spun(outcome) { outcome.tread_speed = 0.0 }
   }
 }
 
 fn holds(outcome: Outcome) -> Bool {
   outcome.tread_speed == 0.0 and outcome.force.vector().length() < outcome.force.grip * 0.999
+}
+
+// Whether the engine is spinning a wheel against all of its grip. In a short step it gains very
+// little, and rounding that off would keep it from ever starting.
+fn is_spun(outcome: Outcome) -> Bool {
+  outcome.force.forward * outcome.tread_speed.sign() > outcome.force.grip * 0.999
 }

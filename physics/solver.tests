@@ -110,3 +110,23 @@ test "locked tires stop the turning of a body that's very easy to turn, with its
   after = solve(needle, corners, Flywheel { mass: 0.0, speed: 0.0 }, twist, seconds)
   expect after.twist.yaw_rate.abs() < twist.yaw_rate / 20.0
 }
+
+test "a firm lock evens out its wheels in the step in which one loses grip, with the same total" {
+  give = seconds / wheel_mass
+  corners = each_wheel(wheel => Corner {
+    offset: shell.offset(wheel),
+    aim: vec2(1.0, 0.0),
+    patch: Patch.new(tarmac, if wheel is :rear_left { 0.0 } else { 2500.0 }, vec2(0.0, 0.0), 0.0),
+    rotor: Rotor { free_speed: if wheel.is_front { 0.0 } else { 500.0 * give }, give, brake: 0.0 },
+    drive_share: if wheel.is_front { 0.0 } else { 0.5 },
+  })
+
+  // A lock of 30 N m moves at most 100 N at the tread.
+  (rear_lock, left_force) = each((30.0, 400.0), (1000.0, 15.0))
+  setup = DifferentialSetup { front_share: 0.0, front_lock: 0.0, rear_lock, center_lock: 0.0 }
+  locks = FirmLocks { setup, moved: Transfers {}, wheel_radius: 0.3 }
+  still = moving(0.0, 0.0, 0.0)
+  after = solve(shell, corners, Flywheel { mass: 0.0, speed: 0.0 }, still, seconds, locks: locks)
+  forces = after.outcomes.map(outcome => outcome.force.forward + outcome.tread_speed / give)
+  expect forces[2].is_near(left_force, 10.0) and forces.sum().is_near(1000.0, 1e-6)
+}

@@ -72,13 +72,13 @@ test "on any ground, traction control lets the engine turn a wheel if it's stron
   expect is_stuck or frames[60..].any(frame => not frame.is_at_rest)
 }
 
-test "traction control doesn't allow for the brakes, so with both pedals down it can hold a car" {
+test "traction control allows for the brakes, so a car with both pedals down still pulls away" {
   speeds = [Aids {}, traction].map(aids => {
     var car = rolling(rally_car, 0.0)
     speed(drive(edit car, Controls { throttle: 1.0, brake: 0.3, aids }, level(ice), 180))
   })
 
-  expect speeds[0] > 1.0 and speeds[1] == 0.0
+  expect speeds[1] > speeds[0] > 1.0
 }
 
 test "traction control leaves a gentle start alone" {

@@ -29,8 +29,8 @@ test "a car with a full tank drives as one that was made that heavy" {
 
   frames = record(edit car, flat_out, level(tarmac), 600)
   expect frames == record(edit made_full, flat_out, level(tarmac), 600)
-  expect car.motion().position.x.is_near(180.67, 0.005)
-  expect drive(edit empty, flat_out, level(tarmac), 600).motion.position.x.is_near(184.16, 0.005)
+  expect car.motion().position.x.is_near(181.06, 0.005)
+  expect drive(edit empty, flat_out, level(tarmac), 600).motion.position.x.is_near(184.57, 0.005)
 }
 
 test "so does any car that's given any mass before its first tick" (seed: Int) {
@@ -52,7 +52,7 @@ test "a car gets quicker as it burns its fuel off" {
     if tick == 600 { expect weight(frame).is_near(10_987.2, 1e-6) }
   }
 
-  expect car.motion().position.x.is_near(181.97, 0.02) and car.mass() == 1120.0
+  expect car.motion().position.x.is_near(182.38, 0.02) and car.mass() == 1120.0
 }
 
 fn expect_loads(frame: Frame, front: F64, rear: F64) {

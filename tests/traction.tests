@@ -68,7 +68,8 @@ fn any_pull(seed: Int, rate: TickRate) -> F64 {
   given = any_controls(edit rng)
   controls = Controls {
     steering: given.steering * rng.float().powi(2),
-    throttle: given.throttle,
+    // With the throttle closed there's no pull, and a lock is as soft as it is with no aids.
+    throttle: max(given.throttle, 0.05),
     brake: given.brake * rng.float(),
     shift: :into([-1, 1, 1, 2][rng.below(4)]),
     aids: Aids { traction: true, anti_lock: given.aids.anti_lock },
@@ -89,6 +90,7 @@ fn pulls_alike(seed: Int, rate: TickRate = 10_000) -> Bool {
 
 type GameRate = Int where 30 <= it <= 10_000
 
+// A long search finds the one in several hundred that README.md gives as a limit.
 test "so it does on any ground, with any pedals, to within 5% or half a meter" (
   seed: Int,
   rate: GameRate,
