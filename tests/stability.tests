@@ -1,0 +1,41 @@
+// Stability control keeps a steady car steady, and catches one that isn't.
+
+import ../handling { Frame }
+import ../physics/controls { Aids, Controls }
+import ../physics/ground { gravel, ice }
+import ../physics/setup { coupe, rally_car }
+import ./driving { drift, level, record, rolling, speed }
+
+const stability = Aids { stability: true }
+
+// The widest slide at over 5 m/s, in degrees.
+fn widest_slide(frames: [Frame]) -> F64 {
+  slides = frames.map(frame => if speed(frame) > 5.0 { drift(frame).to_degrees() } else { 0.0 })
+  slides.max() else panic("there are frames")
+}
+
+test "the rally car runs wide on ice, with all four wheels turning" {
+  (steering, throttle) = each((0.5, 0.1), (0.75, 0.1), (1.0, 0.1), (0.75, 0.0))
+  var car = rolling(rally_car, 30.0)
+  frames = record(edit car, Controls { steering, throttle, aids: stability }, level(ice), 720)
+  expect widest_slide(frames) < 10.0
+  expect frames.all(frame => frame.wheels.all(wheel => wheel.spin > 0.0))
+}
+
+test "it brakes to rest there without a spin" {
+  var car = rolling(rally_car, 30.0)
+  controls = Controls { steering: 0.75, brake: 1.0, aids: Aids { ..stability, automatic: true } }
+  frames = record(edit car, controls, level(ice), 3600)
+  expect widest_slide(frames) < 20.0 and frames[3599].is_at_rest
+}
+
+test "full throttle on gravel spins the coupe, unless stability control catches it" {
+  slides = [Aids {}, stability].map(aids => {
+    var car = rolling(coupe, 20.0)
+    widest_slide(
+      record(edit car, Controls { steering: 0.3, throttle: 1.0, aids }, level(gravel), 720)
+    )
+  })
+
+  expect slides[0] > 90.0 and slides[1] < 15.0
+}
