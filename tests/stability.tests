@@ -1,9 +1,10 @@
 // Stability control keeps a steady car steady, and catches one that isn't.
 
+import random
 import ../handling { Frame }
 import ../physics/controls { Aids, Controls }
-import ../physics/ground { gravel, ice }
-import ../physics/setup { coupe, rally_car }
+import ../physics/ground { Surface, gravel, ice, tarmac }
+import ../physics/setup { Setup, coupe, hatchback, rally_car }
 import ./driving { drift, level, record, rolling, speed }
 
 const stability = Aids { stability: true }
@@ -38,4 +39,32 @@ test "full throttle on gravel spins the coupe, unless stability control catches 
   })
 
   expect slides[0] > 90.0 and slides[1] < 15.0
+}
+
+// Whether a turn that's steady with no aids is no spin with stability control either. A braked car
+// may slide further with it, since its wheels go on turning and it still steers.
+fn stays_steady(seed: Int, setup: Setup, surface: Surface) -> Bool {
+  var rng = random.new(seed)
+  (under, start) = (level(surface), 10.0 + 25.0 * rng.float())
+  (pedal, is_braking) = ([0.0, 1.0, rng.float().powi(2)][rng.below(3)], rng.below(3) == 0)
+  controls = Controls {
+    steering: 2.0 * rng.float() - 1.0,
+    throttle: if is_braking { 0.0 } else { pedal },
+    brake: if is_braking { pedal } else { 0.0 },
+  }
+
+  automatic = rng.below(2) == 0
+  slides = [Aids { automatic }, Aids { automatic, stability: true }].map(aids => {
+    var car = rolling(setup, start)
+    widest_slide(record(edit car, Controls { ..controls, aids }, under, 600))
+  })
+
+  slides[0] >= 5.0 or slides[1] < 20.0
+}
+
+test "stability control spins none of the three cars in a turn that's steady without it" (
+  seed: Int,
+) {
+  set_time_limit(120s)
+  expect stays_steady(seed, each(coupe, hatchback, rally_car), each(tarmac, gravel, ice))
 }
