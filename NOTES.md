@@ -61,6 +61,7 @@
 17. With traction control, each of the three cars pulls alike at any tick rate, to within 5%, or half a meter
     in five seconds. That goes with the brake pressed too, and it still prevents wheelspin. README.md gives
     the limits.
+18. Stability control doesn't spin a car that's steady without it. README.md says where its help ends.
 
 ## Other rules that a user would notice
 - The clutch works itself. The engine never stalls, and a car in gear doesn't creep at idle.
@@ -84,6 +85,8 @@
 - Traction control allows for the brakes that are asked for, the locks, rolling resistance and the car's
   acceleration. So with both pedals down, an engine that's stronger than the brakes pulls the car away.
 - Stability control may ease brakes that the driver is pressing. A longer stop is better than a spin.
+- Going forward at over a crawl, stability control lets go of the center differential's lock whenever the
+  brakes that it or the pedal asks for are stronger than the engine's pull. The handbrake doesn't count.
 - Anti-lock eases a wheel's brake only as far as keeps it from sliding under braking, at any
   throttle, forward or in reverse. It keeps more in hand at the rear, to hold the car straight.
 - Anti-lock doesn't ease the four brakes so far that together they do less work than the engine,

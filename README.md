@@ -214,6 +214,15 @@ the save is damaged
   the car can only just move, or is losing to a hill. A shift's wait and open clutch are set in ticks, so scale
   them with the rate. Other cars aren't tested for this, and at the ends of the ranges the limiter and very
   strong locks on light wheels can still make them differ.
+- Stability control has only the front brakes and the throttle to work with, and only while the car goes
+  forward. On one surface, with the steering held at up to 35 m/s, a turn that's steady without it stays
+  under 20° of slide. Its help ends in these places:
+  - It can't always catch a hard knock or a swerve at speed, least of all on ice, and it leaves the handbrake
+    alone.
+  - Under braking it keeps the wheels turning, so the car still steers. A swerve at 40 m/s can then slide
+    by 40°, where locked wheels would have gone straight on.
+  - With the outer wheels on ice and the inner ones gripping, it has little to brake with. Closing the
+    throttle can then widen a slide, even to a spin.
 - The limiter can also make a pull differ between tick rates. It eases any torque that would take the
   engine alone past its redline in one step. At the ends of the ranges, that weakens an engine with a
   tiny inertia, or with almost no room above idle.
@@ -292,7 +301,7 @@ C++ wrapper. These are tested on random cars, drivers and ground:
 | From across the ranges, from a speed that their brakes and tires should lose in 100 s | Such a brake brings the car to exact rest within 300 s, whichever aids are on, with tarmac, gravel or ice under each wheel |
 | From karts to trucks | The same, from up to 80 m/s or a spin, at 1 to 1,000 ticks a second. The brakes stop it on a gentle hill, and hold it there. From a crawl, with any surface under each wheel and any brake, it comes to exact rest on a hill that's a fifth less steep than one it could stand on. A gentle pull moves it as one rigid mass with its wheels and flywheel, to within 3%, at 1 to 10,000 ticks a second |
 | Like the three that come with it | In a straight stop, anti-lock eases only a tire that's nearing a slide, and lets go of one that slides. On any level ground, traction control lets the engine turn an unbraked wheel |
-| Those three | Steering, shifting, the handbrake and the aids don't move a car that the full pedal holds on a hill with some grip and brake to spare. With traction control, they pull alike from rest at 30 to 10,000 ticks a second, with any ground, pedals and steering, and no wheel spins under both pedals |
+| Those three | Steering, shifting, the handbrake and the aids don't move a car that the full pedal holds on a hill with some grip and brake to spare. With traction control, they pull alike from rest at 30 to 10,000 ticks a second, with any ground, pedals and steering, and no wheel spins under both pedals. Stability control spins none in a turn that's steady without it |
 
 Some faults in stopping have shown in only one random car in 10,000 or more, so after a change to the
 solver or the aids, run `stet test tests/stopping.tests --for 10m`. That tries only some thousands of

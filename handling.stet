@@ -619,14 +619,20 @@ fn Car.step(edit self, controls: Controls, aims: [Vector; 4], grounds: [Ground; 
   slide = if controls.aids.stability { assists.oversteer(readings) } else { 0.0 }
 
   var drive = @drivetrain.step(assists.steadied_throttle(controls.throttle, slide), spins, seconds)
-  locks = @drivetrain.differential
+  pedals = each_wheel(wheel => @pedal_torque(wheel, controls, slide))
+  locks = if controls.aids.stability {
+    assists.steadied_locks(@drivetrain.differential, readings, pedals, drive.torque)
+  } else {
+    @drivetrain.differential
+  }
+
   has_traction = controls.aids.traction or controls.aids.stability
   is_firm = has_traction and traction.needs_firm_locks(drive, locks, readings)
   moved = locks.transfers(spins, inertia / if is_firm { shortest_step } else { seconds })
   if has_traction and drive.torque != 0.0 {
     gains = @chassis.rolling_gains(aims, grounds, seconds)
     asked = each_wheel(wheel => {
-      @pedal_torque(wheel, controls, slide) + @linkage.handbrake_torque(wheel, controls.handbrake)
+      pedals[Int(wheel)] + @linkage.handbrake_torque(wheel, controls.handbrake)
     })
 
     drive.torque = traction.limit_drive(drive, locks, readings, gains, asked, inertia, seconds)

@@ -2,6 +2,7 @@
 // differential's lock could, so the tires' rules still hold.
 
 import ./chassis { Chassis }
+import ./differential { DifferentialSetup }
 import ./engine { Drive }
 import ./ground { Ground }
 import ./motion { seen_from }
@@ -252,6 +253,23 @@ pub fn oversteer(readings: [Reading; 4]) -> F64 {
   slip = (left.side_slip + right.side_slip) / 2.0
   ((slip.abs() - first_oversteer) / (full_oversteer - first_oversteer)).clamp(0.0, 1.0)
     * slip.sign()
+}
+
+// Returns the differentials, with the center's lock let go while the pedal torques beat the
+// engine's pull. A front wheel that's braked, or steered far off its course, turns slowly. Through
+// that lock it would drag the rear ones into a slide, which easing their own brakes can't stop.
+pub fn steadied_locks(
+  locks: DifferentialSetup,
+  readings: [Reading; 4],
+  pedals: [F64; 4],
+  torque: F64,
+) -> DifferentialSetup {
+  // At a crawl nothing slides, and the lock may be what holds an axle that has no brakes.
+  (left, right) = (readings[Int(Wheel.rear_left)], readings[Int(Wheel.rear_right)])
+  if left.rolling_spin + right.rolling_spin <= left.best_slip + right.best_slip { return locks }
+
+  is_braking = total(wheel => pedals[Int(wheel)]) > max(torque, 0.0)
+  if is_braking { DifferentialSetup { ..locks, center_lock: 0.0 } } else { locks }
 }
 
 // Returns the brake pedal that one wheel gets. In a slide, that moves to the outer front wheel.

@@ -10,11 +10,12 @@ pub data Aids {
   automatic: Bool = false,
   // Eases the brake pedal on a wheel that would lock. It leaves the handbrake alone.
   anti_lock: Bool = false,
-  // Eases the engine's pull, or its braking, when a driven wheel would slide.
+  // Eases the engine's pull, or its braking, when a driven wheel would slide. It firms up the
+  // differentials' locks as it needs them.
   traction: Bool = false,
   // When the tail steps out, this brakes the outer front wheel, and eases the throttle and the
-  // other three brakes. That's little use on wheels that are locked or spinning, so it turns on the
-  // two above as well.
+  // other three brakes. It lets go of the center differential's lock under braking. That's little
+  // use on wheels that are locked or spinning, so it turns on the two above as well.
   stability: Bool = false,
 }
 
