@@ -210,8 +210,9 @@ the save is damaged
   one of a hundred random karts and trucks, and by as much as 20%. Traction control firms the locks
   up as it needs them.
 - With traction control, the three cars pull alike at any tick rate, to within 5%, or half a meter in five
-  seconds. About one random start in 750 differs by more, and by up to 2 m. Those are on mixed ground, where
-  the car can only just move, or is losing to a hill. A shift's wait and open clutch are set in ticks, so scale
+  seconds. About one random start in 750 differs by more, and by up to 2 m. In those the car can only just
+  move, or is losing to a hill, or is turning with both pedals down while anti-lock eases a brake. In that last
+  case a wheel may also slip a little past its best. A shift's wait and open clutch are set in ticks, so scale
   them with the rate. Other cars aren't tested for this, and at the ends of the ranges the limiter and very
   strong locks on light wheels can still make them differ.
 - Stability control has only the front brakes and the throttle to work with, and only while the car goes
