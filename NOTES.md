@@ -53,7 +53,7 @@
     or a save has the present mass too, and a restore brings it back.
 14. From the tick after I set its mass, my car drives as one that was made with that mass, until I set it
     again. Setting it isn't a tick: the motion, the wheels' spins, the gear, the wait, the clutch and the
-    engine's speed stay as they are. A car whose mass I never change drives and saves as it always has.
+    engine's speed stay as they are. A car whose mass I never change saves as it always has.
 15. With the wrapper, a copy of a setup is my own, gears and torque curve included. I can change it without
     changing anything else, and it outlives its car.
 16. A braked car that has slowed to a crawl comes to exact rest wherever the same car, made standing there,
@@ -80,7 +80,8 @@
 - A differential's lock moves no more torque than would even out its two sides in one step. So with
   light wheels it's softer at 60 ticks a second than at 10,000. The owner has settled that it stays so.
 - With traction control, the locks are firm at any tick rate, up to their set torque, while the clutch slips
-  or the engine drives a tire with over about half of its grip. It never brakes a wheel.
+  or the engine drives a tire with over about half of its grip, unless the brakes beat the engine at every
+  driven wheel. It never brakes a wheel.
 - The aids know the true surface and speed, so they do better than a real car's would.
 - Traction control allows for the brakes that are asked for, the locks, rolling resistance and the car's
   acceleration. So with both pedals down, an engine that's stronger than the brakes pulls the car away.

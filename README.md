@@ -210,11 +210,15 @@ the save is damaged
   one of a hundred random karts and trucks, and by as much as 20%. Traction control firms the locks
   up as it needs them.
 - With traction control, the three cars pull alike at any tick rate, to within 5%, or half a meter in five
-  seconds. About one random start in 750 differs by more, and by up to 2 m. In those the car can only just
-  move, or is losing to a hill, or is turning with both pedals down while anti-lock eases a brake. In that last
-  case a wheel may also slip a little past its best. A shift's wait and open clutch are set in ticks, so scale
-  them with the rate. Other cars aren't tested for this, and at the ends of the ranges the limiter and very
-  strong locks on light wheels can still make them differ.
+  seconds. These are the limits of that:
+  - About one random start in 900 differs by more, and by up to 2 m. In those the car can only just move, or
+    is losing to a hill, or is turning with both pedals down while anti-lock eases a brake. In that last case
+    a wheel may also slip a little past its best.
+  - With the throttle closed, or brakes that beat the engine, there's no pull, and the locks are as soft as
+    with no aids. So a car that rolls or slides down a hill can differ by more.
+  - A shift's wait and open clutch are set in ticks, so scale them with the rate.
+  - Other cars aren't tested for it. At the ends of the ranges, the limiter and very strong locks on light
+    wheels can still make them differ.
 - Stability control has only the front brakes and the throttle to work with, and only while the car goes
   forward. On one surface, with the steering held at up to 35 m/s, a turn that's steady without it stays
   under 20° of slide. Its help ends in these places:
@@ -222,8 +226,8 @@ the save is damaged
     alone.
   - Under braking it keeps the wheels turning, so the car still steers. A swerve at 40 m/s can then slide
     by 40°, where locked wheels would have gone straight on.
-  - With the outer wheels on ice and the inner ones gripping, it has little to brake with. Closing the
-    throttle can then widen a slide, even to a spin.
+  - With the outer wheels on ice and the inner ones gripping, it has little to brake with. The car can
+    then slide further than it would with no aids.
 - The limiter can also make a pull differ between tick rates. It eases any torque that would take the
   engine alone past its redline in one step. At the ends of the ranges, that weakens an engine with a
   tiny inertia, or with almost no room above idle.

@@ -1,4 +1,6 @@
 # Reviews
+These are records of their day. Bugs 1 to 4 have since been fixed, with the gaps about copies of setups and
+about traction control holding a car back. README.md and NOTES.md say what holds now.
 
 ## 2027-01-07, of commit a7cc6bf
 I called the built library from C++, and found two bugs. Cases are at 60 ticks a second, from the

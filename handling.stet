@@ -626,18 +626,18 @@ fn Car.step(edit self, controls: Controls, aims: [Vector; 4], grounds: [Ground; 
     @drivetrain.differential
   }
 
-  has_traction = controls.aids.traction or controls.aids.stability
-  is_firm = has_traction and traction.needs_firm_locks(drive, locks, readings)
-  moved = locks.transfers(spins, inertia / if is_firm { shortest_step } else { seconds })
-  if has_traction and drive.torque != 0.0 {
+  var is_firm = false
+  if (controls.aids.traction or controls.aids.stability) and drive.torque != 0.0 {
     gains = @chassis.rolling_gains(aims, grounds, seconds)
     asked = each_wheel(wheel => {
       pedals[Int(wheel)] + @linkage.handbrake_torque(wheel, controls.handbrake)
     })
 
+    is_firm = traction.needs_firm_locks(drive, locks, readings, asked)
     drive.torque = traction.limit_drive(drive, locks, readings, gains, asked, inertia, seconds)
   }
 
+  moved = locks.transfers(spins, inertia / if is_firm { shortest_step } else { seconds })
   torques = locks.split(drive.torque, moved)
   brakes = @brakes(controls, slide, readings, torques, drive, seconds)
   inputs = each_wheel(wheel => {

@@ -23,7 +23,7 @@ pub data Flywheel {
 }
 
 // Locks that go on evening out their sides as the passes find the wheels' speeds, and don't wait
-// for the next step. They act on what the wheels really do, so they only ever take energy.
+// for the next step. They act on what the wheels really do, and not on a forecast.
 pub data FirmLocks {
   setup: DifferentialSetup,
   // What the wheels' drives have in them so far.

@@ -200,6 +200,10 @@ test "that includes one whose tires end up pulling against each other" {
   expect stops_in_time(each(6877, 15_698, 38_441, 45_379))
 }
 
+test "and one with very strong locks, whose traction control is on with the throttle barely open" {
+  expect stops_in_time(each(100_046, 106_200))
+}
+
 test "a wheel with no brake and no load spins on, though the body has stopped and stays still" {
   var setup = hatchback
   (setup.body.front_weight, setup.controls.rear_brake) = (1.0, 0.0)

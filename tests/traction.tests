@@ -90,7 +90,7 @@ fn pulls_alike(seed: Int, rate: TickRate = 10_000) -> Bool {
 
 type GameRate = Int where 30 <= it <= 10_000
 
-// A long search finds the one in several hundred that README.md gives as a limit.
+// A long search finds the one in several hundred that README.md's limits allow for.
 test "so it does on any ground, with any pedals, to within 5% or half a meter" (
   seed: Int,
   rate: GameRate,
