@@ -97,7 +97,7 @@ inline fn Patch.resist(self, slip: Vector, give: Vector) -> Force {
   for _ in 0..max_newton_steps {
     size = force.length()
     if size <= @grip * (1.0 + 1e-6) { break }
-    extra = (size / @grip - 1.0) * size * size / force.dot(force / total)
+    extra = (size - @grip) * (size * size / (@grip * force.dot(force / total)))
     total += vec2(extra, extra)
     force = slip / total
   }
