@@ -171,3 +171,23 @@ test "the automatic doesn't take a gear that a spin rules out" {
   frame = drive(edit car, kickdown, level(tarmac), 1)
   expect frame.gear == gear and frame.shift != :would_overspeed
 }
+
+// The hatchback's fifth is safe up to 59.50 m/s.
+test "a car that's made too fast for any gear starts in neutral, where the automatic leaves it" {
+  expect rolling(hatchback, 59.0).look().gear == 5
+
+  var car = rolling(hatchback, 60.0)
+  expect car.look().gear == 0
+
+  flat_out = Controls { throttle: 1.0, aids: Aids { automatic: true } }
+  frames = record(edit car, flat_out, level(tarmac), 600)
+  expect frames.all(frame => frame.gear == 0) and speed(frames[599]).is_near(47.9, 0.05)
+}
+
+// The hatchback's reverse is safe up to 15.87 m/s.
+test "a car that's rolling forward gets reverse, unless that would overspeed the engine" {
+  (start, shift, gear) = each((15.8, ShiftResult.shifted, -1), (15.9, :would_overspeed, 2))
+  var car = rolling(hatchback, start)
+  frame = drive(edit car, Controls { shift: :into(-1) }, level(tarmac), 1)
+  expect frame.shift == shift and frame.gear == gear
+}

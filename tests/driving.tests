@@ -40,7 +40,22 @@ pub fn drive(edit car: Car, controls: Controls, under: Ground, ticks: Size) -> F
   record(edit car, controls, under, ticks)[ticks - 1]
 }
 
-// The same, with its own ground under each wheel.
+// `record`, with its own ground under each wheel.
+pub fn record_over(
+  edit car: Car,
+  controls: Controls,
+  grounds: [Ground; 4],
+  ticks: Size,
+) -> List<Frame> {
+  var frames = List<Frame>()
+  for _ in 0..ticks {
+    frames.push(car.tick(controls, (wheel, _) => grounds[Int(wheel)]))
+  }
+
+  frames
+}
+
+// `drive`, with its own ground under each wheel.
 pub fn drive_over(edit car: Car, controls: Controls, grounds: [Ground; 4], ticks: Size) -> Frame {
   for _ in 1..ticks { _ = car.tick(controls, (wheel, _) => grounds[Int(wheel)]) }
   car.tick(controls, (wheel, _) => grounds[Int(wheel)])
@@ -54,6 +69,11 @@ pub fn stop(edit car: Car, controls: Controls, under: Ground) -> Frame {
   }
 
   panic("the car never stopped")
+}
+
+// Whether a drive ends within a centimeter of a place.
+pub fn ends_at(frames: [Frame], x: F64, y: F64) -> Bool {
+  (frames[frames.size - 1].motion.position - vec2(x, y)).length() <= 0.01
 }
 
 pub fn speed(frame: Frame) -> F64 { frame.motion.velocity.length() }

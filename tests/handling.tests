@@ -1,13 +1,13 @@
 // How a car steers and brakes, and what it asks of the game.
 
 import vectors { vec2 }
-import ../handling { Car }
+import ../handling { Car, Frame }
 import ../physics/controls { Controls }
 import ../physics/ground { Ground, Surface, gravel, ice, tarmac }
 import ../physics/motion { Motion }
 import ../physics/setup { Setup, coupe, hatchback }
 import ../physics/wheels { Wheel }
-import ./driving { drift, drive, level, record, rolling, speed, stop }
+import ./driving { drift, drive, ends_at, hill, level, record, record_over, rolling, speed, stop }
 
 test "a skid is as long as the textbook says, on each surface" {
   surface = each(tarmac, gravel, ice)
@@ -109,6 +109,26 @@ test "the game is asked about each wheel's own ground, so braking half on ice pu
 
   expect asked.size == 80 and asked[..4] == Wheel.all
   expect car.motion().yaw_rate < -0.05
+}
+
+// The coupe, made standing, with one slope along x under its front wheels and another at the rear.
+fn across_two_slopes(front: F64, rear: F64, controls: Controls) -> List<Frame> {
+  var car = rolling(coupe, 0.0)
+  record_over(edit car, controls, [hill(front), hill(front), hill(rear), hill(rear)], 120)
+}
+
+test "a car feels the mean of its four slopes, so it stands in a dip as it does on the level" {
+  for frame in across_two_slopes(0.2, -0.2, Controls {}) {
+    expect frame.is_at_rest and frame.wheels.sum(wheel => wheel.load).is_near(13_243.5, 1e-6)
+  }
+}
+
+test "with just its front wheels on a hill, it rolls back as on one that's half as steep" {
+  neutral = Controls { shift: :into(0) }
+  frames = across_two_slopes(0.4, 0.0, neutral)
+  expect ends_at(frames, -3.48, 0.0)
+  expect frames.map(frame => frame.motion)
+    == across_two_slopes(0.2, 0.2, neutral).map(frame => frame.motion)
 }
 
 test "the tick rate doesn't change the drive" {

@@ -7,7 +7,7 @@ import ../physics/controls { Aids, Controls }
 import ../physics/ground { Ground, gravel, tarmac }
 import ../physics/motion { Motion }
 import ../physics/setup { Setup, coupe, hatchback, rally_car }
-import ./driving { drive, drift, hill, level, record, rolling, stop }
+import ./driving { drive, drift, ends_at, hill, level, record, rolling, stop }
 import ./wild { any_controls, any_grounds, any_mass, any_motion, any_setup }
 
 fn reloaded(car: Car) -> Car { Car.load(car.save()) }
@@ -161,6 +161,22 @@ test "a car that's braked on a hill stays there, though it's loaded before every
     frame = drive(edit car, Controls { brake: 1.0 }, hill(0.2), 1)
     expect frame.motion == start
     expect frame == drive(edit never_saved, Controls { brake: 1.0 }, hill(0.2), 1)
+  }
+}
+
+test "being loaded before every tick doesn't disturb a stop on a hill" {
+  under = Ground { surface: tarmac, slope: vec2(-0.29, 0.21) }
+  holding = Controls { steering: -0.6, handbrake: 1.0 }
+  var car = rolling(rally_car, 2.0), never_saved = rolling(rally_car, 2.0)
+  frames = record(edit never_saved, holding, under, 300)
+
+  // That's tick 147.
+  expect frames.find_where(frame => frame.is_at_rest) == 146
+  expect frames[146..].all(frame => frame.motion == frames[146].motion)
+  expect ends_at(frames, 2.02, -0.9)
+  for frame in frames {
+    car = reloaded(car)
+    expect drive(edit car, holding, under, 1) == frame
   }
 }
 

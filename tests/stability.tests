@@ -5,7 +5,7 @@ import ../handling { Frame }
 import ../physics/controls { Aids, Controls }
 import ../physics/ground { Surface, gravel, ice, tarmac }
 import ../physics/setup { Setup, coupe, hatchback, rally_car }
-import ./driving { drift, level, record, rolling, speed }
+import ./driving { drift, ends_at, level, record, rolling, speed }
 
 const stability = Aids { stability: true }
 
@@ -67,4 +67,45 @@ test "stability control spins none of the three cars in a turn that's steady wit
 ) {
   set_time_limit(120s)
   expect stays_steady(seed, each(coupe, hatchback, rally_car), each(tarmac, gravel, ice))
+}
+
+const other_two = Aids { anti_lock: true, traction: true }
+
+fn pull_then_brake(aids: Aids) -> List<Frame> {
+  var car = rolling(coupe, 20.0)
+  record(edit car, Controls { steering: 0.3, throttle: 1.0, aids }, level(gravel), 120)
+    + record(edit car, Controls { steering: 0.3, brake: 1.0, aids }, level(gravel), 60)
+}
+
+test "stability control includes the other two aids" {
+  frames = pull_then_brake(stability)
+  expect ends_at(frames, 55.35, 17.26) and ends_at(pull_then_brake(other_two), 52.81, 18.28)
+
+  with_others = Aids { ..stability, anti_lock: each(false, true), traction: each(false, true) }
+  expect pull_then_brake(with_others) == frames
+}
+
+fn reverse_with_both_pedals(aids: Aids) -> List<Frame> {
+  var car = rolling(rally_car, -10.0)
+  controls = Controls { steering: 0.3, throttle: 0.5, brake: 0.2, shift: :into(-1), aids }
+  record(edit car, controls, level(gravel), 60)
+}
+
+test "it adds nothing to them going backward" {
+  frames = reverse_with_both_pedals(stability)
+  expect frames == reverse_with_both_pedals(other_two) and ends_at(frames, -10.43, 0.35)
+}
+
+fn brake_in_an_icy_bend(setup: Setup, aids: Aids) -> List<Frame> {
+  var car = rolling(setup, 30.0)
+  record(edit car, Controls { steering: 0.3, brake: 1.0, aids }, level(ice), 120)
+}
+
+test "it lets go of the center lock under braking" {
+  var unlocked = rally_car
+  unlocked.differential.center_lock = 0.0
+  frames = brake_in_an_icy_bend(rally_car, stability)
+  expect frames == brake_in_an_icy_bend(unlocked, stability) and ends_at(frames, 57.89, 1.43)
+  expect ends_at(brake_in_an_icy_bend(rally_car, other_two), 57.85, 1.29)
+  expect ends_at(brake_in_an_icy_bend(unlocked, other_two), 57.89, 1.43)
 }

@@ -6,7 +6,7 @@ import ../physics/controls { Aids, Controls }
 import ../physics/ground { Ground, gravel, ice, tarmac }
 import ../physics/setup { Setup, TickRate, coupe, hatchback, rally_car }
 import ../physics/wheels { each_wheel }
-import ./driving { drive, level, rolling, sloping, speed }
+import ./driving { drive, ends_at, level, record_over, rolling, sloping, speed }
 import ./wild { any_controls }
 
 // A drive from rest.
@@ -116,4 +116,13 @@ fn has_no_wheelspin(seed: Int, rate: TickRate = 60) -> Bool {
 
 test "however hard the brake is pressed, no wheel spins" (seed: Int, rate: GameRate) {
   expect has_no_wheelspin(seed, each(60, rate))
+}
+
+test "traction control does nothing in neutral" {
+  grounds = sloping([ice, tarmac, ice, tarmac], flat)
+  controls = Controls { steering: 0.3, throttle: 1.0, shift: :into(0) }
+  var aided = rolling(rally_car, 15.0), plain = rolling(rally_car, 15.0)
+  frames =
+    record_over(edit aided, Controls { ..controls, aids: Aids { traction: true } }, grounds, 120)
+  expect frames == record_over(edit plain, controls, grounds, 120) and ends_at(frames, 25.86, 9.44)
 }
