@@ -318,6 +318,6 @@ stops. A test that loops over seeds, run with `--optimized`, tries about 20,000 
 | handling.stet | The car and its tick, with the claims that a game relies on |
 | envelope.stet | A save's header: its checksum, size and version |
 | saved/ | Stet's record of the types in a save. After a change to those, run `stet accept`. If earlier releases couldn't read the new saves, raise the version in envelope.stet, and go on opening the old one |
-| physics/ | One module for each part of the car, with its tests. setup.stet has the three cars |
+| physics/ | One module for each part of the car and each aid, with its tests. setup.stet has the three cars |
 | tests/ | Tests of whole drives |
 | cpp/ | The wrapper, the demo and the C++ tests |

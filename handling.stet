@@ -4,7 +4,8 @@
 import bytes { Bytes }
 import math { tau }
 import ./envelope { Refusal }
-import ./physics/assists { Demand, Reading }
+import ./physics/anti_lock { Demand }
+import ./physics/assists
 import ./physics/body { BodySetup, Mass }
 import ./physics/chassis { Chassis, WheelInput }
 import ./physics/controls { ControlSetup, Controls }
@@ -14,8 +15,10 @@ import ./physics/engine { Drive }
 import ./physics/gearbox { Pace, Shift, ShiftResult, is_downshift }
 import ./physics/ground { Ground, Hill }
 import ./physics/motion { Motion }
+import ./physics/readings { Reading }
 import ./physics/setup { Setup, TickRate }
 import ./physics/solver { FirmLocks }
+import ./physics/stability
 import ./physics/traction
 import ./physics/units { Vector }
 import ./physics/wheels { Wheel, each_wheel }
@@ -616,12 +619,13 @@ fn Car.step(edit self, controls: Controls, aims: [Vector; 4], grounds: [Ground; 
   (spins, inertia) = (@chassis.spins(), @chassis.wheels.inertia)
   readings = assists.read_wheels(@chassis, aims, grounds)
   shares = each_wheel(wheel => @drivetrain.differential.share(wheel))
-  slide = if controls.aids.stability { assists.oversteer(readings) } else { 0.0 }
+  oversteer = if controls.aids.stability { stability.measure_oversteer(readings) } else { 0.0 }
 
-  var drive = @drivetrain.step(assists.steadied_throttle(controls.throttle, slide), spins, seconds)
-  pedals = each_wheel(wheel => @pedal_torque(wheel, controls, slide))
+  var drive =
+    @drivetrain.step(stability.steadied_throttle(controls.throttle, oversteer), spins, seconds)
+  pedals = each_wheel(wheel => @pedal_torque(wheel, controls, oversteer))
   locks = if controls.aids.stability {
-    assists.steadied_locks(@drivetrain.differential, readings, pedals, drive.torque)
+    stability.steadied_locks(@drivetrain.differential, readings, pedals, drive.torque)
   } else {
     @drivetrain.differential
   }
@@ -639,7 +643,7 @@ fn Car.step(edit self, controls: Controls, aims: [Vector; 4], grounds: [Ground; 
 
   moved = locks.transfers(spins, inertia / if is_firm { shortest_step } else { seconds })
   torques = locks.split(drive.torque, moved)
-  brakes = @brakes(controls, slide, readings, torques, drive, seconds)
+  brakes = @brakes(controls, oversteer, readings, torques, drive, seconds)
   inputs = each_wheel(wheel => {
     at = Int(wheel)
     WheelInput {
@@ -656,33 +660,33 @@ fn Car.step(edit self, controls: Controls, aims: [Vector; 4], grounds: [Ground; 
 }
 
 // What the pedal and stability control ask of a wheel's brake, before anti-lock eases it.
-fn Car.pedal_torque(self, wheel: Wheel, controls: Controls, slide: F64) -> F64 {
-  @linkage.pedal_torque(wheel, assists.steadied_pedal(wheel, controls.brake, slide))
+fn Car.pedal_torque(self, wheel: Wheel, controls: Controls, oversteer: F64) -> F64 {
+  @linkage.pedal_torque(wheel, stability.steadied_pedal(wheel, controls.brake, oversteer))
 }
 
 // Returns the torque that each wheel's brake gives, with the pedal and the handbrake together.
 fn Car.brakes(
   self,
   controls: Controls,
-  slide: F64,
+  oversteer: F64,
   readings: [Reading; 4],
   torques: [F64; 4],
   drive: Drive,
   seconds: F64,
 ) -> [F64; 4] {
-  claim if controls.is_valid() and not controls.aids.stability and slide == 0.0 {
+  claim if controls.is_valid() and not controls.aids.stability and oversteer == 0.0 {
     every at in 0..4 { is_asked_brake(result[at], at < 2, @linkage, controls) }
   }
 
   demands = each_wheel(wheel => Demand {
     drive: torques[Int(wheel)],
     drive_share: @drivetrain.differential.share(wheel),
-    pedal: @pedal_torque(wheel, controls, slide),
+    pedal: @pedal_torque(wheel, controls, oversteer),
     handbrake: @linkage.handbrake_torque(wheel, controls.handbrake),
   })
 
   pedals = if controls.aids.anti_lock or controls.aids.stability {
-    assists.anti_lock(drive, readings, demands, @chassis.wheels.inertia, seconds)
+    anti_lock.eased_pedals(drive, readings, demands, @chassis.wheels.inertia, seconds)
   } else {
     each_wheel(wheel => demands[Int(wheel)].pedal)
   }

@@ -1,9 +1,9 @@
 // Traction control. It looks one step ahead, and counts every torque that a wheel will meet. Any
 // that it left out would cost the wheel some slip, and more of it the longer a step is.
 
-import ./assists { Reading, allowed_slip }
 import ./differential { DifferentialSetup }
 import ./engine { Drive }
+import ./readings { Reading, allowed_slip }
 import ./wheels { Wheel, each_wheel, total }
 
 // What lies ahead of a wheel, or of all those that a differential drives. Both are in N m, counted

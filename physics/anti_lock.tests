@@ -15,7 +15,7 @@ const full_pedal = Demand { drive: 0.0, drive_share: 0.25, pedal: 1500.0, handbr
 test "if its sums went wrong, anti-lock would leave the driver with plain brakes" {
   broken = Reading { ..cruising, road_torque: F64.nan() }
   drive = Drive { torque: 0.0, inertia: each(0.0, 20.0) }
-  expect anti_lock(drive, [broken; 4], [full_pedal; 4], 1.0, 0.002) == [1500.0; 4]
+  expect eased_pedals(drive, [broken; 4], [full_pedal; 4], 1.0, 0.002) == [1500.0; 4]
 }
 
 // Zeros and ties are common here, since those are what make a NaN.
