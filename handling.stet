@@ -14,10 +14,10 @@ import ./physics/drivetrain { Drivetrain }
 import ./physics/engine { Drive }
 import ./physics/gearbox { Pace, Shift, ShiftResult, is_downshift }
 import ./physics/ground { Ground, Hill }
+import ./physics/locks { Locks, need_to_be_firm }
 import ./physics/motion { Motion }
 import ./physics/readings { Reading }
 import ./physics/setup { Setup, TickRate }
-import ./physics/solver { FirmLocks }
 import ./physics/stability
 import ./physics/traction
 import ./physics/units { Vector }
@@ -338,10 +338,6 @@ export fn Car.set_mass(edit self, mass: F64) fails BadInput {
 // A tick is cut into at least this many steps a second, so a car feels the same at any tick rate.
 const steps_per_second = 480
 
-// At the fastest tick rate, in seconds. A firm lock starts every step as stiff as it is in this
-// one.
-const shortest_step = 1e-4
-
 // Moves the car on by one tick. It first calls `ground_at` once for each wheel, with the wheel's
 // place on the map. A tick that fails changes nothing.
 export fn Car.tick(edit self, controls: Controls, ground_at: fn(Wheel, Vector) -> Ground) -> Frame
@@ -612,8 +608,8 @@ fn Car.step(edit self, controls: Controls, aims: [Vector; 4], grounds: [Ground; 
       and every at in 0..4 { identical(given[at].drive, parts[at]) }
   }
 
-  claim before Chassis.step(_, _, _, _, firm_locks) {
-    if not controls.aids.traction and not controls.aids.stability { firm_locks is none }
+  claim before Chassis.step(_, _, _, _, given) {
+    if not controls.aids.traction and not controls.aids.stability { not given.is_firm }
   }
 
   (spins, inertia) = (@chassis.spins(), @chassis.wheels.inertia)
@@ -624,7 +620,7 @@ fn Car.step(edit self, controls: Controls, aims: [Vector; 4], grounds: [Ground; 
   var drive =
     @drivetrain.step(stability.steadied_throttle(controls.throttle, oversteer), spins, seconds)
   pedals = each_wheel(wheel => @pedal_torque(wheel, controls, oversteer))
-  locks = if controls.aids.stability {
+  differential = if controls.aids.stability {
     stability.steadied_locks(@drivetrain.differential, readings, pedals, drive.torque)
   } else {
     @drivetrain.differential
@@ -637,12 +633,13 @@ fn Car.step(edit self, controls: Controls, aims: [Vector; 4], grounds: [Ground; 
       pedals[Int(wheel)] + @linkage.handbrake_torque(wheel, controls.handbrake)
     })
 
-    is_firm = traction.needs_firm_locks(drive, locks, readings, asked)
-    drive.torque = traction.limit_drive(drive, locks, readings, gains, asked, inertia, seconds)
+    is_firm = need_to_be_firm(drive, differential, readings, asked)
+    drive.torque =
+      traction.limit_drive(drive, differential, readings, gains, asked, inertia, seconds)
   }
 
-  moved = locks.transfers(spins, inertia / if is_firm { shortest_step } else { seconds })
-  torques = locks.split(drive.torque, moved)
+  locks = Locks.new(differential, is_firm, spins, inertia, @chassis.wheels.radius, seconds)
+  torques = locks.split(drive.torque)
   brakes = @brakes(controls, oversteer, readings, torques, drive, seconds)
   inputs = each_wheel(wheel => {
     at = Int(wheel)
@@ -655,8 +652,7 @@ fn Car.step(edit self, controls: Controls, aims: [Vector; 4], grounds: [Ground; 
     }
   })
 
-  firm = FirmLocks { setup: locks, moved, wheel_radius: @chassis.wheels.radius }
-  @chassis.step(inputs, drive, seconds, if is_firm { firm } else { none })
+  @chassis.step(inputs, drive, seconds, locks)
 }
 
 // What the pedal and stability control ask of a wheel's brake, before anti-lock eases it.

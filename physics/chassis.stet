@@ -4,8 +4,9 @@ import vectors { vec2 }
 import ./body { BodySetup, Mass }
 import ./engine { Drive }
 import ./ground { Ground, Hill }
+import ./locks { Locks, no_locks }
 import ./motion { Motion, Twist, seen_from }
-import ./solver { Corner, FirmLocks, Flywheel }
+import ./solver { Corner, Flywheel }
 import ./tire { Force, Patch, Rotor }
 import ./units { Vector }
 import ./wheels { Wheel, each_wheel, total }
@@ -197,7 +198,7 @@ pub fn Chassis.step(
   inputs: [WheelInput; 4],
   drive: Drive,
   seconds: F64,
-  locks: FirmLocks? = none,
+  locks: Locks = no_locks,
 ) {
   // **Rest.** On level ground, only a drive that's stronger than its wheel's brake starts a car.
   claim if (old self).is_at_rest()

@@ -2,7 +2,7 @@
 
 import vectors { vec2 }
 import ./body { BodySetup }
-import ./differential { DifferentialSetup, Transfers }
+import ./locks { Locks, no_locks }
 import ./motion { Twist, seen_from }
 import ./tire { Force, Outcome, Patch, Rotor }
 import ./units { Vector }
@@ -20,29 +20,6 @@ pub data Flywheel {
   // The limits of the force that it may take, in newtons.
   least: F64 = -F64.infinity(),
   most: F64 = F64.infinity(),
-}
-
-// Locks that go on evening out their sides as the passes find the wheels' speeds, and don't wait
-// for the next step. They act on what the wheels really do, and not on a forecast.
-pub data FirmLocks {
-  setup: DifferentialSetup,
-  // What the wheels' drives have in them so far.
-  moved: Transfers,
-  wheel_radius: F64,
-}
-
-inline fn FirmLocks.tighten(edit self, edit corners: [Corner; 4], outcomes: [Outcome; 4]) {
-  claim every at in 0..4 { identical(corners[at].patch, (old corners)[at].patch) }
-
-  // A tread's speed changes by this much for each N m.
-  give = corners[0].rotor.give / @wheel_radius
-  moved =
-    @setup.transfers(each_wheel(wheel => outcomes[Int(wheel)].tread_speed), 1.0 / give, @moved)
-  if moved == @moved { return }
-
-  (before, after) = (@setup.split(0.0, @moved), @setup.split(0.0, moved))
-  for at, torque in after { corners[at].rotor.free_speed += (torque - before[at]) * give }
-  @moved = moved
 }
 
 pub data Solution {
@@ -68,7 +45,7 @@ pub fn solve(
   free: Twist,
   seconds: F64,
   guesses: [Vector; 4] = [Vector.zero(); 4],
-  take locks: FirmLocks? = none,
+  locks: Locks = no_locks,
 ) -> Solution {
   // **Grip.**
   claim every at in 0..4 {
@@ -89,9 +66,9 @@ pub fn solve(
   })
 
   var solution = pushed(corners, guessed, free, give, yaw_give)
-  var shaft = Shaft.new(flywheel, corners, seconds), driven = corners
+  var shaft = Shaft.new(flywheel, corners, seconds), driven = corners, tightened = locks
   for pass in 1..=passes {
-    if pass > 1 and edit locks is some(firm) { firm.tighten(edit driven, solution.outcomes) }
+    if pass > 1 and locks.is_firm { tighten(edit tightened, edit driven, solution.outcomes) }
 
     hub_velocities = each_wheel(wheel => {
       (corner, hub_give) = (corners[Int(wheel)], hub_gives[Int(wheel)])
@@ -104,6 +81,15 @@ pub fn solve(
   }
 
   solution
+}
+
+// Lets firm locks act on the last pass's outcomes, before the next.
+inline fn tighten(edit locks: Locks, edit corners: [Corner; 4], outcomes: [Outcome; 4]) {
+  claim every at in 0..4 { identical(corners[at].patch, (old corners)[at].patch) }
+
+  tread_speeds = each_wheel(wheel => outcomes[Int(wheel)].tread_speed)
+  gains = locks.tighten(tread_speeds, corners[0].rotor.give) else return
+  for at, gain in gains { corners[at].rotor.free_speed += gain }
 }
 
 // Returns what the tires' forces do to the body.

@@ -1,3 +1,4 @@
+import ./differential { DifferentialSetup, Transfers }
 import ./ground { tarmac }
 
 const shell = BodySetup {
@@ -124,7 +125,7 @@ test "a firm lock evens out its wheels in the step in which one loses grip, with
   // A lock of 30 N m moves at most 100 N at the tread.
   (rear_lock, left_force) = each((30.0, 400.0), (1000.0, 15.0))
   setup = DifferentialSetup { front_share: 0.0, front_lock: 0.0, rear_lock, center_lock: 0.0 }
-  locks = FirmLocks { setup, moved: Transfers {}, wheel_radius: 0.3 }
+  locks = Locks { setup, is_firm: true, moved: Transfers {}, wheel_radius: 0.3 }
   still = moving(0.0, 0.0, 0.0)
   after = solve(shell, corners, Flywheel { mass: 0.0, speed: 0.0 }, still, seconds, locks: locks)
   forces = after.outcomes.map(outcome => outcome.force.forward + outcome.tread_speed / give)

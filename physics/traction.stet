@@ -73,24 +73,3 @@ fn most_input(most: F64, lead: F64, share: F64, lock: F64) -> F64 {
   if share == 0.0 { return F64.infinity() }
   (2.0 * most + lead).clamp((most - lock) / share, (most + lock) / share)
 }
-
-// Whether the locks have to be firm. A plain one waits for a side to run ahead, and in a long step
-// that takes more slip than a tire on ice has. That matters as the car pulls away, and whenever the
-// engine drives a tire with over half of its grip. A gentle cruise is left alone.
-pub fn needs_firm_locks(
-  drive: Drive,
-  locks: DifferentialSetup,
-  readings: [Reading; 4],
-  brakes: [F64; 4],
-) -> Bool {
-  // Brakes that beat the engine have to stop the car, and a very strong lock that's firm can keep
-  // it rocking at a crawl.
-  if Wheel.all.all(wheel => locks.share(wheel) * drive.torque.abs() <= brakes[Int(wheel)]) {
-    return false
-  }
-
-  drive.is_slipping or Wheel.all.any(wheel => {
-    reading = readings[Int(wheel)]
-    locks.share(wheel) * drive.torque * reading.spin.sign() > reading.grip_torque / 2.0
-  })
-}
