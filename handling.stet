@@ -4,22 +4,16 @@
 import bytes { Bytes }
 import math { tau }
 import ./envelope { Refusal }
-import ./physics/anti_lock { Demand }
-import ./physics/assists
+import ./physics/assists { Assists }
 import ./physics/body { BodySetup, Mass }
 import ./physics/chassis { Chassis, WheelInput }
 import ./physics/controls { ControlSetup, Controls }
 import ./physics/differential { DifferentialSetup }
 import ./physics/drivetrain { Drivetrain }
-import ./physics/engine { Drive }
 import ./physics/gearbox { Pace, Shift, ShiftResult, is_downshift }
 import ./physics/ground { Ground, Hill }
-import ./physics/locks { Locks, need_to_be_firm }
 import ./physics/motion { Motion }
-import ./physics/readings { Reading }
 import ./physics/setup { Setup, TickRate }
-import ./physics/stability
-import ./physics/traction
 import ./physics/units { Vector }
 import ./physics/wheels { Wheel, each_wheel }
 
@@ -565,6 +559,7 @@ spec fn Car.is_undisturbed(self, controls: Controls, grounds: [Ground; 4]) -> Bo
     and every under in grounds { under.slope.x == 0.0 and under.slope.y == 0.0 }
 }
 
+// Takes the controls through the aids and the drivetrain to each wheel, and moves the car one step.
 fn Car.step(edit self, controls: Controls, aims: [Vector; 4], grounds: [Ground; 4], seconds: F64) {
   // **Rest.**
   claim if (old self).is_undisturbed(controls, grounds) {
@@ -612,35 +607,14 @@ fn Car.step(edit self, controls: Controls, aims: [Vector; 4], grounds: [Ground; 
     if not controls.aids.traction and not controls.aids.stability { not given.is_firm }
   }
 
-  (spins, inertia) = (@chassis.spins(), @chassis.wheels.inertia)
-  readings = assists.read_wheels(@chassis, aims, grounds)
-  shares = each_wheel(wheel => @drivetrain.differential.share(wheel))
-  oversteer = if controls.aids.stability { stability.measure_oversteer(readings) } else { 0.0 }
-
-  var drive =
-    @drivetrain.step(stability.steadied_throttle(controls.throttle, oversteer), spins, seconds)
-  pedals = each_wheel(wheel => @pedal_torque(wheel, controls, oversteer))
-  differential = if controls.aids.stability {
-    stability.steadied_locks(@drivetrain.differential, readings, pedals, drive.torque)
-  } else {
-    @drivetrain.differential
-  }
-
-  var is_firm = false
-  if (controls.aids.traction or controls.aids.stability) and drive.torque != 0.0 {
-    gains = @chassis.rolling_gains(aims, grounds, seconds)
-    asked = each_wheel(wheel => {
-      pedals[Int(wheel)] + @linkage.handbrake_torque(wheel, controls.handbrake)
-    })
-
-    is_firm = need_to_be_firm(drive, differential, readings, asked)
-    drive.torque =
-      traction.limit_drive(drive, differential, readings, gains, asked, inertia, seconds)
-  }
-
-  locks = Locks.new(differential, is_firm, spins, inertia, @chassis.wheels.radius, seconds)
+  assists = Assists.new(controls.aids, @chassis, aims, grounds, seconds)
+  asked = assists.asked_brakes(@linkage, controls)
+  pull = @drivetrain.step(assists.throttle(controls.throttle), @chassis.spins(), seconds)
+  locks = assists.locks(@drivetrain.differential, pull, asked)
+  drive = assists.drive(pull, locks, asked)
   torques = locks.split(drive.torque)
-  brakes = @brakes(controls, oversteer, readings, torques, drive, seconds)
+  shares = each_wheel(wheel => @drivetrain.differential.share(wheel))
+  brakes = assists.brakes(asked, drive, torques, shares)
   inputs = each_wheel(wheel => {
     at = Int(wheel)
     WheelInput {
@@ -653,41 +627,6 @@ fn Car.step(edit self, controls: Controls, aims: [Vector; 4], grounds: [Ground; 
   })
 
   @chassis.step(inputs, drive, seconds, locks)
-}
-
-// What the pedal and stability control ask of a wheel's brake, before anti-lock eases it.
-fn Car.pedal_torque(self, wheel: Wheel, controls: Controls, oversteer: F64) -> F64 {
-  @linkage.pedal_torque(wheel, stability.steadied_pedal(wheel, controls.brake, oversteer))
-}
-
-// Returns the torque that each wheel's brake gives, with the pedal and the handbrake together.
-fn Car.brakes(
-  self,
-  controls: Controls,
-  oversteer: F64,
-  readings: [Reading; 4],
-  torques: [F64; 4],
-  drive: Drive,
-  seconds: F64,
-) -> [F64; 4] {
-  claim if controls.is_valid() and not controls.aids.stability and oversteer == 0.0 {
-    every at in 0..4 { is_asked_brake(result[at], at < 2, @linkage, controls) }
-  }
-
-  demands = each_wheel(wheel => Demand {
-    drive: torques[Int(wheel)],
-    drive_share: @drivetrain.differential.share(wheel),
-    pedal: @pedal_torque(wheel, controls, oversteer),
-    handbrake: @linkage.handbrake_torque(wheel, controls.handbrake),
-  })
-
-  pedals = if controls.aids.anti_lock or controls.aids.stability {
-    anti_lock.eased_pedals(drive, readings, demands, @chassis.wheels.inertia, seconds)
-  } else {
-    each_wheel(wheel => demands[Int(wheel)].pedal)
-  }
-
-  each_wheel(wheel => demands[Int(wheel)].brake_with(pedals[Int(wheel)]))
 }
 
 // Whether a wheel gets all of its handbrake, and all of its pedal unless anti-lock eases that.

@@ -19,6 +19,11 @@ pub data Aids {
   stability: Bool = false,
 }
 
+// Returns the aids that act, counting the two that stability control turns on.
+pub fn Aids.in_effect(self) -> Aids {
+  Aids { ..self, anti_lock: @anti_lock or @stability, traction: @traction or @stability }
+}
+
 // The driver's inputs for one tick. All zeros is hands and feet off, with no aids.
 pub data Controls {
   // From full right at -1 to full left at 1.
