@@ -65,10 +65,10 @@ pub data Chassis {
   tires: [Tire; 4],
   // The tires' push, as far as the springs have followed it.
   lean: Vector,
-  // The tires' latest forces, while a body that stood still or crept strains against a hill or the
-  // engine. One step's passes may find only part of the force that holds it. So they carry on from
-  // these, until the tires either hold it in full or run out of grip.
-  // They're in the body's frame, so that steering doesn't turn them.
+  // The tires' latest forces, while the car strains against a hill or the engine, as `Stance` says.
+  // One step's passes may find only part of the force that holds it. So they carry on from these,
+  // until the tires either hold it in full or run out of grip. They're in the body's frame, so that
+  // steering doesn't turn them.
   strain: [Vector; 4]? = none,
 }
 
@@ -186,11 +186,70 @@ pub spec fn Chassis.carries_its_weight(self, grounds: [Ground; 4]) -> Bool {
 // How long the springs take to pass on about two thirds of a change in load, in seconds.
 const spring_time = 0.08
 
-// A braked car is creeping if it's under a crawl, in m/s or rad/s, and isn't slowing enough to stop
-// in this time, in seconds. It then strains until it's at twice that. One that's getting away loses
-// a little speed as its tires stop being rigid, and mustn't be caught again.
+// How a step treats the car. A rolling tire has to slip to push back, so a hill or the engine could
+// keep a car creeping that its tires are able to hold. Such a car *strains* instead.
+//
+// It only strains while it's pushed, by a slope or by the engine.
+// - It starts when its body is still, or when it's crawling and has stopped slowing.
+// - It stops when the push ends, or when it gets away. With a brake on, that takes `getaway_speed`,
+//   and with none, any speed that isn't just the solver's leftover.
+type Stance =
+  // It's at rest on level ground, and no wheel's drive beats its brake. It skips the solver, so no
+  // rounding can make it creep.
+  | parked
+  // The same, with the engine pulling. It strains, but its tires have nothing to carry.
+  | parked_against_the_engine
+  // Its tires are rigid, and the solver carries on from their last forces.
+  | straining
+  // It's pushed, braked and under a crawl, but isn't straining yet. It's solved as if rolling.
+  | crawling
+  // Its tires flex, and the solver starts afresh.
+  | rolling
+
+// Speeds are in m/s or rad/s. A car that's getting away loses a little speed as its tires stop
+// being rigid, so it's let go at well over a crawl, or it would be caught again.
 const crawl = 0.1
+const getaway_speed = 2.0 * crawl
+
+// A crawling car has stopped slowing if it would take longer than this to halt, in seconds.
 const creep_time = 1.0
+
+inline fn Chassis.stance(
+  self,
+  inputs: [WheelInput; 4],
+  hill: Hill,
+  drive: Drive,
+  twist: Twist,
+) -> Stance {
+  is_pushed = hill.slope != Vector.zero() or drive.torque != 0.0
+  if @is_at_rest() and inputs.all(input => input.ground.is_level() and input.is_held()) {
+    return if is_pushed { :parked_against_the_engine } else { :parked }
+  }
+
+  if not is_pushed { return :rolling }
+  if @motion.is_still() { return :straining }
+
+  if not inputs.any(input => input.brake > 0.0) {
+    return if @strain is not none and solver.is_slow(twist) { :straining } else { :rolling }
+  }
+
+  if @strain is not none and twist.size() < getaway_speed { return :straining }
+  if twist.size() < crawl { :crawling } else { :rolling }
+}
+
+fn Stance.is_parked(self) -> Bool { self is :parked | :parked_against_the_engine }
+
+// Whether the car is straining after a step that took its body from one movement to another.
+fn Stance.leaves_strain(self, before: Twist, after: Twist, seconds: F64) -> Bool {
+  match self {
+    :parked | :rolling => false
+    :parked_against_the_engine | :straining => true
+
+    // From here on, whatever would hold it also stops it. Any sooner, and its tires would be left
+    // pulling against each other.
+    :crawling => after.size() > before.size() * (1.0 - seconds / creep_time)
+  }
+}
 
 // `drive` is what the gearbox gives the differential. The inputs already have its torque.
 pub fn Chassis.step(
@@ -222,65 +281,61 @@ pub fn Chassis.step(
   weight = @body.mass * hill.pressing()
   loads = @body.loads(weight, @lean)
   twist = @motion.twist()
-  is_pushed = hill.slope != Vector.zero() or drive.torque != 0.0
-  is_stopping = is_pushed and inputs.any(input => input.brake > 0.0) and twist.size() < 2.0 * crawl
-  is_straining = is_pushed
-    and (@motion.is_still() or (@strain is not none and (is_stopping or solver.is_slow(twist))))
+  stance = @stance(inputs, hill, drive, twist)
   corners = each_wheel(wheel => {
     var corner = @corner(wheel, inputs[Int(wheel)], twist, loads[Int(wheel)], weight, seconds)
-
-    // A standing tire is rigid, and stays so while it strains.
-    if is_straining { corner.patch.slip_speed_at_grip = 0.0 }
+    if stance is :straining { corner.patch.make_rigid() }
     corner
   })
 
-  // A car with nothing to move it skips the solver, so no rounding can make it creep.
-  is_parked = @is_at_rest() and inputs.all(input => input.ground.is_level() and input.is_held())
-  carried = (if is_straining { @strain } else { none }) else [Vector.zero(); 4]
-  guesses = each_wheel(wheel => seen_from(inputs[Int(wheel)].aim, carried[Int(wheel)]))
   var solution = solver.unloaded(corners, twist)
-  if not is_parked {
-    pull = seen_from(@motion.facing(), hill.pull())
-    shaft_spin = total(wheel => inputs[Int(wheel)].drive_share * @tires[Int(wheel)].spin)
-    (least, most) = drive.flywheel_limits()
-    flywheel = Flywheel {
-      mass: drive.inertia / (@wheels.radius * @wheels.radius),
-      speed: shaft_spin * @wheels.radius,
-      least: least / @wheels.radius,
-      most: most / @wheels.radius,
-    }
-
-    free = @coast(twist, pull, seconds)
-    solution = solver.solve(@body, corners, flywheel, free, seconds, guesses, locks)
+  if not stance.is_parked() {
+    (flywheel, free) = (@flywheel(inputs, drive), @coast(twist, hill, seconds))
+    solution =
+      solver.solve(@body, corners, flywheel, free, seconds, @guesses(stance, inputs), locks)
     solution.finish_stopping(seconds)
     @motion.advance(solution.twist, seconds)
   }
 
-  forces = each_wheel(wheel => {
-    solution.outcomes[Int(wheel)].force.vector().rotate(inputs[Int(wheel)].aim)
-  })
+  @strain = if stance.leaves_strain(twist, solution.twist, seconds) {
+    solver.forces_on_body(corners, solution.outcomes)
+  } else {
+    none
+  }
 
-  // A braked car that has stopped slowing is solved from then on as a standing one is, so whatever
-  // would hold it also stops it. Any sooner, and its tires would be left pulling against each
-  // other.
-  is_creeping = is_stopping
-    and twist.size() < crawl
-    and solution.twist.size() > twist.size() * (1.0 - seconds / creep_time)
-  @strain = if is_straining or is_creeping { forces } else { none }
   @lean += (solution.push - @lean) * (seconds / (spring_time + seconds))
   @tires = each_wheel(wheel => Tire {
-    spin: if is_parked { 0.0 } else { solution.outcomes[Int(wheel)].tread_speed / @wheels.radius },
+    spin: solution.outcomes[Int(wheel)].tread_speed / @wheels.radius,
     load: loads[Int(wheel)],
     slip: corners[Int(wheel)].patch.slip,
     force: solution.outcomes[Int(wheel)].force,
   })
 }
 
+// Returns the forces that the solver starts from, as each wheel sees its own.
+inline fn Chassis.guesses(self, stance: Stance, inputs: [WheelInput; 4]) -> [Vector; 4] {
+  carried = (if stance is :straining { @strain } else { none }) else [Vector.zero(); 4]
+  each_wheel(wheel => seen_from(inputs[Int(wheel)].aim, carried[Int(wheel)]))
+}
+
+// Returns the flywheel as the treads feel it.
+inline fn Chassis.flywheel(self, inputs: [WheelInput; 4], drive: Drive) -> Flywheel {
+  shaft_spin = total(wheel => inputs[Int(wheel)].drive_share * @tires[Int(wheel)].spin)
+  (least, most) = drive.flywheel_limits()
+  Flywheel {
+    mass: drive.inertia / (@wheels.radius * @wheels.radius),
+    speed: shaft_spin * @wheels.radius,
+    least: least / @wheels.radius,
+    most: most / @wheels.radius,
+  }
+}
+
 // In kg/m^3.
 const air_density = 1.2
 
 // Returns how the body would move after a step, with only the slope's pull and the air on it.
-fn Chassis.coast(self, twist: Twist, pull: Vector, seconds: F64) -> Twist {
+inline fn Chassis.coast(self, twist: Twist, hill: Hill, seconds: F64) -> Twist {
+  pull = seen_from(@motion.facing(), hill.pull())
   drag = air_density / 2.0 * @body.drag_area * twist.velocity.length() / @body.mass
   Twist { ..twist, velocity: (twist.velocity + pull * seconds) / (1.0 + drag * seconds) }
 }
@@ -299,7 +354,7 @@ pub inline fn Chassis.rolling_gains(
   forces = each_wheel(wheel => @tires[Int(wheel)].force.vector().rotate(aims[Int(wheel)]))
   push = vec2(total(wheel => forces[Int(wheel)].x), total(wheel => forces[Int(wheel)].y))
   moment = total(wheel => @body.offset(wheel).cross(forces[Int(wheel)]))
-  free = @coast(twist, seen_from(@motion.facing(), Hill.under(grounds).pull()), seconds)
+  free = @coast(twist, Hill.under(grounds), seconds)
 
   // The body's frame turns with it, which turns its velocity the other way.
   turning = twist.velocity.perpendicular() * (twist.yaw_rate * seconds)

@@ -92,6 +92,11 @@ inline fn tighten(edit locks: Locks, edit corners: [Corner; 4], outcomes: [Outco
   for at, gain in gains { corners[at].rotor.free_speed += gain }
 }
 
+// Returns each tire's force in the body's frame.
+pub inline fn forces_on_body(corners: [Corner; 4], outcomes: [Outcome; 4]) -> [Vector; 4] {
+  each_wheel(wheel => outcomes[Int(wheel)].force.vector().rotate(corners[Int(wheel)].aim))
+}
+
 // Returns what the tires' forces do to the body.
 inline fn pushed(
   corners: [Corner; 4],
@@ -100,7 +105,7 @@ inline fn pushed(
   give: F64,
   yaw_give: F64,
 ) -> Solution {
-  forces = each_wheel(wheel => outcomes[Int(wheel)].force.vector().rotate(corners[Int(wheel)].aim))
+  forces = forces_on_body(corners, outcomes)
   push = vec2(total(wheel => forces[Int(wheel)].x), total(wheel => forces[Int(wheel)].y))
   moment = total(wheel => corners[Int(wheel)].offset.cross(forces[Int(wheel)]))
   twist = free + Twist { velocity: push * give, yaw_rate: moment * yaw_give }

@@ -77,6 +77,9 @@ pub fn Patch.new(
   Patch { grip: peak_grip * kept, slip, slip_speed_at_grip }
 }
 
+// Makes it give all of its grip before it slips at all, as a standing tire does.
+pub fn Patch.make_rigid(edit self) { @slip_speed_at_grip = 0.0 }
+
 // Returns how far a tire is into a slide, from 0 at its best slip or less, to 1.
 pub fn slide(slip: F64) -> F64 { ((slip - 1.0) / (full_slide - 1.0)).clamp(0.0, 1.0) }
 
