@@ -1,8 +1,9 @@
-// The car's body: where its wheels are, and how its weight falls on them.
+// The car's body: where its wheels are, how its weight falls on them, and how their forces move it.
 
 import vectors { vec2 }
+import ./motion { Twist }
 import ./units { Share, Vector }
-import ./wheels { Wheel }
+import ./wheels { Wheel, total }
 
 // Any mass that a body may have, in kg.
 pub type Mass = F64 where 50.0 <= it <= 100_000.0
@@ -54,4 +55,31 @@ fn lean(load: F64, shift: F64) -> (F64, F64) {
   half = load / 2.0
   moved = shift.clamp(-half, half)
   (half - moved, half + moved)
+}
+
+// What the four tires do to the body together, in its own frame.
+pub data Push {
+  force: Vector,
+  // About the center of mass, in N m.
+  moment: F64,
+}
+
+pub inline fn Push.of(forces: [Vector; 4], offset_of: fn(Wheel) -> Vector) -> Push {
+  Push {
+    force: vec2(total(wheel => forces[Int(wheel)].x), total(wheel => forces[Int(wheel)].y)),
+    moment: total(wheel => offset_of(wheel).cross(forces[Int(wheel)])),
+  }
+}
+
+// What the body gains in one step: the speed from a newton, and the yaw rate from a newton meter.
+pub data Give { speed: F64, yaw_rate: F64 }
+
+pub inline fn BodySetup.give(self, seconds: F64) -> Give {
+  speed = seconds / @mass
+  Give { speed, yaw_rate: speed / (@gyration_radius * @gyration_radius) }
+}
+
+// Returns the change that a push makes to the body's movement.
+pub inline fn Give.under(self, push: Push) -> Twist {
+  Twist { velocity: push.force * @speed, yaw_rate: push.moment * @yaw_rate }
 }

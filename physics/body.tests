@@ -23,11 +23,20 @@ test "a wheel or an axle can lift" {
   expect loads_under(-90_000.0, 0.0) == [5000.0, 5000.0, 0.0, 0.0]
 }
 
-type Push = F64 where -4000.0 <= it <= 4000.0
+type Newtons = F64 where -4000.0 <= it <= 4000.0
 
-test "the loads balance the tires' push about the center of mass" (forward: Push, left: Push) {
+test "the loads balance the tires' push about the center of mass" (
+  forward: Newtons,
+  left: Newtons,
+) {
   loads = loads_under(forward, left)
   var moment = vec2(forward, left) * body.center_height
   for wheel in Wheel.all { moment += body.offset(wheel) * loads[Int(wheel)] }
   expect moment.length() < 1e-6
+}
+
+test "a push on one side speeds the body up, and turns it toward the other" {
+  forces = [vec2(0.0, 0.0), vec2(0.0, 0.0), vec2(0.0, 0.0), vec2(1440.0, 0.0)]
+  change = body.give(0.5).under(Push.of(forces, wheel => body.offset(wheel)))
+  expect (change.velocity - vec2(0.72, 0.0)).length() < 1e-9 and change.yaw_rate.is_near(0.5, 1e-9)
 }

@@ -1,7 +1,7 @@
 // The body on its four wheels, moved one short step at a time.
 
 import vectors { vec2 }
-import ./body { BodySetup, Mass }
+import ./body { BodySetup, Mass, Push }
 import ./engine { Drive }
 import ./ground { Ground, Hill }
 import ./locks { Locks, no_locks }
@@ -350,16 +350,13 @@ pub inline fn Chassis.rolling_gains(
 ) -> [F64; 4] {
   if @motion.is_still() { return [0.0; 4] }
 
-  (twist, give) = (@motion.twist(), seconds / @body.mass)
+  twist = @motion.twist()
   forces = each_wheel(wheel => @tires[Int(wheel)].force.vector().rotate(aims[Int(wheel)]))
-  push = vec2(total(wheel => forces[Int(wheel)].x), total(wheel => forces[Int(wheel)].y))
-  moment = total(wheel => @body.offset(wheel).cross(forces[Int(wheel)]))
-  free = @coast(twist, Hill.under(grounds), seconds)
+  var change = @body.give(seconds).under(Push.of(forces, wheel => @body.offset(wheel)))
 
   // The body's frame turns with it, which turns its velocity the other way.
-  turning = twist.velocity.perpendicular() * (twist.yaw_rate * seconds)
-  yaw_give = give / (@body.gyration_radius * @body.gyration_radius)
-  gain = free - twist + Twist { velocity: push * give - turning, yaw_rate: moment * yaw_give }
+  change.velocity -= twist.velocity.perpendicular() * (twist.yaw_rate * seconds)
+  gain = @coast(twist, Hill.under(grounds), seconds) - twist + change
   each_wheel(wheel => aims[Int(wheel)].dot(gain.velocity_at(@body.offset(wheel))) / @wheels.radius)
 }
 

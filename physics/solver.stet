@@ -1,7 +1,7 @@
 // Finds the four tires' forces for one step. They depend on each other, since all push one body.
 
 import vectors { vec2 }
-import ./body { BodySetup }
+import ./body { BodySetup, Give, Push }
 import ./locks { Locks, no_locks }
 import ./motion { Twist, seen_from }
 import ./tire { Force, Outcome, Patch, Rotor }
@@ -53,11 +53,10 @@ pub fn solve(
       and result.outcomes[at].force.grip == corners[at].patch.grip
   }
 
-  give = seconds / body.mass
-  yaw_give = give / (body.gyration_radius * body.gyration_radius)
+  give = body.give(seconds)
   hub_gives = each_wheel(wheel => {
     arm = seen_from(corners[Int(wheel)].aim, corners[Int(wheel)].offset)
-    give_at(arm, give, yaw_give) * 4.0
+    give_at(arm, give) * 4.0
   })
 
   guessed = each_wheel(wheel => Outcome {
@@ -65,7 +64,7 @@ pub fn solve(
     tread_speed: 0.0,
   })
 
-  var solution = pushed(corners, guessed, free, give, yaw_give)
+  var solution = pushed(corners, guessed, free, give)
   var shaft = Shaft.new(flywheel, corners, seconds), driven = corners, tightened = locks
   for pass in 1..=passes {
     if pass > 1 and locks.is_firm { tighten(edit tightened, edit driven, solution.outcomes) }
@@ -77,7 +76,7 @@ pub fn solve(
     })
 
     outcomes = shaft.balance(driven, hub_velocities, hub_gives, is_last: pass == passes)
-    solution = pushed(corners, outcomes, free, give, yaw_give)
+    solution = pushed(corners, outcomes, free, give)
   }
 
   solution
@@ -102,14 +101,10 @@ inline fn pushed(
   corners: [Corner; 4],
   outcomes: [Outcome; 4],
   free: Twist,
-  give: F64,
-  yaw_give: F64,
+  give: Give,
 ) -> Solution {
-  forces = forces_on_body(corners, outcomes)
-  push = vec2(total(wheel => forces[Int(wheel)].x), total(wheel => forces[Int(wheel)].y))
-  moment = total(wheel => corners[Int(wheel)].offset.cross(forces[Int(wheel)]))
-  twist = free + Twist { velocity: push * give, yaw_rate: moment * yaw_give }
-  Solution { outcomes, push, twist }
+  push = Push.of(forces_on_body(corners, outcomes), wheel => corners[Int(wheel)].offset)
+  Solution { outcomes, push: push.force, twist: free + give.under(push) }
 }
 
 // Joins the flywheel to the driven wheels, and finds the force that it takes from them.
@@ -220,9 +215,10 @@ const most_overshoot = 0.6
 //
 // Both turn the body, so a pass that corrects each by itself overshoots. If the body is very easy
 // to turn, it would just swing to and fro, and never stop. So then the hub is taken to give more.
-fn give_at(arm: Vector, give: F64, yaw_give: F64) -> Vector {
-  direct = vec2(give + yaw_give * arm.y * arm.y, give + yaw_give * arm.x * arm.x)
-  overshoot = yaw_give * (arm.x * arm.y).abs() / (direct.x * direct.y).sqrt()
+fn give_at(arm: Vector, give: Give) -> Vector {
+  direct =
+    vec2(give.speed + give.yaw_rate * arm.y * arm.y, give.speed + give.yaw_rate * arm.x * arm.x)
+  overshoot = give.yaw_rate * (arm.x * arm.y).abs() / (direct.x * direct.y).sqrt()
   direct * max((1.0 + overshoot) / (1.0 + most_overshoot), 1.0)
 }
 
