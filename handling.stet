@@ -133,14 +133,14 @@ export fn Car.new(setup: Setup, start: Motion) -> Car {
   claim identical(result.mass(), setup.body.mass)
   claim result.drivetrain.gearbox.wait_left == 0 and result.keeps_to_its_gearbox()
 
-  frame = Chassis.new(setup.body, setup.wheels, start)
-  first_pace = pace(frame, setup.differential, Vector.zero())
-  drive = Drivetrain.new(setup.engine, setup.gearbox, setup.differential, first_pace)
+  chassis = Chassis.new(setup.body, setup.wheels, start)
+  first_pace = pace(chassis, setup.differential, Vector.zero())
+  drivetrain = Drivetrain.new(setup.engine, setup.gearbox, setup.differential, first_pace)
   Car {
     ticks_per_second: setup.ticks_per_second,
     linkage: setup.controls,
-    chassis: frame,
-    drivetrain: drive,
+    chassis,
+    drivetrain,
     setup_mass: setup.body.mass,
   }
 }
@@ -252,14 +252,14 @@ spec fn Car.settings(self) -> Setup {
 }
 
 // `gain` is the velocity that the slope would add while a shift has the clutch open.
-fn pace(rolling: Chassis, split: DifferentialSetup, gain: Vector) -> Pace {
-  (now, radius) = (rolling.motion.velocity, rolling.wheels.radius)
+fn pace(chassis: Chassis, differential: DifferentialSetup, gain: Vector) -> Pace {
+  (now, radius) = (chassis.motion.velocity, chassis.wheels.radius)
   Pace {
-    driven: split.input_spin(rolling.spins()),
+    driven: differential.driven_mean(chassis.spins()),
     road: now.length() / radius,
     road_later: (now + gain).length() / radius,
-    turning: split.input_spin(rolling.ground_speeds(now)) / radius,
-    turning_later: split.input_spin(rolling.ground_speeds(now + gain)) / radius,
+    turning: differential.driven_mean(chassis.ground_speeds(now)) / radius,
+    turning_later: differential.driven_mean(chassis.ground_speeds(now + gain)) / radius,
   }
 }
 

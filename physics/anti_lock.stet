@@ -139,7 +139,7 @@ fn Demand.less(self, taken: F64) -> Demand {
 const dragged_slip = 0.99
 
 inline fn eased_pedal(wheel: Wheel, reading: Reading, demand: Demand, stiffness: F64) -> F64 {
-  // At a crawl a locked wheel hardly slips, and it has to lock to hold the car.
+  // A wheel this slow wouldn't slide even if it locked, and it has to lock to hold the car.
   if reading.rolling_spin.abs() <= reading.best_slip { return demand.pedal }
 
   // The brake has to cancel a push before it slows the wheel at all. A drag, such as the engine's

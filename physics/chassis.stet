@@ -40,7 +40,7 @@ pub data Tire {
 
 // Returns how heavy a mark it left, from 0 to 1. A wheel in the air leaves none.
 pub fn Tire.skid(self) -> F64 {
-  if @load > 0.0 { tire.slide(@slip) } else { 0.0 }
+  if @load > 0.0 { tire.slide_depth(@slip) } else { 0.0 }
 }
 
 // What's done to one wheel during a step.

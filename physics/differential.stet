@@ -18,36 +18,40 @@ pub fn DifferentialSetup.share(self, wheel: Wheel) -> F64 {
   (if wheel.is_front { @front_share } else { 1.0 - @front_share }) / 2.0
 }
 
-// Returns the spin that the gearbox sees.
-pub fn DifferentialSetup.input_spin(self, spins: [F64; 4]) -> F64 {
-  total(wheel => @share(wheel) * spins[Int(wheel)])
+// Averages a number for each wheel by the wheels' shares of the torque. For their spins, that's the
+// spin that the gearbox sees.
+pub fn DifferentialSetup.driven_mean(self, numbers: [F64; 4]) -> F64 {
+  total(wheel => @share(wheel) * numbers[Int(wheel)])
 }
 
 // The torque that each lock moves, in N m: from the front axle to the rear, and from left to right.
 pub data Transfers { center: F64 = 0.0, front: F64 = 0.0, rear: F64 = 0.0 }
 
-// Returns what the locks move, if the wheels have these spins with `moved` already counted.
-// `stiffness` is the torque that changes a wheel's spin by 1 rad/s in one step. A lock adds no more
-// than would even out its two sides, so it can't make them shake.
+// Returns what the locks move, if the wheels have these speeds with `moved` already counted. They
+// may be spins or tread speeds, and `stiffness` is the torque that changes one of them by 1 in a
+// step. A lock adds no more than would even out its two sides, so it can't make them shake.
 pub fn DifferentialSetup.transfers(
   self,
-  spins: [F64; 4],
+  speeds: [F64; 4],
   stiffness: F64,
   moved: Transfers = Transfers {},
 ) -> Transfers {
   require 0.0 <= stiffness <= 1e9
-  require spins[0].abs() <= 1e15,
-    spins[1].abs() <= 1e15,
-    spins[2].abs() <= 1e15,
-    spins[3].abs() <= 1e15
+  require speeds[0].abs() <= 1e15,
+    speeds[1].abs() <= 1e15,
+    speeds[2].abs() <= 1e15,
+    speeds[3].abs() <= 1e15
 
-  claim if moved == Transfers {} and spins.all(spin => spin == 0.0) { result == Transfers {} }
+  claim if moved == Transfers {} and speeds.all(speed => speed == 0.0) { result == Transfers {} }
 
-  front_lead = ((spins[0] + spins[1]) - (spins[2] + spins[3])) / 2.0
+  front_lead = ((speeds[0] + speeds[1]) - (speeds[2] + speeds[3])) / 2.0
   Transfers {
     center: (moved.center + front_lead * stiffness).clamp(-@center_lock, @center_lock),
-    front: (moved.front + (spins[0] - spins[1]) / 2.0 * stiffness).clamp(-@front_lock, @front_lock),
-    rear: (moved.rear + (spins[2] - spins[3]) / 2.0 * stiffness).clamp(-@rear_lock, @rear_lock),
+    front: (moved.front + (speeds[0] - speeds[1]) / 2.0 * stiffness).clamp(
+      -@front_lock,
+      @front_lock,
+    ),
+    rear: (moved.rear + (speeds[2] - speeds[3]) / 2.0 * stiffness).clamp(-@rear_lock, @rear_lock),
   }
 }
 

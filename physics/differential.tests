@@ -15,7 +15,7 @@ test "open differentials share the torque as they're set, whatever the wheels do
 }
 
 test "the gearbox sees the driven wheels' mean spin" {
-  expect [1.0, 0.0, 0.25].map(share => open(Share(share)).input_spin(uneven)) == [30.0, 12.0, 16.5]
+  expect [1.0, 0.0, 0.25].map(share => open(Share(share)).driven_mean(uneven)) == [30.0, 12.0, 16.5]
 }
 
 test "a lock moves torque to the slower side, up to its limit" {

@@ -76,7 +76,7 @@ pub fn Drivetrain.step(edit self, throttle: F64, spins: [F64; 4], seconds: F64) 
 
 fn Drivetrain.clutch(self, spins: [F64; 4]) -> Clutch {
   if @gearbox.gear == neutral_gear { return :neutral }
-  rpm = @gearbox.setup.rpm(@gearbox.gear, @differential.input_spin(spins))
+  rpm = @gearbox.setup.rpm(@gearbox.gear, @differential.driven_mean(spins))
   if @clutch_left > 0 { return :shifting(rpm) }
   if @gearbox.gear > 1 { :higher_gear(rpm) } else { :starting_gear(rpm) }
 }

@@ -29,7 +29,8 @@ pub fn steadied_locks(
   pedals: [F64; 4],
   torque: F64,
 ) -> DifferentialSetup {
-  // At a crawl nothing slides, and the lock may be what holds an axle that has no brakes.
+  // It's left alone going backward, and while the rear wheels are too slow to slide. The lock may
+  // then be what holds an axle that has no brakes.
   (left, right) = (readings[Int(Wheel.rear_left)], readings[Int(Wheel.rear_right)])
   if left.rolling_spin + right.rolling_spin <= left.best_slip + right.best_slip { return locks }
 

@@ -37,11 +37,11 @@ pub fn Force.within(wanted: Vector, grip: F64) -> Force {
 pub fn Force.vector(self) -> Vector { vec2(@forward, @left) }
 
 // Slip is measured against at least this speed, in m/s, so that it means something at a standstill.
-const crawl = 2.0
+const least_reference_speed = 2.0
 
 // Returns how fast the tread slips over the ground when it grips best.
 pub fn best_slip_speed(surface: Surface, hub_velocity: Vector) -> F64 {
-  surface.peak_slip * max(hub_velocity.length(), crawl)
+  surface.peak_slip * max(hub_velocity.length(), least_reference_speed)
 }
 
 // The slip, as a multiple of the best one, at which a tire is in a full slide.
@@ -71,7 +71,7 @@ pub fn Patch.new(
 
   slip_speed = vec2(tread_speed - hub_velocity.x, -hub_velocity.y).length()
   slip = slip_speed / best_slip_speed(surface, hub_velocity)
-  kept = 1.0 - slide(slip) * (1.0 - surface.sliding_share)
+  kept = 1.0 - slide_depth(slip) * (1.0 - surface.sliding_share)
   stiffness = 2.0 - min(slip, 1.0)
   slip_speed_at_grip = surface.peak_slip * hub_velocity.length() / stiffness
   Patch { grip: peak_grip * kept, slip, slip_speed_at_grip }
@@ -81,7 +81,7 @@ pub fn Patch.new(
 pub fn Patch.make_rigid(edit self) { @slip_speed_at_grip = 0.0 }
 
 // Returns how far a tire is into a slide, from 0 at its best slip or less, to 1.
-pub fn slide(slip: F64) -> F64 { ((slip - 1.0) / (full_slide - 1.0)).clamp(0.0, 1.0) }
+pub fn slide_depth(slip: F64) -> F64 { ((slip - 1.0) / (full_slide - 1.0)).clamp(0.0, 1.0) }
 
 // Two or three usually do. A very light wheel under a very heavy car needs more.
 const max_newton_steps = 20

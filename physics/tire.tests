@@ -95,6 +95,6 @@ test "so does one that needs a little more than its grip to stop slipping" (
   expect_push_against_slip(vec2(0.0, -1.4e-5 * needed.y), 2.08e-4 * needed.x, 0.0, grip)
 }
 
-test "so does one that only just runs out of grip at a crawl" {
+test "so does one that only just runs out of grip at a low speed" {
   expect_push_against_slip(vec2(0.0065, 0.1), 1.0, 0.0, 10_000.0)
 }

@@ -31,7 +31,8 @@ test "flat out, it goes up through the gears near the redline, and comes back do
   expect stop(edit car, pedals(0.0, 0.5), level(tarmac)).gear == 1
 }
 
-test "with a steady pedal it never hunts between gears, even in wheelspin" {
+// On a hill it can, as README.md says.
+test "on level ground with a steady pedal, the coupe doesn't hunt between gears, even in wheelspin" {
   var car = rolling(coupe, 0.0)
   under = level(each(tarmac, gravel, ice))
   gears = shifts(record(edit car, pedals(each(0.3, 1.0)), under, 60 * 60))

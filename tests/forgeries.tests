@@ -119,7 +119,7 @@ test "a saved wait and open clutch are no longer than the setup's" {
   expect loads_with(car => car.drivetrain.clutch_left = ticks) == (0 <= ticks <= 15)
 }
 
-// Case 2's save, with the only run of some bytes replaced.
+// The save of `in_mid_shift`, with the only run of some bytes replaced.
 fn with_replaced(from: [u8], to: [u8]) -> List<u8> {
   real = contents(in_mid_shift())
   expect real.replace(from, []).size == real.size - from.size

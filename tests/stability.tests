@@ -9,8 +9,8 @@ import ./driving { drift, ends_at, level, record, rolling, speed }
 
 const stability = Aids { stability: true }
 
-// The widest slide at over 5 m/s, in degrees.
-fn widest_slide(frames: [Frame]) -> F64 {
+// The widest drift at over 5 m/s, in degrees.
+fn widest_drift(frames: [Frame]) -> F64 {
   slides = frames.map(frame => if speed(frame) > 5.0 { drift(frame).to_degrees() } else { 0.0 })
   slides.max() else panic("there are frames")
 }
@@ -19,7 +19,7 @@ test "the rally car runs wide on ice, with all four wheels turning" {
   (steering, throttle) = each((0.5, 0.1), (0.75, 0.1), (1.0, 0.1), (0.75, 0.0))
   var car = rolling(rally_car, 30.0)
   frames = record(edit car, Controls { steering, throttle, aids: stability }, level(ice), 720)
-  expect widest_slide(frames) < 10.0
+  expect widest_drift(frames) < 10.0
   expect frames.all(frame => frame.wheels.all(wheel => wheel.spin > 0.0))
 }
 
@@ -27,13 +27,13 @@ test "it brakes to rest there without a spin" {
   var car = rolling(rally_car, 30.0)
   controls = Controls { steering: 0.75, brake: 1.0, aids: Aids { ..stability, automatic: true } }
   frames = record(edit car, controls, level(ice), 3600)
-  expect widest_slide(frames) < 20.0 and frames[3599].is_at_rest
+  expect widest_drift(frames) < 20.0 and frames[3599].is_at_rest
 }
 
 test "full throttle on gravel spins the coupe, unless stability control catches it" {
   slides = [Aids {}, stability].map(aids => {
     var car = rolling(coupe, 20.0)
-    widest_slide(
+    widest_drift(
       record(edit car, Controls { steering: 0.3, throttle: 1.0, aids }, level(gravel), 720)
     )
   })
@@ -56,7 +56,7 @@ fn stays_steady(seed: Int, setup: Setup, surface: Surface) -> Bool {
   automatic = rng.below(2) == 0
   slides = [Aids { automatic }, Aids { automatic, stability: true }].map(aids => {
     var car = rolling(setup, start)
-    widest_slide(record(edit car, Controls { ..controls, aids }, under, 600))
+    widest_drift(record(edit car, Controls { ..controls, aids }, under, 600))
   })
 
   slides[0] >= 5.0 or slides[1] < 20.0
