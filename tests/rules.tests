@@ -113,17 +113,24 @@ fn slopes_pull(frame: Frame) -> Vector {
   -slope * 9.81 / (1.0 + slope.length_squared()).sqrt()
 }
 
+// How far a wheel is ahead of the center of mass, and how far to its left.
+fn wheel_place(car: Setup, at: Int) -> Vector {
+  body = car.body
+  vec2(
+    body.wheelbase * if at < 2 { 1.0 - body.front_weight } else { -body.front_weight },
+    body.track * if at % 2 == 0 { 0.5 } else { -0.5 },
+  )
+}
+
 // Returns the velocity and the yaw rate that a frame's tire forces, its slope and the air would
 // give.
 fn by_newton(car: Setup, before: Motion, frame: Frame) -> (Vector, F64) {
   (body, seconds) = (car.body, 1.0 / F64(car.ticks_per_second))
   var push = vec2(0.0, 0.0), moment = 0.0
   for at, wheel in frame.wheels {
-    ahead = body.wheelbase * if at < 2 { 1.0 - body.front_weight } else { -body.front_weight }
-    left = body.track * if at % 2 == 0 { 0.5 } else { -0.5 }
-    force = turned(wheel.force, wheel.steer_angle)
+    (place, force) = (wheel_place(car, at), turned(wheel.force, wheel.steer_angle))
     push += turned(force, before.heading)
-    moment += ahead * force.y - left * force.x
+    moment += place.x * force.y - place.y * force.x
   }
 
   drag = 0.6 * body.drag_area * before.velocity.length() / body.mass
@@ -163,7 +170,19 @@ test "on level ground the wheels carry the car's weight, and it gains speed no f
   }
 }
 
-test "shifts keep their distance, and no downshift overspeeds the engine" (seed: Int) {
+// The wheels' speeds over the ground, averaged by their shares of the engine's torque.
+fn driven_ground_speed(car: Setup, motion: Motion) -> F64 {
+  front = car.differential.front_share
+  [0, 1, 2, 3].sum(at => {
+    arm = turned(wheel_place(car, at), motion.heading)
+    share = (if at < 2 { front } else { 1.0 - front }) / 2.0
+    share * (motion.velocity + vec2(-arm.y, arm.x) * motion.yaw_rate).length()
+  })
+}
+
+test "shifts keep their distance, and no downshift overspeeds the engine at any of the five speeds" (
+  seed: Int,
+) {
   (car, frames) = wild_drive(seed, 1.0)
   gears = car.gearbox
   var latest: Int? = if frames[0].shift is :shifted { 0 } else { none }
@@ -178,10 +197,17 @@ test "shifts keep their distance, and no downshift overspeeds the engine" (seed:
 
     ratio = gears.final_drive * if gear < 0 { gears.reverse_ratio } else { gears.ratios[gear - 1] }
     open_seconds = F64(gears.clutch_ticks) / F64(car.ticks_per_second)
-    later = before.motion.velocity + slopes_pull(frames[tick]) * open_seconds
-    fastest = max(speed(before), later.length())
-    turns = max(driven_spin(car, before).abs(), fastest / car.wheels.radius) / tau
-    expect turns * 60.0 * ratio <= car.engine.redline_rpm * (1.0 + 1e-9)
+    var later = copy before.motion
+    later.velocity += slopes_pull(frames[tick]) * open_seconds
+    for spin in [
+      driven_spin(car, before).abs(),
+      speed(before) / car.wheels.radius,
+      later.velocity.length() / car.wheels.radius,
+      driven_ground_speed(car, before.motion) / car.wheels.radius,
+      driven_ground_speed(car, later) / car.wheels.radius,
+    ] {
+      expect spin / tau * 60.0 * ratio <= car.engine.redline_rpm * (1.0 + 1e-9)
+    }
   }
 }
 
