@@ -5,7 +5,9 @@ import ./motion { Twist }
 import ./units { Share, Vector }
 import ./wheels { Wheel, total }
 
-// Any mass that a body may have, in kg.
+// Any mass that a body may have, in kg. `BodySetup.mass` spells out the same range, since that's
+// how saved/ records it, and stet takes a change to `Mass` there for one that could break old
+// saves.
 pub type Mass = F64 where 50.0 <= it <= 100_000.0
 
 pub data BodySetup {

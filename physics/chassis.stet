@@ -161,11 +161,15 @@ fn scaled(force: Vector, ratio: F64) -> Vector {
   vec2((force.x * ratio).clamp(-most, most), (force.y * ratio).clamp(-most, most))
 }
 
+// On a hill the tires push one way, so their net force is nearly all of their four forces added up.
+// Against the engine alone it's next to nothing. This share only has to lie between those two.
+const canceled_share = 0.1
+
 // Whether the tires all but cancel each other. Then they're holding the car against its engine,
 // which pulls no harder on a heavier one, and not against a hill.
 fn cancel_out(forces: [Vector; 4]) -> Bool {
   sum = vec2(total(wheel => forces[Int(wheel)].x), total(wheel => forces[Int(wheel)].y))
-  sum.length() < 0.1 * total(wheel => forces[Int(wheel)].length())
+  sum.length() < canceled_share * total(wheel => forces[Int(wheel)].length())
 }
 
 // Whether each tire has no more grip than its ground, its compound and its load allow.

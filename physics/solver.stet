@@ -258,12 +258,18 @@ pub fn Solution.finish_stopping(edit self, seconds: F64) {
   }
 }
 
+// A tire that gives this share of its grip is taken to be at its limit. It never gives quite all,
+// since `Force.within` keeps a margin, and the passes only ever get near their answer.
+const share_at_limit = 0.999
+
+// Whether a wheel is locked, and has grip to spare.
 fn holds(outcome: Outcome) -> Bool {
-  outcome.tread_speed == 0.0 and outcome.force.vector().length() < outcome.force.grip * 0.999
+  outcome.tread_speed == 0.0
+    and outcome.force.vector().length() < outcome.force.grip * share_at_limit
 }
 
 // Whether the engine is spinning a wheel against all of its grip. In a short step it gains very
 // little, and rounding that off would keep it from ever starting.
 fn is_spun(outcome: Outcome) -> Bool {
-  outcome.force.forward * outcome.tread_speed.sign() > outcome.force.grip * 0.999
+  outcome.force.forward * outcome.tread_speed.sign() > outcome.force.grip * share_at_limit
 }
