@@ -3,9 +3,9 @@
 import vectors { vec2 }
 import ../handling { Frame }
 import ../physics/controls { Aids, Controls }
-import ../physics/ground { Ground, gravel, ice, tarmac }
+import ../physics/ground { gravel, ice, tarmac }
 import ../physics/setup { coupe }
-import ./driving { drive, level, record, rolling, speed, stop }
+import ./driving { drive, hill, level, record, rolling, speed, stop }
 
 fn pedals(throttle: F64, brake: F64 = 0.0) -> Controls {
   Controls { throttle, brake, aids: Aids { automatic: true } }
@@ -56,7 +56,7 @@ test "after hard driving, a light pedal holds the gear for a while" {
 test "lifting off holds the gear, until a hill nears the redline" {
   var car = rolling(coupe, 27.0)
   expect shifts(record(edit car, pedals(0.0), level(tarmac), 60)) == []
-  downhill = record(edit car, pedals(0.0), Ground { surface: tarmac, slope: vec2(-0.4, 0.0) }, 180)
+  downhill = record(edit car, pedals(0.0), hill(tarmac, vec2(-0.4, 0.0)), 180)
   expect shifts(downhill) == [3] and downhill.all(frame => frame.engine_rpm <= 7200.0)
 }
 

@@ -4,21 +4,21 @@ import random
 import vectors { vec2 }
 import ../handling { Car }
 import ../physics/controls { Controls }
-import ../physics/ground { Ground, gravel, ice, tarmac }
+import ../physics/ground { gravel, ice, tarmac }
 import ../physics/motion { Motion }
 import ../physics/setup { Setup, coupe, hatchback, rally_car }
 import ../physics/wheels { each_wheel }
-import ./driving { drive, drive_over, rolling, sloping }
+import ./driving { drive, drive_over, going, hill, patchy, rolling, toward }
 import ./wild { any_controls, any_vehicle }
 
 test "a car that's braked to a halt on a hill doesn't move at all in the next ten minutes" {
   (setup, start, grounds, controls) = each(
-    (coupe, 1.0, sloping([ice, tarmac, ice, tarmac], vec2(0.2, 0.0)), Controls { handbrake: 1.0 }),
-    (coupe, 1.0, sloping([ice, ice, ice, tarmac], vec2(0.2, 0.0)), Controls { brake: 1.0 }),
+    (coupe, 1.0, patchy([ice, tarmac, ice, tarmac], vec2(0.2, 0.0)), Controls { handbrake: 1.0 }),
+    (coupe, 1.0, patchy([ice, ice, ice, tarmac], vec2(0.2, 0.0)), Controls { brake: 1.0 }),
     (
       rally_car,
       2.0,
-      sloping([tarmac; 4], vec2(-0.29, 0.21)),
+      patchy([tarmac; 4], vec2(-0.29, 0.21)),
       Controls { steering: -0.6, handbrake: 1.0 },
     ),
   )
@@ -34,8 +34,8 @@ test "a car that's braked to a halt on a hill doesn't move at all in the next te
 
 test "a hill that's too steep for its tires still takes a braked car back down" {
   var car = rolling(coupe, 1.0)
-  hill = Ground { surface: ice, slope: vec2(0.2, 0.0) }
-  expect drive(edit car, Controls { brake: 1.0 }, hill, 600).motion.position.x.is_near(-45.9, 1.0)
+  under = hill(ice, vec2(0.2, 0.0))
+  expect drive(edit car, Controls { brake: 1.0 }, under, 600).motion.position.x.is_near(-45.9, 1.0)
 }
 
 // Whether a car that's braked at a crawl comes to rest within a minute, on the steepest of some
@@ -48,11 +48,10 @@ fn stops_where_it_would_stand(seed: Int) -> Bool {
   if controls.brake == 0.0 and controls.handbrake == 0.0 { controls.handbrake = 1.0 }
 
   (way, second) = (7.0 * rng.float(), setup.ticks_per_second)
-  standing = rolling(setup, 0.0).motion()
-  var slope = vec2(way.cos(), way.sin()) * (0.5 + rng.float())
+  var slope = toward(way) * (0.5 + rng.float())
   loop {
-    var parked = Car.new(setup, standing)
-    frame = drive_over(edit parked, controls, sloping(surfaces, slope), second)
+    var parked = rolling(setup, 0.0)
+    frame = drive_over(edit parked, controls, patchy(surfaces, slope), second)
 
     // A car that could only just stand takes as long as you like to stop, so this eases the hill.
     slope *= 0.8
@@ -60,10 +59,10 @@ fn stops_where_it_would_stand(seed: Int) -> Bool {
   }
 
   velocity = vec2(rng.float() - 0.5, rng.float() - 0.5) / 10.0
-  var car = Car.new(setup, Motion { ..standing, velocity, yaw_rate: (rng.float() - 0.5) / 10.0 })
+  var car = Car.new(setup, Motion { ..going(0.0), velocity, yaw_rate: (rng.float() - 0.5) / 10.0 })
   for _ in 0..60 {
     before = car.motion()
-    frame = drive_over(edit car, controls, sloping(surfaces, slope), second)
+    frame = drive_over(edit car, controls, patchy(surfaces, slope), second)
     if frame.is_at_rest and frame.motion == before { return true }
   }
 
@@ -81,12 +80,7 @@ test "a braked car that can get away isn't held at a crawl, however short its ti
   distances = [60, 10_000].map(rate => {
     var car = rolling(Setup { ..hatchback, ticks_per_second: rate }, 0.0)
     controls = Controls { throttle: 0.5, brake: 0.01 }
-    drive_over(
-      edit car,
-      controls,
-      sloping([tarmac; 4], vec2(0.17, 0.0)),
-      5 * rate,
-    ).motion.position.x
+    drive_over(edit car, controls, patchy([tarmac; 4], vec2(0.17, 0.0)), 5 * rate).motion.position.x
   })
 
   expect distances[0] > 5.0 and distances[1].is_near(distances[0], 0.1)

@@ -7,11 +7,11 @@ import vectors { vec2 }
 import ../handling { Car }
 import ../physics/controls { Aids, Controls }
 import ../physics/gearbox { ShiftResult }
-import ../physics/ground { Ground, tarmac }
+import ../physics/ground { tarmac }
 import ../physics/motion { Motion }
 import ../physics/setup { hatchback }
 import ../physics/units { Vector }
-import ./driving { drive, driven_spin, gearing, level, record, rolling, speed }
+import ./driving { drive, driven_spin, gearing, going, hill, level, record, rolling, speed, toward }
 import ./wild { any_road_car, any_vehicle }
 
 // The hatchback coasts down to a speed in second, and then meets a slope and asks for first. On
@@ -22,12 +22,12 @@ fn asking_for_first(at: F64, slope: Vector, brake: F64, clutch_ticks: Size) -> S
   var car = rolling(setup, 16.0)
   while speed(drive(edit car, Controls {}, level(tarmac), 1)) > at {}
 
-  hill = Ground { surface: tarmac, slope }
-  asked = drive(edit car, Controls { brake, shift: :into(1) }, hill, 1)
+  under = hill(tarmac, slope)
+  asked = drive(edit car, Controls { brake, shift: :into(1) }, under, 1)
   expect asked.gear == if asked.shift is :shifted { 1 } else { 2 }
 
   // The last of these is the first tick with the clutch closed.
-  expect record(edit car, Controls {}, hill, clutch_ticks).all(frame => frame.engine_rpm <= 6500.0)
+  expect record(edit car, Controls {}, under, clutch_ticks).all(frame => frame.engine_rpm <= 6500.0)
   asked.shift
 }
 
@@ -60,16 +60,16 @@ test "on a steady hill, no downshift by the driver or the automatic ends over th
 
   // It goes straight down the hill, in top gear, at any heading.
   heading = 7.0 * rng.float()
-  way = vec2(heading.cos(), heading.sin())
+  way = toward(heading)
   velocity = way * limit * (1.0 - 0.5 * rng.float().powi(2))
-  var car = Car.new(setup, Motion { position: vec2(0.0, 0.0), heading, velocity, yaw_rate: 0.0 })
+  var car = Car.new(setup, Motion { ..going(0.0, heading), velocity })
   _ = drive(edit car, Controls { shift: :into(setup.gearbox.ratios.size) }, level(tarmac), 1)
 
-  hill = Ground { surface: tarmac, slope: way * -limit.sign() * 0.5 * rng.float() }
-  var frame = drive(edit car, asked, hill, 1)
+  under = hill(tarmac, way * -limit.sign() * 0.5 * rng.float())
+  var frame = drive(edit car, asked, under, 1)
   if frame.shift is not :shifted { return }
 
-  for _ in 1..setup.gearbox.clutch_ticks { frame = drive(edit car, Controls {}, hill, 1) }
+  for _ in 1..setup.gearbox.clutch_ticks { frame = drive(edit car, Controls {}, under, 1) }
   rpm = gearing(setup, frame.gear) * driven_spin(setup, frame) * 60.0 / tau
   expect rpm.abs() <= setup.engine.redline_rpm
 }
@@ -82,7 +82,7 @@ test "if a hill rules out the gear that the automatic wants, it takes the next" 
   _ = drive(edit car, Controls { shift: :into(4) }, level(tarmac), 1)
 
   kickdown = Controls { throttle: 1.0, aids: Aids { automatic: true } }
-  frame = drive(edit car, kickdown, Ground { surface: tarmac, slope: vec2(rise, 0.0) }, 1)
+  frame = drive(edit car, kickdown, hill(tarmac, vec2(rise, 0.0)), 1)
   expect frame.shift == :shifted and frame.gear == gear
 }
 
@@ -129,10 +129,6 @@ test "in a steady turn, no downshift ends over the redline" (seed: Int) {
   expect survives_a_turn(seed)
 }
 
-fn spinning(speed: F64, yaw_rate: F64) -> Motion {
-  Motion { position: vec2(0.0, 0.0), heading: 0.0, velocity: vec2(speed, 0.0), yaw_rate }
-}
-
 // The hatchback spins at 4 rad/s, so that its front wheels cross the ground faster than its body
 // does, and its rear ones faster still. First is safe up to 14.96 m/s.
 fn first_gear_in_a_spin(speed: F64, front_share: F64, rise: F64) -> ShiftResult {
@@ -140,9 +136,9 @@ fn first_gear_in_a_spin(speed: F64, front_share: F64, rise: F64) -> ShiftResult 
   (setup.differential.front_share, setup.gearbox.wait_ticks) = (front_share, 0)
   var car = rolling(setup, 0.0)
   _ = drive(edit car, Controls { shift: :into(2) }, level(tarmac), 1)
-  car.set_motion(spinning(speed, 4.0))
-  hill = Ground { surface: tarmac, slope: vec2(rise, 0.0) }
-  drive(edit car, Controls { shift: :into(1) }, hill, 1).shift
+  car.set_motion(going(speed, yaw_rate: 4.0))
+  under = hill(tarmac, vec2(rise, 0.0))
+  drive(edit car, Controls { shift: :into(1) }, under, 1).shift
 }
 
 test first_gear_in_a_spin {
@@ -159,14 +155,14 @@ test first_gear_in_a_spin {
 
 test "a car that's made in a spin starts in a gear that's safe for its driven wheels" {
   (yaw_rate, gear) = each((0.0, 1), (4.0, 2))
-  expect Car.new(hatchback, spinning(14.5, yaw_rate)).look().gear == gear
+  expect Car.new(hatchback, going(14.5, yaw_rate: yaw_rate)).look().gear == gear
 }
 
 test "the automatic doesn't take a gear that a spin rules out" {
   (yaw_rate, gear) = each((0.0, 1), (12.0, 2))
   var car = rolling(hatchback, 16.0)
   _ = drive(edit car, Controls { brake: 0.5 }, level(tarmac), 60)
-  car.set_motion(spinning(11.0, yaw_rate))
+  car.set_motion(going(11.0, yaw_rate: yaw_rate))
   kickdown = Controls { throttle: 1.0, aids: Aids { automatic: true } }
   frame = drive(edit car, kickdown, level(tarmac), 1)
   expect frame.gear == gear and frame.shift != :would_overspeed

@@ -3,30 +3,31 @@
 import vectors { vec2 }
 import ../handling { Car, Frame }
 import ../physics/controls { Controls }
-import ../physics/ground { Ground, Surface, tarmac }
+import ../physics/ground { Ground, Surface }
 import ../physics/motion { Motion }
 import ../physics/setup { Setup }
 import ../physics/units { Vector }
 import ../physics/wheels { each_wheel }
 
-pub fn level(surface: Surface) -> Ground { Ground { surface, slope: vec2(0.0, 0.0) } }
+// `slope` is how far the ground rises for each meter along x and y.
+pub fn hill(surface: Surface, slope: Vector) -> Ground { Ground { surface, slope } }
 
-pub fn hill(rise: F64) -> Ground { Ground { surface: tarmac, slope: vec2(rise, 0.0) } }
+pub fn level(surface: Surface) -> Ground { hill(surface, Vector.zero()) }
 
-// One slope, with its own surface under each wheel.
-pub fn sloping(surfaces: [Surface; 4], slope: Vector) -> [Ground; 4] {
-  each_wheel(wheel => Ground { surface: surfaces[Int(wheel)], slope })
+// One hill, or level ground, with its own surface under each wheel.
+pub fn patchy(surfaces: [Surface; 4], slope: Vector = Vector.zero()) -> [Ground; 4] {
+  each_wheel(wheel => hill(surfaces[Int(wheel)], slope))
 }
 
-// A car at the origin, going along the x axis.
-pub fn rolling(setup: Setup, speed: F64) -> Car {
-  Car.new(setup, Motion {
-    position: vec2(0.0, 0.0),
-    heading: 0.0,
-    velocity: vec2(speed, 0.0),
-    yaw_rate: 0.0,
-  })
+// The unit vector at an angle from the x axis.
+pub fn toward(angle: F64) -> Vector { vec2(angle.cos(), angle.sin()) }
+
+// At the origin, going along the x axis whichever way it faces.
+pub fn going(speed: F64, heading: F64 = 0.0, yaw_rate: F64 = 0.0) -> Motion {
+  Motion { position: vec2(0.0, 0.0), heading, velocity: vec2(speed, 0.0), yaw_rate }
 }
+
+pub fn rolling(setup: Setup, speed: F64) -> Car { Car.new(setup, going(speed)) }
 
 // Holds the controls for some ticks, and returns every frame.
 pub fn record(edit car: Car, controls: Controls, under: Ground, ticks: Size) -> List<Frame> {

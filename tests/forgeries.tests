@@ -11,7 +11,7 @@ import ../physics/controls { ControlSetup, Controls }
 import ../physics/differential { DifferentialSetup }
 import ../physics/engine { Engine }
 import ../physics/gearbox { GearboxSetup }
-import ../physics/ground { Ground, tarmac }
+import ../physics/ground { tarmac }
 import ../physics/motion { Motion }
 import ../physics/setup { Setup, hatchback }
 import ../physics/units { Vector }
@@ -200,12 +200,7 @@ fn float_places(real: [u8]) -> List<Int> {
 
 test "every number in a save has to be finite" {
   var straining = rolling(hatchback, 0.0)
-  _ = drive(
-    edit straining,
-    Controls { brake: 1.0 },
-    Ground { surface: tarmac, slope: vec2(0.2, 0.0) },
-    1,
-  )
+  _ = drive(edit straining, Controls { brake: 1.0 }, hill(tarmac, vec2(0.2, 0.0)), 1)
   real = contents(straining)
   places = float_places(real)
 
@@ -361,7 +356,8 @@ test "a forged car that leans its hardest can be made 2,000 times as heavy, and 
   var car = Car.load(forgery.save())
   car.set_mass(100_000.0)
   expect loads(car.save())
-  expect drive(edit car, Controls { brake: 1.0 }, hill(0.2), 1).motion.velocity.is_finite()
+  frame = drive(edit car, Controls { brake: 1.0 }, hill(tarmac, vec2(0.2, 0.0)), 1)
+  expect frame.motion.velocity.is_finite()
 }
 
 test "contents with any bytes changed are refused, or give a car that can be driven" (seed: Int) {

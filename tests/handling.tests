@@ -3,11 +3,13 @@
 import vectors { vec2 }
 import ../handling { Car, Frame }
 import ../physics/controls { Controls }
-import ../physics/ground { Ground, Surface, gravel, ice, tarmac }
+import ../physics/ground { Surface, gravel, ice, tarmac }
 import ../physics/motion { Motion }
 import ../physics/setup { Setup, coupe, hatchback }
 import ../physics/wheels { Wheel }
-import ./driving { drift, drive, ends_at, hill, level, record, record_over, rolling, speed, stop }
+import ./driving {
+  drift, drive, ends_at, going, hill, level, record, record_over, rolling, speed, stop,
+}
 
 test "a skid is as long as the textbook says, on each surface" {
   surface = each(tarmac, gravel, ice)
@@ -30,16 +32,10 @@ test "a car braked to rest stays still, with the brake on or off" {
 
 test "the handbrake holds a car on a hill, but not on an icy one" {
   var car = rolling(coupe, 0.0)
-  parked = drive(
-    edit car,
-    Controls { handbrake: 1.0 },
-    Ground { surface: tarmac, slope: vec2(0.2, 0.1) },
-    120,
-  )
+  parked = drive(edit car, Controls { handbrake: 1.0 }, hill(tarmac, vec2(0.2, 0.1)), 120)
   expect parked.is_at_rest and parked.motion.position == vec2(0.0, 0.0)
 
-  sliding =
-    drive(edit car, Controls { brake: 1.0 }, Ground { surface: ice, slope: vec2(0.2, 0.1) }, 120)
+  sliding = drive(edit car, Controls { brake: 1.0 }, hill(ice, vec2(0.2, 0.1)), 120)
   expect sliding.motion.position.x < -0.5 and sliding.motion.position.y < -0.25
 }
 
@@ -47,16 +43,16 @@ test "a car that's easy to turn still slides sideways off an icy bank that it ca
   var nimble = coupe
   nimble.body.gyration_radius = 0.5
   var car = rolling(nimble, 0.0)
-  bank = Ground { surface: ice, slope: vec2(0.0, 0.2) }
+  bank = hill(ice, vec2(0.0, 0.2))
   expect drive(edit car, Controls { brake: 1.0 }, bank, 120).motion.position.y < -1.0
 }
 
 test "a car that's braked on an icy hill stays there while it's steered from lock to lock" {
   var car = rolling(hatchback, 0.0)
-  (parked, hill) = (car.motion(), Ground { surface: ice, slope: vec2(-0.1, 0.0) })
+  (parked, under) = (car.motion(), hill(ice, vec2(-0.1, 0.0)))
   for turn in 0..20 {
     controls = Controls { steering: if turn % 2 == 0 { -1.0 } else { 1.0 }, brake: 1.0 }
-    expect drive(edit car, controls, hill, 30).motion == parked
+    expect drive(edit car, controls, under, 30).motion == parked
   }
 }
 
@@ -114,7 +110,8 @@ test "the game is asked about each wheel's own ground, so braking half on ice pu
 // The coupe, made standing, with one slope along x under its front wheels and another at the rear.
 fn across_two_slopes(front: F64, rear: F64, controls: Controls) -> List<Frame> {
   var car = rolling(coupe, 0.0)
-  record_over(edit car, controls, [hill(front), hill(front), hill(rear), hill(rear)], 120)
+  (ahead, behind) = (hill(tarmac, vec2(front, 0.0)), hill(tarmac, vec2(rear, 0.0)))
+  record_over(edit car, controls, [ahead, ahead, behind, behind], 120)
 }
 
 test "a car feels the mean of its four slopes, so it stands in a dip as it does on the level" {
@@ -143,13 +140,7 @@ test "the tick rate doesn't change the drive" {
 
 test "a car that's knocked sideways slides to a stop" {
   var car = rolling(coupe, 0.0)
-  car.set_motion(Motion {
-    position: vec2(5.0, 5.0),
-    heading: 0.0,
-    velocity: vec2(0.0, 4.0),
-    yaw_rate: 0.0,
-  })
-
+  car.set_motion(Motion { ..going(0.0), position: vec2(5.0, 5.0), velocity: vec2(0.0, 4.0) })
   frame = stop(edit car, Controls {}, level(tarmac))
   expect frame.motion.position.y.is_near(6.0, 0.1) and speed(frame) == 0.0
 }
@@ -168,9 +159,9 @@ test "a car that its tires hold keeps its heading too, against the engine or on 
   (controls, rise) =
     each((Controls { throttle: 0.1, handbrake: 1.0 }, 0.0), (Controls { brake: 1.0 }, 0.1))
 
-  parked = Motion { ..rolling(hatchback, 0.0).motion(), heading: 4.0 }
+  parked = going(0.0, heading: 4.0)
   var car = Car.new(hatchback, parked)
-  frame = drive(edit car, controls, Ground { surface: tarmac, slope: vec2(rise, 0.0) }, 60)
+  frame = drive(edit car, controls, hill(tarmac, vec2(rise, 0.0)), 60)
   expect frame.motion == parked
 }
 
@@ -181,8 +172,8 @@ test "bad ground fails the tick, and changes nothing" {
     level(Surface { ..tarmac, sliding_share: 1.1 }),
     level(Surface { ..tarmac, peak_slip: 0.0 }),
     level(Surface { ..tarmac, rolling_resistance: -0.1 }),
-    Ground { surface: tarmac, slope: vec2(F64.nan(), 0.0) },
-    Ground { surface: tarmac, slope: vec2(0.0, F64.infinity()) },
+    hill(tarmac, vec2(F64.nan(), 0.0)),
+    hill(tarmac, vec2(0.0, F64.infinity())),
   )
 
   var car = rolling(coupe, 10.0), twin = rolling(coupe, 10.0)

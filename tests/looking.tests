@@ -6,7 +6,7 @@ import vectors { vec2 }
 import ../handling { Car }
 import ../physics/motion { Motion }
 import ../physics/setup { hatchback }
-import ./driving { rolling }
+import ./driving { going, rolling }
 import ./wild { any_controls, any_grounds, any_motion, any_setup }
 
 test "a car can be seen before its first tick, and after a knock" {
@@ -17,13 +17,7 @@ test "a car can be seen before its first tick, and after a knock" {
   expect before.wheels.all(wheel => wheel.spin.is_near(53.33, 0.005))
   expect (before.wheels[0].position - vec2(0.95, 0.74)).length() < 1e-9
 
-  knock = Motion {
-    position: vec2(10.0, 0.0),
-    heading: pi / 2.0,
-    velocity: vec2(0.0, 0.0),
-    yaw_rate: 0.0,
-  }
-
+  knock = Motion { ..going(0.0, heading: pi / 2.0), position: vec2(10.0, 0.0) }
   car.set_motion(knock)
   after = car.look()
   expect after.motion == knock and not after.is_at_rest

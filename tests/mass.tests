@@ -4,7 +4,7 @@ import random
 import vectors { vec2 }
 import ../handling { Car, Frame }
 import ../physics/controls { Aids, Controls }
-import ../physics/ground { Ground, gravel, tarmac }
+import ../physics/ground { gravel, tarmac }
 import ../physics/setup { Setup, coupe, hatchback, rally_car }
 import ./driving { drive, hill, level, record, rolling, speed, stop }
 import ./rules { expect_sound }
@@ -95,19 +95,20 @@ test "a new mass doesn't disturb a slide" {
 
 test "a car on a hill stays there until it's too heavy for its brake" {
   var car = rolling(coupe, 0.0)
+  under = hill(tarmac, vec2(0.2, 0.0))
   (start, braking) = (car.motion(), Controls { brake: 0.2 })
-  _ = drive(edit car, braking, hill(0.2), 60)
+  _ = drive(edit car, braking, under, 60)
   car.set_mass(1430.0)
-  expect record(edit car, braking, hill(0.2), 60).all(frame => frame.motion == start)
+  expect record(edit car, braking, under, 60).all(frame => frame.motion == start)
 
   car.set_mass(2700.0)
-  end = drive(edit car, braking, hill(0.2), 120)
+  end = drive(edit car, braking, under, 120)
   expect end.motion.position.x.is_near(-0.72, 0.02) and speed(end).is_near(0.71, 0.02)
 }
 
 test "a hill doesn't move a car that it wouldn't have moved at its new mass" {
   (setup, mass) = (each(coupe, hatchback, rally_car), each(50.0, 250.0, 1000.0, 1800.0))
-  under = Ground { surface: tarmac, slope: each(vec2(0.6, 0.0), vec2(-0.4, 0.6), vec2(0.0, 0.8)) }
+  under = hill(tarmac, each(vec2(0.6, 0.0), vec2(-0.4, 0.6), vec2(0.0, 0.8)))
   braking = Controls { steering: 0.5, brake: 1.0, handbrake: 1.0 }
   var car = rolling(setup, 0.0), made_so = rolling(weighing(setup, mass), 0.0)
   start = car.motion()
@@ -119,7 +120,7 @@ test "a hill doesn't move a car that it wouldn't have moved at its new mass" {
 
 test "nor does it move one that only its handbrake holds" {
   (setup, rise) = each((coupe, -0.4), (hatchback, -0.3), (rally_car, -0.35))
-  (under, holding) = (hill(rise), Controls { steering: 1.0, handbrake: 1.0 })
+  (under, holding) = (hill(tarmac, vec2(rise, 0.0)), Controls { steering: 1.0, handbrake: 1.0 })
   var car = rolling(setup, 0.0)
   start = car.motion()
   _ = drive(edit car, holding, under, 30)

@@ -5,7 +5,7 @@ import ../physics/controls { Controls }
 import ../physics/differential { DifferentialSetup }
 import ../physics/ground { gravel, ice, tarmac }
 import ../physics/setup { Setup, coupe, hatchback }
-import ./driving { drift, drive, level, record, rolling, speed, stop }
+import ./driving { drift, drive, drive_over, level, patchy, record, rolling, speed, stop }
 
 test "first gear pulls straight to the redline, loads the rear, and goes no further" {
   var car = rolling(coupe, 0.0)
@@ -90,14 +90,7 @@ fn with_differential(front_share: F64, rear_lock: F64) -> Setup {
 test "a limited-slip differential gets a car going with one side on ice" {
   speeds = [0.0, 400.0].map(lock => {
     var car = rolling(with_differential(0.0, lock), 0.0)
-    for _ in 0..90 {
-      _ = car.tick(
-        Controls { throttle: 0.5 },
-        (wheel, _) => level(if wheel.side > 0.0 { ice } else { tarmac }),
-      )
-    }
-
-    car.motion().velocity.length()
+    speed(drive_over(edit car, Controls { throttle: 0.5 }, patchy([ice, tarmac, ice, tarmac]), 90))
   })
 
   expect speeds[1] > 1.5 * speeds[0] > 0.0

@@ -7,7 +7,7 @@ import ../physics/ground { Ground, Surface, tarmac }
 import ../physics/motion { Motion }
 import ../physics/setup { coupe }
 import ../physics/wheels { Wheel }
-import ./driving { level, rolling }
+import ./driving { going, hill, level, rolling }
 
 // Expects both ends to be accepted, and nothing past them.
 fn expect_range(low: F64, high: F64, accepts: fn(F64) -> Bool) {
@@ -60,15 +60,8 @@ test "the ground's ranges, under each wheel" {
     rolling_resistance: x,
   })))
 
-  expect_range(-10.0, 10.0, x => takes_ground(wheel, Ground {
-    surface: tarmac,
-    slope: vec2(x, 0.0),
-  }))
-
-  expect_range(-10.0, 10.0, y => takes_ground(wheel, Ground {
-    surface: tarmac,
-    slope: vec2(0.0, y),
-  }))
+  expect_range(-10.0, 10.0, x => takes_ground(wheel, hill(tarmac, vec2(x, 0.0))))
+  expect_range(-10.0, 10.0, y => takes_ground(wheel, hill(tarmac, vec2(0.0, y))))
 }
 
 fn takes_motion(motion: Motion) -> Bool {
@@ -82,7 +75,7 @@ fn takes_motion(motion: Motion) -> Bool {
 }
 
 test "a motion's ranges" {
-  still = rolling(coupe, 0.0).motion()
+  still = going(0.0)
   expect_range(-1e9, 1e9, x => takes_motion(Motion { ..still, position: vec2(x, 0.0) }))
   expect_range(-1e9, 1e9, y => takes_motion(Motion { ..still, position: vec2(0.0, y) }))
   expect_range(-1e9, 1e9, heading => takes_motion(Motion { ..still, heading }))

@@ -6,12 +6,14 @@ import random
 import vectors { vec2 }
 import ../handling { Car, Frame }
 import ../physics/controls { Controls }
-import ../physics/ground { Ground, Surface, gravel, ice, tarmac }
+import ../physics/ground { Surface, gravel, ice, tarmac }
 import ../physics/motion { Motion }
 import ../physics/setup { Setup, TickRate, coupe, hatchback, rally_car }
 import ../physics/units { Vector }
 import ../physics/wheels { Wheel }
-import ./driving { FastRate, drive, driven_spin, energy, level, record, rolling, speed, stop }
+import ./driving {
+  FastRate, drive, driven_spin, energy, going, hill, level, record, rolling, speed, stop, toward,
+}
 import ./wild { any_controls, any_grounds, any_mass, any_motion, any_setup }
 
 type Style = anything | in_neutral | throttle_closed
@@ -139,7 +141,7 @@ fn by_newton(car: Setup, before: Motion, frame: Frame) -> (Vector, F64) {
   (coasting + push / body.mass * seconds, before.yaw_rate + moment / yaw_inertia * seconds)
 }
 
-fn turned(vector: Vector, angle: F64) -> Vector { vector.rotate(vec2(angle.cos(), angle.sin())) }
+fn turned(vector: Vector, angle: F64) -> Vector { vector.rotate(toward(angle)) }
 
 test "the body feels the frame's four forces, the slope and the air, and nothing else" (
   seed: Int,
@@ -275,9 +277,9 @@ test "a slipping clutch turns the wheels only its gear's way, and no harder than
 
   // With no brake and no rolling resistance, a wheel's spin and its tire show all of its torque.
   grounds = any_grounds(edit rng, 1.0)
-  hill = Ground { ..grounds[0], surface: Surface { ..grounds[0].surface, rolling_resistance: 0.0 } }
+  under = hill(Surface { ..grounds[0].surface, rolling_resistance: 0.0 }, grounds[0].slope)
   var car = rolling(setup, 4.0 * rng.float() - 2.0)
-  frames = record(edit car, controls, hill, 100)
+  frames = record(edit car, controls, under, 100)
   for tick in 1..frames.size {
     (before, after) = (frames[tick - 1], frames[tick])
     geared_rpm = ratio * driven_spin(setup, before) * 60.0 / tau
@@ -297,13 +299,7 @@ test "whatever it was doing, a braked car comes to rest, and stays until the thr
   seed: Int,
 ) {
   var rng = random.new(seed)
-  start = Motion {
-    position: vec2(1e6, -3.0),
-    heading: rng.float(),
-    velocity: vec2(4.0, 0.0),
-    yaw_rate: 0.0,
-  }
-
+  start = Motion { ..going(4.0, heading: rng.float()), position: vec2(1e6, -3.0) }
   var car = Car.new([coupe, hatchback, rally_car][rng.below(3)], start)
   under = level([tarmac, gravel, ice][rng.below(3)])
   for _ in 0..3 { _ = drive(edit car, any_controls(edit rng), under, 15) }

@@ -7,7 +7,7 @@ import ../physics/controls { Aids, Controls }
 import ../physics/ground { Ground, gravel, tarmac }
 import ../physics/motion { Motion }
 import ../physics/setup { Setup, coupe, hatchback, rally_car }
-import ./driving { drive, drift, ends_at, hill, level, record, rolling, stop }
+import ./driving { drift, drive, ends_at, going, hill, level, record, rolling, stop }
 import ./wild { any_controls, any_grounds, any_mass, any_motion, any_setup }
 
 fn reloaded(car: Car) -> Car { Car.load(car.save()) }
@@ -155,17 +155,17 @@ test "a save has the automatic's memory" {
 
 test "a car that's braked on a hill stays there, though it's loaded before every tick" {
   var car = rolling(coupe, 0.0), never_saved = rolling(coupe, 0.0)
-  start = car.motion()
+  (start, under) = (car.motion(), hill(tarmac, vec2(0.2, 0.0)))
   for _ in 0..600 {
     car = reloaded(car)
-    frame = drive(edit car, Controls { brake: 1.0 }, hill(0.2), 1)
+    frame = drive(edit car, Controls { brake: 1.0 }, under, 1)
     expect frame.motion == start
-    expect frame == drive(edit never_saved, Controls { brake: 1.0 }, hill(0.2), 1)
+    expect frame == drive(edit never_saved, Controls { brake: 1.0 }, under, 1)
   }
 }
 
 test "being loaded before every tick doesn't disturb a stop on a hill" {
-  under = Ground { surface: tarmac, slope: vec2(-0.29, 0.21) }
+  under = hill(tarmac, vec2(-0.29, 0.21))
   holding = Controls { steering: -0.6, handbrake: 1.0 }
   var car = rolling(rally_car, 2.0), never_saved = rolling(rally_car, 2.0)
   frames = record(edit never_saved, holding, under, 300)
@@ -188,24 +188,17 @@ fn expect_coasts_on_alike(edit car: Car, under: Ground) {
 test "a car loads that's further and faster than a game may set it" {
   var sleek = coupe
   sleek.body.drag_area = 0.0
-  start = Motion {
-    position: vec2(1e9, 0.0),
-    heading: 0.0,
-    velocity: vec2(1000.0, 0.0),
-    yaw_rate: 0.0,
-  }
-
-  var car = Car.new(sleek, start)
-  end = drive(edit car, Controls {}, hill(-10.0), 60).motion
+  var car = Car.new(sleek, Motion { ..going(1000.0), position: vec2(1e9, 0.0) })
+  end = drive(edit car, Controls {}, hill(tarmac, vec2(-10.0, 0.0)), 60).motion
   expect end.position.x.is_near(1e9 + 1005.0, 0.5) and end.velocity.x.is_near(1010.0, 0.5)
-  expect_coasts_on_alike(edit car, hill(-10.0))
+  expect_coasts_on_alike(edit car, hill(tarmac, vec2(-10.0, 0.0)))
 }
 
 test "so does one that a hill has taken far past its redline" {
   var car = rolling(hatchback, 14.0)
-  frame = drive(edit car, Controls {}, hill(-1.0), 180)
+  frame = drive(edit car, Controls {}, hill(tarmac, vec2(-1.0, 0.0)), 180)
   expect frame.gear == 1 and frame.engine_rpm.is_near(10_941.0, 0.5)
-  expect_coasts_on_alike(edit car, hill(-1.0))
+  expect_coasts_on_alike(edit car, hill(tarmac, vec2(-1.0, 0.0)))
 }
 
 test "a car loads that has never had a tick" {
@@ -217,7 +210,7 @@ test "a car loads that has never had a tick" {
 test "each of the three cars fits in a packet, even as it strains on a hill in a shift" {
   var car = rolling(each(coupe, hatchback, rally_car), 0.0)
   car.set_mass(car.mass() + each(0.0, 80.0))
-  _ = drive(edit car, Controls { brake: 1.0, shift: :down }, hill(0.2), 1)
+  _ = drive(edit car, Controls { brake: 1.0, shift: :down }, hill(tarmac, vec2(0.2, 0.0)), 1)
   expect car.save().size <= 1200
 }
 

@@ -9,7 +9,10 @@ import ../physics/differential { DifferentialSetup }
 import ../physics/ground { Ground, Surface, gravel, ice, tarmac }
 import ../physics/motion { Motion }
 import ../physics/setup { Setup, coupe, hatchback, rally_car }
-import ./driving { drive, level, lowest_gearing, record, strongest_drives, widest_held_throttle }
+import ./driving {
+  drive, going, hill, level, lowest_gearing, record, rolling, strongest_drives, toward,
+  widest_held_throttle,
+}
 import ./wild { any_controls, any_grounds, any_mass, any_motion, any_setup, any_vehicle }
 
 test "any parked car stays exactly where it is, while its brakes are stronger than its engine" (
@@ -32,10 +35,10 @@ test "any parked car stays exactly where it is, while its brakes are stronger th
 }
 
 // Whether a car that's put on a hill gets going within some seconds, and keeps going for one more.
-fn gets_away(setup: Setup, controls: Controls, hill: Ground, seconds: Int = 5) -> Bool {
-  var car = Car.new(setup, going(0.0)), moving_ticks = 0
+fn gets_away(setup: Setup, controls: Controls, under: Ground, seconds: Int = 5) -> Bool {
+  var car = rolling(setup, 0.0), moving_ticks = 0
   for _ in 0..(seconds + 1) * setup.ticks_per_second {
-    is_still = car.tick(controls, (_, _) => hill).motion.is_still()
+    is_still = car.tick(controls, (_, _) => under).motion.is_still()
     moving_ticks = if is_still { 0 } else { moving_ticks + 1 }
     if moving_ticks == setup.ticks_per_second { return true }
   }
@@ -43,16 +46,12 @@ fn gets_away(setup: Setup, controls: Controls, hill: Ground, seconds: Int = 5) -
   false
 }
 
-fn hill_of(surface: Surface, rise: F64, direction: F64) -> Ground {
-  Ground { surface, slope: vec2(direction.cos(), direction.sin()) * rise }
-}
-
 test "no car stays on a hill that's steeper than its tires can grip" (seed: Int) {
   var rng = random.new(seed)
   (setup, surface) = (any_setup(edit rng), [tarmac, gravel, ice][rng.below(3)])
   steepest = surface.friction * max(setup.wheels.front_compound, setup.wheels.rear_compound)
   controls = Controls { steering: any_controls(edit rng).steering, brake: 1.0, handbrake: 1.0 }
-  expect gets_away(setup, controls, hill_of(surface, 1.05 * steepest, 7.0 * rng.float()))
+  expect gets_away(setup, controls, hill(surface, toward(7.0 * rng.float()) * (1.05 * steepest)))
 }
 
 test "with its brakes off, any car rolls down a hill that's steeper than its rolling resistance" (
@@ -67,7 +66,7 @@ test "with its brakes off, any car rolls down a hill that's steeper than its rol
   // Some allowed wheels are thousands of times harder to get going than the body that they carry.
   wheel_share = setup.wheels.inertia / setup.wheels.radius.powi(2) / setup.body.mass
   seconds = (5.0 * (1.0 + wheel_share)).to_int() else panic("it's at most 20,005")
-  expect gets_away(setup, Controls {}, hill_of(surface, rise, direction), seconds)
+  expect gets_away(setup, Controls {}, hill(surface, toward(direction) * rise), seconds)
 }
 
 // Whether the full pedal stops a vehicle on a gentle hill, and holds it there for five seconds.
@@ -78,13 +77,13 @@ fn rests_on_a_hill(seed: Int, is_moving: Bool) -> Bool {
   weakest = min(setup.controls.front_brake, setup.controls.rear_brake) / setup.wheels.radius
   rise = min(surface.friction / 4.0, weakest / (setup.body.mass * 9.81))
   start = going(2.0 * rng.float(), 7.0 * rng.float(), rng.float())
-  hill = hill_of(surface, rise, 7.0 * rng.float())
+  under = hill(surface, toward(7.0 * rng.float()) * rise)
 
   var car = Car.new(setup, if is_moving { start } else { going(0.0) })
   for _ in 0..patience * setup.ticks_per_second {
-    if not is_moving or drive(edit car, controls, hill, 1).is_at_rest {
+    if not is_moving or drive(edit car, controls, under, 1).is_at_rest {
       rest = car.motion()
-      return drive(edit car, controls, hill, 5 * setup.ticks_per_second).motion == rest
+      return drive(edit car, controls, under, 5 * setup.ticks_per_second).motion == rest
     }
   }
 
@@ -104,12 +103,13 @@ test "no change of the other controls moves a car that the full pedal holds on a
   setup = [coupe, hatchback, rally_car][rng.below(3)]
   surface = [tarmac, gravel, ice][rng.below(3)]
   braking = 4.0 * setup.controls.rear_brake / setup.wheels.radius / (setup.body.mass * 9.81)
-  hill = hill_of(surface, 0.7 * min(surface.friction, braking) * rng.float(), 7.0 * rng.float())
+  rise = 0.7 * min(surface.friction, braking) * rng.float()
+  under = hill(surface, toward(7.0 * rng.float()) * rise)
 
-  var car = Car.new(setup, going(0.0))
+  var car = rolling(setup, 0.0)
   for _ in 0..20 {
     controls = Controls { ..any_controls(edit rng), throttle: 0.0, brake: 1.0 }
-    expect drive(edit car, controls, hill, 1 + rng.below(10)).motion == going(0.0)
+    expect drive(edit car, controls, under, 1 + rng.below(10)).motion == going(0.0)
   }
 }
 
@@ -139,10 +139,6 @@ fn stops(setup: Setup, start: Motion, controls: Controls, surfaces: [Surface]) -
 
 fn any_surfaces(edit rng: Rng) -> List<Surface> {
   List.filled_by(4, _ => [tarmac, gravel, ice][rng.below(3)])
-}
-
-fn going(speed: F64, heading: F64 = 0.0, yaw_rate: F64 = 0.0) -> Motion {
-  Motion { position: vec2(0.0, 0.0), heading, velocity: vec2(speed, 0.0), yaw_rate }
 }
 
 test "the full pedal stops anything from a kart to a truck, from up to 80 m/s or a spin" (
@@ -207,7 +203,7 @@ test "and one with very strong locks, whose traction control is on with the thro
 test "a wheel with no brake and no load spins on, though the body has stopped and stays still" {
   var setup = hatchback
   (setup.body.front_weight, setup.controls.rear_brake) = (1.0, 0.0)
-  var car = Car.new(setup, going(5.0))
+  var car = rolling(setup, 5.0)
   frame = drive(edit car, Controls { brake: 1.0 }, level(tarmac), 180)
   expect frame.motion.is_still() and frame.wheels[2].spin > 0.0 and not frame.is_at_rest
 

@@ -6,7 +6,7 @@ import ../physics/controls { Aids, Controls }
 import ../physics/ground { Ground, gravel, ice, tarmac }
 import ../physics/setup { Setup, TickRate, coupe, hatchback, rally_car }
 import ../physics/wheels { each_wheel }
-import ./driving { drive, ends_at, level, record_over, rolling, sloping, speed }
+import ./driving { drive, ends_at, level, patchy, record_over, rolling, speed }
 import ./wild { any_controls }
 
 // A drive from rest.
@@ -26,17 +26,16 @@ fn Pull.run(self, rate: TickRate, traction: Bool) -> (F64, Bool) {
   (car.motion().position.x, has_marked)
 }
 
-const flat = vec2(0.0, 0.0)
 const flat_out = Controls { throttle: 1.0 }
 
 test "traction control pulls alike at each rate, further than without it, and with no wheelspin" {
   (setup, grounds, controls, seconds, expected) = each(
-    (rally_car, sloping([tarmac, tarmac, ice, ice], flat), flat_out, 5, 36.0),
-    (coupe, sloping([ice, tarmac, ice, tarmac], flat), flat_out, 5, 15.9),
-    (rally_car, sloping([ice; 4], flat), Controls { ..flat_out, brake: 0.2 }, 10, 57.6),
+    (rally_car, patchy([tarmac, tarmac, ice, ice]), flat_out, 5, 36.0),
+    (coupe, patchy([ice, tarmac, ice, tarmac]), flat_out, 5, 15.9),
+    (rally_car, patchy([ice; 4]), Controls { ..flat_out, brake: 0.2 }, 10, 57.6),
     (
       rally_car,
-      sloping([ice, ice, tarmac, tarmac], vec2(0.3, 0.0)),
+      patchy([ice, ice, tarmac, tarmac], vec2(0.3, 0.0)),
       Controls { ..flat_out, aids: Aids { automatic: true } },
       10,
       36.8,
@@ -64,7 +63,7 @@ fn any_pull(seed: Int, rate: TickRate) -> F64 {
   // The clutch's time is given in ticks, so it would differ.
   (setup.ticks_per_second, setup.gearbox.clutch_ticks) = (rate, 0)
   surfaces = each_wheel(_ => [tarmac, gravel, ice][rng.below(3)])
-  grounds = sloping(surfaces, vec2([0.0, 0.5 * rng.float() - 0.2][rng.below(2)], 0.0))
+  grounds = patchy(surfaces, vec2([0.0, 0.5 * rng.float() - 0.2][rng.below(2)], 0.0))
   given = any_controls(edit rng)
   controls = Controls {
     steering: given.steering * rng.float().powi(2),
@@ -119,7 +118,7 @@ test "however hard the brake is pressed, no wheel spins" (seed: Int, rate: GameR
 }
 
 test "traction control does nothing in neutral" {
-  grounds = sloping([ice, tarmac, ice, tarmac], flat)
+  grounds = patchy([ice, tarmac, ice, tarmac])
   controls = Controls { steering: 0.3, throttle: 1.0, shift: :into(0) }
   var aided = rolling(rally_car, 15.0), plain = rolling(rally_car, 15.0)
   frames =
