@@ -3,12 +3,10 @@
 import random { Rng }
 import ../handling { Car, Frame }
 import ../physics/controls { Aids, Controls }
-import ../physics/ground { Ground, gravel, ice, tarmac }
-import ../physics/setup { Setup, coupe, hatchback, rally_car }
+import ../physics/ground { Ground }
+import ../physics/setup { Setup }
 import ./driving { drive, level, record, rolling, speed, stop, widest_held_throttle }
-import ./wild { any_controls, any_road_car }
-
-fn any_level_ground(edit rng: Rng) -> Ground { level([tarmac, gravel, ice][rng.below(3)]) }
+import ./wild { any_controls, any_road_car, any_stock_car, any_stock_surface }
 
 // Either way, and fast enough that a locked wheel slides.
 fn any_speed(edit rng: Rng) -> F64 { (4.0 + 12.0 * rng.float()) * [1.0, -1.0][rng.below(2)] }
@@ -17,7 +15,7 @@ test "a brake that's stronger than the engine stops the car and holds it, whiche
   seed: Int,
 ) {
   var rng = random.new(seed)
-  (setup, under) = (any_road_car(edit rng), any_level_ground(edit rng))
+  (setup, under) = (any_road_car(edit rng), level(any_stock_surface(edit rng)))
   var car = rolling(setup, any_speed(edit rng))
   var controls = Controls { ..any_controls(edit rng), brake: 1.0 }
   controls.throttle *= widest_held_throttle(setup)
@@ -28,7 +26,7 @@ test "a brake that's stronger than the engine stops the car and holds it, whiche
 
 test "a car that the full brake has stopped isn't thrown the other way, in any gear" (seed: Int) {
   var rng = random.new(seed)
-  (setup, start) = ([coupe, hatchback, rally_car][rng.below(3)], any_speed(edit rng))
+  (setup, start) = (any_stock_car(edit rng), any_speed(edit rng))
   var car = rolling(setup, start)
   controls = Controls {
     throttle: widest_held_throttle(setup),
@@ -37,7 +35,7 @@ test "a car that the full brake has stopped isn't thrown the other way, in any g
     aids: any_controls(edit rng).aids,
   }
 
-  under = any_level_ground(edit rng)
+  under = level(any_stock_surface(edit rng))
   for _ in 0..6000 {
     frame = drive(edit car, controls, under, 1)
     expect frame.motion.velocity.x * start.sign() > -0.01
@@ -59,7 +57,7 @@ data Sample {
 // The steps of half a second of a straight stop, once the wheels have settled.
 fn anti_lock_steps(seed: Int) -> List<List<Sample>> {
   var rng = random.new(seed), steps = List<List<Sample>>()
-  (setup, under) = (any_road_car(edit rng), any_level_ground(edit rng))
+  (setup, under) = (any_road_car(edit rng), level(any_stock_surface(edit rng)))
 
   // At this rate a tick is one step, which is too short for a brake to act through the body.
   var car = rolling(Setup { ..setup, ticks_per_second: 480 }, any_speed(edit rng))

@@ -4,12 +4,11 @@ import random
 import vectors { vec2 }
 import ../handling { Car }
 import ../physics/controls { Controls }
-import ../physics/ground { gravel, ice, tarmac }
+import ../physics/ground { ice, tarmac }
 import ../physics/motion { Motion }
 import ../physics/setup { Setup, coupe, hatchback, rally_car }
-import ../physics/wheels { each_wheel }
 import ./driving { drive, drive_over, going, hill, patchy, rolling, toward }
-import ./wild { any_controls, any_vehicle }
+import ./wild { any_controls, any_stock_surfaces, any_vehicle }
 
 test "a car that's braked to a halt on a hill doesn't move at all in the next ten minutes" {
   (setup, start, grounds, controls) = each(
@@ -43,7 +42,7 @@ test "a hill that's too steep for its tires still takes a braked car back down" 
 fn stops_where_it_would_stand(seed: Int) -> Bool {
   var rng = random.new(seed)
   setup = any_vehicle(edit rng)
-  surfaces = each_wheel(_ => [tarmac, gravel, ice][rng.below(3)])
+  surfaces = any_stock_surfaces(edit rng)
   var controls = Controls { ..any_controls(edit rng), throttle: 0.0 }
   if controls.brake == 0.0 and controls.handbrake == 0.0 { controls.handbrake = 1.0 }
 

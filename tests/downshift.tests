@@ -11,7 +11,9 @@ import ../physics/ground { tarmac }
 import ../physics/motion { Motion }
 import ../physics/setup { hatchback }
 import ../physics/units { Vector }
-import ./driving { drive, driven_spin, gearing, going, hill, level, record, rolling, speed, toward }
+import ./driving {
+  drive, driven_spin, gearing, going, hill, level, record, redline_speed, rolling, speed, toward,
+}
 import ./wild { any_road_car, any_vehicle }
 
 // The hatchback coasts down to a speed in second, and then meets a slope and asks for first. On
@@ -56,7 +58,7 @@ test "on a steady hill, no downshift by the driver or the automatic ends over th
     (-1, Controls { shift: :into(-1) }),
     (1, Controls { throttle: 1.0, aids: Aids { automatic: true } }),
   )
-  limit = setup.engine.redline_rpm / 60.0 * tau / gearing(setup, gear) * setup.wheels.radius
+  limit = redline_speed(setup, gear)
 
   // It goes straight down the hill, in top gear, at any heading.
   heading = 7.0 * rng.float()
@@ -114,7 +116,7 @@ fn survives_a_turn(seed: Int) -> Bool {
   var setup = any_road_car(edit rng)
   (setup.gearbox.final_drive, setup.gearbox.wait_ticks) = (9.0 + 11.0 * rng.float(), 0)
   setup.differential.front_share = [1.0, rng.float()][rng.below(2)]
-  limit = setup.engine.redline_rpm / 60.0 * tau / gearing(setup, 1) * setup.wheels.radius
+  limit = redline_speed(setup, 1)
   turning = Controls { steering: (1.0 - rng.float().powi(2)) * [1.0, -1.0][rng.below(2)] }
   var car = rolling(setup, 1.5 * limit)
   _ = drive(edit car, turning, level(tarmac), 15)

@@ -1,5 +1,6 @@
 // What the other tests drive with.
 
+import math { tau }
 import vectors { vec2 }
 import ../handling { Car, Frame }
 import ../physics/controls { Controls }
@@ -77,6 +78,16 @@ pub fn ends_at(frames: [Frame], x: F64, y: F64) -> Bool {
   (frames[frames.size - 1].motion.position - vec2(x, y)).length() <= 0.01
 }
 
+// The ticks that shift and the gears that they get, where the first frame is of tick `first`.
+pub fn shifts(frames: [Frame], first: Int = 1) -> List<(Int, Int)> {
+  var found = List<(Int, Int)>()
+  for at, frame in frames {
+    if frame.shift is :shifted { found.push((first + at, frame.gear)) }
+  }
+
+  found
+}
+
 pub fn speed(frame: Frame) -> F64 { frame.motion.velocity.length() }
 
 // The angle between where the car points and where it goes, in radians.
@@ -105,6 +116,11 @@ pub fn gearing(car: Setup, gear: Int) -> F64 {
   gears.final_drive * if gear < 0 { -gears.reverse_ratio } else { gears.ratios[gear - 1] }
 }
 
+// The road speed at which a gear reaches the redline, which is negative in reverse.
+pub fn redline_speed(car: Setup, gear: Int) -> F64 {
+  car.engine.redline_rpm / 60.0 * tau / gearing(car, gear) * car.wheels.radius
+}
+
 // The engine's turns for one of the wheels', in first or reverse.
 pub fn lowest_gearing(car: Setup) -> F64 {
   max(car.gearbox.ratios[0], car.gearbox.reverse_ratio) * car.gearbox.final_drive
@@ -131,3 +147,12 @@ pub fn widest_held_throttle(car: Setup) -> F64 {
 // At these rates a tick is one step, so its frame has all the forces that acted. Slower ticks are
 // cut into steps of the same lengths.
 pub type FastRate = Int where 480 <= it <= 10_000
+
+// At these a tick is several steps.
+pub type SlowRate = Int where 1 <= it <= 144
+
+// Slower than any that `any_setup` draws.
+pub type VerySlowRate = Int where 1 <= it < 30
+
+// The rates at which traction control is promised to pull alike.
+pub type GameRate = Int where 30 <= it <= 10_000

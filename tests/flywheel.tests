@@ -7,7 +7,10 @@ import ../physics/controls { Aids, Controls }
 import ../physics/ground { Ground, tarmac }
 import ../physics/setup { Setup, TickRate, coupe, hatchback, rally_car }
 import ../physics/wheels { Wheel }
-import ./driving { FastRate, drive, driven_spin, energy, gearing, level, record, rolling, speed }
+import ./driving {
+  FastRate, SlowRate, drive, driven_spin, energy, gearing, level, record, redline_speed, rolling,
+  speed,
+}
 import ./wild { any_controls, any_grounds, any_setup, any_vehicle }
 
 // Expects a pull in first to cover a distance and end at a speed. So does one in a reverse gear of
@@ -56,12 +59,6 @@ fn with_plain_engine(take car: Setup, rate: TickRate, torque: F64) -> Setup {
   (car.ticks_per_second, car.gearbox.clutch_ticks) = (rate, 0)
   car
 }
-
-fn redline_speed(car: Setup, gear: Int) -> F64 {
-  car.engine.redline_rpm / 60.0 * tau / gearing(car, gear) * car.wheels.radius
-}
-
-type SlowRate = Int where 1 <= it <= 144
 
 test "a gentle pull moves anything from a kart to a truck as one rigid mass, at any tick rate" (
   seed: Int,

@@ -6,15 +6,18 @@ import random
 import vectors { vec2 }
 import ../handling { Car, Frame }
 import ../physics/controls { Controls }
-import ../physics/ground { Surface, gravel, ice, tarmac }
+import ../physics/ground { Surface, tarmac }
 import ../physics/motion { Motion }
-import ../physics/setup { Setup, TickRate, coupe, hatchback, rally_car }
+import ../physics/setup { Setup, TickRate }
 import ../physics/units { Vector }
 import ../physics/wheels { Wheel }
 import ./driving {
-  FastRate, drive, driven_spin, energy, going, hill, level, record, rolling, speed, stop, toward,
+  FastRate, VerySlowRate, drive, driven_spin, energy, going, hill, level, record, rolling, speed,
+  stop, toward,
 }
-import ./wild { any_controls, any_grounds, any_mass, any_motion, any_setup }
+import ./wild {
+  any_controls, any_grounds, any_mass, any_motion, any_setup, any_stock_car, any_stock_surface,
+}
 
 type Style = anything | in_neutral | throttle_closed
 
@@ -223,9 +226,7 @@ test "a car in neutral on level ground never gains energy" (seed: Int) {
   expect loses_energy_in_neutral(seed)
 }
 
-type SlowRate = Int where 1 <= it < 30
-
-test "nor does one whose ticks are long" (seed: Int, rate: SlowRate) {
+test "nor does one whose ticks are long" (seed: Int, rate: VerySlowRate) {
   expect loses_energy_in_neutral(seed, rate)
 }
 
@@ -300,8 +301,8 @@ test "whatever it was doing, a braked car comes to rest, and stays until the thr
 ) {
   var rng = random.new(seed)
   start = Motion { ..going(4.0, heading: rng.float()), position: vec2(1e6, -3.0) }
-  var car = Car.new([coupe, hatchback, rally_car][rng.below(3)], start)
-  under = level([tarmac, gravel, ice][rng.below(3)])
+  var car = Car.new(any_stock_car(edit rng), start)
+  under = level(any_stock_surface(edit rng))
   for _ in 0..3 { _ = drive(edit car, any_controls(edit rng), under, 15) }
 
   braking = Controls { ..any_controls(edit rng), throttle: 0.0, brake: 0.2 + 0.8 * rng.float() }

@@ -7,20 +7,10 @@ import ../physics/controls { Aids, Controls }
 import ../physics/ground { Ground, gravel, tarmac }
 import ../physics/motion { Motion }
 import ../physics/setup { Setup, coupe, hatchback, rally_car }
-import ./driving { drift, drive, ends_at, going, hill, level, record, rolling, stop }
+import ./driving { drift, drive, ends_at, going, hill, level, record, rolling, shifts, stop }
 import ./wild { any_controls, any_grounds, any_mass, any_motion, any_setup }
 
 fn reloaded(car: Car) -> Car { Car.load(car.save()) }
-
-// The ticks that shift and the gears that they get, where the first frame is of tick `first`.
-fn shifts(frames: [Frame], first: Int) -> List<(Int, Int)> {
-  var found = List<(Int, Int)>()
-  for at, frame in frames {
-    if frame.shift is :shifted { found.push((first + at, frame.gear)) }
-  }
-
-  found
-}
 
 test "a car that's saved in a slide slides on alike, whether it's copied, loaded or restored" {
   sliding = Controls { steering: 0.3, throttle: 1.0, aids: Aids { automatic: true } }

@@ -1,6 +1,6 @@
 // Coming to rest and staying there, for every kind of car, with its own surface under each wheel.
 
-import random { Rng }
+import random
 import vectors { vec2 }
 import ../handling { Car }
 import ../physics/chassis { WheelSetup }
@@ -8,12 +8,15 @@ import ../physics/controls { Aids, Controls }
 import ../physics/differential { DifferentialSetup }
 import ../physics/ground { Ground, Surface, gravel, ice, tarmac }
 import ../physics/motion { Motion }
-import ../physics/setup { Setup, coupe, hatchback, rally_car }
+import ../physics/setup { Setup, coupe, hatchback }
 import ./driving {
   drive, going, hill, level, lowest_gearing, record, rolling, strongest_drives, toward,
   widest_held_throttle,
 }
-import ./wild { any_controls, any_grounds, any_mass, any_motion, any_setup, any_vehicle }
+import ./wild {
+  any_controls, any_grounds, any_mass, any_motion, any_setup, any_stock_car, any_stock_surface,
+  any_stock_surfaces, any_vehicle,
+}
 
 test "any parked car stays exactly where it is, while its brakes are stronger than its engine" (
   seed: Int,
@@ -48,7 +51,7 @@ fn gets_away(setup: Setup, controls: Controls, under: Ground, seconds: Int = 5) 
 
 test "no car stays on a hill that's steeper than its tires can grip" (seed: Int) {
   var rng = random.new(seed)
-  (setup, surface) = (any_setup(edit rng), [tarmac, gravel, ice][rng.below(3)])
+  (setup, surface) = (any_setup(edit rng), any_stock_surface(edit rng))
   steepest = surface.friction * max(setup.wheels.front_compound, setup.wheels.rear_compound)
   controls = Controls { steering: any_controls(edit rng).steering, brake: 1.0, handbrake: 1.0 }
   expect gets_away(setup, controls, hill(surface, toward(7.0 * rng.float()) * (1.05 * steepest)))
@@ -59,7 +62,7 @@ test "with its brakes off, any car rolls down a hill that's steeper than its rol
 ) {
   set_time_limit(120s)
   var rng = random.new(seed)
-  (setup, surface) = (any_setup(edit rng), [tarmac, gravel, ice][rng.below(3)])
+  (setup, surface) = (any_setup(edit rng), any_stock_surface(edit rng))
   direction = 2.0 * rng.float() - 1.0
   rise = 1.05 * surface.rolling_resistance / direction.cos() * each(1.0, -1.0)
 
@@ -72,7 +75,7 @@ test "with its brakes off, any car rolls down a hill that's steeper than its rol
 // Whether the full pedal stops a vehicle on a gentle hill, and holds it there for five seconds.
 fn rests_on_a_hill(seed: Int, is_moving: Bool) -> Bool {
   var rng = random.new(seed)
-  (setup, surface) = (any_vehicle(edit rng), [tarmac, gravel, ice][rng.below(3)])
+  (setup, surface) = (any_vehicle(edit rng), any_stock_surface(edit rng))
   controls = Controls { ..any_controls(edit rng), throttle: 0.0, brake: 1.0 }
   weakest = min(setup.controls.front_brake, setup.controls.rear_brake) / setup.wheels.radius
   rise = min(surface.friction / 4.0, weakest / (setup.body.mass * 9.81))
@@ -100,8 +103,8 @@ test "so they do after a stop that leaves its tires pulling against each other" 
 
 test "no change of the other controls moves a car that the full pedal holds on a hill" (seed: Int) {
   var rng = random.new(seed)
-  setup = [coupe, hatchback, rally_car][rng.below(3)]
-  surface = [tarmac, gravel, ice][rng.below(3)]
+  setup = any_stock_car(edit rng)
+  surface = any_stock_surface(edit rng)
   braking = 4.0 * setup.controls.rear_brake / setup.wheels.radius / (setup.body.mass * 9.81)
   rise = 0.7 * min(surface.friction, braking) * rng.float()
   under = hill(surface, toward(7.0 * rng.float()) * rise)
@@ -137,10 +140,6 @@ fn stops(setup: Setup, start: Motion, controls: Controls, surfaces: [Surface]) -
   false
 }
 
-fn any_surfaces(edit rng: Rng) -> List<Surface> {
-  List.filled_by(4, _ => [tarmac, gravel, ice][rng.below(3)])
-}
-
 test "the full pedal stops anything from a kart to a truck, from up to 80 m/s or a spin" (
   seed: Int,
 ) {
@@ -149,7 +148,7 @@ test "the full pedal stops anything from a kart to a truck, from up to 80 m/s or
   start = going(80.0 * rng.float().powi(3), 7.0 * rng.float(), 6.0 * rng.float() - 3.0)
   var controls = any_controls(edit rng)
   controls.throttle *= widest_held_throttle(setup)
-  expect stops(setup, start, controls, any_surfaces(edit rng))
+  expect stops(setup, start, controls, any_stock_surfaces(edit rng))
 }
 
 // A low guess at how hard the full pedal slows a car, in m/s^2. Some allowed cars have almost no
@@ -185,7 +184,7 @@ fn stops_in_time(seed: Int) -> Bool {
     start.yaw_rate *= most / fastest
   }
 
-  stops(setup, start, controls, any_surfaces(edit rng))
+  stops(setup, start, controls, any_stock_surfaces(edit rng))
 }
 
 test "the full pedal stops any car at all, in three times as long as it should need" (seed: Int) {

@@ -3,11 +3,10 @@
 import random
 import vectors { vec2 }
 import ../physics/controls { Aids, Controls }
-import ../physics/ground { Ground, gravel, ice, tarmac }
-import ../physics/setup { Setup, TickRate, coupe, hatchback, rally_car }
-import ../physics/wheels { each_wheel }
-import ./driving { drive, ends_at, level, patchy, record_over, rolling, speed }
-import ./wild { any_controls }
+import ../physics/ground { Ground, ice, tarmac }
+import ../physics/setup { Setup, TickRate, coupe, rally_car }
+import ./driving { GameRate, drive, ends_at, level, patchy, record_over, rolling, speed }
+import ./wild { any_controls, any_stock_car, any_stock_surface, any_stock_surfaces }
 
 // A drive from rest.
 data Pull { setup: Setup, grounds: [Ground; 4], controls: Controls, seconds: Int }
@@ -58,11 +57,11 @@ test "traction control pulls alike at each rate, further than without it, and wi
 // How far one of the three cars drives in five seconds, with any pedals, steering, gear and ground.
 fn any_pull(seed: Int, rate: TickRate) -> F64 {
   var rng = random.new(seed)
-  var setup = copy [coupe, hatchback, rally_car][rng.below(3)]
+  var setup = any_stock_car(edit rng)
 
   // The clutch's time is given in ticks, so it would differ.
   (setup.ticks_per_second, setup.gearbox.clutch_ticks) = (rate, 0)
-  surfaces = each_wheel(_ => [tarmac, gravel, ice][rng.below(3)])
+  surfaces = any_stock_surfaces(edit rng)
   grounds = patchy(surfaces, vec2([0.0, 0.5 * rng.float() - 0.2][rng.below(2)], 0.0))
   given = any_controls(edit rng)
   controls = Controls {
@@ -87,8 +86,6 @@ fn pulls_alike(seed: Int, rate: TickRate = 10_000) -> Bool {
   (usual - other).abs() <= max(0.05 * max(usual, other), 0.5)
 }
 
-type GameRate = Int where 30 <= it <= 10_000
-
 // A long search finds the one in several hundred that README.md's limits allow for.
 test "so it does on any ground, with any pedals, to within 5% or half a meter" (
   seed: Int,
@@ -100,8 +97,8 @@ test "so it does on any ground, with any pedals, to within 5% or half a meter" (
 
 fn has_no_wheelspin(seed: Int, rate: TickRate = 60) -> Bool {
   var rng = random.new(seed)
-  setup = Setup { ..[coupe, hatchback, rally_car][rng.below(3)], ticks_per_second: rate }
-  under = level([tarmac, gravel, ice][rng.below(3)])
+  setup = Setup { ..any_stock_car(edit rng), ticks_per_second: rate }
+  under = level(any_stock_surface(edit rng))
   aids = Aids { traction: true, anti_lock: rng.below(2) == 0 }
   controls = Controls { throttle: 1.0, brake: rng.float(), aids }
   var car = rolling(setup, 0.0)

@@ -1,4 +1,7 @@
 // Random cars, drivers and ground, from anywhere in the ranges that the library accepts.
+//
+// Some tests keep the seeds of old bugs. Those only mean something while each function here, and
+// its caller, draws the same numbers in the same order.
 
 import random { Rng }
 import vectors { vec2 }
@@ -11,6 +14,7 @@ import ../physics/gearbox { GearboxSetup, Ratio, Shift }
 import ../physics/ground { Ground, Surface, gravel, ice, tarmac }
 import ../physics/motion { Motion }
 import ../physics/setup { Setup, coupe, hatchback, rally_car }
+import ../physics/wheels { each_wheel }
 
 // A third of these are at the ends of the range. The rest favor small sizes over large ones.
 fn between(edit rng: Rng, low: F64, high: F64) -> F64 {
@@ -31,8 +35,10 @@ fn torque(edit rng: Rng) -> F64 { between(edit rng, 0.0, 100_000.0) }
 
 pub fn any_mass(edit rng: Rng) -> F64 { between(edit rng, 50.0, 100_000.0) }
 
+pub fn any_stock_car(edit rng: Rng) -> Setup { [coupe, hatchback, rally_car][rng.below(3)] }
+
 pub fn any_setup(edit rng: Rng) -> Setup {
-  if rng.below(4) == 0 { return [coupe, hatchback, rally_car][rng.below(3)] }
+  if rng.below(4) == 0 { return any_stock_car(edit rng) }
 
   idle_rpm = between(edit rng, 100.0, 49_999.0)
   redline_rpm = between(edit rng, idle_rpm + 1.0, 50_000.0)
@@ -88,7 +94,7 @@ pub fn any_setup(edit rng: Rng) -> Setup {
 // One of the three cars, with other wheels, flywheel, brakes and driven axles, such as a real one
 // has.
 pub fn any_road_car(edit rng: Rng) -> Setup {
-  var car = [coupe, hatchback, rally_car][rng.below(3)]
+  var car = any_stock_car(edit rng)
   if coin(edit rng) { return car }
 
   car.wheels.inertia = between(edit rng, 0.5, 3.0)
@@ -165,8 +171,15 @@ pub fn any_controls(edit rng: Rng) -> Controls {
   }
 }
 
+pub fn any_stock_surface(edit rng: Rng) -> Surface { [tarmac, gravel, ice][rng.below(3)] }
+
+// One for each wheel.
+pub fn any_stock_surfaces(edit rng: Rng) -> [Surface; 4] {
+  each_wheel(_ => any_stock_surface(edit rng))
+}
+
 pub fn any_surface(edit rng: Rng) -> Surface {
-  if coin(edit rng) { return [tarmac, gravel, ice][rng.below(3)] }
+  if coin(edit rng) { return any_stock_surface(edit rng) }
   Surface {
     friction: between(edit rng, 0.0, 10.0),
     sliding_share: between(edit rng, 0.0, 1.0),
