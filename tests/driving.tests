@@ -1,4 +1,5 @@
-// What the other tests drive with.
+// What the other tests drive and measure with. The sums here are written from the rules, and use
+// none of the library's.
 
 import math { tau }
 import vectors { vec2 }
@@ -94,6 +95,24 @@ pub fn speed(frame: Frame) -> F64 { frame.motion.velocity.length() }
 pub fn drift(frame: Frame) -> F64 {
   velocity = frame.motion.twist().velocity
   velocity.y.atan2(velocity.x).abs()
+}
+
+// Expects every number in a frame to be finite, and no tire to give more than its grip.
+pub fn expect_sound(car: Setup, frame: Frame) {
+  expect frame.motion.position.is_finite()
+    and frame.motion.velocity.is_finite()
+    and frame.motion.yaw_rate.is_finite()
+  expect frame.motion.heading.abs() <= tau / 2.0 or frame.motion.is_still()
+  expect frame.engine_rpm.is_finite() and frame.engine_rpm >= car.engine.idle_rpm
+  for at, wheel in frame.wheels {
+    compound = if at < 2 { car.wheels.front_compound } else { car.wheels.rear_compound }
+    expect wheel.force.length()
+      <= wheel.grip
+      <= wheel.ground.surface.friction * compound * wheel.load
+    expect wheel.spin.is_finite() and wheel.slip.is_finite()
+    expect wheel.position.is_finite() and wheel.steer_angle.is_finite()
+    if wheel.skid_mark is some(mark) { expect 0.0 < mark.strength <= 1.0 }
+  }
 }
 
 // The spin at which the wheels turn the gearbox.

@@ -16,8 +16,8 @@ import ../physics/motion { Motion }
 import ../physics/setup { Setup, hatchback }
 import ../physics/units { Vector }
 import ./driving { drive, hill, rolling }
-import ./saving { drive_wildly, in_mid_shift }
-import ./wild { any_controls, any_grounds, any_mass, any_motion, any_setup }
+import ./scenes { in_mid_shift }
+import ./wild { any_controls, any_grounds, any_mass, any_motion, any_setup, drive_wildly }
 
 // These are written as a Car and its parts are, but have none of their rules.
 data Forgery is Bytes {

@@ -6,10 +6,9 @@ import ../handling { Car, Frame }
 import ../physics/controls { Aids, Controls }
 import ../physics/ground { gravel, tarmac }
 import ../physics/setup { Setup, coupe, hatchback, rally_car }
-import ./driving { drive, hill, level, record, rolling, speed, stop }
-import ./rules { expect_sound }
-import ./saving { drive_wildly, expect_rest_of_shift, in_mid_shift }
-import ./wild { any_mass, any_motion, any_setup }
+import ./driving { drive, expect_sound, hill, level, record, rolling, speed, stop }
+import ./scenes { expect_rest_of_shift, in_a_slide, in_mid_shift, sliding }
+import ./wild { any_mass, any_motion, any_setup, drive_wildly }
 
 fn weighing(take setup: Setup, mass: F64) -> Setup {
   setup.body.mass = mass
@@ -71,15 +70,6 @@ test "a car that takes on fuel in the pits presses harder on its tires, and stay
   frames = record(edit car, Controls {}, level(tarmac), 600)
   expect_loads(frames[0], 3647.4, 3366.8)
   expect frames.all(frame => frame.is_at_rest and frame.motion == rest)
-}
-
-const sliding = Controls { steering: 0.3, throttle: 1.0, aids: Aids { automatic: true } }
-
-// The rally car after tick 90.
-fn in_a_slide() -> Car {
-  var car = rolling(rally_car, 25.0)
-  _ = drive(edit car, sliding, level(gravel), 90)
-  car
 }
 
 test "a new mass doesn't disturb a slide" {

@@ -12,8 +12,8 @@ import ../physics/setup { Setup, TickRate }
 import ../physics/units { Vector }
 import ../physics/wheels { Wheel }
 import ./driving {
-  FastRate, VerySlowRate, drive, driven_spin, energy, going, hill, level, record, rolling, speed,
-  stop, toward,
+  FastRate, VerySlowRate, drive, driven_spin, energy, expect_sound, going, hill, level, record,
+  rolling, speed, stop, toward,
 }
 import ./wild {
   any_controls, any_grounds, any_mass, any_motion, any_setup, any_stock_car, any_stock_surface,
@@ -48,23 +48,6 @@ fn wild_drive(
   }
 
   (chosen, frames)
-}
-
-pub fn expect_sound(car: Setup, frame: Frame) {
-  expect frame.motion.position.is_finite()
-    and frame.motion.velocity.is_finite()
-    and frame.motion.yaw_rate.is_finite()
-  expect frame.motion.heading.abs() <= tau / 2.0 or frame.motion.is_still()
-  expect frame.engine_rpm.is_finite() and frame.engine_rpm >= car.engine.idle_rpm
-  for at, wheel in frame.wheels {
-    compound = if at < 2 { car.wheels.front_compound } else { car.wheels.rear_compound }
-    expect wheel.force.length()
-      <= wheel.grip
-      <= wheel.ground.surface.friction * compound * wheel.load
-    expect wheel.spin.is_finite() and wheel.slip.is_finite()
-    expect wheel.position.is_finite() and wheel.steer_angle.is_finite()
-    if wheel.skid_mark is some(mark) { expect 0.0 < mark.strength <= 1.0 }
-  }
 }
 
 test "no tire gives more than the ground and its load allow, and nothing blows up" (seed: Int) {

@@ -8,12 +8,12 @@ import ../physics/ground { Ground, gravel, tarmac }
 import ../physics/motion { Motion }
 import ../physics/setup { Setup, coupe, hatchback, rally_car }
 import ./driving { drift, drive, ends_at, going, hill, level, record, rolling, shifts, stop }
-import ./wild { any_controls, any_grounds, any_mass, any_motion, any_setup }
+import ./scenes { expect_rest_of_shift, in_mid_shift, sliding }
+import ./wild { any_motion, any_setup, drive_wildly }
 
 fn reloaded(car: Car) -> Car { Car.load(car.save()) }
 
 test "a car that's saved in a slide slides on alike, whether it's copied, loaded or restored" {
-  sliding = Controls { steering: 0.3, throttle: 1.0, aids: Aids { automatic: true } }
   var original = rolling(rally_car, 25.0)
   saved_frame = drive(edit original, sliding, level(gravel), 90)
   expect saved_frame.gear == 4 and drift(saved_frame).to_degrees().is_near(39.0, 0.5)
@@ -31,29 +31,6 @@ test "a car that's saved in a slide slides on alike, whether it's copied, loaded
   original.restore(save)
   expect record(edit original, sliding, level(gravel), 180) == frames
   expect original.save() == twin.save()
-}
-
-const shifting_up = Controls { throttle: 1.0, shift: :up }
-
-// The hatchback after tick 5, with 26 ticks of its wait left, and its clutch open for 10 more.
-pub fn in_mid_shift() -> Car {
-  var car = rolling(hatchback, 16.0)
-  _ = drive(edit car, shifting_up, level(tarmac), 5)
-  car
-}
-
-// Drives from tick 6 to tick 63.
-pub fn expect_rest_of_shift(edit car: Car) -> List<Frame> {
-  expect car.look().gear == 3
-
-  frames = record(edit car, shifting_up, level(tarmac), 58)
-  for at, frame in frames[..26] {
-    expect frame.shift == :too_soon
-    expect (frame.wheels[0].force.x > 0.0) == (6 + at >= 16)
-  }
-
-  expect shifts(frames, 6) == [(32, 4), (63, 5)]
-  frames
 }
 
 test "a car that's saved in a shift has just the rest of its wait and its open clutch" {
@@ -202,14 +179,6 @@ test "each of the three cars fits in a packet, even as it strains on a hill in a
   car.set_mass(car.mass() + each(0.0, 80.0))
   _ = drive(edit car, Controls { brake: 1.0, shift: :down }, hill(tarmac, vec2(0.2, 0.0)), 1)
   expect car.save().size <= 1200
-}
-
-// Makes one tick, and sometimes a knock or a new mass before it.
-pub fn drive_wildly(edit car: Car, edit rng: Rng) -> Frame {
-  if rng.below(8) == 0 { car.set_motion(any_motion(edit rng)) }
-  if rng.below(8) == 0 { car.set_mass(any_mass(edit rng)) }
-  grounds = any_grounds(edit rng, 10.0)
-  car.tick(any_controls(edit rng), (wheel, _) => grounds[Int(wheel)])
 }
 
 test "any car loads before every tick, gives its save again, and drives on alike" (seed: Int) {

@@ -5,6 +5,7 @@
 
 import random { Rng }
 import vectors { vec2 }
+import ../handling { Car, Frame }
 import ../physics/body { BodySetup }
 import ../physics/chassis { WheelSetup }
 import ../physics/controls { Aids, ControlSetup, Controls }
@@ -194,4 +195,12 @@ pub fn any_grounds(edit rng: Rng, steepest: F64) -> List<Ground> {
     surface: any_surface(edit rng),
     slope: vec2(signed(edit rng, steepest), signed(edit rng, steepest)),
   })
+}
+
+// Makes one tick, and sometimes a knock or a new mass before it.
+pub fn drive_wildly(edit car: Car, edit rng: Rng) -> Frame {
+  if rng.below(8) == 0 { car.set_motion(any_motion(edit rng)) }
+  if rng.below(8) == 0 { car.set_mass(any_mass(edit rng)) }
+  grounds = any_grounds(edit rng, 10.0)
+  car.tick(any_controls(edit rng), (wheel, _) => grounds[Int(wheel)])
 }
