@@ -5,7 +5,7 @@ import ../handling { Frame }
 import ../physics/controls { Aids, Controls }
 import ../physics/ground { Surface, gravel, ice, tarmac }
 import ../physics/setup { Setup, coupe, hatchback, rally_car }
-import ./driving { drift, ends_at, level, record, rolling, speed }
+import ./driving { drift, drive, ends_at, level, record, rolling, speed }
 
 const stability = Aids { stability: true }
 
@@ -39,6 +39,52 @@ test "full throttle on gravel spins the coupe, unless stability control catches 
   })
 
   expect slides[0] > 90.0 and slides[1] < 15.0
+}
+
+// The widest drift in a hard swerve at 100 km/h, to one side and then the other.
+fn swerve(setup: Setup, surface: Surface, steering: F64, aids: Aids) -> F64 {
+  var car = rolling(setup, 28.0)
+  frames = record(edit car, Controls { steering, aids }, level(surface), 45)
+    + record(edit car, Controls { steering: -steering, aids }, level(surface), 65)
+    + record(edit car, Controls { aids }, level(surface), 120)
+  frames.map(drift).max() else panic("there are frames")
+}
+
+test "stability control takes at least a third off the slide in a swerve" {
+  (setup, surface) = (each(coupe, hatchback, rally_car), each(tarmac, gravel))
+  steering = each(0.25, -0.25)
+  expect swerve(setup, surface, steering, stability)
+    < swerve(setup, surface, steering, Aids {}) / 1.5
+}
+
+test "stability control keeps the coupe from spinning on ice" {
+  expect swerve(coupe, ice, 0.25, Aids {}) > 1.0 and swerve(coupe, ice, 0.25, stability) < 0.3
+}
+
+// How far the full pedal takes to stop from 30 m/s, with the left wheels on ice.
+fn split_stop(setup: Setup, aids: Aids) -> F64 {
+  var car = rolling(setup, 30.0)
+  for _ in 0..6000 {
+    frame = car.tick(
+      Controls { brake: 1.0, aids },
+      (wheel, _) => level(if wheel.side > 0.0 { ice } else { tarmac }),
+    )
+    if frame.is_at_rest { return frame.motion.position.length() }
+  }
+
+  panic("the car never stopped")
+}
+
+test "stability control may ease brakes that the driver is pressing, for a longer stop" {
+  setup = each(coupe, hatchback, rally_car)
+  expect split_stop(setup, stability) > 1.1 * split_stop(setup, Aids { anti_lock: true })
+}
+
+test "stability control leaves a gentle corner alone" {
+  var aided = rolling(coupe, 15.0), plain = rolling(coupe, 15.0)
+  controls = Controls { steering: 0.08, throttle: 0.2 }
+  expect drive(edit aided, Controls { ..controls, aids: stability }, level(tarmac), 120)
+    == drive(edit plain, controls, level(tarmac), 120)
 }
 
 // Whether a turn that's steady with no aids is no spin with stability control either. A braked car

@@ -1,20 +1,79 @@
-// Traction control pulls alike at any tick rate.
+// Traction control stops wheelspin, and pulls alike at any tick rate.
 
 import random
 import vectors { vec2 }
+import ../handling { Frame }
 import ../physics/controls { Aids, Controls }
-import ../physics/ground { Ground, ice, tarmac }
+import ../physics/ground { Ground, Surface, ice, tarmac }
 import ../physics/setup { Setup, TickRate, coupe, rally_car }
-import ./driving { GameRate, drive, ends_at, level, patchy, record_over, rolling, speed }
-import ./wild { any_controls, any_stock_car, any_stock_surface, any_stock_surfaces }
+import ./driving { GameRate, drive, ends_at, level, patchy, record, record_over, rolling, speed }
+import ./wild {
+  any_controls, any_road_car, any_stock_car, any_stock_surface, any_stock_surfaces, any_surface,
+}
+
+const traction = Aids { traction: true }
+
+fn launch(surface: Surface, gear: Int, throttle: F64, aids: Aids) -> List<Frame> {
+  var car = rolling(coupe, 0.0)
+  record(edit car, Controls { throttle, shift: :into(gear), aids }, level(surface), 150)
+}
+
+test "traction control stops wheelspin, and starts faster on ice, in first or reverse" {
+  gear = each(1, -1)
+  (aided, plain) = (launch(ice, gear, 1.0, traction), launch(ice, gear, 1.0, Aids {}))
+  expect plain[149].wheels[2].slip > 10.0 and aided.all(frame => frame.wheels[2].slip < 1.0)
+  expect speed(aided[149]) > 1.2 * speed(plain[149])
+}
+
+test "traction control lets a car pull away on soft ground" {
+  mud = Surface { friction: 0.6, sliding_share: 0.9, peak_slip: 0.05, rolling_resistance: 0.3 }
+  var car = rolling(rally_car, 0.0)
+  expect speed(drive(edit car, Controls { throttle: 1.0, aids: traction }, level(mud), 180)) > 10.0
+}
+
+test "on any ground, traction control lets the engine turn a wheel if it's strong enough to" (
+  seed: Int,
+) {
+  var rng = random.new(seed)
+  (setup, under) = (any_road_car(edit rng), level(any_surface(edit rng)))
+  controls = Controls { throttle: rng.float(), shift: :into([-1, 1, 2][rng.below(3)]) }
+
+  // The engine's speed settles in half a second.
+  var plain = rolling(setup, 0.0), aided = rolling(setup, 0.0)
+  is_stuck = drive(edit plain, controls, under, 90).is_at_rest
+  frames = record(edit aided, Controls { ..controls, aids: traction }, under, 90)
+  expect is_stuck or frames[60..].any(frame => not frame.is_at_rest)
+}
+
+test "traction control allows for the brakes, so a car with both pedals down still pulls away" {
+  speeds = [Aids {}, traction].map(aids => {
+    var car = rolling(rally_car, 0.0)
+    speed(drive(edit car, Controls { throttle: 1.0, brake: 0.3, aids }, level(ice), 180))
+  })
+
+  expect speeds[1] > speeds[0] > 1.0
+}
+
+test "traction control leaves a gentle start alone" {
+  expect launch(tarmac, 1, 0.3, traction) == launch(tarmac, 1, 0.3, Aids {})
+}
+
+test "traction control keeps the engine's braking from sliding the wheels on ice" {
+  slips = [Aids {}, traction].map(aids => {
+    var car = rolling(coupe, 28.0)
+    drive(edit car, Controls { aids }, level(ice), 90).wheels[2].slip
+  })
+
+  expect slips[0] > 2.0 and slips[1] < 1.0
+}
 
 // A drive from rest.
 data Pull { setup: Setup, grounds: [Ground; 4], controls: Controls, seconds: Int }
 
 // Returns how far along x the car gets, and whether it leaves a mark after the first half second.
-fn Pull.run(self, rate: TickRate, traction: Bool) -> (F64, Bool) {
+fn Pull.run(self, rate: TickRate, is_aided: Bool) -> (F64, Bool) {
   var car = rolling(Setup { ..@setup, ticks_per_second: rate }, 0.0), has_marked = false
-  controls = Controls { ..@controls, aids: Aids { ..@controls.aids, traction } }
+  controls = Controls { ..@controls, aids: Aids { ..@controls.aids, traction: is_aided } }
   for tick in 1..=@seconds * rate {
     frame = car.tick(controls, (wheel, _) => @grounds[Int(wheel)])
     if 2 * tick > rate and frame.wheels.any(wheel => wheel.skid_mark is not none) {
@@ -45,9 +104,9 @@ test "traction control pulls alike at each rate, further than without it, and wi
   pull = Pull { setup, grounds, controls, seconds }
   var shortest = F64.infinity(), longest = 0.0
   for rate in [30, 60, 144, 1000, 10_000] {
-    (distance, has_marked) = pull.run(rate, traction: true)
+    (distance, has_marked) = pull.run(rate, is_aided: true)
     expect distance.is_near(expected, 0.05 * expected) and not has_marked
-    expect distance >= pull.run(rate, traction: false).0
+    expect distance >= pull.run(rate, is_aided: false).0
     (shortest, longest) = (min(shortest, distance), max(longest, distance))
   }
 
@@ -118,7 +177,6 @@ test "traction control does nothing in neutral" {
   grounds = patchy([ice, tarmac, ice, tarmac])
   controls = Controls { steering: 0.3, throttle: 1.0, shift: :into(0) }
   var aided = rolling(rally_car, 15.0), plain = rolling(rally_car, 15.0)
-  frames =
-    record_over(edit aided, Controls { ..controls, aids: Aids { traction: true } }, grounds, 120)
+  frames = record_over(edit aided, Controls { ..controls, aids: traction }, grounds, 120)
   expect frames == record_over(edit plain, controls, grounds, 120) and ends_at(frames, 25.86, 9.44)
 }
