@@ -144,7 +144,6 @@ static void a_setup_that_differs_in_any_number_is_another_setup() {
   Setup setup = handling_rally_car;
   setup.gearbox.ratios = {2.0, 1.0};
   setup.engine.torque_curve = {100.0, 200.0};
-  double *ratios = setup.gearbox.ratios.data, *curve = setup.engine.torque_curve.data;
   const Save save = Car(setup, {.velocity = {10, 0}}).save();
   auto refuses = [&](auto *field, auto other) {
     auto same = std::exchange(*field, other);
@@ -154,19 +153,9 @@ static void a_setup_that_differs_in_any_number_is_another_setup() {
     return refusal_of([&] { car.restore(save); }) == Refusal::another_setup && car.save() == before;
   };
 
-  auto &[rate, body, wheels, controls, engine, gearbox, split] = setup;
-  for (double *field :
-       {&body.mass, &body.gyration_radius, &body.wheelbase, &body.track, &body.center_height,
-        &body.front_weight, &body.front_roll, &body.drag_area, &wheels.radius, &wheels.inertia,
-        &wheels.front_compound, &wheels.rear_compound, &controls.steering_lock, &controls.front_brake,
-        &controls.rear_brake, &controls.handbrake, &engine.idle_rpm, &engine.launch_rpm, &engine.redline_rpm,
-        &curve[0], &curve[1], &engine.braking, &engine.inertia, &ratios[0], &ratios[1], &gearbox.reverse_ratio,
-        &gearbox.final_drive, &split.front_share, &split.front_lock, &split.rear_lock, &split.center_lock}) {
-    EXPECT(refuses(field, std::nextafter(*field, 0.0)));
-  }
-
-  EXPECT(refuses(&rate, 61) && refuses(&gearbox.ratios.size, 1));
-  EXPECT(refuses(&gearbox.wait_ticks, 11) && refuses(&gearbox.clutch_ticks, 2));
+  for (double *field : real_numbers_in(setup)) EXPECT(refuses(field, std::nextafter(*field, 0.0)));
+  EXPECT(refuses(&setup.ticks_per_second, 61) && refuses(&setup.gearbox.ratios.size, 1));
+  EXPECT(refuses(&setup.gearbox.wait_ticks, 11) && refuses(&setup.gearbox.clutch_ticks, 2));
   EXPECT(!refusal_of([&] { Car(setup).restore(save); }));
 }
 

@@ -123,7 +123,6 @@ static void every_number_in_a_setup_is_checked() {
   Setup setup = handling_coupe;
   setup.gearbox.ratios = {2.0};
   setup.engine.torque_curve = {100.0, 200.0};
-  double *ratios = setup.gearbox.ratios.data, *curve = setup.engine.torque_curve.data;
   auto is_refused = [&] { return thrown_by([&] { Car car(setup); }) != "nothing"; };
   auto refuses = [&](auto *field, auto bad) {
     auto good = std::exchange(*field, bad);
@@ -132,19 +131,12 @@ static void every_number_in_a_setup_is_checked() {
     return refused && !is_refused();
   };
 
-  auto &[rate, body, wheels, controls, engine, gearbox, split] = setup;
-  for (double *field :
-       {&body.mass, &body.gyration_radius, &body.wheelbase, &body.track, &body.center_height,
-        &body.front_weight, &body.front_roll, &body.drag_area, &wheels.radius, &wheels.inertia,
-        &wheels.front_compound, &wheels.rear_compound, &controls.steering_lock, &controls.front_brake,
-        &controls.rear_brake, &controls.handbrake, &engine.idle_rpm, &engine.launch_rpm, &engine.redline_rpm,
-        &curve[0], &curve[1], &engine.braking, &engine.inertia, &ratios[0], &gearbox.reverse_ratio,
-        &gearbox.final_drive, &split.front_share, &split.front_lock, &split.rear_lock, &split.center_lock}) {
+  for (double *field : real_numbers_in(setup)) {
     for (double bad : {double(NAN), -0.001, 100001.0}) EXPECT(refuses(field, bad));
   }
 
-  EXPECT(refuses(&rate, 0) && refuses(&rate, 10001));
-  EXPECT(refuses(&gearbox.wait_ticks, -1) && refuses(&gearbox.clutch_ticks, -1));
+  EXPECT(refuses(&setup.ticks_per_second, 0) && refuses(&setup.ticks_per_second, 10001));
+  EXPECT(refuses(&setup.gearbox.wait_ticks, -1) && refuses(&setup.gearbox.clutch_ticks, -1));
 }
 
 static void a_car_keeps_its_own_copy_of_the_gears() {
