@@ -16,7 +16,7 @@ The demo laps a track on tarmac, gravel and ice, and draws the skid marks. `sh t
 the C++ tests. For a game that you ship, write `release` in place of `build`, which also checks the proofs.
 
 ## Call it
-```cpp
+```cpp drive.cpp
 #include <cstdio>
 #include "handling.hpp"
 
@@ -37,6 +37,16 @@ int main() {
   }
 }
 ```
+```text drive.txt
+  2.4 m, gear 1, 2720 rpm
+  9.8 m, gear 1, 3932 rpm
+ 22.6 m, gear 2, 3610 rpm
+ 39.2 m, gear 2, 4618 rpm
+ 59.6 m, gear 3, 4945 rpm, skidding
+ 81.0 m, gear 3, 7196 rpm, skidding
+102.7 m, gear 3, 7196 rpm, skidding
+124.6 m, gear 3, 7196 rpm, skidding
+```
 Save that as game.cpp, and after the steps above:
 
     c++ -std=c++20 -Icpp -Idist/c game.cpp dist/*.o dist/c/libhandling.a -pthread -o dist/game
@@ -53,7 +63,7 @@ Save that as game.cpp, and after the steps above:
   Different cars can run on different threads.
 
 ## Change its gears and torque curve
-```cpp
+```cpp tune.cpp
 #include <cstdio>
 #include "handling.hpp"
 
@@ -69,13 +79,16 @@ int main() {
   std::printf("%zu gears\n", car.setup().gearbox.ratios.size);
 }
 ```
+```text tune.txt
+4 gears
+```
 A `handling::Setup` owns its lists, and copies any that you assign to it. Changing it changes nothing
 else, and it outlives its car. The same goes for a copy of its `gearbox` or its `engine`. Name the type, as
 above: `auto setup = handling_coupe` gives the plain C struct.
 
 That struct only points at its lists, and a stock setup's are read-only, so writing to them crashes.
 Without the wrapper, point your copy at arrays of your own:
-```c
+```c tune_in_c.c
 #include <stdio.h>
 #include "handling.h"
 
@@ -101,12 +114,25 @@ int main(void) {
   handling_drop_Car(&car);
 }
 ```
+```text tune_in_c.txt
+6 gears
+```
 
 ## Change its mass
-```cpp
-double dry = car.setup().body.mass;  // The mass that it was made with, in kg.
-car.set_mass(dry + 80);              // A full tank.
-car.set_mass(car.mass() - 0.1);      // Burn some off.
+```cpp refuel.cpp
+#include <cstdio>
+#include "handling.hpp"
+
+int main() {
+  handling::Car car(handling_coupe);
+  double dry = car.setup().body.mass;  // The mass that it was made with, in kg.
+  car.set_mass(dry + 80);              // A full tank.
+  car.set_mass(car.mass() - 0.1);      // Burn some off.
+  std::printf("%.1f kg\n", car.mass());
+}
+```
+```text refuel.txt
+1429.9 kg
 ```
 - Set it whenever you like, even before every tick, to anything from 50 to 100,000 kg. It stays until
   you set it again. From the next tick on, the car drives as one that was made with that mass.
@@ -118,7 +144,7 @@ car.set_mass(car.mass() - 0.1);      // Burn some off.
   can restore a car to before a pit stop, and it gets back the mass that it had then.
 
 ## Save it, and roll it back
-```cpp
+```cpp rollback.cpp
 #include <cstdio>
 #include "handling.hpp"
 
@@ -160,7 +186,7 @@ int main() {
 }
 ```
 Built as above, that prints:
-```text
+```text rollback.txt
 guessed      (52.63, 9.39)
 rolled back  (52.86, 9.43)
 in step

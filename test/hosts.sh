@@ -11,16 +11,25 @@ dist/save_tests read dist/slide.save
 dist/demo dist/laps.svg
 grep -q polyline dist/laps.svg
 
-# README.md's examples have to run, and the rollback has to print what's shown.
-block() { awk -v fence="\`\`\`$1" -v n="$2" '/^```/ { inside = $0 == fence && ++seen == n; next } inside' README.md; }
-block c 1 > dist/game.c
-cc -Wall -Werror -Idist/c dist/game.c dist/*.o dist/c/libhandling.a -pthread -o dist/game
-dist/game | grep -qx '6 gears'
+# README.md's examples go by the names after their fences, as in ```cpp drive.cpp. Each has to print
+# what the block named like drive.txt shows.
+block() { awk -v name="$1" '/^```/ { inside = $2 == name; next } inside' README.md; }
 
-# The third block is only a fragment.
-for example in 1 2 4; do
-  block cpp $example > dist/game.cpp
-  c++ -std=c++20 -Icpp -Idist/c dist/game.cpp dist/*.o dist/c/libhandling.a -pthread -o dist/game
-  dist/game > dist/game.txt
+if grep -Ex '```(c|cpp)' README.md; then
+  echo "An example in README.md has no name." >&2
+  exit 1
+fi
+
+examples=$(awk '/^```(c|cpp) / { print $2 }' README.md)
+test -n "$examples"
+for example in $examples; do
+  case $example in
+    *.c) compiler="cc -Wall -Werror" ;;
+    *) compiler="c++ -std=c++20" ;;
+  esac
+
+  block "$example" > "dist/$example"
+  $compiler -Icpp -Idist/c "dist/$example" dist/*.o dist/c/libhandling.a -pthread -o dist/example
+  dist/example > dist/example.txt
+  block "${example%.*}.txt" | diff - dist/example.txt
 done
-block text 1 | diff - dist/game.txt
