@@ -33,3 +33,11 @@ for example in $examples; do
   dist/example > dist/example.txt
   block "${example%.*}.txt" | diff - dist/example.txt
 done
+
+# The commands that README.md gives for its first example have to work as they stand.
+folder=$(mktemp -d)
+trap 'rm -r "$folder"' EXIT
+ln -s "$PWD/cpp" "$PWD/dist" "$folder"
+block drive.cpp > "$folder/drive.cpp"
+block drive.sh | (cd "$folder" && sh -e) > dist/example.txt
+block drive.txt | diff - dist/example.txt
