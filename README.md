@@ -59,8 +59,8 @@ returns. A tick is made of short *steps*, at least 480 a second.
 - **Overspeed.** No downshift, by the driver or the automatic, takes a gear that would put the engine over
   its redline at any of the five speeds that NOTES.md lists. Once the wait is over, the driver gets any other
   gear that the car has.
-- **Waiting.** At least the set number of ticks pass between two shifts. With the automatic off, the gear
-  changes only when the driver asks.
+- **Waiting.** At least the set number of ticks pass between two shifts. After a restore, they're counted
+  along the saved drive. With the automatic off, a tick changes gear only when the driver asks.
 - **Rest.** A car that's at rest on level ground stays exactly where it is while the throttle is closed. With
   it open, the car stays through each step in which no wheel's drive is stronger than its brake.
 - **Weight and torque.** The four loads add up to the car's present weight on its slope. The four torques add
@@ -245,7 +245,7 @@ the save is damaged
   the same inputs to the last bit. Your game's own sums may differ between compilers and processors.
   Repeating has only been tested on x86-64.
 - A later release can read today's saves, though it may drive on differently. A release from before
-  `set_mass` reads only those whose mass is their setup's.
+  `set_mass` reads those whose mass is their setup's, and refuses any other as `unknown_version`.
 
 ## Limits
 **Shifting**
