@@ -298,7 +298,8 @@ surface, with the steering held at up to 35 m/s, a turn that's steady without it
 ## Working on the library
 `stet prove` checks the proofs, and `stet test --scripts` runs the tests, including the C++ ones and this
 page's examples. Some faults in stopping have shown in only one random car in 10,000. So after a change to the
-solver or the aids, also run `stet test tests/stopping.tests --optimized --for 10m`.
+solver or the aids, also run `stet test tests/stopping.tests --for 10m`. That tries only some thousands of
+stops, where a test that loops over seeds, run with `--optimized`, tries about 20,000 a minute.
 
 | Where | What's there |
 |-|-|
